@@ -1,0 +1,34 @@
+# Notes
+
+## Open questions about the spec
+- **Can a story end, or be begun again?** The brief describes a serial that keeps growing, in which each choice is made only once. So a reader has one book, there's no restart, and there are no endings: every published scene offers a choice.
+- **Does a scene that's edited, or withdrawn and brought back, count as newly published?** We took it not to. It keeps the place that it got when it was first published, and nobody who has read it gets it again.
+- **When is a waiting reader's next page decided?** When she turns to it, and not at the moment that a scene is published. Until then it's unread, so she gets any edit that its author has made meanwhile.
+- **May authors know who is waiting?** We took it that they may not. They see situations and counts, with no names. In a very small audience they may still guess.
+
+## Rules that must always hold
+
+### Reading
+1. A reader never gets a scene whose conditions her story fails.
+2. She gets the earliest published of the scenes that fit her story and that she hasn't read.
+3. She never gets a scene twice, and never gets a draft or a withdrawn scene.
+4. With no scene available she keeps her place. As soon as one is, she can go on.
+5. A page that she has been given never changes or disappears, whatever an author does. That covers its words, its choices and what they do.
+6. Each choice is made only once, and is never taken back. She can't pass a page without making its choice.
+7. The facts of her story change only by her own choices, and just as those choices say.
+8. She's never given a page that has no choice to make.
+
+### Writing
+9. A scene's place in the order of publication never changes, and a scene that's published later comes after it.
+10. A scene that has ever been published can be withdrawn, but not deleted.
+11. No save overwrites another person's without asking, and nobody publishes or deletes a scene that has changed since they saw it.
+
+### Who may see and do what
+12. A **visitor** sees only the serial's title and introduction, and can join as a reader.
+13. A **reader** sees and adds to her own book, and nobody else does, not even an editor. She can't see scenes that she hasn't reached, what a choice would do before she makes it, or facts that are marked secret.
+14. An **author** can read as any reader does. Authors also see every scene and fact, including each other's drafts, and the situations where readers wait. They write scenes, add and reword facts, and change only their own scenes.
+15. An **editor** can do all that an author can, to anyone's scene. Only editors name the serial, see who has an account, invite people and give roles.
+
+## Other rules that a user would notice
+- Every fact is false when a story begins.
+- A scene can't both need and rule out a fact, and a choice can't make one both true and false.

@@ -3,10 +3,32 @@
 import calls
 import server/backend { Staff }
 import ./roles { Role }
+import ./scene { Scene, SceneId }
+import ./state { State }
 
 pub fn is_author(rank: Int) -> Bool { rank >= Role.author.rank() }
 pub fn is_editor(rank: Int) -> Bool { rank >= Role.editor.rank() }
 
 pub fn check_editor(staff: Staff) {
   if not is_editor(staff.role) { fail calls.forbidden("Only an editor can do that.") }
+}
+
+// ## Scenes
+
+// Every author may read every scene, including the others' drafts.
+pub fn scene(db: State, _: Staff, id: SceneId) -> Scene {
+  db.scenes.get(id) else fail calls.not_found("There's no such scene. It may have been deleted.")
+}
+
+pub fn may_change(staff: Staff, saved: Scene) -> Bool {
+  saved.author_id == staff.id or is_editor(staff.role)
+}
+
+pub fn scene_to_change(db: State, staff: Staff, id: SceneId) -> Scene {
+  saved = scene(db, staff, id)
+  if not may_change(staff, saved) {
+    fail calls.forbidden("Only its author or an editor can change a scene.")
+  }
+
+  saved
 }

@@ -42,7 +42,7 @@ fn set_up_users(name: Str) -> Customer {
   Customer {
     people: [user],
     staff: [copy admin, copy author],
-    staff_only: ["/_calls/people/*", "/_calls/facts/*"],
+    staff_only: ["/_calls/people/*", "/_calls/facts/*", "/_calls/scenes/*"],
     refused: [(signed_out, "/_calls/account/me"), (author, only_for_editors)],
     leavers: [(leaver, admin.new_call(Server.people.set_disabled(leaver_id, true)))],
   }

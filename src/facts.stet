@@ -2,7 +2,8 @@
 import calls { Edit }
 import unicode
 import server/backend { Staff, Tx }
-import ./state { Fact, FactId, State, Wording }
+import ../share/conditions { FactId }
+import ./state { Fact, State, Wording }
 
 pub data Details { wording: Wording, is_secret: Bool = false }
 pub data ListedFact { key id: FactId, details: Details }

@@ -1,17 +1,17 @@
 // What the server saves. Rows are held in memory, and each change is synced to a log on disk before
-// the reply is sent.
+// the reply is sent. rules.stet has the rules that every change has to follow.
 import unicode
 import server/members
 import server/saved_state
 import server/store
+import ../share/conditions { FactId }
 import ./roles { Role }
+import ./rules
+import ./scene { Scene, SceneId, Version }
 
 // A form shows the message that follows each `where`.
 pub type UserName = Text
   where not it.is_blank() and it.char_count() <= 100, "Enter a name of up to 100 characters."
-
-// Scenes and stories hold a fact's id, so that it can be reworded without changing them.
-pub type FactId = Text
 
 pub type Wording = Text
   where not it.is_blank() and it.char_count() <= 120, "State the fact in up to 120 characters."
@@ -38,9 +38,15 @@ pub type State {
   // By user id. Show these to others, and not email addresses.
   pub names: store.Table<Text, UserName> = store.Table(),
   pub facts: store.Table<FactId, Fact, store.InMemory, FactIndexes> = store.Table(),
+  pub scenes: store.Table<SceneId, Scene> = store.Table(),
+  pub versions: store.Table<(SceneId, Int), Version> = store.Table(),  // by scene and number
 }
 
 pub State is store.Tables
+
+pub fn State.version(self, id: SceneId, number: Int) -> Version {
+  @versions.get((id, number)) else panic("a version that's pointed to is never removed")
+}
 
 pub const database = saved_state.Database<State>.new()
 
@@ -61,14 +67,24 @@ pub State is saved_state.Stored {
   // This runs after every change, whichever mutation, job or sign-up made it. If a rule is broken,
   // nothing is saved. Each `proved require` has `stet prove` show that no change can break one.
   fn rules(before: State, after: State, edit tx: saved_state.Tx) {
-    State { names, facts } = after  // A new table won't compile until it's listed here.
-    (is_author, is_editor) = (tx.role >= Role.author.rank(), tx.role >= Role.editor.rank())
+    // A new table won't compile until it's listed here.
+    State { names: _, facts: _, scenes: _, versions: _ } = after
 
-    only_own_name = names.all_changes(before.names, (member_id, _, _) => member_id == tx.user_id)
-    tx.guard_rule("only an editor can set someone else's name", only_own_name or is_editor)
+    tx.guard_rule(
+      "only an editor can set someone else's name",
+      rules.names_are_own(before, after, tx),
+    )
 
-    facts_by_authors = facts.all_changes(before.facts, (_, _, _) => is_author)
-    kept_facts = tx.keeps_rule("only authors add or change facts", facts_by_authors)
-    proved require kept_facts
+    by_authors = rules.only_authors_write(before, after, tx)
+    kept_by_authors = tx.keeps_rule("only authors write facts and scenes", by_authors)
+    proved require kept_by_authors
+
+    own_scenes = rules.scenes_are_own(before, after, tx)
+    kept_own_scenes = tx.keeps_rule("only its author or an editor changes a scene", own_scenes)
+    proved require kept_own_scenes
+
+    fixed_versions = rules.versions_are_fixed(before, after)
+    kept_versions = tx.keeps_rule("a version never changes", fixed_versions)
+    proved require kept_versions
   }
 }

@@ -1,0 +1,31 @@
+// The rules that every change to the saved data has to follow. `State.rules` applies them. They say
+// what must hold in their own terms, and don't call the code that makes the changes.
+import server/saved_state { Tx }
+import ./roles { Role }
+import ./state { State }
+
+fn is_by_author(tx: Tx) -> Bool { tx.role >= Role.author.rank() }
+fn is_by_editor(tx: Tx) -> Bool { tx.role >= Role.editor.rank() }
+
+pub fn names_are_own(before: State, after: State, tx: Tx) -> Bool {
+  after.names.all_changes(before.names, (id, _, _) => id == tx.user_id or is_by_editor(tx))
+}
+
+pub fn only_authors_write(before: State, after: State, tx: Tx) -> Bool {
+  after.facts.all_changes(before.facts, (_, _, _) => is_by_author(tx))
+    and after.scenes.all_changes(before.scenes, (_, _, _) => is_by_author(tx))
+    and after.versions.all_changes(before.versions, (_, _, _) => is_by_author(tx))
+}
+
+pub fn scenes_are_own(before: State, after: State, tx: Tx) -> Bool {
+  after.scenes.all_changes(before.scenes, (_, old_scene, new_scene) => {
+    previous = old_scene else return new_scene?.author_id == tx.user_id
+    if new_scene is some(current) and current.author_id != previous.author_id { return false }
+    previous.author_id == tx.user_id or is_by_editor(tx)
+  })
+}
+
+// A page's words and choices are those of the version that it points to.
+pub fn versions_are_fixed(before: State, after: State) -> Bool {
+  after.versions.all_old_rows(before.versions, _ => false)
+}

@@ -1,0 +1,49 @@
+// Writing scenes.
+import calls { Edit }
+import server/backend { Staff, Tx }
+import ./access
+import ./account
+import ./manuscript { Manuscript }
+import ./scene { Scene, SceneId, Script, Version }
+import ./state { State }
+
+export query to_edit(staff: Staff, db: State, id: SceneId) -> Manuscript {
+  manuscript.of_scene(db, id, access.scene_to_change(db, staff, id))
+}
+
+// A new scene is a draft.
+export mutation add(_: Staff, edit db: State, edit tx: Tx, written: Manuscript) -> SceneId {
+  written.check_makes_sense(db)
+  id = tx.new_id()
+  added = Scene { author_id: tx.user_id, conditions: written.conditions }
+  save_version(edit db, tx, id, added, written.script)
+  db.scenes.insert(id, added)
+  id
+}
+
+export mutation update(
+  staff: Staff,
+  edit db: State,
+  edit tx: Tx,
+  id: SceneId,
+  change: Edit<Manuscript>,
+) -> Manuscript {
+  var saved = access.scene_to_change(db, staff, id)
+  previous = manuscript.of_scene(db, id, saved)
+  written = change.over(previous)
+  written.check_makes_sense(db)
+
+  saved.conditions = written.conditions
+  if written.script != previous.script {
+    saved.version += 1
+    save_version(edit db, tx, id, saved, written.script)
+  }
+
+  db.scenes.put(id, saved)
+  written
+}
+
+fn save_version(edit db: State, tx: Tx, id: SceneId, saved: Scene, script: Script) {
+  (byline, saved_by) = (account.name_of(db, saved.author_id), account.name_of(db, tx.user_id))
+  db.versions.insert((id, saved.version), Version { script, byline, saved_by, saved_at: tx.now })
+}

@@ -16,17 +16,17 @@ pub fn check_editor(staff: Staff) {
 // ## Scenes
 
 // Every author may read every scene, including the others' drafts.
-pub fn scene(db: State, _: Staff, id: SceneId) -> Scene {
+pub fn scene(db: State, id: SceneId) -> Scene {
   db.scenes.get(id) else fail calls.not_found("There's no such scene. It may have been deleted.")
 }
 
-pub fn may_change(staff: Staff, saved: Scene) -> Bool {
-  saved.author_id == staff.id or is_editor(staff.role)
+pub fn may_change(user_id: Str, rank: Int, saved: Scene) -> Bool {
+  saved.author_id == user_id or is_editor(rank)
 }
 
-pub fn scene_to_change(db: State, staff: Staff, id: SceneId) -> Scene {
-  saved = scene(db, staff, id)
-  if not may_change(staff, saved) {
+pub fn scene_to_change(db: State, user_id: Str, rank: Int, id: SceneId) -> Scene {
+  saved = scene(db, id)
+  if not may_change(user_id, rank, saved) {
     fail calls.forbidden("Only its author or an editor can change a scene.")
   }
 

@@ -30,6 +30,11 @@ test "only editors can tell what a member's email address is" with scenarios {
   })
 }
 
+// This lists what a reader may use after `except`, so that a route that's added later is refused.
+const only_for_authors = """
+  /_calls/* except /_calls/account/* /_calls/reset/* /_calls/session /_calls/sign_out
+  """
+
 const only_for_editors = "/_calls/people/*"
 
 // This is called for each of two users, on one server. If the test can't make an export work, it
@@ -42,7 +47,7 @@ fn set_up_users(name: Str) -> Customer {
   Customer {
     people: [user],
     staff: [copy admin, copy author],
-    staff_only: ["/_calls/people/*", "/_calls/facts/*", "/_calls/scenes/*"],
+    staff_only: [only_for_authors],
     refused: [(signed_out, "/_calls/account/me"), (author, only_for_editors)],
     leavers: [(leaver, admin.new_call(Server.people.set_disabled(leaver_id, true)))],
   }

@@ -3,8 +3,10 @@ import server/backend
 import server/http
 import ./account
 import ./account_mail
+import ./catalog
 import ./facts
 import ./people
+import ./publishing
 import ./reset
 import ./scenes
 import ./state { database }
@@ -19,8 +21,10 @@ pub fn config() -> http.Config {
 // A file's add_routes serves its queries and mutations.
 pub fn add(edit router: backend.Router) {
   account.add_routes(edit router)
+  catalog.add_routes(edit router)
   facts.add_routes(edit router)
   people.add_routes(edit router)
+  publishing.add_routes(edit router)
   reset.add_routes(edit router)
   scenes.add_routes(edit router)
   backend.add_sign_out(edit router, database)

@@ -27,5 +27,18 @@ pub fn scenes_are_own(before: State, after: State, tx: Tx) -> Bool {
 
 // A page's words and choices are those of the version that it points to.
 pub fn versions_are_fixed(before: State, after: State) -> Bool {
-  after.versions.all_old_rows(before.versions, _ => false)
+  after.versions.all_changes(before.versions, ((id, _), old_version, new_version) => {
+    is_draft = before.scenes.get(id) is some(scene) and scene.place is none
+    old_version is none or (new_version is none and is_draft)
+  })
+}
+
+// A scene that has a place keeps it, so it can't be deleted either. A new place comes last.
+pub fn places_are_fixed(before: State, after: State) -> Bool {
+  after.last_place >= before.last_place
+    and after.scenes.all_changes(before.scenes, (_, old_scene, new_scene) => {
+      if old_scene?.place is some(place) { return new_scene?.place == place }
+      new_place = new_scene?.place else return true
+      before.last_place < new_place <= after.last_place
+    })
 }

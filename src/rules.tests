@@ -27,6 +27,8 @@ fn sample_state() -> State {
   var sample = State {}
   sample.facts.insert("dead", Fact { wording: "Mara is dead", is_secret: false })
   add_scene(edit sample, "sketch", none)
+  add_scene(edit sample, "ferry", 1)
+  sample.last_place = 1
   sample
 }
 
@@ -69,8 +71,27 @@ test "only its author or an editor changes a scene" {
     == rule
 }
 
-test "a version never changes" {
-  expect broken_by("ann", :author, db => db.versions.put(("sketch", 2), version("New"))) is none
-  expect broken_by("ann", :author, db => db.versions.put(("sketch", 1), version("New")))
-    == "a version never changes"
+test "a version never changes, and only a draft's is removed" {
+  rule = "a version never changes, and only a draft's is removed"
+  id = each("sketch", "ferry")
+  expect broken_by("ann", :author, db => db.versions.put((id, 2), version("New"))) is none
+  expect broken_by("ann", :author, db => db.versions.put((id, 1), version("New"))) == rule
+  expect broken_by("ann", :author, db => db.versions.remove(("sketch", 1))) is none
+  expect broken_by("ann", :author, db => db.versions.remove(("ferry", 1))) == rule
+}
+
+fn broken_by_placing(id: Str, place: Int?) -> Text? {
+  broken_by("ann", :author, db => {
+    edit_scene(edit db, id, it => it.place = place)
+    db.last_place = 2
+  })
+}
+
+test "scenes stay in the order of publication" {
+  rule = "scenes stay in the order of publication"
+  expect broken_by_placing("sketch", 2) is none
+  expect broken_by_placing("sketch", each(1, 3)) == rule
+  expect broken_by_placing("ferry", 2) == rule and broken_by_placing("ferry", none) == rule
+  expect broken_by("ann", :author, db => db.scenes.remove("ferry")) == rule
+  expect broken_by("ann", :author, db => db.last_place = 0) == rule
 }

@@ -1,4 +1,5 @@
 // A scene, and the versions of what it says.
+import calls
 import ../share/conditions { Conditions, FactId, FactIds }
 
 pub type SceneId = Text
@@ -30,6 +31,14 @@ pub data Script { title: Title, body: Body = "", choices: Choices = [] }
 
 pub fn Script.changed_facts(self) -> List<FactId> {
   @choices.flat_map(choice => choice.makes_true + choice.makes_false)
+}
+
+// A reader who got a page with no choice could never go on.
+pub fn Script.check_is_complete(self) {
+  if @body.is_blank() { fail calls.invalid("A published scene needs some text.") }
+  if @choices.is_empty() {
+    fail calls.invalid("A published scene needs at least one choice.")
+  }
 }
 
 // Each edit of a script saves a new version, and a reader's page points to the one that she was

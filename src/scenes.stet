@@ -8,7 +8,7 @@ import ./scene { Scene, SceneId, Script, Version }
 import ./state { State }
 
 export query to_edit(staff: Staff, db: State, id: SceneId) -> Manuscript {
-  manuscript.of_scene(db, id, access.scene_to_change(db, staff, id))
+  manuscript.of_scene(db, id, access.scene_to_change(db, staff.id, staff.role, id))
 }
 
 // A new scene is a draft.
@@ -22,16 +22,17 @@ export mutation add(_: Staff, edit db: State, edit tx: Tx, written: Manuscript) 
 }
 
 export mutation update(
-  staff: Staff,
+  _: Staff,
   edit db: State,
   edit tx: Tx,
   id: SceneId,
   change: Edit<Manuscript>,
 ) -> Manuscript {
-  var saved = access.scene_to_change(db, staff, id)
+  var saved = access.scene_to_change(db, tx.user_id, tx.role, id)
   previous = manuscript.of_scene(db, id, saved)
   written = change.over(previous)
   written.check_makes_sense(db)
+  if saved.status() is :published { written.script.check_is_complete() }
 
   saved.conditions = written.conditions
   if written.script != previous.script {

@@ -40,6 +40,7 @@ pub type State {
   pub facts: store.Table<FactId, Fact, store.InMemory, FactIndexes> = store.Table(),
   pub scenes: store.Table<SceneId, Scene> = store.Table(),
   pub versions: store.Table<(SceneId, Int), Version> = store.Table(),  // by scene and number
+  pub last_place: Int = 0,  // in the order of publication
 }
 
 pub State is store.Tables
@@ -68,7 +69,7 @@ pub State is saved_state.Stored {
   // nothing is saved. Each `proved require` has `stet prove` show that no change can break one.
   fn rules(before: State, after: State, edit tx: saved_state.Tx) {
     // A new table won't compile until it's listed here.
-    State { names: _, facts: _, scenes: _, versions: _ } = after
+    State { names: _, facts: _, scenes: _, versions: _, last_place: _ } = after
 
     tx.guard_rule(
       "only an editor can set someone else's name",
@@ -84,7 +85,12 @@ pub State is saved_state.Stored {
     proved require kept_own_scenes
 
     fixed_versions = rules.versions_are_fixed(before, after)
-    kept_versions = tx.keeps_rule("a version never changes", fixed_versions)
+    kept_versions =
+      tx.keeps_rule("a version never changes, and only a draft's is removed", fixed_versions)
     proved require kept_versions
+
+    fixed_places = rules.places_are_fixed(before, after)
+    kept_places = tx.keeps_rule("scenes stay in the order of publication", fixed_places)
+    proved require kept_places
   }
 }

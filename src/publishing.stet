@@ -1,0 +1,51 @@
+// Publishing a scene, withdrawing it, and deleting a draft.
+import calls { Seen }
+import server/backend { Staff, Tx }
+import ../share/conditions { Conditions }
+import ./access
+import ./scene { Scene, SceneId, Status }
+import ./state { State }
+
+// What each of these decisions depends on. The page passes back the one that it showed.
+pub data Standing { id: SceneId, status: Status, version: Int, conditions: Conditions }
+
+pub fn Standing.new(id: SceneId, saved: Scene) -> Standing {
+  Standing { id, status: saved.status(), version: saved.version, conditions: saved.conditions }
+}
+
+fn scene_as_seen(db: State, tx: Tx, seen: Seen<Standing>) -> Scene {
+  saved = access.scene_to_change(db, tx.user_id, tx.role, seen.value.id)
+  seen.check_unchanged(Standing(seen.value.id, saved))
+  saved
+}
+
+// A scene that was withdrawn goes back to the place that it had.
+export mutation publish(_: Staff, edit db: State, edit tx: Tx, seen: Seen<Standing>) {
+  var saved = scene_as_seen(db, tx, seen)
+  db.version(seen.value.id, saved.version).script.check_is_complete()
+  if saved.place is none {
+    db.last_place += 1
+    saved.place = db.last_place
+  }
+
+  saved.is_withdrawn = false
+  db.scenes.put(seen.value.id, saved)
+}
+
+// Nobody else is given the scene, but it stays in the books that have it.
+export mutation withdraw(_: Staff, edit db: State, edit tx: Tx, seen: Seen<Standing>) {
+  var saved = scene_as_seen(db, tx, seen)
+  if saved.status() is :draft { fail calls.invalid("This scene hasn't been published.") }
+  saved.is_withdrawn = true
+  db.scenes.put(seen.value.id, saved)
+}
+
+export mutation delete_draft(_: Staff, edit db: State, edit tx: Tx, seen: Seen<Standing>) {
+  (id, saved) = (seen.value.id, scene_as_seen(db, tx, seen))
+  if saved.status() is not :draft {
+    fail calls.invalid("This scene may be in readers' books, so it can only be withdrawn.")
+  }
+
+  _ = db.versions.remove_range(:under(id))
+  db.scenes.remove(id)
+}

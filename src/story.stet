@@ -1,0 +1,75 @@
+// One reader's way through the world: how she gets her next scene, and what a choice does. Nothing
+// here knows about the server, so an author's rehearsal runs on the same code.
+import ../share/conditions { FactId }
+import ./scene { Choice, Scene, SceneId }
+
+// A page points to a version of its scene, and versions never change.
+pub data Page { scene_id: SceneId, version: Int, opened_at: Moment }
+
+// `choice` is a position among the choices on the page.
+pub data Decision { choice: Size, made_at: Moment }
+
+// Each page has the decision at the same position, apart from the last page until she has chosen.
+pub data Story {
+  began_at: Moment,
+  facts: Set<FactId> = Set(),
+  pages: List<Page> = [],
+  decisions: List<Decision> = [],
+} where decisions.size <= pages.size <= decisions.size + 1
+
+// Returns the page whose choice she has yet to make.
+pub fn Story.open_page(self) -> Page? { @pages.get(@decisions.size) }
+
+spec fn Story.may_get(self, id: SceneId, candidate: Scene) -> Bool {
+  candidate.place is not none
+    and not candidate.is_withdrawn
+    and (every fact in candidate.conditions.needs { @facts.has(fact) })
+    and (every fact in candidate.conditions.rules_out { not @facts.has(fact) })
+    and (every page in @pages { page.scene_id != id })
+}
+
+// Returns the position in `scenes` of the unread one that fits her story and was published
+// earliest. They may be in any order.
+pub fn Story.next_scene(self, scenes: [(SceneId, Scene)]) -> Size? {
+  claim (result is none) == (every entry in scenes { not @may_get(entry.0, entry.1) })
+  claim if result is some(at) {
+    at < scenes.size
+      and @may_get(scenes[at].0, scenes[at].1)
+      and (every entry in scenes {
+        if @may_get(entry.0, entry.1) { (scenes[at].1.place else 0) <= (entry.1.place else 0) }
+      })
+  }
+
+  already_read = Set.of(@pages.map(page => page.scene_id))
+  var earliest: Size? = none, earliest_place = 0
+  for at, (id, candidate) in scenes {
+    place = candidate.place else continue
+    if earliest is not none and earliest_place <= place { continue }
+    if candidate.is_withdrawn or already_read.has(id) { continue }
+    if candidate.conditions.are_met_by(@facts) { (earliest, earliest_place) = (at, place) }
+  }
+
+  earliest
+}
+
+// Gives her the next scene. If there's none, or she has a choice to make first, nothing changes.
+pub fn Story.turn_page(edit self, scenes: [(SceneId, Scene)], now: Moment) {
+  if @open_page() is not none { return }
+  at = @next_scene(scenes) else return
+  (scene_id, next) = scenes[at]
+  @pages.push(Page { scene_id, version: next.version, opened_at: now })
+}
+
+// Makes one of the choices on her open page.
+pub fn Story.choose(edit self, choices: [Choice], picked: Size, now: Moment) {
+  require @decisions.size < @pages.size and picked < choices.size
+  claim every fact: FactId {
+    @facts.has(fact)
+      == (choices[picked].makes_true.has(fact)
+        or ((old @facts).has(fact) and not choices[picked].makes_false.has(fact)))
+  }
+
+  @facts.retain(fact => not choices[picked].makes_false.has(fact))
+  @facts.extend(choices[picked].makes_true)
+  @decisions.push(Decision { choice: picked, made_at: now })
+}

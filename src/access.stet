@@ -2,9 +2,11 @@
 // world. Every other test of who the user is belongs here.
 import calls
 import server/backend { Staff }
+import server/private_rows
 import ./roles { Role }
 import ./scene { Scene, SceneId }
 import ./state { State }
+import ./story { Story }
 
 pub fn is_author(rank: Int) -> Bool { rank >= Role.author.rank() }
 pub fn is_editor(rank: Int) -> Bool { rank >= Role.editor.rank() }
@@ -31,4 +33,19 @@ pub fn scene_to_change(db: State, user_id: Str, rank: Int, id: SceneId) -> Scene
   }
 
   saved
+}
+
+// ## Stories
+
+// Returns none if she hasn't begun to read.
+pub fn own_story(db: State, user_id: Str) -> Story? {
+  claim if result is not none { db.stories.row(user_id)?.owner == user_id }
+
+  stored = try db.stories.get(user_id)
+  stored.read(private_rows.read_as(user_id)) else panic("a story is saved under its reader's id")
+}
+
+pub fn facts_for_reader(db: State, own: Story) -> List<Text> {
+  facts = own.facts.filter_map(id => db.facts.get(id))
+  facts.filter(fact => not fact.is_secret).map(fact => Text(fact.wording))
 }

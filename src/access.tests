@@ -33,6 +33,7 @@ test "only editors can tell what a member's email address is" with scenarios {
 // This lists what a reader may use after `except`, so that a route that's added later is refused.
 const only_for_authors = """
   /_calls/* except /_calls/account/* /_calls/reset/* /_calls/session /_calls/sign_out
+  /_calls/reading/*
   """
 
 const only_for_editors = "/_calls/people/*"

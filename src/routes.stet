@@ -7,6 +7,7 @@ import ./catalog
 import ./facts
 import ./people
 import ./publishing
+import ./reading
 import ./reset
 import ./scenes
 import ./state { database }
@@ -25,6 +26,7 @@ pub fn add(edit router: backend.Router) {
   facts.add_routes(edit router)
   people.add_routes(edit router)
   publishing.add_routes(edit router)
+  reading.add_routes(edit router)
   reset.add_routes(edit router)
   scenes.add_routes(edit router)
   backend.add_sign_out(edit router, database)

@@ -1,13 +1,16 @@
 // What the server saves. Rows are held in memory, and each change is synced to a log on disk before
-// the reply is sent. rules.stet has the rules that every change has to follow.
+// the reply is sent. rules.stet and story_rules.stet spell out the rules for every change.
 import unicode
 import server/members
+import server/private_rows { Private }
 import server/saved_state
 import server/store
 import ../share/conditions { FactId }
 import ./roles { Role }
 import ./rules
 import ./scene { Scene, SceneId, Version }
+import ./story { Story }
+import ./story_rules
 
 // A form shows the message that follows each `where`.
 pub type UserName = Text
@@ -41,6 +44,7 @@ pub type State {
   pub scenes: store.Table<SceneId, Scene> = store.Table(),
   pub versions: store.Table<(SceneId, Int), Version> = store.Table(),  // by scene and number
   pub last_place: Int = 0,  // in the order of publication
+  pub stories: store.Table<Text, Private<Story>> = store.Table(),  // by reader
 }
 
 pub State is store.Tables
@@ -48,6 +52,8 @@ pub State is store.Tables
 pub fn State.version(self, id: SceneId, number: Int) -> Version {
   @versions.get((id, number)) else panic("a version that's pointed to is never removed")
 }
+
+pub fn State.all_scenes(self) -> List<(SceneId, Scene)> { @scenes.all().to_list() }
 
 pub const database = saved_state.Database<State>.new()
 
@@ -69,7 +75,7 @@ pub State is saved_state.Stored {
   // nothing is saved. Each `proved require` has `stet prove` show that no change can break one.
   fn rules(before: State, after: State, edit tx: saved_state.Tx) {
     // A new table won't compile until it's listed here.
-    State { names: _, facts: _, scenes: _, versions: _, last_place: _ } = after
+    State { names: _, facts: _, scenes: _, versions: _, last_place: _, stories: _ } = after
 
     tx.guard_rule(
       "only an editor can set someone else's name",
@@ -92,5 +98,29 @@ pub State is saved_state.Stored {
     fixed_places = rules.places_are_fixed(before, after)
     kept_places = tx.keeps_rule("scenes stay in the order of publication", fixed_places)
     proved require kept_places
+
+    own_stories = story_rules.stories_are_own(before, after, tx)
+    kept_own_stories = tx.keeps_rule("only its reader adds to a story", own_stories)
+    proved require kept_own_stories
+
+    pages_stay = story_rules.pages_stay(before, after)
+    kept_pages_stay = tx.keeps_rule("a page stays in her book as it is", pages_stay)
+    proved require kept_pages_stay
+
+    choices_stay = story_rules.choices_stay(before, after)
+    kept_choices_stay = tx.keeps_rule("each choice is made only once", choices_stay)
+    proved require kept_choices_stay
+
+    facts_follow = story_rules.facts_follow_choices(before, after)
+    kept_facts_follow = tx.keeps_rule("her facts change only as her choices say", facts_follow)
+    proved require kept_facts_follow
+
+    pages_fit = story_rules.new_pages_fit(before, after)
+    kept_pages_fit = tx.keeps_rule("a new page is an unread scene that fits", pages_fit)
+    proved require kept_pages_fit
+
+    earliest = story_rules.no_scene_is_passed_over(before, after)
+    kept_earliest = tx.keeps_rule("she gets the earliest scene that she can", earliest)
+    proved require kept_earliest
   }
 }

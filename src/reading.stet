@@ -1,0 +1,98 @@
+// A reader's own story: where she is, her book so far, and going on.
+import calls
+import server/backend { Tx, User }
+import server/private_rows { Private }
+import ./access
+import ./state { State }
+import ./story { Story }
+
+// A choice that she has made, and what came of it.
+pub data Chosen { label: Text, outcome: Text }
+
+// Pages are numbered from 1. Of the choices that she hasn't made, she only ever gets the labels.
+pub data ShownPage {
+  key number: Int,
+  title: Text,
+  byline: Text,
+  body: Text,
+  labels: List<Text>,
+  chosen: Chosen?,
+  opened_at: Moment,
+}
+
+// With `ready`, a scene has become available since she began to wait.
+pub type Stage = not_begun | choosing | waiting | ready
+
+// `page` is her latest page, and `last_chosen` her latest choice, which is on the page before that
+// while she's choosing. `so_far` has the facts of her story that aren't secret.
+pub data Bookmark {
+  stage: Stage,
+  page: ShownPage? = none,
+  last_chosen: Chosen? = none,
+  so_far: List<Text> = [],
+}
+
+export query bookmark(user: User, db: State) -> Bookmark {
+  own = access.own_story(db, user.id) else return Bookmark { stage: :not_begun }
+  Bookmark {
+    stage: stage_of(db, own),
+    page: shown_page(db, own, own.pages.size),
+    last_chosen: shown_page(db, own, own.decisions.size)?.chosen,
+    so_far: access.facts_for_reader(db, own),
+  }
+}
+
+fn stage_of(db: State, own: Story) -> Stage {
+  if own.open_page() is not none { return :choosing }
+  if own.next_scene(db.all_scenes()) is none { :waiting } else { :ready }
+}
+
+export query book(user: User, db: State) -> List<ShownPage> {
+  own = access.own_story(db, user.id) else return []
+  List.filled_by(own.pages.size, i => i + 1).filter_map(number => shown_page(db, own, number))
+}
+
+fn shown_page(db: State, own: Story, number: Int) -> ShownPage? {
+  page = try own.pages.get(number - 1)
+  version = db.version(page.scene_id, page.version)
+  script = version.script
+  ShownPage {
+    number,
+    title: script.title,
+    byline: version.byline,
+    body: script.body,
+    labels: script.choices.map(choice => choice.label),
+    chosen: own.decisions.get(number - 1).map(decision => {
+      choice = script.choices[decision.choice]
+      Chosen { label: choice.label, outcome: choice.outcome }
+    }),
+    opened_at: page.opened_at,
+  }
+}
+
+// Begins her story, or takes it up again after a wait. If no scene fits, she keeps her place.
+export mutation turn_page(_: User, edit db: State, edit tx: Tx) {
+  var own = access.own_story(db, tx.user_id) else Story { began_at: tx.now }
+  own.turn_page(db.all_scenes(), tx.now)
+  db.stories.put(tx.user_id, Private(tx.user_id, own))
+}
+
+// The page's number keeps a choice from a screen that's behind from landing on a later page.
+export mutation choose(_: User, edit db: State, edit tx: Tx, page_number: Size, picked: Size) {
+  var own = access.own_story(db, tx.user_id) else fail not_reached()
+  if shown_page(db, own, page_number)?.chosen is some(chosen) {
+    fail calls.invalid("You've already chosen “{chosen.label}” on that page, and that stands.")
+  }
+
+  page = own.open_page() else fail not_reached()
+  if page_number != own.pages.size { fail not_reached() }
+
+  choices = db.version(page.scene_id, page.version).script.choices
+  if picked >= choices.size { fail calls.invalid("That isn't one of this page's choices.") }
+
+  own.choose(choices, picked, tx.now)
+  own.turn_page(db.all_scenes(), tx.now)
+  db.stories.put(tx.user_id, Private(tx.user_id, own))
+}
+
+fn not_reached() -> calls.CallError { calls.invalid("You haven't reached that page.") }

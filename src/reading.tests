@@ -1,0 +1,131 @@
+import tasks
+import server/scenarios { TestClient, kill, start }
+import ./account { joined }
+import ./facts { add_fact }
+import ./main { play }
+import ./publishing { published, seen }
+import ./scenes { author, choice, rewrite, written }
+
+// Someone who has joined and begun to read.
+pub fn reader(name: Str) -> TestClient {
+  newcomer = joined(name)
+  newcomer.send(Server.reading.turn_page())
+  newcomer
+}
+
+pub fn titles(someone: TestClient) -> List<Text> {
+  someone.send(Server.reading.book()).map(page => page.title)
+}
+
+pub fn stage(someone: TestClient) -> Stage { someone.send(Server.reading.bookmark()).stage }
+
+// Makes these choices, one to a page.
+pub fn read_on(someone: TestClient, picks: [Size]) {
+  for picked in picks {
+    someone.send(Server.reading.choose(titles(someone).size, picked))
+  }
+}
+
+pub data SmallWorld { dead: Text, ferry: Text, supper: Text, wake: Text }
+
+// On the ferry, the first choice drowns Mara and the second saves her. Then comes her wake, or
+// supper with her.
+pub fn small_world(writer: TestClient) -> SmallWorld {
+  dead = add_fact(writer, "Mara is dead")
+  choices = [choice("Let go", [dead]), choice("Hold on")]
+  SmallWorld {
+    dead,
+    ferry: published(writer, written("Ferry", choices: choices)),
+    supper: published(writer, written("Supper", rules_out: [dead])),
+    wake: published(writer, written("Wake", needs: [dead])),
+  }
+}
+
+test "each reader gets the scenes that fit her own choices" with scenarios {
+  play(() => {
+    _ = small_world(author("ann"))
+    (rae, sam) = (reader("rae"), reader("sam"))
+    read_on(rae, [0, 0])
+    read_on(sam, [1, 0])
+    expect titles(rae) == ["Ferry", "Wake"] and titles(sam) == ["Ferry", "Supper"]
+  })
+}
+
+test "she keeps her place until a scene that fits is published" with scenarios {
+  play(() => {
+    ann = author("ann")
+    (world, rae) = (small_world(ann), reader("rae"))
+    read_on(rae, [0, 0])
+    _ = published(ann, written("Breakfast", rules_out: [world.dead]))
+    grave = ann.send(Server.scenes.add(written("Grave", needs: [world.dead])))
+    kill()
+    start([])
+    rae.send(Server.reading.turn_page())
+    expect stage(rae) is :waiting and titles(rae) == ["Ferry", "Wake"]
+
+    ann.send(Server.publishing.publish(seen(ann, grave)))
+    expect stage(rae) is :ready
+    rae.send(Server.reading.turn_page())
+    expect stage(rae) is :choosing and titles(rae) == ["Ferry", "Wake", "Grave"]
+  })
+}
+
+test "an edit changes neither a page that she has read nor the one she's on" with scenarios {
+  play(() => {
+    ann = author("ann")
+    (world, rae, sam) = (small_world(ann), reader("rae"), reader("sam"))
+    read_on(rae, [0])
+    books = [rae.send(Server.reading.book()), sam.send(Server.reading.book())]
+    rewrite(ann, world.ferry, written("Bridge", choices: [choice("Cross")]))
+    ann.send(Server.publishing.withdraw(seen(ann, world.wake)))
+    expect [rae.send(Server.reading.book()), sam.send(Server.reading.book())] == books
+
+    // Sam's choice still does what it did when his page was opened, so he doesn't get the supper.
+    read_on(sam, [0])
+    expect titles(sam) == ["Ferry"] and stage(sam) is :waiting
+    expect titles(reader("tam")) == ["Bridge"]
+  })
+}
+
+test "a choice that has been made stands, and one that isn't offered is refused" with scenarios {
+  play(() => {
+    _ = small_world(author("ann"))
+    (rae, not_reached) = (reader("rae"), "You haven't reached that page.")
+    expect joined("sam").send(Server.reading.choose(1, 0)) fails e and e.message == not_reached
+    expect rae.send(Server.reading.choose(1, 2)) fails e and e.message.contains("isn't one of")
+    read_on(rae, [0])
+    for picked in 0..2 {
+      expect rae.send(Server.reading.choose(1, picked)) fails e
+        and e.message == "You've already chosen “Let go” on that page, and that stands."
+    }
+
+    for number in [0, 3] {
+      expect rae.send(Server.reading.choose(number, 0)) fails e and e.message == not_reached
+    }
+
+    expect titles(rae) == ["Ferry", "Wake"] and stage(rae) is :choosing
+  })
+}
+
+test "of two choices that are sent at once, exactly one is made" with scenarios {
+  play(() => {
+    _ = small_world(author("ann"))
+    rae = reader("rae")
+    simulate(only: [], () => {
+      replies = tasks.map_index(2, picked => rae.post_call(Server.reading.choose(1, picked)))
+      expect replies.count(reply => reply.status() == 200) == 1
+      expect titles(rae) == ["Ferry", if replies[0].status() == 200 { "Wake" } else { "Supper" }]
+    })
+  })
+}
+
+test "a choice is made once, even if the server crashes or its disk fails" with scenarios {
+  play(() => {
+    _ = small_world(author("ann"))
+    rae = reader("rae")
+    same_call = rae.with_header("idempotency-key", "first-choice")
+    _ = simulate(() => same_call.post_call(Server.reading.choose(1, 0)))
+    same_call.send(Server.reading.choose(1, 0))
+    expect titles(rae) == ["Ferry", "Wake"] and stage(rae) is :choosing
+  })
+}

@@ -1,0 +1,82 @@
+// The rules that every change to a reader's story has to follow. `State.rules` applies them. They
+// don't call the code in story.stet, so that a slip there can't be in them too.
+import server/private_rows
+import server/saved_state { Tx }
+import ./scene { Scene, SceneId }
+import ./state { State }
+import ./story { Story }
+
+pub fn stories_are_own(before: State, after: State, tx: Tx) -> Bool {
+  after.stories.all_changes(before.stories, (id, _, row) => id == tx.user_id and row?.owner == id)
+}
+
+// Tests each story that has changed, as it was and as it is. A new one was empty.
+fn each_change(before: State, after: State, rule: fn(Story, Story) -> Bool) -> Bool {
+  after.stories.all_changes(before.stories, (id, old_row, new_row) => {
+    reader = private_rows.read_as(id)
+    stored = new_row else return false
+    now = stored.read(reader) else return false
+    previous = old_row else return rule(Story { began_at: now.began_at }, now)
+    previous.read(reader) is some(was) and rule(was, now)
+  })
+}
+
+fn gains_at_most_one<T: Equal>(was: [T], now: [T]) -> Bool {
+  was.size <= now.size <= was.size + 1 and now[..was.size] == was
+}
+
+pub fn pages_stay(before: State, after: State) -> Bool {
+  each_change(before, after, (was, now) => gains_at_most_one(was.pages, now.pages))
+}
+
+pub fn choices_stay(before: State, after: State) -> Bool {
+  each_change(before, after, (was, now) => gains_at_most_one(was.decisions, now.decisions))
+}
+
+pub fn facts_follow_choices(before: State, after: State) -> Bool {
+  each_change(before, after, (was, now) => {
+    decision = now.decisions.get(was.decisions.size) else return now.facts == was.facts
+    page = was.pages.get(was.decisions.size) else return false
+    version = after.versions.get((page.scene_id, page.version)) else return false
+    choice = version.script.choices.get(decision.choice) else return false
+
+    choice.makes_true.all(fact => now.facts.has(fact))
+      and was.facts.all(fact => now.facts.has(fact) or choice.makes_false.has(fact))
+      and now.facts.all(fact => {
+        choice.makes_true.has(fact) or (was.facts.has(fact) and not choice.makes_false.has(fact))
+      })
+  })
+}
+
+// Whether a scene is in print, is new to her, and fits her story now that she has chosen.
+fn is_available(id: SceneId, candidate: Scene, was: Story, now: Story) -> Bool {
+  candidate.place is not none
+    and not candidate.is_withdrawn
+    and was.pages.all(page => page.scene_id != id)
+    and candidate.conditions.needs.all(fact => now.facts.has(fact))
+    and candidate.conditions.rules_out.all(fact => not now.facts.has(fact))
+}
+
+pub fn new_pages_fit(before: State, after: State) -> Bool {
+  each_change(before, after, (was, now) => {
+    page = now.pages.get(was.pages.size) else return true
+    given = after.scenes.get(page.scene_id) else return false
+    page.version == given.version and is_available(page.scene_id, given, was, now)
+  })
+}
+
+// She's left without a page only if no scene is available, and none is passed over for a later one.
+pub fn no_scene_is_passed_over(before: State, after: State) -> Bool {
+  each_change(before, after, (was, now) => {
+    scenes = after.scenes.all().to_list()
+    page = now.pages.get(was.pages.size) else {
+      is_choosing = now.decisions.size < now.pages.size
+      return is_choosing or scenes.all(((id, other)) => not is_available(id, other, was, now))
+    }
+
+    place = after.scenes.get(page.scene_id)?.place else return false
+    scenes.all(
+      ((id, other)) => not is_available(id, other, was, now) or place <= (other.place else 0)
+    )
+  })
+}

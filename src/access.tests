@@ -1,9 +1,14 @@
+import calls { Edit, ExportCall }
 import server/access_test { Customer }
-import server/scenarios { anonymous }
+import server/scenarios { TestClient, anonymous }
 import server/two_worlds
 import ./account { joined, signed_in }
+import ./facts { add_fact }
 import ./main { play }
 import ./people { invited }
+import ./publishing { published, seen }
+import ./reading { read_on, reader, small_world }
+import ./scenes { author, choice, written }
 
 // This fails if a user can see or change what's another's, or use what's only for authors. It finds
 // each export by itself, so list here only what the app is meant to share.
@@ -30,6 +35,67 @@ test "only editors can tell what a member's email address is" with scenarios {
   })
 }
 
+test "one reader can't tell what another has chosen" with scenarios {
+  set_time_limit(5m)
+  two_worlds.run(play, worlds => {
+    _ = small_world(author("ann"))
+    (rae, sam) = (reader("rae"), reader("sam"))
+    _ = worlds.secretly_either(
+      owner: rae,
+      outsiders: [sam, anonymous()],
+      () => rae.post_call(Server.reading.choose(1, 0)),
+      () => rae.post_call(Server.reading.choose(1, 1)),
+    )
+
+    read_on(sam, [0])
+  })
+}
+
+test "a reader can't tell what another choice would have done" with scenarios {
+  set_time_limit(5m)
+  two_worlds.run(play, worlds => {
+    ann = author("ann")
+    dead = add_fact(ann, "Mara is dead")
+    harmless = written("Ferry", choices: [choice("Row"), choice("Swim")])
+    var deadly = copy harmless
+    deadly.script.choices[1].outcome = "She drowns."
+    deadly.script.choices[1].makes_true = [dead]
+    (id, rae) = (published(ann, written("Quay")), joined("rae"))
+    _ = worlds.secretly_either(
+      owner: ann,
+      outsiders: [rae],
+      () => ann.post_call(Server.scenes.update(id, Edit.of(written("Quay"), harmless))),
+      () => ann.post_call(Server.scenes.update(id, Edit.of(written("Quay"), deadly))),
+    )
+
+    rae.send(Server.reading.turn_page())
+    _ = rae.send(Server.reading.bookmark())
+    read_on(rae, [0])
+  })
+}
+
+test "a reader can't tell what a secret fact of her own story says" with scenarios {
+  set_time_limit(5m)
+  two_worlds.run(play, worlds => {
+    ann = author("ann")
+    id = add_fact(ann, "Somebody did it", is_secret: true)
+    _ = published(ann, written("Ferry", choices: [choice("Row", [id])]))
+    rae = reader("rae")
+    read_on(rae, [0])
+    _ = worlds.secretly_either(
+      owner: ann,
+      outsiders: [rae],
+      () => ann.post_call(name_culprit(id, "The ferryman did it")),
+      () => ann.post_call(name_culprit(id, "The verger did it")),
+    )
+  })
+}
+
+fn name_culprit(id: Str, wording: Str) -> ExportCall<facts.Details> {
+  vague = facts.Details { wording: "Somebody did it", is_secret: true }
+  Server.facts.update(id, Edit.of(vague, facts.Details { wording, is_secret: true }))
+}
+
 // This lists what a reader may use after `except`, so that a route that's added later is refused.
 const only_for_authors = """
   /_calls/* except /_calls/account/* /_calls/reset/* /_calls/session /_calls/sign_out
@@ -43,13 +109,25 @@ const only_for_editors = "/_calls/people/*"
 fn set_up_users(name: Str) -> Customer {
   (user, signed_out, admin) = (joined(name), joined("old-{name}"), signed_in("admin"))
   expect signed_out.post("/_calls/sign_out", "").status() == 204
-  ((author, _), (leaver, leaver_id)) =
+  ((writer, _), (leaver, leaver_id)) =
     (invited("author-{name}", :author), invited("left-{name}", :author))
+  read_own_scenes(writer, user, name)
   Customer {
     people: [user],
-    staff: [copy admin, copy author],
+    staff: [copy admin, copy writer],
     staff_only: [only_for_authors],
-    refused: [(signed_out, "/_calls/account/me"), (author, only_for_editors)],
+    refused: [(signed_out, "/_calls/account/me"), (writer, only_for_editors)],
     leavers: [(leaver, admin.new_call(Server.people.set_disabled(leaver_id, true)))],
   }
+}
+
+// Gives the user pages with her name on them, and withdraws those before the other user begins.
+fn read_own_scenes(writer: TestClient, user: TestClient, name: Str) {
+  choices = [choice("Left"), choice("Right")]
+  ids = ["Quay", "Ferry"].map(
+    place => published(writer, written("{place} of {name}", choices: choices))
+  )
+  user.send(Server.reading.turn_page())
+  read_on(user, [0])
+  for id in ids { writer.send(Server.publishing.withdraw(seen(writer, id))) }
 }

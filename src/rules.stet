@@ -42,3 +42,11 @@ pub fn places_are_fixed(before: State, after: State) -> Bool {
       before.last_place < new_place <= after.last_place
     })
 }
+
+pub fn published_scenes_offer_choices(before: State, after: State) -> Bool {
+  after.scenes.all_changes(before.scenes, (id, _, new_scene) => {
+    scene = new_scene else return true
+    if scene.place is none or scene.is_withdrawn { return true }
+    after.versions.get((id, scene.version)) is some(latest) and latest.script.choices.size > 0
+  })
+}

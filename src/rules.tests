@@ -6,7 +6,7 @@ import ./state { Fact }
 
 fn version(title: Str) -> Version {
   choices: List<Choice> = [
-    Choice { id: 0, label: "Let go", makes_true: ["dead"] },
+    Choice { id: 0, label: "Let go", makes_true: ["dead"], makes_false: ["dry"] },
     Choice { id: 1, label: "Hold on" },
   ]
 
@@ -18,7 +18,7 @@ fn version(title: Str) -> Version {
   }
 }
 
-fn add_scene(edit db: State, id: Str, place: Int?, conditions: Conditions = Conditions {}) {
+pub fn add_scene(edit db: State, id: Str, place: Int?, conditions: Conditions = Conditions {}) {
   db.scenes.put(id, Scene { author_id: "ann", conditions, place })
   db.versions.put((id, 1), version(id))
 }
@@ -33,15 +33,18 @@ fn sample_state() -> State {
 }
 
 // Returns the name of the first rule that this edit breaks, or none if it's allowed.
-fn broken_by(user_id: Str, role: Role, make_edit: fn(edit State)) -> Text? {
-  before = sample_state()
+pub fn broken_between(before: State, user_id: Str, role: Role, make_edit: fn(edit State)) -> Text? {
   var after = copy before, tx = saved_state.fake_tx(user_id, Moment.epoch(), role.rank())
   make_edit(edit after)
   saved_state.run_rules(before, after, edit tx)
   tx.broken_rule.map(error => "{error.text()}")
 }
 
-fn edit_scene(edit db: State, id: Str, make_edit: fn(edit Scene)) {
+fn broken_by(user_id: Str, role: Role, make_edit: fn(edit State)) -> Text? {
+  broken_between(sample_state(), user_id, role, db => make_edit(edit db))
+}
+
+pub fn edit_scene(edit db: State, id: Str, make_edit: fn(edit Scene)) {
   expect db.scenes.update(id, saved => make_edit(edit saved))
 }
 
@@ -94,4 +97,16 @@ test "scenes stay in the order of publication" {
   expect broken_by_placing("ferry", 2) == rule and broken_by_placing("ferry", none) == rule
   expect broken_by("ann", :author, db => db.scenes.remove("ferry")) == rule
   expect broken_by("ann", :author, db => db.last_place = 0) == rule
+}
+
+fn broken_by_dropping_choices(id: Str) -> Text? {
+  broken_by("ann", :author, db => {
+    db.versions.put((id, 2), Version { ..version(id), script: Script { title: "Dead end" } })
+    edit_scene(edit db, id, it => it.version = 2)
+  })
+}
+
+test "a published scene offers a choice" {
+  expect broken_by_dropping_choices("sketch") is none
+  expect broken_by_dropping_choices("ferry") == "a published scene offers a choice"
 }

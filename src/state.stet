@@ -99,6 +99,10 @@ pub State is saved_state.Stored {
     kept_places = tx.keeps_rule("scenes stay in the order of publication", fixed_places)
     proved require kept_places
 
+    have_choices = rules.published_scenes_offer_choices(before, after)
+    kept_choices = tx.keeps_rule("a published scene offers a choice", have_choices)
+    proved require kept_choices
+
     own_stories = story_rules.stories_are_own(before, after, tx)
     kept_own_stories = tx.keeps_rule("only its reader adds to a story", own_stories)
     proved require kept_own_stories

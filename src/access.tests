@@ -16,7 +16,7 @@ test "each route keeps users apart" with scenarios {
   set_time_limit(5m)
   access_test.run(play, set_up_users, [
     :shared("/_calls/account/join"),
-    :shared("/_calls/reset/*"),
+    :shared("/_calls/reset/*"), :shared("/_calls/serial/title_page"),
   ])
 }
 
@@ -99,10 +99,10 @@ fn name_culprit(id: Str, wording: Str) -> ExportCall<facts.Details> {
 // This lists what a reader may use after `except`, so that a route that's added later is refused.
 const only_for_authors = """
   /_calls/* except /_calls/account/* /_calls/reset/* /_calls/session /_calls/sign_out
-  /_calls/reading/*
+  /_calls/reading/* /_calls/serial/title_page
   """
 
-const only_for_editors = "/_calls/people/*"
+const only_for_editors = "/_calls/people/* /_calls/serial/* except /_calls/serial/title_page"
 
 // This is called for each of two users, on one server. If the test can't make an export work, it
 // prints a line to add here, and a release waits for that.

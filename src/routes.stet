@@ -10,6 +10,7 @@ import ./publishing
 import ./reading
 import ./reset
 import ./scenes
+import ./serial
 import ./state { database }
 
 // To keep one user from filling the server, add `calls_per_tenant` (`stet doc OVERLOAD`).
@@ -29,6 +30,7 @@ pub fn add(edit router: backend.Router) {
   reading.add_routes(edit router)
   reset.add_routes(edit router)
   scenes.add_routes(edit router)
+  serial.add_routes(edit router)
   backend.add_sign_out(edit router, database)
   router.background(() => account_mail.send_codes(database))
   router.background(() => account_mail.send_links(database))

@@ -11,6 +11,10 @@ pub fn names_are_own(before: State, after: State, tx: Tx) -> Bool {
   after.names.all_changes(before.names, (id, _, _) => id == tx.user_id or is_by_editor(tx))
 }
 
+pub fn only_editors_name_the_serial(before: State, after: State, tx: Tx) -> Bool {
+  (after.title == before.title and after.introduction == before.introduction) or is_by_editor(tx)
+}
+
 pub fn only_authors_write(before: State, after: State, tx: Tx) -> Bool {
   after.facts.all_changes(before.facts, (_, _, _) => is_by_author(tx))
     and after.scenes.all_changes(before.scenes, (_, _, _) => is_by_author(tx))

@@ -55,6 +55,13 @@ test "only an editor can set someone else's name" {
     == "only an editor can set someone else's name"
 }
 
+test "only an editor changes the title page" {
+  rule = "only an editor changes the title page"
+  expect broken_by("ed", :editor, db => db.title = "Mine") is none
+  expect broken_by("ann", :author, db => db.title = "Mine") == rule
+  expect broken_by("ann", :author, db => db.introduction = "Mine") == rule
+}
+
 test "only authors write facts and scenes" {
   rule = "only authors write facts and scenes"
   (id, lost) = (each("dead", "lost"), Fact { wording: "Mara is lost", is_secret: false })

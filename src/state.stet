@@ -9,6 +9,7 @@ import ../share/conditions { FactId }
 import ./roles { Role }
 import ./rules
 import ./scene { Scene, SceneId, Version }
+import ./serial
 import ./story { Story }
 import ./story_rules
 
@@ -45,6 +46,8 @@ pub type State {
   pub versions: store.Table<(SceneId, Int), Version> = store.Table(),  // by scene and number
   pub last_place: Int = 0,  // in the order of publication
   pub stories: store.Table<Text, Private<Story>> = store.Table(),  // by reader
+  pub title: serial.Title = "An Untitled Serial",
+  pub introduction: serial.Introduction = "One world, many authors, and a book that's yours alone.",
 }
 
 pub State is store.Tables
@@ -75,12 +78,24 @@ pub State is saved_state.Stored {
   // nothing is saved. Each `proved require` has `stet prove` show that no change can break one.
   fn rules(before: State, after: State, edit tx: saved_state.Tx) {
     // A new table won't compile until it's listed here.
-    State { names: _, facts: _, scenes: _, versions: _, last_place: _, stories: _ } = after
+    State {
+      names: _,
+      facts: _,
+      scenes: _,
+      versions: _,
+      last_place: _,
+      stories: _,
+      title: _,
+      introduction: _,
+    } = after
 
     tx.guard_rule(
       "only an editor can set someone else's name",
       rules.names_are_own(before, after, tx),
     )
+
+    same_title_page = rules.only_editors_name_the_serial(before, after, tx)
+    tx.guard_rule("only an editor changes the title page", same_title_page)
 
     by_authors = rules.only_authors_write(before, after, tx)
     kept_by_authors = tx.keeps_rule("only authors write facts and scenes", by_authors)

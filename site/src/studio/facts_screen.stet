@@ -3,19 +3,17 @@ import editing { Draft }
 import widgets/dialog
 import /src/facts { Details, ListedFact }
 import ../layout { Field }
-import ../shell { Shell }
+import ./frame { Studio }
 
-view FactsScreen() at "/studio/facts" in Shell {
+view FactsScreen() at "/studio/facts" in Studio {
   live listed = await Server.facts.list()
 
   <title>"Facts"</title>
-  <main class="flow">
-    <h1>"Facts"</h1>
-    <NewFactForm/>
-    <ul class="list">
-      for entry in @listed { <FactRow entry={entry}/> }
-    </ul>
-  </main>
+  <h1>"Facts"</h1>
+  <NewFactForm/>
+  <ul class="list">
+    for entry in @listed { <FactRow entry={entry}/> }
+  </ul>
 }
 
 view NewFactForm() {

@@ -1,0 +1,53 @@
+// Turns what an author types into paragraphs. Each line is one, *asterisks* make italics, and a
+// line such as *** is a break.
+import unicode
+
+pub data Run { text: Text, is_italic: Bool = false }
+pub type Block = paragraph(List<Run>) | pause
+
+pub fn blocks(text: Str) -> List<Block> {
+  lines = text.lines().map(line => Text(unicode.trim(line))).filter(line => not line.is_empty())
+  lines.map(line => if line.replace(" ", "") == "***" {
+    Block.pause
+  } else {
+    :paragraph(runs(line))
+  })
+}
+
+// An asterisk that has no partner is left as it is.
+fn runs(line: Str) -> List<Run> {
+  var found = List<Run>()
+  parts = line.split('*').list()
+  for i, part in parts {
+    is_opened = i % 2 == 1
+    if is_opened and i == parts.size - 1 {
+      found.push(Run { text: "*{part}" })
+    } else if not part.is_empty() {
+      found.push(Run { text: part, is_italic: is_opened })
+    }
+  }
+
+  found
+}
+
+pub view Prose(text: Str, ...div) {
+  <div class="prose" ...>
+    for i, block in blocks(text) key i {
+      match block {
+        :pause => <hr/>
+        :paragraph(pieces) => <p>
+          for j, run in pieces key j {
+            if run.is_italic { <em>{run.text}</em> } else { {run.text} }
+          }
+        </p>
+      }
+    }
+  </div>
+}
+
+test "lines become paragraphs, with italics and breaks" {
+  opening: Block = :paragraph([Run { text: "The " }, Run { text: "Heron", is_italic: true }])
+  closing: Block = :paragraph([Run { text: "2 " }, Run { text: "* 3" }])
+  expect blocks("The *Heron*\r\n\n  * * *\n2 * 3\n") == [opening, :pause, closing]
+  expect blocks(" \n").is_empty()
+}

@@ -21,6 +21,49 @@ h1, h2, h3 { letter-spacing: 0 }
 .prose hr { margin: 1.2em 0; border: 0; color: var(--muted-foreground); text-align: center }
 .prose hr::after { content: "* * *"; letter-spacing: 0.4em }
 
+.caption {
+  color: var(--muted-foreground);
+  font: 600 0.75rem var(--font-sans);
+  letter-spacing: 0.12em;
+  text-transform: uppercase;
+}
+
+/* Pages in the middle of the window, with notes in their margin. */
+.desk {
+  display: grid;
+  grid-template-columns: minmax(0, 1fr) minmax(0, 44rem) minmax(0, 1fr);
+  gap: 2rem;
+  align-content: start;
+  padding: clamp(0.75rem, 4vw, 2.5rem) clamp(0.6rem, 2vw, 1.5rem) 3rem;
+  outline: 0;
+  scroll-margin-top: 5rem;
+}
+
+.desk > * { grid-column: 2 }
+.desk > aside { position: sticky; top: 5rem; grid-area: 1 / 3; align-self: start; max-width: 16rem; max-height: calc(100dvh - 7rem); overflow-y: auto }
+.pages { display: grid; grid-template-columns: minmax(0, 1fr); gap: 1rem; align-content: start }
+
+@media (max-width: 72rem) {
+  .desk { grid-template-columns: minmax(0, 44rem); justify-content: center }
+  .desk > * { grid-column: 1 }
+  .desk > aside { position: static; grid-area: auto; max-width: none; max-height: none; padding-inline: 1rem }
+}
+
+/* A choice that's on offer. */
+.option {
+  display: flex;
+  gap: 0.8rem;
+  align-items: center;
+  padding: 0.8rem 1rem;
+  border: 1px solid var(--input);
+  border-radius: var(--radius);
+  font: 1.15rem/1.35 var(--font-book);
+  cursor: pointer;
+}
+
+.option:hover, .option:has(:checked) { border-color: var(--primary-text) }
+.option:has(:checked) { background: color-mix(in srgb, var(--primary) 8%, transparent) }
+
 @media print {
   body { background: none }
 }

@@ -1,6 +1,7 @@
 import tasks
-import server/scenarios { TestClient, kill, start }
-import ./account { joined }
+import test_tabs { BrowserTab, css, open_tab }
+import server/scenarios { TestClient, becomes_true, kill, start, wait }
+import ./account { join_by_form, joined }
 import ./facts { add_fact }
 import ./main { play }
 import ./publishing { published, seen }
@@ -127,5 +128,84 @@ test "a choice is made once, even if the server crashes or its disk fails" with 
     _ = simulate(() => same_call.post_call(Server.reading.choose(1, 0)))
     same_call.send(Server.reading.choose(1, 0))
     expect titles(rae) == ["Ferry", "Wake"] and stage(rae) is :choosing
+  })
+}
+
+// ## Through the page
+
+fn choose_by_form(tab: BrowserTab, label: Str) {
+  tab.click(label)
+  tab.click("Make this choice")
+}
+
+test "a newcomer joins, reads, chooses, and sees what her story remembers"
+    with scenarios, test_tabs {
+  play(() => {
+    ann = author("ann")
+    (world, grudge) = (small_world(ann), add_fact(ann, "Ivo saw it", is_secret: true))
+    choices = [choice("Hold on"), choice("Let go", [world.dead, grudge])]
+    rewrite(ann, world.ferry, written("Ferry", choices: choices))
+
+    tab = open_tab("/")
+    join_by_form(tab, "rae")
+    tab.click("Begin reading")
+    expect tab.texts(css(".current header > *")) == ["Page 1", "Ferry", "by ann"]
+    expect tab.is_visible("The text of Ferry.") and tab.is_disabled("Make this choice")
+    expect tab.texts(css(".option")) == ["Hold on", "Let go"]
+
+    choose_by_form(tab, "Let go")
+    expect tab.texts(css(".recap p")) == ["You chose: Let go", "After: Let go"]
+    expect tab.texts(css(".current header > *")) == ["Page 2", "Wake", "by ann"]
+    expect tab.texts(css(".so-far li")) == ["Mara is dead"]
+  })
+}
+
+test "a waiting reader's screen tells her when her scene is published" with scenarios, test_tabs {
+  play(() => {
+    ann = author("ann")
+    (world, rae) = (small_world(ann), reader("rae"))
+    read_on(rae, [0, 0])
+    tab = rae.open_tab("/")
+    expect tab.has_text(css(".pause"), "Your place is kept after page 2, “Wake”.")
+    expect tab.texts(css(".recap .label")) == ["You chose: Go on"]
+
+    _ = published(ann, written("Grave", needs: [world.dead]))
+    expect becomes_true(15s, () => tab.is_visible("Turn the page"))
+    tab.click("Turn the page")
+    expect tab.texts(css(".current h2")) == ["Grave"]
+  })
+}
+
+test "a reader who comes before the first scene waits at the beginning" with scenarios, test_tabs {
+  play(() => {
+    tab = joined("rae").open_tab("/")
+    tab.click("Begin reading")
+    expect tab.has_text(css(".pause"), "Your place is kept at the very beginning.")
+  })
+}
+
+test "a choice is made once, whatever the network does" with scenarios, test_tabs {
+  play(() => {
+    _ = small_world(author("ann"))
+    rae = reader("rae")
+    tab = rae.open_tab("/")
+    tab.set_network(each(:lost_request(1), :lost_reply(1), :repeat(5s)))
+    choose_by_form(tab, "Let go")
+    wait(45s)
+    expect titles(rae) == ["Ferry", "Wake"] and stage(rae) is :choosing
+    expect tab.texts(css(".current h2")) == ["Wake"] and not tab.screen().contains("already chosen")
+  })
+}
+
+test "a choice from a second device is refused, and she's told why" with scenarios, test_tabs {
+  play(() => {
+    _ = small_world(author("ann"))
+    rae = reader("rae")
+    (laptop, phone) = (rae.open_tab("/"), rae.open_tab("/", browser: "phone"))
+    phone.set_network(:late_request(2s))
+    choose_by_form(phone, "Hold on")
+    choose_by_form(laptop, "Let go")
+    expect becomes_true(10s, () => phone.screen().contains("You've already chosen “Let go”"))
+    expect becomes_true(10s, () => phone.texts(css(".current h2")) == ["Wake"])
   })
 }

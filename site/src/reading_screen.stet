@@ -1,6 +1,108 @@
 // The page that a reader has reached.
+import icons { Icon }
+import /src/reading { Bookmark, ShownPage }
+import /src/serial
+import ./cover { Cover }
+import ./page_parts { MadeChoice, Paper, SceneText, SoFar }
+import ./prose { Prose }
 import ./shell { Shell }
 
 view ReadingScreen() at "/" in Shell {
-  <main class="flow narrow"><p class="empty">"Nothing has been published yet."</p></main>
+  live title_page = await Server.serial.title_page()
+  live bookmark = await Server.reading.bookmark()
+
+  // This brings news of a scene to a reader who is waiting, and keeps her devices in step.
+  task live { await Server.follow_changes() }
+
+  <title>{@title_page.title}</title>
+  <main id="story" tabindex="-1" class="desk">
+    if @bookmark.stage is :not_begun {
+      <Cover title={@title_page.title}>
+        <Prose text={@title_page.introduction}/>
+        <button class="primary" on.click={await turn_page()}>"Begin reading"</button>
+        <small>"Each choice is made once, and your story remembers it."</small>
+      </Cover>
+    } else {
+      <div class="pages"><Pages bookmark={@bookmark}/></div>
+      <aside><SoFar heading="So far in your story" facts={@bookmark.so_far}/></aside>
+    }
+  </main>
+}
+
+fn go_to_top() {
+  Window.focus("story")
+  Window.scroll_to("story")
+}
+
+fn turn_page() {
+  await Server.reading.turn_page()
+  go_to_top()
+}
+
+view Pages(bookmark: Bookmark) {
+  if bookmark.last_chosen is some(chosen) {
+    <Paper class="recap"><MadeChoice label={chosen.label} outcome={chosen.outcome}/></Paper>
+  }
+  if bookmark.stage is :choosing and bookmark.page is some(page) {
+    <Paper class="current" key={page.number}>
+      <SceneText
+        caption="Page {page.number}"
+        title={page.title}
+        byline={page.byline}
+        body={page.body}
+      />
+      <ChoiceForm page={page}/>
+    </Paper>
+  } else {
+    <Pause is_ready={bookmark.stage is :ready} last_page={bookmark.page}/>
+  }
+}
+
+// A choice can't be taken back, so it takes two presses: one to pick it, and one to make it.
+view ChoiceForm(page: ShownPage) {
+  var picked: Size? = if page.labels.size == 1 { 0 } else { none }
+
+  <form
+    key={page.number}
+    on.submit={
+      await Server.reading.choose(page.number, @picked else return)
+      go_to_top()
+    }
+  >
+    <fieldset>
+      <legend class="caption">"What do you do?"</legend>
+      for i, label in page.labels key i {
+        <label class="option">
+          <input type="radio" name="choice" checked={@picked == i} on.change={@picked = i}/>
+          <span>{label}</span>
+        </label>
+      }
+    </fieldset>
+    <footer>
+      <small class="muted">"There's no going back."</small>
+      <button class="primary" disabled={@picked is none}>"Make this choice"</button>
+    </footer>
+  </form>
+}
+
+view Pause(is_ready: Bool, last_page: ShownPage?) {
+  <Paper class="pause" aria-live="polite">
+    if is_ready {
+      <Icon name={icons.book_open}/>
+      <h2>"Your story goes on"</h2>
+      <p>"A scene that fits it has been published."</p>
+      <button class="primary" on.click={await turn_page()}>"Turn the page"</button>
+    } else {
+      <Icon name={icons.bookmark}/>
+      <h2>"Your next scene hasn't been written yet"</h2>
+      <p>
+        if last_page is some(page) {
+          "Your place is kept after page {page.number}, “{page.title}”. "
+        } else {
+          "Your place is kept at the very beginning. "
+        }
+        "The authors can see that someone is waiting here, though not who."
+      </p>
+    }
+  </Paper>
 }

@@ -14,6 +14,9 @@ pub view Shell(children: view()) in Layout {
     <header>
       <a class="brand" href="/"><Icon name={icons.feather}/>"Looseleaf"</a>
       <nav aria-label="Main">
+        <a href="/" aria-current={if @section == "" { "page" }}>
+          <Icon name={icons.bookmark}/>"Read"
+        </a>
         if @me.is_author {
           <a href="/studio/facts" aria-current={if @section == "studio" { "page" }}>
             <Icon name={icons.pen_line}/>

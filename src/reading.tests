@@ -209,3 +209,27 @@ test "a choice from a second device is refused, and she's told why" with scenari
     expect becomes_true(10s, () => phone.texts(css(".current h2")) == ["Wake"])
   })
 }
+
+test "her book has her pages and her choices, to read or to download" with scenarios, test_tabs {
+  play(() => {
+    world = small_world(author("ann"))
+    _ = published(author("bo"), written("Grave", needs: [world.dead]))
+    rae = reader("rae")
+    read_on(rae, [0, 0])
+    tab = rae.open_tab("/book")
+    expect tab.is_visible("as it happened to rae")
+      and tab.is_visible("3 pages so far, by 2 authors")
+    expect tab.texts(css("ol a")) == ["Ferry", "Wake", "Grave"]
+    expect tab.texts(css(".byline")) == ["by ann", "by ann", "by bo"]
+    expect tab.texts(css(".made-choice .label")) == ["You chose: Let go", "You chose: Go on"]
+    expect tab.has_text(css("#page-3"), "You have yet to choose.")
+
+    tab.click("Download")
+    text = tab.downloads()[0].text()
+    expect text.contains("1. Ferry\nby ann\n\nThe text of Ferry.\n\n> Let go\n\nAfter: Let go\n")
+    expect text.ends_with("3. Grave\nby bo\n\nThe text of Grave.\n")
+
+    empty = joined("sam").open_tab("/book")
+    expect empty.is_visible("Each page that you read will be bound here.")
+  })
+}

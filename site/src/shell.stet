@@ -17,6 +17,9 @@ pub view Shell(children: view()) in Layout {
         <a href="/" aria-current={if @section == "" { "page" }}>
           <Icon name={icons.bookmark}/>"Read"
         </a>
+        <a href="/book" aria-current={if @section == "book" { "page" }}>
+          <Icon name={icons.book_open}/>"Your book"
+        </a>
         if @me.is_author {
           <a href="/studio/facts" aria-current={if @section == "studio" { "page" }}>
             <Icon name={icons.pen_line}/>

@@ -1,0 +1,91 @@
+// A reader's book: every page that she has been given, with the choices that she made.
+import browser
+import icons { Icon }
+import /src/account
+import /src/reading { ShownPage }
+import /src/serial
+import ./cover { Cover }
+import ./page_parts { MadeChoice, Paper, SceneText }
+import ./shell { Shell }
+
+view BookScreen() at "/book" in Shell {
+  live title_page = await Server.serial.title_page()
+  live me = await Server.account.me()
+  live pages = await Server.reading.book()
+
+  fn download() {
+    Files.download(File([as_text(@title_page.title, @me.name, @pages)], "my-book.txt"))
+  }
+
+  <title>"Your book"</title>
+  <main class="desk">
+    <div class="pages">
+      <Cover title={@title_page.title}>
+        <p class="dedication">"as it happened to {@me.name}"</p>
+        <small>{extent(@pages)}</small>
+      </Cover>
+      for page in @pages { <BookPage page={page}/> }
+      <a class="button primary onward" href="/">
+        if @pages.is_empty() { "Go to the first page" } else { "Go on with your story" }
+      </a>
+    </div>
+    if not @pages.is_empty() {
+      <aside>
+        <Contents pages={@pages}/>
+        <div class="row">
+          <button class="small" on.click={Window.print()}>
+            <Icon name={icons.printer}/>"Print"
+          </button>
+          <button class="small" on.click={download()}>
+            <Icon name={icons.download}/>"Download"
+          </button>
+        </div>
+      </aside>
+    }
+  </main>
+}
+
+fn extent(pages: [ShownPage]) -> Text {
+  if pages.is_empty() { return "Each page that you read will be bound here." }
+  authors = Set.of(pages.map(page => page.byline)).size
+  "{pages.size.with_noun("page", "pages")} so far, by {authors.with_noun("author", "authors")}"
+}
+
+view Contents(pages: [ShownPage]) {
+  <nav aria-label="Contents">
+    <h2 class="caption">"Contents"</h2>
+    <ol>
+      for page in pages {
+        <li><a href="#page-{page.number}">{page.title}</a></li>
+      }
+    </ol>
+  </nav>
+}
+
+view BookPage(page: ShownPage) {
+  <Paper id="page-{page.number}">
+    <SceneText
+      caption="Page {page.number}"
+      title={page.title}
+      byline={page.byline}
+      body={page.body}
+    />
+    if page.chosen is some(chosen) {
+      <MadeChoice label={chosen.label} outcome={chosen.outcome}/>
+    } else {
+      <p class="undecided">"You have yet to choose."</p>
+    }
+  </Paper>
+}
+
+fn as_text(title: Str, reader: Str, pages: [ShownPage]) -> Text {
+  var text = "{title}\nas it happened to {reader}\n"
+  for page in pages {
+    text.add("\n\n{page.number}. {page.title}\nby {page.byline}\n\n{page.body.trim()}\n")
+    chosen = page.chosen else continue
+    text.add("\n> {chosen.label}\n")
+    if not chosen.outcome.is_blank() { text.add("\n{chosen.outcome.trim()}\n") }
+  }
+
+  text
+}

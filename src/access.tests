@@ -102,7 +102,8 @@ const only_for_authors = """
   /_calls/reading/* /_calls/serial/title_page
   """
 
-const only_for_editors = "/_calls/people/* /_calls/serial/* except /_calls/serial/title_page"
+const only_for_editors =
+  "/_calls/people/* /_calls/sample/* /_calls/serial/* except /_calls/serial/title_page"
 
 // This is called for each of two users, on one server. If the test can't make an export work, it
 // prints a line to add here, and a release waits for that.

@@ -19,17 +19,21 @@ fn scene_as_seen(db: State, tx: Tx, seen: Seen<Standing>) -> Scene {
   saved
 }
 
-// A scene that was withdrawn goes back to the place that it had.
 export mutation publish(_: Staff, edit db: State, edit tx: Tx, seen: Seen<Standing>) {
-  var saved = scene_as_seen(db, tx, seen)
-  db.version(seen.value.id, saved.version).script.check_is_complete()
+  saved = scene_as_seen(db, tx, seen)
+  put_in_print(edit db, seen.value.id, saved)
+}
+
+// A scene that was withdrawn goes back to the place that it had.
+pub fn put_in_print(edit db: State, id: SceneId, take saved: Scene) {
+  db.version(id, saved.version).script.check_is_complete()
   if saved.place is none {
     db.last_place += 1
     saved.place = db.last_place
   }
 
   saved.is_withdrawn = false
-  db.scenes.put(seen.value.id, saved)
+  db.scenes.put(id, saved)
 }
 
 // Nobody else is given the scene, but it stays in the books that have it.

@@ -9,6 +9,7 @@ import ./people
 import ./publishing
 import ./reading
 import ./reset
+import ./sample
 import ./scenes
 import ./serial
 import ./state { database }
@@ -29,6 +30,7 @@ pub fn add(edit router: backend.Router) {
   publishing.add_routes(edit router)
   reading.add_routes(edit router)
   reset.add_routes(edit router)
+  sample.add_routes(edit router)
   scenes.add_routes(edit router)
   serial.add_routes(edit router)
   backend.add_sign_out(edit router, database)

@@ -11,8 +11,11 @@ export query to_edit(staff: Staff, db: State, id: SceneId) -> Manuscript {
   manuscript.of_scene(db, id, access.scene_to_change(db, staff.id, staff.role, id))
 }
 
-// A new scene is a draft.
 export mutation add(_: Staff, edit db: State, edit tx: Tx, written: Manuscript) -> SceneId {
+  add_draft(edit db, edit tx, written)
+}
+
+pub fn add_draft(edit db: State, edit tx: Tx, written: Manuscript) -> SceneId {
   written.check_makes_sense(db)
   id = tx.new_id()
   added = Scene { author_id: tx.user_id, conditions: written.conditions }

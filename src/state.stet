@@ -38,6 +38,8 @@ pub fn wording_key(wording: Str) -> Text {
   unicode.name_key(wording.split(' ').list().filter(word => not word.is_empty()).join(" "))
 }
 
+pub const first_title = "An Untitled Serial"
+
 pub type State {
   // By user id. Show these to others, and not email addresses.
   pub names: store.Table<Text, UserName> = store.Table(),
@@ -46,7 +48,7 @@ pub type State {
   pub versions: store.Table<(SceneId, Int), Version> = store.Table(),  // by scene and number
   pub last_place: Int = 0,  // in the order of publication
   pub stories: store.Table<Text, Private<Story>> = store.Table(),  // by reader
-  pub title: serial.Title = "An Untitled Serial",
+  pub title: serial.Title = first_title,
   pub introduction: serial.Introduction = "One world, many authors, and a book that's yours alone.",
 }
 

@@ -1,0 +1,51 @@
+// Loading the sample world.
+import calls
+import server/backend { Staff, Tx }
+import ../share/conditions { FactId, FactIds }
+import ./access
+import ./manuscript { Manuscript }
+import ./publishing
+import ./sample_world
+import ./scenes
+import ./state { Fact, State }
+
+pub fn can_load(db: State) -> Bool { db.scenes.size() == 0 and db.facts.size() == 0 }
+
+// The scenes are published as the editor's own. A serial that has been named keeps its title page.
+export mutation load(staff: Staff, edit db: State, edit tx: Tx) {
+  access.check_editor(staff)
+  if not can_load(db) {
+    fail calls.invalid("The sample can only be loaded into an empty world.")
+  }
+
+  if db.title == state.first_title {
+    (db.title, db.introduction) = (sample_world.title, sample_world.introduction)
+  }
+
+  var fact_ids = Map<Text, FactId>()
+  for wording in sample_world.facts {
+    id = tx.new_id()
+    db.facts.insert(id, Fact { wording, is_secret: sample_world.secret_facts.has(wording) })
+    fact_ids[wording] = id
+  }
+
+  for written in sample_world.scenes {
+    id = scenes.add_draft(edit db, edit tx, with_fact_ids(written, fact_ids))
+    publishing.put_in_print(edit db, id, access.scene(db, id))
+  }
+}
+
+fn with_fact_ids(take written: Manuscript, ids: Map<Text, FactId>) -> Manuscript {
+  replace_wordings(edit written.conditions.needs, ids)
+  replace_wordings(edit written.conditions.rules_out, ids)
+  for edit choice in written.script.choices {
+    replace_wordings(edit choice.makes_true, ids)
+    replace_wordings(edit choice.makes_false, ids)
+  }
+
+  written
+}
+
+fn replace_wordings(edit facts: FactIds, ids: Map<Text, FactId>) {
+  facts = facts.map(wording => Text(ids.get(wording) else panic("the sample lists its facts")))
+}

@@ -12,10 +12,11 @@
 }
 
 body { background: var(--desk) }
-h1, h2, h3 { letter-spacing: 0 }
+h1, h2 { font-family: var(--font-book); letter-spacing: 0 }
+h2 { font-size: 1.3rem }
 .brand { font-family: var(--font-book); font-size: 1.25rem }
 
-.prose { font: 1.2rem/1.65 var(--font-book); overflow-wrap: anywhere }
+.prose { margin: 0; font: 1.2rem/1.65 var(--font-book); overflow-wrap: anywhere }
 .prose p { margin: 0 }
 .prose p + p { margin-top: 0.8em }
 .prose hr { margin: 1.2em 0; border: 0; color: var(--muted-foreground); text-align: center }

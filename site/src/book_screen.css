@@ -3,9 +3,9 @@
 .undecided { color: var(--muted-foreground); font: italic 1.1rem var(--font-book); text-align: center }
 .onward { justify-self: center }
 
-aside, nav { display: grid; gap: 0.75rem }
+aside, section { display: grid; gap: 0.75rem }
 ol { margin: 0; padding-inline-start: 1.9rem; color: var(--muted-foreground); font: 1.05rem/1.35 var(--font-book) }
-li { padding-block: 0.25rem; overflow-wrap: anywhere }
+li { margin: 0; padding-block: 0.25rem; overflow-wrap: anywhere }
 li a { color: var(--foreground); text-decoration: none }
 li a:hover { text-decoration: underline }
 

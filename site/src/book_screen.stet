@@ -52,14 +52,14 @@ fn extent(pages: [ShownPage]) -> Text {
 }
 
 view Contents(pages: [ShownPage]) {
-  <nav aria-label="Contents">
+  <section aria-label="Contents">
     <h2 class="caption">"Contents"</h2>
     <ol>
       for page in pages {
         <li><a href="#page-{page.number}">{page.title}</a></li>
       }
     </ol>
-  </nav>
+  </section>
 }
 
 view BookPage(page: ShownPage) {

@@ -45,6 +45,12 @@ pub fn own_story(db: State, user_id: Str) -> Story? {
   stored.read(private_rows.read_as(user_id)) else panic("a story is saved under its reader's id")
 }
 
+// Every reader's story, with nothing to say whose it is. It takes a `Staff` so that only an
+// author's call can get here, and that call should send them no more than totals.
+pub fn unnamed_stories(db: State, _: Staff) -> List<Story> {
+  db.stories.all().keys().filter_map(reader_id => own_story(db, reader_id))
+}
+
 pub fn facts_for_reader(db: State, own: Story) -> List<Text> {
   facts = own.facts.filter_map(id => db.facts.get(id))
   facts.filter(fact => not fact.is_secret).map(fact => Text(fact.wording))

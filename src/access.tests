@@ -103,7 +103,7 @@ const only_for_authors = """
   """
 
 const only_for_editors =
-  "/_calls/people/* /_calls/sample/* /_calls/serial/* except /_calls/serial/title_page"
+  "/_calls/people/* /_calls/sample/load /_calls/serial/* except /_calls/serial/title_page"
 
 // This is called for each of two users, on one server. If the test can't make an export work, it
 // prints a line to add here, and a release waits for that.

@@ -2,7 +2,7 @@
 import calls { Edit }
 import unicode
 import server/backend { Staff, Tx }
-import ../share/conditions { FactId }
+import ./conditions { FactId }
 import ./state { Fact, State, Wording }
 
 pub data Details { wording: Wording, is_secret: Bool = false }

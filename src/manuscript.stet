@@ -1,13 +1,13 @@
 // What an author writes for a scene, and the mistakes that are refused.
 import calls
-import ../share/conditions { Conditions, FactId }
+import ./conditions { Conditions, FactId }
 import ./scene { Scene, SceneId, Script }
 import ./state { State }
 
 pub data Manuscript { script: Script, conditions: Conditions = Conditions {} }
 
 pub fn of_scene(db: State, id: SceneId, saved: Scene) -> Manuscript {
-  Manuscript { script: db.version(id, saved.version).script, conditions: saved.conditions }
+  Manuscript { script: db.latest_script(id, saved), conditions: saved.conditions }
 }
 
 pub fn Manuscript.mentioned_facts(self) -> List<FactId> {

@@ -1,7 +1,7 @@
 // Publishing a scene, withdrawing it, and deleting a draft.
 import calls { Seen }
 import server/backend { Staff, Tx }
-import ../share/conditions { Conditions }
+import ./conditions { Conditions }
 import ./access
 import ./scene { Scene, SceneId, Status }
 import ./state { State }
@@ -26,7 +26,7 @@ export mutation publish(_: Staff, edit db: State, edit tx: Tx, seen: Seen<Standi
 
 // A scene that was withdrawn goes back to the place that it had.
 pub fn put_in_print(edit db: State, id: SceneId, take saved: Scene) {
-  db.version(id, saved.version).script.check_is_complete()
+  db.latest_script(id, saved).check_is_complete()
   if saved.place is none {
     db.last_place += 1
     saved.place = db.last_place

@@ -1,6 +1,6 @@
 // These tests break each rule on purpose. The mutations never do, so nothing else would notice if a
 // rule were weakened or removed.
-import ../share/conditions { Conditions }
+import ./conditions { Conditions }
 import ./scene { Choice, Scene, Script, Version }
 import ./state { Fact }
 

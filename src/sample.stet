@@ -1,7 +1,7 @@
 // Loading the sample world.
 import calls
 import server/backend { Staff, Tx }
-import ../share/conditions { FactId, FactIds }
+import ./conditions { FactId, FactIds }
 import ./access
 import ./manuscript { Manuscript }
 import ./publishing
@@ -9,12 +9,16 @@ import ./sample_world
 import ./scenes
 import ./state { Fact, State }
 
-pub fn can_load(db: State) -> Bool { db.scenes.size() == 0 and db.facts.size() == 0 }
+fn is_empty(db: State) -> Bool { db.scenes.size() == 0 and db.facts.size() == 0 }
+
+export query is_offered(staff: Staff, db: State) -> Bool {
+  access.is_editor(staff.role) and is_empty(db)
+}
 
 // The scenes are published as the editor's own. A serial that has been named keeps its title page.
 export mutation load(staff: Staff, edit db: State, edit tx: Tx) {
   access.check_editor(staff)
-  if not can_load(db) {
+  if not is_empty(db) {
     fail calls.invalid("The sample can only be loaded into an empty world.")
   }
 

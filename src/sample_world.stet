@@ -1,5 +1,5 @@
 // "Low Water", a small world to try the app with. Until it's loaded, a fact's id is its wording.
-import ../share/conditions { Conditions }
+import ./conditions { Conditions }
 import ./manuscript { Manuscript }
 import ./scene { Choice, Script }
 

@@ -1,6 +1,6 @@
 // A scene, and the versions of what it says.
 import calls
-import ../share/conditions { Conditions, FactId, FactIds }
+import ./conditions { Conditions, FactId, FactIds }
 
 pub type SceneId = Text
 

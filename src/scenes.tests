@@ -1,5 +1,5 @@
 import server/scenarios { TestClient }
-import ../share/conditions { Conditions, FactId }
+import ./conditions { Conditions, FactId }
 import ./account { joined, signed_in }
 import ./facts { add_fact }
 import ./main { play }

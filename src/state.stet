@@ -5,10 +5,10 @@ import server/members
 import server/private_rows { Private }
 import server/saved_state
 import server/store
-import ../share/conditions { FactId }
+import ./conditions { FactId }
 import ./roles { Role }
 import ./rules
-import ./scene { Scene, SceneId, Version }
+import ./scene { Scene, SceneId, Script, Version }
 import ./serial
 import ./story { Story }
 import ./story_rules
@@ -56,6 +56,10 @@ pub State is store.Tables
 
 pub fn State.version(self, id: SceneId, number: Int) -> Version {
   @versions.get((id, number)) else panic("a version that's pointed to is never removed")
+}
+
+pub fn State.latest_script(self, id: SceneId, saved: Scene) -> Script {
+  @version(id, saved.version).script
 }
 
 pub fn State.all_scenes(self) -> List<(SceneId, Scene)> { @scenes.all().to_list() }

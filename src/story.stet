@@ -1,6 +1,6 @@
 // One reader's way through the world: how she gets her next scene, and what a choice does. Nothing
 // here knows about the server, so an author's rehearsal runs on the same code.
-import ../share/conditions { FactId }
+import ./conditions { FactId }
 import ./scene { Choice, Scene, SceneId }
 
 // A page points to a version of its scene, and versions never change.

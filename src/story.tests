@@ -1,4 +1,4 @@
-import ../share/conditions { Conditions }
+import ./conditions { Conditions }
 
 const now = Moment.epoch()
 

@@ -1,6 +1,6 @@
 // These tests break each rule about stories on purpose, as rules.tests does for the others.
 import server/private_rows { Private }
-import ../share/conditions { Conditions }
+import ./conditions { Conditions }
 import ./rules { add_scene, broken_between, edit_scene }
 import ./story { Decision, Page }
 

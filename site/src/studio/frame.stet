@@ -11,6 +11,7 @@ pub view Studio(children: view()) in Shell {
 
   <main class="flow studio">
     <nav aria-label="Studio">
+      <Section name="scenes" href="/studio/scenes">"Scenes"</Section>
       <Section name="facts" href="/studio/facts">"Facts"</Section>
       if @me.is_editor {
         <Section name="serial" href="/studio/serial">"Title page"</Section>

@@ -1,5 +1,4 @@
-// What a scene asks of a reader's story. The page uses this too, to show an author which of the
-// waiting readers a scene would reach.
+// What a scene asks of a reader's story.
 
 // Scenes and stories hold a fact's id, so that it can be reworded without changing them.
 pub type FactId = Text

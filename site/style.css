@@ -50,6 +50,27 @@ h2 { font-size: 1.3rem }
   .desk > aside { position: static; grid-area: auto; max-width: none; max-height: none; padding-inline: 1rem }
 }
 
+/* An author's main sheet, with panels beside it. */
+.workbench { display: grid; grid-template-columns: minmax(0, 1fr) 20rem; gap: 1.5rem; align-items: start; max-width: none }
+.workbench > aside { display: grid; gap: 1rem; margin: 0 }
+
+.panel {
+  display: grid;
+  grid-template-columns: minmax(0, 1fr);
+  gap: 0.75rem;
+  padding: 1.1rem 1.25rem;
+  border: 1px solid var(--border);
+  border-radius: var(--radius);
+  background: var(--paper);
+  overflow-wrap: anywhere;
+}
+
+.panel > *, .workbench > * { margin: 0 }
+
+@media (max-width: 56rem) {
+  .workbench { grid-template-columns: minmax(0, 1fr) }
+}
+
 /* A choice that's on offer. */
 .option {
   display: flex;

@@ -2,10 +2,11 @@
 import fields
 import server/backend { Staff }
 import ./access
-import ./conditions { Conditions }
+import ./conditions { Conditions, FactId }
 import ./publishing { Standing }
 import ./scene { SceneId, Script, Status }
 import ./state { State }
+import ./story { Story }
 
 // `readers` counts the books that the scene is in.
 pub data ListedScene {
@@ -40,24 +41,53 @@ export query list(staff: Staff, db: State) -> List<ListedScene> {
   })
 }
 
+// `never_made_true` has the facts that it needs and that no other published scene can make true.
+// `picks` has how many readers made each of its choices, in this version or an earlier one.
 pub data Details {
   standing: Standing,
   script: Script,
   byline: Text,
   place: Int?,
-  saved_at: Moment,
   may_change: Bool,
+  never_made_true: List<FactId>,
+  readers: Int,
+  picks: List<Int>,
 }
 
 export query details(staff: Staff, db: State, id: SceneId) -> Details {
   saved = access.scene(db, id)
   latest = db.version(id, saved.version)
+  readings = readings_of(db, access.unnamed_stories(db, staff), id)
+  attainable = made_true_by_others(db, id)
   Details {
     standing: Standing(id, saved),
     script: latest.script,
     byline: latest.byline,
     place: saved.place,
-    saved_at: latest.saved_at,
     may_change: access.may_change(staff.id, staff.role, saved),
+    never_made_true: saved.conditions.needs.filter(fact => not attainable.has(fact)),
+    readers: readings.size,
+    picks: latest.script.choices.map(choice => readings.count(picked => picked == choice.id)),
   }
+}
+
+// For each reader who was given the scene, the id of the choice that she made, if she has.
+fn readings_of(db: State, stories: [Story], id: SceneId) -> List<Int?> {
+  var readings = List<Int?>()
+  for story in stories {
+    at = story.pages.find_where(page => page.scene_id == id) else continue
+    readings.push(db.choice_made(story, at)?.id)
+  }
+
+  readings
+}
+
+fn made_true_by_others(db: State, id: SceneId) -> Set<FactId> {
+  var facts = Set<FactId>()
+  for (other_id, other) in db.all_scenes() {
+    if other_id == id or other.status() is not :published { continue }
+    for choice in db.latest_script(other_id, other).choices { facts.extend(choice.makes_true) }
+  }
+
+  facts
 }

@@ -1,10 +1,11 @@
 import test_tabs { css }
 import server/scenarios
 import ./account { signed_in }
+import ./facts { add_fact }
 import ./main { play }
-import ./publishing { seen }
+import ./publishing { published, seen }
 import ./reading { read_on, reader, small_world }
-import ./scenes { author, written }
+import ./scenes { author, choice, rewrite, written }
 
 test "scenes are listed in order, with their conditions and readers" with scenarios, test_tabs {
   play(() => {
@@ -31,5 +32,60 @@ test "an empty world offers the sample, but only to an editor" with scenarios, t
     tab = signed_in("admin").open_tab("/studio/scenes")
     tab.click("Load a sample world")
     expect tab.count(css("tbody tr")) == 7
+  })
+}
+
+test "a scene shows how many made each choice, even once they've moved" with scenarios, test_tabs {
+  play(() => {
+    ann = author("ann")
+    world = small_world(ann)
+    for name in ["rae", "sam"] { read_on(reader(name), [0]) }
+    var swapped = ann.send(Server.scenes.to_edit(world.ferry))
+    swapped.script.choices.reverse()
+    rewrite(ann, world.ferry, swapped)
+    read_on(reader("tam"), [0])
+    _ = reader("uma")
+
+    tab = ann.open_tab("/studio/scenes/{world.ferry}")
+    expect tab.texts(css(".choice h3")) == ["Hold on", "Let go"]
+    expect tab.texts(css(".picks")) == ["1 reader", "2 readers"]
+    expect tab.texts(css(".choice .badge")) == ["Mara is dead"]
+    expect tab.is_visible("It's in 4 readers' books.")
+  })
+}
+
+test "an author is warned of a fact that nothing else makes true" with scenarios, test_tabs {
+  play(() => {
+    ann = author("ann")
+    (world, rung) = (small_world(ann), add_fact(ann, "The bell has rung"))
+    ringing = [choice("Ring", [rung])]
+    _ = ann.send(Server.scenes.add(written("Tower", choices: ringing)))
+    id = published(ann, written("Echo", needs: [world.dead, rung], choices: ringing))
+    expect ann.open_tab("/studio/scenes/{id}").texts(css(".alert .badge")) == ["The bell has rung"]
+  })
+}
+
+test "its author publishes, withdraws and deletes, and others only read" with scenarios, test_tabs {
+  play(() => {
+    ann = author("ann")
+    ids = ["Ferry", "Attic"].map(title => ann.send(Server.scenes.add(written(title))))
+    onlooker = author("bo").open_tab("/studio/scenes/{ids[0]}")
+    expect onlooker.is_visible("The text of Ferry.") and not onlooker.is_visible("Publish")
+
+    tab = ann.open_tab("/studio/scenes/{ids[0]}")
+    for (button, answer, status) in [
+      ("Publish", "Publish it", "Published"),
+      ("Withdraw", "Withdraw it", "Withdrawn"),
+      ("Publish again", "Publish it", "Published"),
+    ] {
+      tab.click(button)
+      tab.click(answer)
+      expect tab.texts(css("hgroup .status")) == [status]
+    }
+
+    tab.visit("/studio/scenes/{ids[1]}")
+    tab.click("Delete")
+    tab.click("Delete it")
+    expect tab.address() == "/studio/scenes" and tab.texts(css(".row-link")) == ["Ferry"]
   })
 }

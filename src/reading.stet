@@ -37,7 +37,7 @@ export query bookmark(user: User, db: State) -> Bookmark {
   Bookmark {
     stage: stage_of(db, own),
     page: shown_page(db, own, own.pages.size),
-    last_chosen: shown_page(db, own, own.decisions.size)?.chosen,
+    last_chosen: chosen_on(db, own, own.decisions.size),
     so_far: access.facts_for_reader(db, own),
   }
 }
@@ -62,12 +62,14 @@ fn shown_page(db: State, own: Story, number: Int) -> ShownPage? {
     byline: version.byline,
     body: script.body,
     labels: script.choices.map(choice => choice.label),
-    chosen: own.decisions.get(number - 1).map(decision => {
-      choice = script.choices[decision.choice]
-      Chosen { label: choice.label, outcome: choice.outcome }
-    }),
+    chosen: chosen_on(db, own, number),
     opened_at: page.opened_at,
   }
+}
+
+fn chosen_on(db: State, own: Story, page_number: Int) -> Chosen? {
+  choice = try db.choice_made(own, page_number - 1)
+  Chosen { label: choice.label, outcome: choice.outcome }
 }
 
 // Begins her story, or takes it up again after a wait. If no scene fits, she keeps her place.
@@ -80,7 +82,7 @@ export mutation turn_page(_: User, edit db: State, edit tx: Tx) {
 // The page's number keeps a choice from a screen that's behind from landing on a later page.
 export mutation choose(_: User, edit db: State, edit tx: Tx, page_number: Size, picked: Size) {
   var own = access.own_story(db, tx.user_id) else fail not_reached()
-  if shown_page(db, own, page_number)?.chosen is some(chosen) {
+  if chosen_on(db, own, page_number) is some(chosen) {
     fail calls.invalid("You've already chosen “{chosen.label}” on that page, and that stands.")
   }
 

@@ -8,7 +8,7 @@ import server/store
 import ./conditions { FactId }
 import ./roles { Role }
 import ./rules
-import ./scene { Scene, SceneId, Script, Version }
+import ./scene { Choice, Scene, SceneId, Script, Version }
 import ./serial
 import ./story { Story }
 import ./story_rules
@@ -60,6 +60,12 @@ pub fn State.version(self, id: SceneId, number: Int) -> Version {
 
 pub fn State.latest_script(self, id: SceneId, saved: Scene) -> Script {
   @version(id, saved.version).script
+}
+
+// Returns the choice that was made on a story's page, as it was worded there.
+pub fn State.choice_made(self, story: Story, page_index: Int) -> Choice? {
+  (page, decision) = (try story.pages.get(page_index), try story.decisions.get(page_index))
+  @version(page.scene_id, page.version).script.choices[decision.choice]
 }
 
 pub fn State.all_scenes(self) -> List<(SceneId, Scene)> { @scenes.all().to_list() }

@@ -8,6 +8,7 @@ import ./people_screen
 import ./reading_screen
 import ./reset_screens
 import ./studio/facts_screen
+import ./studio/scene_screen
 import ./studio/scenes_screen
 import ./studio/serial_screen
 import ./welcome { Welcome }

@@ -1,4 +1,5 @@
-import server/scenarios { TestClient }
+import test_tabs { BrowserTab, css }
+import server/scenarios { TestClient, wait }
 import ./conditions { Conditions, FactId }
 import ./account { joined, signed_in }
 import ./facts { add_fact }
@@ -72,5 +73,74 @@ test "a scene that makes no sense is refused, whether it's new or edited" with s
       expect ann.send(Server.scenes.add(mistake)) fails e and e.message.contains(reason)
       expect rewrite(ann, id, mistake) fails e and e.message.contains(reason)
     }
+  })
+}
+
+// ## Through the page
+
+fn pick(tab: BrowserTab, field: Str, typed: Str, option: Str) {
+  tab.type(field, typed)
+  tab.click(css("[role=option]", text: option))
+}
+
+test "an author writes a scene, picking one fact and coining another" with scenarios, test_tabs {
+  play(() => {
+    ann = author("ann")
+    (dead, lamp) = (add_fact(ann, "Mara is dead"), add_fact(ann, "The lamp is lit"))
+    tab = ann.open_tab("/studio/scenes")
+    tab.click("New scene")
+    tab.type("Title", "Tower")
+    tab.type("Text", "The text of Tower.")
+    pick(tab, "Must be true", "lamp", "The lamp is lit")
+    pick(tab, "Must not be true", "mara", "Mara is dead")
+    for _ in 0..2 { tab.click("Add a choice") }
+    tab.type("Choice 2: What the reader does", "Ring")
+    tab.click("Remove Choice 1")
+    tab.type("Choice 1: What she reads next", "After: Ring")
+    pick(tab, "Choice 1: Makes true", "It has rung", "Add the fact “It has rung”")
+    pick(tab, "Choice 1: Makes false", "lamp", "The lamp is lit")
+    tab.click("Save draft")
+
+    rung = ann.send(Server.facts.list())[0]
+    expect rung.details.wording == "It has rung"
+    var saved = ann.send(Server.scenes.to_edit(tab.address().cut_last('/').1 else never))
+    saved.script.choices[0].id = 0
+    expect saved == written("Tower", [lamp], [dead], [choice("Ring", [rung.id], [lamp])])
+  })
+}
+
+test "a mistake is explained, and the writing survives it and a reload" with scenarios, test_tabs {
+  play(() => {
+    ann = author("ann")
+    _ = add_fact(ann, "Mara is dead")
+    tab = ann.open_tab("/studio/scenes/new")
+    tab.type("Title", "Tower")
+    tab.type("Text", "An evening's work.")
+    for field in ["Must be true", "Must not be true"] { pick(tab, field, "mara", "Mara is dead") }
+    tab.click("Save draft")
+    expect tab.screen().contains("“Mara is dead” can't be both true and false")
+
+    wait(2s)
+    tab.reload()
+    expect tab.value("Text") == "An evening's work." and tab.count(css(".chip")) == 2
+  })
+}
+
+test "two people's edits to different parts of a scene are both kept" with scenarios, test_tabs {
+  play(() => {
+    ann = author("ann")
+    id = ann.send(Server.scenes.add(written("Ferry")))
+    address = "/studio/scenes/{id}/edit"
+    (hers, editors) = (ann.open_tab(address), signed_in("admin").open_tab(address))
+    hers.type("Text", "A better text.")
+    editors.type("Title", "Raft")
+    editors.click("Save")
+    wait(5s)
+    hers.click("Save")
+    expect hers.address() == address and hers.value("Title") == "Raft"
+
+    hers.click("Save")
+    script = ann.send(Server.scenes.to_edit(id)).script
+    expect script.title == "Raft" and script.body == "A better text."
   })
 }

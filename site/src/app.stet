@@ -7,6 +7,7 @@ import ./book_screen
 import ./people_screen
 import ./reading_screen
 import ./reset_screens
+import ./studio/editor_screens
 import ./studio/facts_screen
 import ./studio/scene_screen
 import ./studio/scenes_screen

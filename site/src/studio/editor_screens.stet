@@ -1,0 +1,87 @@
+// Writing a new scene, and editing one.
+import drafts
+import editing { Draft }
+import router
+import /src/catalog
+import /src/facts
+import /src/manuscript { Manuscript }
+import /src/scenes
+import ./frame { Studio }
+import ./manuscript_fields { ManuscriptFields }
+
+view NewScene() at "/studio/scenes/new" in Studio {
+  live known = await Server.facts.list()
+  var draft = Draft<Manuscript>.blank()
+
+  <title>"New scene"</title>
+  <form
+    edits={edit @draft}
+    key={1}
+    on.submit={
+      id = await Server.scenes.add(form)
+      form.reset()
+      router.replace("/studio/scenes/{id}")
+    }
+  >
+    <hgroup>
+      <h1>"New scene"</h1>
+      <p>"Only authors can see it until it's published."</p>
+    </hgroup>
+    <drafts.Autosave name="new scene"/>
+    <ManuscriptFields draft={edit @draft} known={@known}></ManuscriptFields>
+    <footer>
+      <button
+        type="button"
+        on.click={
+          form.reset()
+          router.push("/studio/scenes")
+        }
+      >
+        "Discard"
+      </button>
+      <button class="primary">"Save draft"</button>
+    </footer>
+  </form>
+}
+
+view EditScene(id: Text) at "/studio/scenes/{id}/edit" in Studio {
+  live saved = await Server.scenes.to_edit(id)
+  live details = await Server.catalog.details(id)
+  live known = await Server.facts.list()
+  var draft = Draft.of(@saved)
+
+  <title>"Edit “{@saved.script.title}”"</title>
+  <form
+    edits={edit @draft}
+    key={id}
+    on.submit={
+      await Server.scenes.update(id, form)
+      router.push("/studio/scenes/{id}")
+    }
+  >
+    <hgroup>
+      <h1>"Edit a scene"</h1>
+      <p>
+        if @details.standing.status is :draft {
+          "Only authors can see it until it's published."
+        } else {
+          "Readers who already have this scene keep it as it was. Your changes are for those who come later."
+        }
+      </p>
+    </hgroup>
+    <drafts.Autosave name="scene {id}"/>
+    <ManuscriptFields draft={edit @draft} known={@known}></ManuscriptFields>
+    <footer>
+      <button
+        type="button"
+        on.click={
+          form.reset()
+          router.push("/studio/scenes/{id}")
+        }
+      >
+        "Discard changes"
+      </button>
+      <button class="primary">"Save"</button>
+    </footer>
+  </form>
+}

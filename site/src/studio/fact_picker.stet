@@ -1,0 +1,69 @@
+// A field for choosing facts, where an author can also coin one without leaving the scene.
+import calls
+import editing { Draft }
+import text_search
+import unicode
+import widgets/combobox { MultiSelect, Option }
+import /src/conditions { FactIds }
+import /src/facts { Details, ListedFact }
+import /src/state { Wording }
+import ./badges { wording_of }
+
+// The value of the option that adds what was typed as a fact. Its label is that wording.
+const new_fact = "new"
+
+// `context` tells a screen reader which choice the field belongs to, if any.
+pub view FactPicker(label: Str, context: Str = "", edit ids: Draft<FactIds>, known: [ListedFact]) {
+  var search = ""
+  live chosen = (@ids.value() else []).map(id => Option { value: id, label: wording_of(id, known) })
+
+  action choose(picked: List<Option>) {
+    queue if running
+
+    var picked_ids = List<Text>()
+    for option in picked {
+      picked_ids.push(
+        if option.value == new_fact { await coin(option.label) } else { option.value }
+      )
+    }
+
+    @ids.set(FactIds.of(picked_ids) else fail calls.invalid("Choose up to 50 facts."))
+  }
+
+  <div class="picker">
+    <span aria-hidden="true">{label}</span>
+    <MultiSelect
+      aria-label="{context}{label}"
+      placeholder="Find or add a fact"
+      no_options="Type a fact to add it."
+      chosen={@chosen}
+      options={options_for(@search, known)}
+      on.search={@search = value}
+      on.change={choose(value)}
+    >
+      view row(option) {
+        if option.value == new_fact { "Add the fact “{option.label}”" } else { {option.label} }
+      }
+    </MultiSelect>
+  </div>
+}
+
+fn coin(typed: Text) -> Text {
+  wording = Wording.of(typed) else fail calls.invalid("State the fact in up to 120 characters.")
+  await Server.facts.add(Details { wording })
+}
+
+fn options_for(search: Str, known: [ListedFact]) -> List<Option> {
+  typed = unicode.trim(search)
+  var options = known
+    .filter(listed => text_search.contains(listed.details.wording, typed))
+    .map(listed => Option { value: listed.id, label: listed.details.wording })
+
+  is_known = options.any(option => unicode.equals_no_case(option.label, typed))
+  options.truncate(100)
+  if not typed.is_empty() and not is_known {
+    options.push(Option { value: new_fact, label: typed })
+  }
+
+  options
+}

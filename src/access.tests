@@ -1,6 +1,6 @@
 import calls { Edit, ExportCall }
 import server/access_test { Customer }
-import server/scenarios { TestClient, anonymous }
+import server/scenarios { Reply, TestClient, anonymous }
 import server/two_worlds
 import ./account { joined, signed_in }
 import ./facts { add_fact }
@@ -49,6 +49,30 @@ test "one reader can't tell what another has chosen" with scenarios {
 
     read_on(sam, [0])
   })
+}
+
+// In both worlds one reader lets go and the other holds on. The secret is who did which.
+test "not even an editor can tell which reader is in which situation" with scenarios {
+  set_time_limit(5m)
+  two_worlds.run(play, worlds => {
+    ann = author("ann")
+    _ = published(ann, written("Ferry", choices: [
+      choice("Let go", [add_fact(ann, "Dead")]),
+      choice("Hold"),
+    ]))
+    (rae, sam) = (reader("rae"), reader("sam"))
+    _ = worlds.secretly_either(
+      owner: rae,
+      outsiders: [ann, signed_in("admin")],
+      () => choose_apart(rae, sam),
+      () => choose_apart(sam, rae),
+    )
+  })
+}
+
+fn choose_apart(first: TestClient, second: TestClient) -> Reply {
+  first.send(Server.reading.choose(1, 0))
+  second.post_call(Server.reading.choose(1, 1))
 }
 
 test "a reader can't tell what another choice would have done" with scenarios {

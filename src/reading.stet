@@ -44,7 +44,7 @@ export query bookmark(user: User, db: State) -> Bookmark {
 
 fn stage_of(db: State, own: Story) -> Stage {
   if own.open_page() is not none { return :choosing }
-  if own.next_scene(db.all_scenes()) is none { :waiting } else { :ready }
+  if own.is_waiting(db.all_scenes()) { :waiting } else { :ready }
 }
 
 export query book(user: User, db: State) -> List<ShownPage> {

@@ -52,6 +52,17 @@ pub fn Story.next_scene(self, scenes: [(SceneId, Scene)]) -> Size? {
   earliest
 }
 
+pub fn Story.is_waiting(self, scenes: [(SceneId, Scene)]) -> Bool {
+  claim result
+    == (@decisions.size == @pages.size
+      and (every entry in scenes { not @may_get(entry.0, entry.1) }))
+
+  @open_page() is none and @next_scene(scenes) is none
+}
+
+// Until her first choice, this is when she began.
+pub fn Story.last_chose_at(self) -> Moment { @decisions.last()?.made_at else @began_at }
+
 // Gives her the next scene. If there's none, or she has a choice to make first, nothing changes.
 pub fn Story.turn_page(edit self, scenes: [(SceneId, Scene)], now: Moment) {
   if @open_page() is not none { return }

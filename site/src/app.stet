@@ -12,6 +12,7 @@ import ./studio/facts_screen
 import ./studio/scene_screen
 import ./studio/scenes_screen
 import ./studio/serial_screen
+import ./studio/waiting_screen
 import ./welcome { Welcome }
 
 const config = site.Config {}

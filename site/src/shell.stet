@@ -21,7 +21,7 @@ pub view Shell(children: view()) in Layout {
           <Icon name={icons.book_open}/>"Your book"
         </a>
         if @me.is_author {
-          <a href="/studio/facts" aria-current={if @section == "studio" { "page" }}>
+          <a href="/studio" aria-current={if @section == "studio" { "page" }}>
             <Icon name={icons.pen_line}/>
             "Studio"
           </a>

@@ -3,15 +3,19 @@ import drafts
 import editing { Draft }
 import router
 import /src/catalog
+import /src/conditions { FactIds }
 import /src/facts
 import /src/manuscript { Manuscript }
 import /src/scenes
 import ./frame { Studio }
 import ./manuscript_fields { ManuscriptFields }
+import ./reach { ReachPanel }
 
-view NewScene() at "/studio/scenes/new" in Studio {
+// `needs` has the ids of the facts to start with, between commas.
+view NewScene(needs: Text = "") at "/studio/scenes/new" in Studio {
   live known = await Server.facts.list()
-  var draft = Draft<Manuscript>.blank()
+  var draft =
+    Draft<Manuscript>.blank().preset((edit new) => new.conditions.needs.set(ids_in(needs)))
 
   <title>"New scene"</title>
   <form
@@ -28,7 +32,11 @@ view NewScene() at "/studio/scenes/new" in Studio {
       <p>"Only authors can see it until it's published."</p>
     </hgroup>
     <drafts.Autosave name="new scene"/>
-    <ManuscriptFields draft={edit @draft} known={@known}></ManuscriptFields>
+    <ManuscriptFields draft={edit @draft} known={@known}>
+      if @draft.conditions.value() is some(conditions) {
+        <ReachPanel id={none} conditions={conditions}/>
+      }
+    </ManuscriptFields>
     <footer>
       <button
         type="button"
@@ -42,6 +50,12 @@ view NewScene() at "/studio/scenes/new" in Studio {
       <button class="primary">"Save draft"</button>
     </footer>
   </form>
+}
+
+// If there are more than a scene may have, it takes the newest, which come last.
+fn ids_in(list: Str) -> FactIds {
+  ids = list.split(',').list().filter(id => not id.is_empty()).map(id => Text(id))
+  copy ids[max(0, ids.size - 50)..]
 }
 
 view EditScene(id: Text) at "/studio/scenes/{id}/edit" in Studio {
@@ -70,7 +84,11 @@ view EditScene(id: Text) at "/studio/scenes/{id}/edit" in Studio {
       </p>
     </hgroup>
     <drafts.Autosave name="scene {id}"/>
-    <ManuscriptFields draft={edit @draft} known={@known}></ManuscriptFields>
+    <ManuscriptFields draft={edit @draft} known={@known}>
+      if @draft.conditions.value() is some(conditions) {
+        <ReachPanel id={id} conditions={conditions}/>
+      }
+    </ManuscriptFields>
     <footer>
       <button
         type="button"

@@ -11,6 +11,7 @@ pub view Studio(children: view()) in Shell {
 
   <main class="flow studio">
     <nav aria-label="Studio">
+      <Section name="" href="/studio">"Waiting"</Section>
       <Section name="scenes" href="/studio/scenes">"Scenes"</Section>
       <Section name="facts" href="/studio/facts">"Facts"</Section>
       if @me.is_editor {

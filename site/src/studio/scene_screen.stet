@@ -12,6 +12,7 @@ import ../page_parts { Paper, SceneText }
 import ../prose { Prose }
 import ./badges { FactBadges, StatusBadge }
 import ./frame { Studio }
+import ./reach { ReachPanel }
 
 view SceneScreen(id: Text) at "/studio/scenes/{id}" in Studio {
   live details = await Server.catalog.details(id)
@@ -49,6 +50,9 @@ view SceneScreen(id: Text) at "/studio/scenes/{id}" in Studio {
     </Paper>
     <aside>
       <Audience details={@details} known={@known}/>
+      if @details.standing.status is not :published {
+        <ReachPanel id={id} conditions={@details.standing.conditions}/>
+      }
     </aside>
   </div>
 }

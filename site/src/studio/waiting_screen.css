@@ -1,0 +1,8 @@
+.situation .row { align-items: start }
+.situation hgroup { display: grid; gap: 0 }
+.notes { padding: 0; color: var(--muted-foreground); list-style: none }
+.notes:empty { display: none }
+
+.common { display: grid; grid-template-columns: 1fr auto; gap: 0.2rem 1rem; color: inherit; text-decoration: none }
+.common:hover > :first-child { text-decoration: underline }
+.bar { grid-column: 1 / -1; height: 4px; border-radius: 2px; background: var(--primary-text) }

@@ -1,0 +1,102 @@
+import test_tabs { css }
+import server/scenarios { becomes_true, wait }
+import ./facts { add_fact }
+import ./main { play }
+import ./publishing { published, seen }
+import ./reading { read_on, reader, small_world, stage }
+import ./scenes { author, choice, written }
+
+test "authors see where readers wait, the most crowded place first" with scenarios, test_tabs {
+  play(() => {
+    ann = author("ann")
+    world = small_world(ann)
+    _ = author("bo").send(Server.scenes.add(written("Grave", needs: [world.dead])))
+    read_on(reader("rae"), [1, 0])
+    wait(1h)
+    read_on(reader("sam"), [0, 0])
+    wait(2h)
+    read_on(reader("tam"), [0, 0])
+    read_on(reader("uma"), [0])
+
+    tab = ann.open_tab("/studio")
+    expect tab.texts(css(".stats dd")) == ["4", "1", "3", "2"]
+    expect tab.texts(css(".situation h2")) == ["2 readers", "1 reader"]
+    expect tab.texts(css(".situation time")) == ["2 hours ago", "3 hours ago"]
+    expect tab.texts(css(".situation .badge")) == ["Mara is dead"]
+    expect tab.texts(css(".notes li")) == [
+      "2 last chose “Go on” in Wake",
+      "A draft by bo would fit: Grave",
+      "1 last chose “Go on” in Supper",
+    ]
+
+    expect tab.texts(css(".common > *")) == ["Mara is dead", "2", ""]
+    expect tab.attribute(css(".bar"), "style")?.contains("66%") == true
+  })
+}
+
+test "a scene that's written for a situation lets its readers go on" with scenarios, test_tabs {
+  play(() => {
+    ann = author("ann")
+    _ = small_world(ann)
+    (rae, sam) = (reader("rae"), reader("sam"))
+    read_on(rae, [0, 0])
+    tab = ann.open_tab("/studio")
+    tab.click("Write their scene")
+    read_on(sam, [1, 0])
+    expect becomes_true(15s, () => tab.has_text(css(".reach"), "It would reach 1 of 2."))
+
+    tab.type("Title", "Grave")
+    tab.type("Text", "Earth.")
+    tab.click("Add a choice")
+    tab.type("Choice 1: What the reader does", "Leave")
+    tab.click("Save draft")
+    expect tab.has_text(css(".reach"), "It would reach 1 of 2.")
+    tab.click("Publish")
+    tab.click("Publish it")
+    expect stage(rae) is :ready and stage(sam) is :waiting
+
+    // Rae hasn't turned her page, but it has been written, so she's no longer listed.
+    tab.click("Waiting")
+    expect tab.texts(css(".stats dd")) == ["2", "1", "1", "1"]
+  })
+}
+
+test "the same facts are one situation, whatever order they came in" with scenarios {
+  play(() => {
+    ann = author("ann")
+    (key, lamp) = (add_fact(ann, "Has the key"), add_fact(ann, "Has the lamp"))
+    choices = [choice("Key first", [key, lamp]), choice("Lamp first", [lamp, key])]
+    _ = published(ann, written("Cellar", choices: choices))
+    for i, name in ["rae", "sam", "tam"] { read_on(reader(name), [min(i, 1)]) }
+
+    [only] = ann.send(Server.waiting.board()).situations else panic("there should be one")
+    expect only.arrivals.map(it => "{it.readers} {it.choice}") == ["2 Lamp first", "1 Key first"]
+  })
+}
+
+test "a withdrawn scene wouldn't reach those who have read it" with scenarios {
+  play(() => {
+    ann = author("ann")
+    id = published(ann, written("Ferry"))
+    read_on(reader("rae"), [0])
+    ann.send(Server.publishing.withdraw(seen(ann, id)))
+    _ = reader("sam")
+    expect ann.send(Server.waiting.reach(id, Conditions {})) == Reach { reached: 1, waiting: 2 }
+    expect ann.send(Server.waiting.reach(none, Conditions {})) == Reach { reached: 2, waiting: 2 }
+  })
+}
+
+test "many situations are shown ten at a time, and none as none" with scenarios, test_tabs {
+  play(() => {
+    ann = author("ann")
+    expect ann.open_tab("/studio").is_visible("Nobody is waiting")
+    for title in ["Door", "Stair"] {
+      ways = List.filled_by(4, i => choice("Way {i}", [add_fact(ann, "{title} {i}")]))
+      _ = published(ann, written(title, choices: ways))
+    }
+
+    for i in 0..11 { read_on(reader("reader{i}"), [i / 4, i % 4]) }
+    expect ann.open_tab("/studio").count(css(".situation")) == 10
+    expect ann.open_tab("/studio?page=9").texts(css(".situation .badge")) == ["Door 2", "Stair 2"]
+  })
+}

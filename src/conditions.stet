@@ -8,6 +8,8 @@ pub type FactIds = List<FactId> where it.size <= 50, "Choose up to 50 facts."
 // The facts that must hold, and those that must not.
 pub data Conditions { needs: FactIds = [], rules_out: FactIds = [] }
 
+pub fn Conditions.tested_facts(self) -> List<FactId> { @needs + @rules_out }
+
 pub fn Conditions.are_met_by(self, facts: Set<FactId>) -> Bool {
   claim result
     == ((every id in @needs { facts.has(id) }) and (every id in @rules_out { not facts.has(id) }))

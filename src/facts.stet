@@ -1,11 +1,16 @@
 // The facts that the collective's scenes can test and change.
-import calls { Edit }
+import calls { Edit, Seen }
+import fields
 import unicode
 import server/backend { Staff, Tx }
+import ./access
 import ./conditions { FactId }
+import ./scene { SceneId, Status }
 import ./state { Fact, State, Wording }
 
 pub data Details { wording: Wording, is_secret: Bool = false }
+pub Details is fields.Fields
+
 pub data ListedFact { key id: FactId, details: Details }
 
 fn Details.new(fact: Fact) -> Details {
@@ -17,6 +22,58 @@ fn Details.to_fact(self) -> Fact { Fact { wording: @wording, is_secret: @is_secr
 export query list(_: Staff, db: State) -> List<ListedFact> {
   facts = db.facts.all().map(row => ListedFact { id: row.key(), details: Details(row.value()) })
   facts.sorted_by(listed => unicode.lower(listed.details.wording))
+}
+
+// A scene that changes or tests a fact.
+pub data Mention { key id: SceneId, title: Text, status: Status }
+
+// `readers` counts the stories in which the fact holds.
+pub data Usage {
+  id: FactId,
+  details: Details,
+  may_delete: Bool,
+  readers: Int,
+  made_true_by: List<Mention> = [],
+  made_false_by: List<Mention> = [],
+  needed_by: List<Mention> = [],
+  ruled_out_by: List<Mention> = [],
+}
+
+pub Usage is fields.Fields
+
+export query usages(staff: Staff, db: State) -> List<Usage> {
+  (stories, in_use) = (access.unnamed_stories(db, staff), facts_in_use(db))
+  var by_id = Map<FactId, Usage>()
+  for ListedFact { id, details } in list(staff, db) {
+    readers = stories.count(story => story.facts.has(id))
+    by_id[id] = Usage { id, details, may_delete: not in_use.has(id), readers }
+  }
+
+  for (id, saved) in db.all_scenes() {
+    script = db.latest_script(id, saved)
+    mention = Mention { id, title: script.title, status: saved.status() }
+    for fact in Set.of(script.choices.flat_map(choice => copy choice.makes_true)) {
+      by_id[fact].made_true_by.push(mention)
+    }
+
+    for fact in Set.of(script.choices.flat_map(choice => copy choice.makes_false)) {
+      by_id[fact].made_false_by.push(mention)
+    }
+
+    for fact in Set.of(saved.conditions.needs) { by_id[fact].needed_by.push(mention) }
+    for fact in Set.of(saved.conditions.rules_out) { by_id[fact].ruled_out_by.push(mention) }
+  }
+
+  by_id.values()
+}
+
+// Earlier versions count too, since a reader may have one open, or have its facts in her story.
+fn facts_in_use(db: State) -> Set<FactId> {
+  var in_use = Set<FactId>()
+  for (_, saved) in db.all_scenes() { in_use.extend(saved.conditions.tested_facts()) }
+
+  for row in db.versions.all() { in_use.extend(row.value().script.changed_facts()) }
+  in_use
 }
 
 export mutation add(_: Staff, edit db: State, edit tx: Tx, details: Details) -> FactId {
@@ -32,6 +89,17 @@ export mutation update(_: Staff, edit db: State, id: FactId, change: Edit<Detail
   check_is_distinct(db, id, details.wording)
   db.facts.put(id, details.to_fact())
   details
+}
+
+export mutation delete(_: Staff, edit db: State, seen: Seen<ListedFact>) {
+  id = seen.value.id
+  saved = db.facts.get(id) else return
+  seen.check_unchanged(ListedFact { id, details: Details(saved) })
+  if facts_in_use(db).has(id) {
+    fail calls.invalid("A scene uses this fact, or once did, so it can't be deleted.")
+  }
+
+  db.facts.remove(id)
 }
 
 fn check_is_distinct(db: State, id: FactId, wording: Wording) {

@@ -3,6 +3,9 @@ import server/scenarios { TestClient }
 import ./account { joined }
 import ./main { play }
 import ./people { invited }
+import ./publishing { published }
+import ./reading { read_on, reader, small_world }
+import ./scenes { author, choice, rewrite, written }
 
 pub fn add_fact(author: TestClient, wording: Wording, is_secret: Bool = false) -> FactId {
   author.send(Server.facts.add(Details { wording, is_secret }))
@@ -21,6 +24,20 @@ test "no two facts read alike, whatever their capitals and spaces" with scenario
   })
 }
 
+test "a fact can't be deleted while a scene tests it or any version changes it" with scenarios {
+  play(() => {
+    ann = author("ann")
+    (dead, lamp) = (add_fact(ann, "Mara is dead"), add_fact(ann, "The lamp is lit"))
+    id = published(ann, written("Ferry", choices: [choice("Let go", [dead])]))
+    rewrite(ann, id, written("Ferry", rules_out: [lamp]))
+    expect not ann.send(Server.facts.usages()).any(usage => usage.may_delete)
+    for listed in ann.send(Server.facts.list()) {
+      expect ann.send(Server.facts.delete(Seen.of(listed))) fails e
+        and e.message.contains("A scene uses")
+    }
+  })
+}
+
 test "a reader can't see or add facts" with scenarios {
   play(() => {
     rae = joined("rae")
@@ -29,7 +46,7 @@ test "a reader can't see or add facts" with scenarios {
   })
 }
 
-test "an author adds facts, sees them in order, and rewords one" with scenarios, test_tabs {
+test "an author adds facts, rewords one and deletes another" with scenarios, test_tabs {
   play(() => {
     tab = invited("ann", :author).0.open_tab("/studio/facts")
     for wording in ["Mara is ded", "a bell has rung"] {
@@ -43,5 +60,25 @@ test "an author adds facts, sees them in order, and rewords one" with scenarios,
     tab.click("Keep it secret from readers")
     tab.click("Save")
     expect tab.texts(css(".wording")) == ["a bell has rung", "Mara is dead Secret"]
+
+    tab.click("Edit a bell has rung")
+    tab.click("Delete")
+    expect tab.texts(css(".wording")) == ["Mara is dead Secret"]
+      and not tab.is_visible("Edit a fact")
+  })
+}
+
+test "each fact is listed with its scenes and its readers" with scenarios, test_tabs {
+  play(() => {
+    ann = author("ann")
+    dead = small_world(ann).dead
+    reviving = [choice("Ring", makes_false: [dead]), choice("Sing", makes_false: [dead])]
+    _ = ann.send(Server.scenes.add(written("Bell", choices: reviving)))
+    for i, name in ["rae", "sam", "tam"] { read_on(reader(name), [i % 2]) }
+
+    tab = ann.open_tab("/studio/facts")
+    expect tab.texts(css("td li"))
+      == ["true in Ferry", "false in Bell (draft)", "needed by Wake", "ruled out by Supper"]
+    expect tab.is_visible("2 readers")
   })
 }

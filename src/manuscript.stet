@@ -11,7 +11,7 @@ pub fn of_scene(db: State, id: SceneId, saved: Scene) -> Manuscript {
 }
 
 pub fn Manuscript.mentioned_facts(self) -> List<FactId> {
-  @conditions.needs + @conditions.rules_out + @script.changed_facts()
+  @conditions.tested_facts() + @script.changed_facts()
 }
 
 // A draft may be unfinished, but it has to make sense.

@@ -54,3 +54,26 @@ pub fn published_scenes_offer_choices(before: State, after: State) -> Bool {
     after.versions.get((id, scene.version)) is some(latest) and latest.script.choices.size > 0
   })
 }
+
+// Removing a fact is rare, so that can afford to look through every scene and version.
+pub fn mentioned_facts_exist(before: State, after: State) -> Bool {
+  after.scenes.all_new_values(
+    before.scenes,
+    scene => scene.conditions.tested_facts(),
+    ids => ids.all(id => after.facts.has(id)),
+  )
+    and after.versions.all_new_values(
+      before.versions,
+      version => version.script.changed_facts(),
+      ids => ids.all(id => after.facts.has(id)),
+    )
+    and after.facts.all_changes(
+      before.facts,
+      (id, _, fact) => fact is not none or not is_mentioned(after, id),
+    )
+}
+
+fn is_mentioned(db: State, id: Str) -> Bool {
+  db.scenes.all().values().any(scene => scene.conditions.tested_facts().has(id))
+    or db.versions.all().values().any(version => version.script.changed_facts().has(id))
+}

@@ -25,8 +25,11 @@ pub fn add_scene(edit db: State, id: Str, place: Int?, conditions: Conditions = 
 
 fn sample_state() -> State {
   var sample = State {}
-  sample.facts.insert("dead", Fact { wording: "Mara is dead", is_secret: false })
-  add_scene(edit sample, "sketch", none)
+  for id in ["dead", "dry", "lamp", "spare"] {
+    sample.facts.insert(id, Fact { wording: id, is_secret: false })
+  }
+
+  add_scene(edit sample, "sketch", none, Conditions { rules_out: ["lamp"] })
   add_scene(edit sample, "ferry", 1)
   sample.last_place = 1
   sample
@@ -116,4 +119,17 @@ fn broken_by_dropping_choices(id: Str) -> Text? {
 test "a published scene offers a choice" {
   expect broken_by_dropping_choices("sketch") is none
   expect broken_by_dropping_choices("ferry") == "a published scene offers a choice"
+}
+
+test "a scene's facts exist" {
+  rule = "a scene's facts exist"
+  expect broken_by("ann", :author, db => db.facts.remove("spare")) is none
+  expect broken_by("ann", :author, db => db.facts.remove(each("dead", "dry", "lamp"))) == rule
+  expect broken_by("ann", :author, db => add_scene(edit db, "new", none, Conditions {
+    needs: ["lost"],
+  })) == rule
+
+  var lost = version("Lost")
+  lost.script.choices[1].makes_true = ["lost"]
+  expect broken_by("ann", :author, db => db.versions.put(("sketch", 2), lost)) == rule
 }

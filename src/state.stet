@@ -130,6 +130,8 @@ pub State is saved_state.Stored {
     kept_choices = tx.keeps_rule("a published scene offers a choice", have_choices)
     proved require kept_choices
 
+    tx.guard_rule("a scene's facts exist", rules.mentioned_facts_exist(before, after))
+
     own_stories = story_rules.stories_are_own(before, after, tx)
     kept_own_stories = tx.keeps_rule("only its reader adds to a story", own_stories)
     proved require kept_own_stories

@@ -1,74 +1,83 @@
-// The collective's list of facts.
-import editing { Draft }
-import widgets/dialog
-import /src/facts { Details, ListedFact }
-import ../layout { Field }
+// The collective's facts, and the scenes that change and test each.
+import icons { Icon }
+import extra/data_table { DataTable }
+import /src/facts { Mention, Usage }
+import ./fact_forms { FactEditor, NewFactForm }
 import ./frame { Studio }
 
 view FactsScreen() at "/studio/facts" in Studio {
-  live listed = await Server.facts.list()
+  live usages = await Server.facts.usages()
+  var editing_id: Text? = none
+  live columns = [
+    data_table.column("details.wording", "Fact", cell_class: "wrap"),
+    data_table.column("changed", "Changed by", cell_class: "wrap", has_data: false),
+    data_table.column("tested", "Tested by", cell_class: "wrap", has_data: false),
+    data_table.column("readers", "True for"),
+    data_table.actions_column("Edit"),
+  ]
+
+  live table = data_table.table(@usages, usage => usage.id, @columns)
 
   <title>"Facts"</title>
-  <h1>"Facts"</h1>
+  <header>
+    <hgroup>
+      <h1>"Facts"</h1>
+      <p>
+        "Each is false when a story begins. Readers see those that hold for them, unless they're secret."
+      </p>
+    </hgroup>
+  </header>
   <NewFactForm/>
-  <ul class="list">
-    for entry in @listed { <FactRow entry={entry}/> }
+  <DataTable
+    table={@table}
+    label="Facts"
+    empty="There are no facts yet. Add one here, or as you write a scene."
+  >
+    view cell(usage, field) {
+      match field {
+        "changed" => <Mentions
+          ups={usage.made_true_by}
+          downs={usage.made_false_by}
+          up="true in"
+          down="false in"
+        />
+        "tested" => <Mentions
+          ups={usage.needed_by}
+          downs={usage.ruled_out_by}
+          up="needed by"
+          down="ruled out by"
+        />
+        "readers" => "{usage.readers.with_noun("reader", "readers")}"
+        "actions" => <button
+          class="ghost icon"
+          aria-label="Edit {usage.details.wording}"
+          on.click={@editing_id = usage.id}
+        >
+          <Icon name={icons.pencil}/>
+        </button>
+        else => <span class="wording">
+          {usage.details.wording}
+          if usage.details.is_secret { " " <span class="badge">"Secret"</span> }
+        </span>
+      }
+    }
+  </DataTable>
+  if @usages.first_where(usage => usage.id == @editing_id) is some(usage) {
+    <FactEditor key={usage.id} usage={usage} on.close={@editing_id = none}/>
+  }
+}
+
+view Mentions(ups: [Mention], downs: [Mention], up: Str, down: Str) {
+  <ul>
+    for scene in ups { <MentionRow verb={up} scene={scene}/> }
+    for scene in downs { <MentionRow verb={down} scene={scene}/> }
   </ul>
 }
 
-view NewFactForm() {
-  <form
-    class="row"
-    key={1}
-    on.submit={
-      _ = await Server.facts.add(form)
-      form.reset()
-    }
-  >
-    <div><input name="wording" aria-label="New fact" placeholder="Mara has drowned" required/></div>
-    <label><input type="checkbox" name="is_secret"/> "Secret"</label>
-    <button class="primary">"Add"</button>
-  </form>
-}
-
-view FactRow(entry: ListedFact) {
-  var is_editing = false
-
+view MentionRow(verb: Str, scene: Mention) {
   <li>
-    <div class="wording">
-      {entry.details.wording}
-      if entry.details.is_secret { " " <span class="badge">"Secret"</span> }
-    </div>
-    <button aria-label="Edit {entry.details.wording}" on.click={@is_editing = true}>"Edit"</button>
-    if @is_editing {
-      <FactEditor id={entry.id} saved={entry.details} on.close={@is_editing = false}/>
-    }
+    <span class="muted">"{verb} "</span>
+    <a href="/studio/scenes/{scene.id}">{scene.title}</a>
+    if scene.status is not :published { <span class="muted">" ({scene.status.name})"</span> }
   </li>
-}
-
-view FactEditor(id: Text, saved: Details, on.close) {
-  var draft = Draft.of(saved)
-
-  <dialog.Dialog aria-label="Edit a fact" on.close={on.close()}>
-    <form
-      edits={edit @draft}
-      key={id}
-      on.submit={
-        await Server.facts.update(id, form)
-        on.close()
-      }
-    >
-      <h2>"Edit a fact"</h2>
-      <Field label="Wording" value={edit @draft.wording} required autofocus/>
-      <label>
-        <input type="checkbox" checked={edit @draft.is_secret}/>
-        "Keep it secret from readers"
-      </label>
-      <p class="muted">"Every scene that uses this fact will follow, so keep its meaning."</p>
-      <footer>
-        <button type="button" on.click={on.close()}>"Cancel"</button>
-        <button class="primary">"Save"</button>
-      </footer>
-    </form>
-  </dialog.Dialog>
 }

@@ -8,6 +8,7 @@ import ./facts
 import ./people
 import ./publishing
 import ./reading
+import ./rehearsal
 import ./reset
 import ./sample
 import ./scenes
@@ -30,6 +31,7 @@ pub fn add(edit router: backend.Router) {
   people.add_routes(edit router)
   publishing.add_routes(edit router)
   reading.add_routes(edit router)
+  rehearsal.add_routes(edit router)
   reset.add_routes(edit router)
   sample.add_routes(edit router)
   scenes.add_routes(edit router)

@@ -14,6 +14,7 @@ pub view Studio(children: view()) in Shell {
       <Section name="" href="/studio">"Waiting"</Section>
       <Section name="scenes" href="/studio/scenes">"Scenes"</Section>
       <Section name="facts" href="/studio/facts">"Facts"</Section>
+      <Section name="rehearsal" href="/studio/rehearsal">"Rehearsal"</Section>
       if @me.is_editor {
         <Section name="serial" href="/studio/serial">"Title page"</Section>
       }

@@ -5,6 +5,7 @@ import ./account
 import ./account_mail
 import ./catalog
 import ./facts
+import ./history
 import ./people
 import ./publishing
 import ./reading
@@ -28,6 +29,7 @@ pub fn add(edit router: backend.Router) {
   account.add_routes(edit router)
   catalog.add_routes(edit router)
   facts.add_routes(edit router)
+  history.add_routes(edit router)
   people.add_routes(edit router)
   publishing.add_routes(edit router)
   reading.add_routes(edit router)

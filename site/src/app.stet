@@ -9,6 +9,7 @@ import ./reading_screen
 import ./reset_screens
 import ./studio/editor_screens
 import ./studio/facts_screen
+import ./studio/history_screen
 import ./studio/rehearsal_screen
 import ./studio/scene_screen
 import ./studio/scenes_screen

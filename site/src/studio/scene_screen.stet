@@ -26,6 +26,9 @@ view SceneScreen(id: Text) at "/studio/scenes/{id}" in Studio {
       <p class="row">
         <StatusBadge status={@details.standing.status}/>
         if @details.place is some(place) { <span>"Number {place} in the order"</span> }
+        <a href="/studio/scenes/{id}/history">
+          {@details.standing.version.with_noun("version", "versions")}
+        </a>
       </p>
     </hgroup>
     if @details.may_change {

@@ -25,6 +25,7 @@ test "an editor invites someone as an author, demotes them, and disables them"
   play(() => {
     (office, since) = (signed_in("admin").open_tab("/"), checkpoint())
     office.click("People")
+    office.click("Invite someone")
     office.type("Their name", "ann")
     office.type("Their email", "ann@example.com")
     office.type("Their role", "author")
@@ -33,9 +34,11 @@ test "an editor invites someone as an author, demotes them, and disables them"
 
     ann = signed_in("ann")
     expect ann.send(Server.account.me()).is_author
-    office.click("Make ann@example.com reader")
+    office.click("Change ann@example.com")
+    office.click("Make reader")
     expect ann.send(Server.facts.list()) fails e and e.kind is :forbidden
-    office.click("Disable ann@example.com")
+    office.click("Change ann@example.com")
+    office.click("Disable")
     expect ann.send(Server.people.list()) fails e and e.kind is :signed_out
   })
 }

@@ -144,3 +144,19 @@ test "two people's edits to different parts of a scene are both kept" with scena
     expect script.title == "Raft" and script.body == "A better text."
   })
 }
+
+test "Cancel asks before it throws writing away" with scenarios, test_tabs {
+  play(() => {
+    tab = author("ann").open_tab("/studio/scenes/new")
+    tab.type("Text", "An evening's work.")
+    tab.click("Cancel")
+    tab.click("Keep writing")
+    expect tab.value("Text") == "An evening's work."
+    tab.click("Cancel")
+    tab.click("Discard it")
+    tab.click("New scene")
+    expect tab.value("Text") == ""
+    tab.click("Cancel")
+    expect tab.address() == "/studio/scenes"
+  })
+}

@@ -1,7 +1,9 @@
 // Writing a new scene, and editing one.
 import drafts
 import editing { Draft }
+import form_state
 import router
+import widgets/dialog
 import /src/catalog
 import /src/conditions { FactIds }
 import /src/facts
@@ -19,6 +21,7 @@ view NewScene(needs: Text = "") at "/studio/scenes/new" in Studio {
 
   <title>"New scene"</title>
   <form
+    id="scene-form"
     edits={edit @draft}
     key={1}
     on.submit={
@@ -41,11 +44,13 @@ view NewScene(needs: Text = "") at "/studio/scenes/new" in Studio {
       <button
         type="button"
         on.click={
-          form.reset()
-          router.push("/studio/scenes")
+          if await may_discard() {
+            form.reset()
+            router.push("/studio/scenes")
+          }
         }
       >
-        "Discard"
+        "Cancel"
       </button>
       <button class="primary">"Save draft"</button>
     </footer>
@@ -66,6 +71,7 @@ view EditScene(id: Text) at "/studio/scenes/{id}/edit" in Studio {
 
   <title>"Edit “{@saved.script.title}”"</title>
   <form
+    id="scene-form"
     edits={edit @draft}
     key={id}
     on.submit={
@@ -93,13 +99,25 @@ view EditScene(id: Text) at "/studio/scenes/{id}/edit" in Studio {
       <button
         type="button"
         on.click={
-          form.reset()
-          router.push("/studio/scenes/{id}")
+          if await may_discard() {
+            form.reset()
+            router.push("/studio/scenes/{id}")
+          }
         }
       >
-        "Discard changes"
+        "Cancel"
       </button>
       <button class="primary">"Save"</button>
     </footer>
   </form>
+}
+
+fn may_discard() -> Bool {
+  if not form_state.is_dirty("scene-form") { return true }
+  await dialog.confirm(
+    "Discard what you haven't saved?",
+    accept: "Discard it",
+    decline: "Keep writing",
+    is_destructive: true,
+  )
 }

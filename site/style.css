@@ -9,11 +9,16 @@
   --radius: 6px;
   --desk: light-dark(#f3ede2, #171413);
   --paper: light-dark(#fffdf8, #221e1c);
+  --card: var(--paper);
+  --border: light-dark(#e0d6c6, #3a3431);
+  --secondary: light-dark(#e9dfcf, #38312e);
 }
 
 body { background: var(--desk) }
 h1, h2 { font-family: var(--font-book); letter-spacing: 0 }
 h2 { font-size: 1.3rem }
+th:first-child, td:first-child { padding-inline-start: 1rem }
+th:last-child, td:last-child { padding-inline-end: 1rem }
 .brand { font-family: var(--font-book); font-size: 1.25rem }
 
 .prose { margin: 0; font: 1.2rem/1.65 var(--font-book); overflow-wrap: anywhere }

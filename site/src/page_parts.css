@@ -12,7 +12,7 @@
 }
 
 header, header > *, .made-choice, .label { margin: 0 }
-header { display: grid; gap: 0.5rem; text-align: center }
+header { display: grid; gap: 0.5rem; justify-items: center; text-align: center }
 header h2 { font-size: clamp(1.7rem, 5vw, 2.2rem); font-weight: 400; line-height: 1.15 }
 .byline { color: var(--muted-foreground); font: italic 1.05rem var(--font-book) }
 

@@ -1,3 +1,3 @@
-ul { margin: 0; padding: 0; list-style: none }
+ul { margin: 0; padding: 0.3rem 0; list-style: none }
 li { margin: 0 }
 .wording { font-weight: 500 }

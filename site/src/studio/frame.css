@@ -1,5 +1,5 @@
 .studio { padding-top: 0.75rem }
-nav { display: flex; gap: 1.5rem; overflow-x: auto; box-shadow: inset 0 -1px var(--border) }
+nav { display: flex; margin-bottom: 1.5rem; gap: 1.5rem; overflow-x: auto; box-shadow: inset 0 -1px var(--border) }
 
 a {
   padding-block: 0.7rem;

@@ -1,4 +1,5 @@
 h1 { overflow-wrap: anywhere }
+hgroup .row { column-gap: 1.25rem }
 
 .choice {
   display: grid;

@@ -11,7 +11,7 @@
   --paper: light-dark(#fffdf8, #221e1c);
   --card: var(--paper);
   --border: light-dark(#e0d6c6, #3a3431);
-  --secondary: light-dark(#e9dfcf, #38312e);
+  --secondary: light-dark(#ece3d4, #38312e);
 }
 
 body { background: var(--desk) }

@@ -1,5 +1,5 @@
 // Joining, signing in, and a user's own account.
-import calls
+import calls { Edit }
 import server/backend { Password, Session, User }
 import ../share/joining { anyone_may_join }
 import ./access
@@ -8,9 +8,11 @@ import ./state { database, State }
 
 pub type UserName = state.UserName
 
-pub fn name_of(db: State, user_id: Str) -> Text { db.names.get(user_id) else "" }
+pub fn name_of(db: State, user_id: Str) -> UserName {
+  db.names.get(user_id) else "Someone who has left"
+}
 
-pub data Me { name: Text, is_author: Bool, is_editor: Bool }
+pub data Me { name: UserName, is_author: Bool, is_editor: Bool }
 
 export query me(user: User, db: State) -> Me {
   Me {
@@ -18,6 +20,13 @@ export query me(user: User, db: State) -> Me {
     is_author: access.is_author(user.role),
     is_editor: access.is_editor(user.role),
   }
+}
+
+// A version keeps the byline that it was saved with, so this changes no page in anyone's book.
+export mutation rename(user: User, edit db: State, change: Edit<UserName>) -> UserName {
+  name = change.over(name_of(db, user.id))
+  db.names.put(user.id, name)
+  name
 }
 
 // The page calls this twice: the first call mails a code, and the second brings it. Without that, a

@@ -5,6 +5,9 @@ import server/scenarios {
 }
 import ./main { play }
 import ./people { invited }
+import ./publishing { published }
+import ./reading { read_on, reader }
+import ./scenes { author, written }
 
 // `Server.FILE.NAME(…)` makes the call that the page would. A client's `send` sends it and returns
 // the result, or fails as it would on the page. `post_call` returns the whole reply.
@@ -78,5 +81,18 @@ test "nobody joins without the code that was mailed to their address" with scena
     refusal = if anyone_may_join { "That code is wrong" } else { "You need an invitation" }
     expect post_join("bo", code).contains(refusal)
     expect anonymous().send(Server.account.sign_in("bo@example.com", "a-password")) fails _
+  })
+}
+
+test "an author's new name goes on new scenes, and not on old pages" with scenarios, test_tabs {
+  play(() => {
+    ann = author("ann")
+    _ = published(ann, written("Ferry"))
+    (rae, tab) = (reader("rae"), ann.open_tab("/account"))
+    tab.type("Name", "A. N. Other")
+    tab.click("Change name")
+    _ = published(ann, written("Wake"))
+    read_on(rae, [0])
+    expect rae.send(Server.reading.book()).map(page => page.byline) == ["ann", "A. N. Other"]
   })
 }

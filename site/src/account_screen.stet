@@ -1,4 +1,6 @@
 // A user's own account.
+import editing { Draft }
+import widgets/toasts
 import ../../src/account
 import ./layout { Field }
 import ./shell { Shell }
@@ -9,7 +11,8 @@ view AccountScreen() at "/account" in Shell {
 
   <title>"Your account"</title>
   <main class="flow narrow">
-    <hgroup><h1>"Your account"</h1><p>"Signed in as {@me.name}"</p></hgroup>
+    <h1>"Your account"</h1>
+    <NameForm name={@me.name} is_author={@me.is_author}/>
     <form
       class="card"
       on.submit={
@@ -33,10 +36,35 @@ view AccountScreen() at "/account" in Shell {
         required
         autocomplete="new-password"
       />
-      <button class="primary">"Change password"</button>
+      <button>"Change password"</button>
       <p role="status">
         if @is_changed { "Your password has been changed." }
       </p>
     </form>
   </main>
+}
+
+view NameForm(name: account.UserName, is_author: Bool) {
+  var draft = Draft.of(name)
+
+  <form
+    class="card"
+    edits={edit @draft}
+    key={1}
+    on.submit={
+      await Server.account.rename(form)
+      toasts.show("Your name has been changed.", kind: :success)
+    }
+  >
+    <Field label="Name" value={edit @draft} required autocomplete="nickname"/>
+    <small class="muted">
+      "It goes on the cover of your book"
+      if is_author {
+        ", and on each scene of yours that's written or reworded from now on."
+      } else {
+        "."
+      }
+    </small>
+    <button>"Change name"</button>
+  </form>
 }

@@ -7,11 +7,11 @@
   --font-book: "Iowan Old Style", "Palatino Linotype", Palatino, Charter, Georgia, "Liberation Serif", serif;
   --font-heading: var(--font-book);
   --radius: 6px;
-  --desk: light-dark(#f3ede2, #171413);
+  --desk: light-dark(#f7f2e9, #171413);
   --paper: light-dark(#fffdf8, #221e1c);
   --card: var(--paper);
   --border: light-dark(#e0d6c6, #3a3431);
-  --secondary: light-dark(#ece3d4, #38312e);
+  --secondary: light-dark(#efe7d9, #2e2826);
 }
 
 body { background: var(--desk) }

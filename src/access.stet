@@ -1,7 +1,7 @@
 // Who may see and do what. An export that takes `Staff` is for authors and editors, who share one
 // world. Every other test of who the user is belongs here.
 import calls
-import server/backend { Staff }
+import server/backend { Staff, Tx, User }
 import server/private_rows
 import ./roles { Role }
 import ./scene { Scene, SceneId }
@@ -36,19 +36,40 @@ pub fn scene_to_change(db: State, user_id: Str, rank: Int, id: SceneId) -> Scene
 }
 
 // ## Stories
+// Stories are private, and main.stet claims that only these four functions and the rules open one.
 
 // Returns none if she hasn't begun to read.
-pub fn own_story(db: State, user_id: Str) -> Story? {
-  claim if result is not none { db.stories.row(user_id)?.owner == user_id }
+pub fn own_story(db: State, user: User) -> Story? {
+  claim if result is not none { db.stories.row(user.id)?.owner == user.id }
 
-  stored = try db.stories.get(user_id)
-  stored.read(private_rows.read_as(user_id)) else panic("a story is saved under its reader's id")
+  open_story(db, user.id)
+}
+
+pub fn story_to_change(db: State, tx: Tx) -> Story? {
+  claim if result is not none { db.stories.row(tx.user_id)?.owner == tx.user_id }
+
+  open_story(db, tx.user_id)
 }
 
 // Every reader's story, with nothing to say whose it is. It takes a `Staff` so that only an
 // author's call can get here, and that call should send them no more than totals.
 pub fn unnamed_stories(db: State, _: Staff) -> List<Story> {
-  db.stories.all().keys().filter_map(reader_id => own_story(db, reader_id))
+  db.stories.all().keys().filter_map(reader_id => open_story(db, reader_id))
+}
+
+// For her email alert: the number of the page that she could now turn to, if there is one.
+pub fn page_ready_for(db: State, reader_id: Str, scenes: [(SceneId, Scene)]) -> Int? {
+  story = try open_story(db, reader_id)
+  if story.open_page() is none and not story.is_waiting(scenes) {
+    story.pages.size + 1
+  } else {
+    none
+  }
+}
+
+fn open_story(db: State, reader_id: Str) -> Story? {
+  stored = try db.stories.get(reader_id)
+  stored.read(private_rows.read_as(reader_id)) else panic("a story is saved under its reader's id")
 }
 
 pub fn facts_for_reader(db: State, own: Story) -> List<Text> {

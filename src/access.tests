@@ -123,7 +123,7 @@ fn name_culprit(id: Str, wording: Str) -> ExportCall<facts.Details> {
 // This lists what a reader may use after `except`, so that a route that's added later is refused.
 const only_for_authors = """
   /_calls/* except /_calls/account/* /_calls/reset/* /_calls/session /_calls/sign_out
-  /_calls/reading/* /_calls/serial/title_page
+  /_calls/alerts/* /_calls/reading/* /_calls/serial/title_page
   """
 
 const only_for_editors =

@@ -18,7 +18,13 @@ import ./routes
 import ./state { database }
 
 // Only these can look inside a reader's story.
-claim never uses private_rows.read_as except [access.own_story, state.State.rules]
+claim never uses private_rows.read_as except [
+  access.own_story,
+  access.story_to_change,
+  access.unnamed_stories,
+  access.page_ready_for,
+  state.State.rules,
+]
 
 fn main() {
   system.private_file_modes()  // so that this machine's other users can't read what it saves

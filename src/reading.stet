@@ -33,7 +33,7 @@ pub data Bookmark {
 }
 
 export query bookmark(user: User, db: State) -> Bookmark {
-  own = access.own_story(db, user.id) else return Bookmark { stage: :not_begun }
+  own = access.own_story(db, user) else return Bookmark { stage: :not_begun }
   Bookmark {
     stage: stage_of(db, own),
     page: shown_page(db, own, own.pages.size),
@@ -48,7 +48,7 @@ fn stage_of(db: State, own: Story) -> Stage {
 }
 
 export query book(user: User, db: State) -> List<ShownPage> {
-  own = access.own_story(db, user.id) else return []
+  own = access.own_story(db, user) else return []
   List.filled_by(own.pages.size, i => i + 1).filter_map(number => shown_page(db, own, number))
 }
 
@@ -74,14 +74,14 @@ fn chosen_on(db: State, own: Story, page_number: Int) -> Chosen? {
 
 // Begins her story, or takes it up again after a wait. If no scene fits, she keeps her place.
 export mutation turn_page(_: User, edit db: State, edit tx: Tx) {
-  var own = access.own_story(db, tx.user_id) else Story { began_at: tx.now }
+  var own = access.story_to_change(db, tx) else Story { began_at: tx.now }
   own.turn_page(db.all_scenes(), tx.now)
   db.stories.put(tx.user_id, Private(tx.user_id, own))
 }
 
 // The page's number keeps a choice from a screen that's behind from landing on a later page.
 export mutation choose(_: User, edit db: State, edit tx: Tx, page_number: Size, picked: Size) {
-  var own = access.own_story(db, tx.user_id) else fail not_reached()
+  var own = access.story_to_change(db, tx) else fail not_reached()
   if chosen_on(db, own, page_number) is some(chosen) {
     fail calls.invalid("You've already chosen “{chosen.label}” on that page, and that stands.")
   }

@@ -3,6 +3,7 @@ import server/backend
 import server/http
 import ./account
 import ./account_mail
+import ./alerts
 import ./catalog
 import ./facts
 import ./history
@@ -27,6 +28,7 @@ pub fn config() -> http.Config {
 // A file's add_routes serves its queries and mutations.
 pub fn add(edit router: backend.Router) {
   account.add_routes(edit router)
+  alerts.add_routes(edit router)
   catalog.add_routes(edit router)
   facts.add_routes(edit router)
   history.add_routes(edit router)
@@ -42,6 +44,7 @@ pub fn add(edit router: backend.Router) {
   backend.add_sign_out(edit router, database)
   router.background(() => account_mail.send_codes(database))
   router.background(() => account_mail.send_links(database))
+  router.background(() => alerts.send_mails())
 }
 
 // Says who sent each request.

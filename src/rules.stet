@@ -11,6 +11,12 @@ pub fn names_are_own(before: State, after: State, tx: Tx) -> Bool {
   after.names.all_changes(before.names, (id, _, _) => id == tx.user_id or is_by_editor(tx))
 }
 
+pub fn alerts_are_own(before: State, after: State, tx: Tx) -> Bool {
+  after.alerts.all_changes(before.alerts, (id, old_alert, new_alert) => {
+    id == tx.user_id or (old_alert is not none and new_alert is not none)
+  })
+}
+
 pub fn only_editors_name_the_serial(before: State, after: State, tx: Tx) -> Bool {
   (after.title == before.title and after.introduction == before.introduction) or is_by_editor(tx)
 }

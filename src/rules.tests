@@ -2,7 +2,7 @@
 // rule were weakened or removed.
 import ./conditions { Conditions }
 import ./scene { Choice, Scene, Script, Version }
-import ./state { Fact }
+import ./state { Alert, Fact }
 
 fn version(title: Str) -> Version {
   choices: List<Choice> = [
@@ -56,6 +56,12 @@ test "only an editor can set someone else's name" {
   expect broken_by("ed", :editor, db => db.names.put("ann", "Ann")) is none
   expect broken_by("bo", each(:reader, :author), db => db.names.put("ann", "Ann"))
     == "only an editor can set someone else's name"
+}
+
+test "only a reader turns her emails on or off" {
+  expect broken_by("rae", :reader, db => db.alerts.put("rae", Alert {})) is none
+  expect broken_by("ed", :editor, db => db.alerts.put("rae", Alert {}))
+    == "only a reader turns her emails on or off"
 }
 
 test "only an editor changes the title page" {

@@ -5,6 +5,7 @@ import server/members
 import server/private_rows { Private }
 import server/saved_state
 import server/store
+import ./alerts
 import ./conditions { FactId }
 import ./roles { Role }
 import ./rules
@@ -38,6 +39,9 @@ pub fn wording_key(wording: Str) -> Text {
   unicode.name_key(wording.split(' ').list().filter(word => not word.is_empty()).join(" "))
 }
 
+// A reader has one of these while she wants to be emailed.
+pub data Alert { last_page_announced: Int = 0 }
+
 pub const first_title = "An Untitled Serial"
 
 pub type State {
@@ -48,6 +52,7 @@ pub type State {
   pub versions: store.Table<(SceneId, Int), Version> = store.Table(),  // by scene and number
   pub last_place: Int = 0,  // in the order of publication
   pub stories: store.Table<Text, Private<Story>> = store.Table(),  // by reader
+  pub alerts: store.Table<Text, Alert> = store.Table(),  // by reader
   pub title: serial.Title = first_title,
   pub introduction: serial.Introduction = "One world, many authors, and a book that's yours alone.",
 }
@@ -86,6 +91,13 @@ pub State is saved_state.Stored {
   keeps_jobs = true
   staff_role = Role.author.rank()  // The lowest rank for an export that takes `Staff`.
 
+  // Publishing, editing and restoring a scene can each end someone's wait.
+  fn add_to_change(before: State, edit after: State, edit tx: saved_state.Tx) {
+    is_same_pool =
+      after.scenes.all_changes(before.scenes, (_, _, scene) => scene?.status() != :published)
+    if not is_same_pool { alerts.queue_mails(edit after, edit tx) }
+  }
+
   // This runs after every change, whichever mutation, job or sign-up made it. If a rule is broken,
   // nothing is saved. Each `proved require` has `stet prove` show that no change can break one.
   fn rules(before: State, after: State, edit tx: saved_state.Tx) {
@@ -97,6 +109,7 @@ pub State is saved_state.Stored {
       versions: _,
       last_place: _,
       stories: _,
+      alerts: _,
       title: _,
       introduction: _,
     } = after
@@ -108,6 +121,11 @@ pub State is saved_state.Stored {
 
     same_title_page = rules.only_editors_name_the_serial(before, after, tx)
     tx.guard_rule("only an editor changes the title page", same_title_page)
+
+    tx.guard_rule(
+      "only a reader turns her emails on or off",
+      rules.alerts_are_own(before, after, tx),
+    )
 
     by_authors = rules.only_authors_write(before, after, tx)
     kept_by_authors = tx.keeps_rule("only authors write facts and scenes", by_authors)

@@ -2,6 +2,7 @@
 import editing { Draft }
 import widgets/toasts
 import ../../src/account
+import ./alert_switch { AlertSwitch }
 import ./layout { Field }
 import ./shell { Shell }
 
@@ -13,6 +14,7 @@ view AccountScreen() at "/account" in Shell {
   <main class="flow narrow">
     <h1>"Your account"</h1>
     <NameForm name={@me.name} is_author={@me.is_author}/>
+    <div class="card"><AlertSwitch/></div>
     <form
       class="card"
       on.submit={

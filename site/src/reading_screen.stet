@@ -2,6 +2,7 @@
 import icons { Icon }
 import /src/reading { Bookmark, ShownPage }
 import /src/serial
+import ./alert_switch { AlertSwitch }
 import ./cover { Cover }
 import ./page_parts { MadeChoice, Paper, SceneText, SoFar }
 import ./prose { Prose }
@@ -103,6 +104,7 @@ view Pause(is_ready: Bool, last_page: ShownPage?) {
         }
         "The authors can see that someone is waiting here, though not who."
       </p>
+      <AlertSwitch/>
     }
   </Paper>
 }

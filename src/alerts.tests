@@ -1,0 +1,59 @@
+import test_tabs
+import server/scenarios { Checkpoint, checkpoint, last_as_reply, wait }
+import ./account { signed_in }
+import ./main { play }
+import ./people { invited }
+import ./publishing { published }
+import ./reading { read_on, reader, small_world }
+import ./scenes { author, rewrite, written }
+
+fn mails_to(name: Str, since: Checkpoint) -> Int {
+  wait(1m)
+  since.outgoing_calls("MAIL {name}@example.com").size
+}
+
+test "a reader who asks gets one email when her wait is over" with scenarios, test_tabs {
+  play(() => {
+    ann = author("ann")
+    (world, rae, sam) = (small_world(ann), reader("rae"), reader("sam"))
+    read_on(rae, [0, 0])
+    read_on(sam, [0, 0])
+    rae.open_tab("/").click("Email me when my story can go on")
+
+    since = checkpoint()
+    id = published(ann, written("Breakfast", rules_out: [world.dead]))
+    expect mails_to("rae", since) == 0
+
+    // An edit can end a wait too, and a second scene doesn't bring a second email.
+    rewrite(ann, id, written("Breakfast"))
+    expect mails_to("rae", since) == 1
+    _ = published(ann, written("Grave"))
+    expect mails_to("rae", since) == 1 and mails_to("sam", since) == 0
+    mail = last_as_reply(since.outgoing_calls("MAIL rae@example.com"))
+    expect mail.body.contains("https://app.example")
+
+    rae.send(Server.reading.turn_page())
+    read_on(rae, [0, 0])
+    _ = published(ann, written("Spring"))
+    expect mails_to("rae", since) == 2
+  })
+}
+
+test "nobody is emailed who has a page open, has opted out or is disabled"
+    with scenarios, test_tabs {
+  play(() => {
+    ann = author("ann")
+    _ = published(ann, written("Ferry"))
+    (rae, sam, (tam, tam_id)) = (reader("rae"), reader("sam"), invited("tam"))
+    tam.send(Server.reading.turn_page())
+    for someone in [copy rae, copy sam, copy tam] { someone.send(Server.alerts.set_on(true)) }
+    read_on(sam, [0])
+    read_on(tam, [0])
+    sam.open_tab("/account").click("Email me when my story can go on")
+    signed_in("admin").send(Server.people.set_disabled(tam_id, true))
+
+    since = checkpoint()
+    _ = published(ann, written("Wake"))
+    for name in ["rae", "sam", "tam"] { expect mails_to(name, since) == 0 }
+  })
+}

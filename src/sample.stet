@@ -26,17 +26,52 @@ export mutation load(staff: Staff, edit db: State, edit tx: Tx) {
     (db.title, db.introduction) = (sample_world.title, sample_world.introduction)
   }
 
-  var fact_ids = Map<Text, FactId>()
+  fact_ids = add_facts(edit db, edit tx)
+  publish_all(
+    edit db,
+    edit tx,
+    sample_world.scenes.map(written => with_fact_ids(written, fact_ids)),
+  )
+}
+
+// Returns their ids, by wording.
+fn add_facts(edit db: State, edit tx: Tx) -> Map<Text, FactId> {
+  var ids = Map<Text, FactId>()
   for wording in sample_world.facts {
     id = tx.new_id()
     db.facts.insert(id, Fact { wording, is_secret: sample_world.secret_facts.has(wording) })
-    fact_ids[wording] = id
+    ids[wording] = id
   }
 
-  for written in sample_world.scenes {
-    id = scenes.add_draft(edit db, edit tx, with_fact_ids(written, fact_ids))
+  ids
+}
+
+fn publish_all(edit db: State, edit tx: Tx, manuscripts: [Manuscript]) {
+  for written in manuscripts {
+    invariant only_gains_scenes(old db, db, tx.user_id)
+
+    id = scenes.add_draft(edit db, edit tx, written)
     publishing.put_in_print(edit db, id, access.scene(db, id))
   }
+}
+
+// What the rules need to know of that loop: it leaves what was there, and adds complete scenes.
+spec fn only_gains_scenes(before: State, after: State, author_id: Str) -> Bool {
+  after.last_place >= before.last_place
+    and (every key: (Text, Int) {
+      before.versions.row(key) is none
+        or identical(after.versions.row(key), before.versions.row(key))
+    })
+    and (every id: Text {
+      identical(after.scenes.row(id), before.scenes.row(id))
+        or (before.scenes.row(id) is none
+          and after.scenes.row(id) is some(added)
+          and added.author_id == author_id
+          and added.place is some(place)
+          and before.last_place < place <= after.last_place
+          and after.versions.row((id, added.version)) is some(version)
+          and version.script.choices.size > 0)
+    })
 }
 
 fn with_fact_ids(take written: Manuscript, ids: Map<Text, FactId>) -> Manuscript {

@@ -17,9 +17,13 @@
 body { background: var(--desk) }
 h1, h2 { font-family: var(--font-book); letter-spacing: 0 }
 h2 { font-size: 1.3rem }
-th:first-child, td:first-child { padding-inline-start: 1rem }
-th:last-child, td:last-child { padding-inline-end: 1rem }
 .brand { font-family: var(--font-book); font-size: 1.25rem }
+
+/* A table stands out from the desk, so it needs margins. On a phone its rows are cards instead. */
+@media (min-width: 48rem) {
+  th:first-child, td:first-child { padding-inline-start: 1rem }
+  th:last-child, td:last-child { padding-inline-end: 1rem }
+}
 
 .prose { margin: 0; font: 1.2rem/1.65 var(--font-book); overflow-wrap: anywhere }
 .prose p { margin: 0 }
@@ -93,6 +97,7 @@ th:last-child, td:last-child { padding-inline-end: 1rem }
 
 @media print {
   body { background: none }
+  .shell > header { display: none }
 }
 
 .sign-in { width: 100%; max-width: 24rem; margin-inline: auto }

@@ -20,8 +20,10 @@
 }
 
 .cover > :global(svg) { width: 2rem; height: 2rem; color: #e2c283 }
+.cover :global(button) { height: 2.6rem; padding-inline: 1.5rem; background: #e2c283; color: #3d1219; font-size: 1.1rem }
+.cover :global(button:hover) { background: #efd6a3 }
 .cover :global(.prose) { font-size: 1.05rem }
-h1 { color: #e2c283; font-size: clamp(2rem, 7vw, 2.75rem); font-weight: 400; line-height: 1.1 }
+h1 { margin: 0; color: #e2c283; font-size: clamp(2rem, 7vw, 2.75rem); font-weight: 400; line-height: 1.1 }
 
 @media print {
   .cover { min-height: 90vh; outline: 0; background: none; box-shadow: none; break-after: page }

@@ -4,6 +4,7 @@ import editing { Draft }
 import text_search
 import unicode
 import widgets/combobox { MultiSelect, Option }
+import widgets/toasts
 import /src/conditions { FactIds }
 import /src/facts { Details, ListedFact }
 import /src/state { Wording }
@@ -50,7 +51,9 @@ pub view FactPicker(label: Str, context: Str = "", edit ids: Draft<FactIds>, kno
 
 fn coin(typed: Text) -> Text {
   wording = Wording.of(typed) else fail calls.invalid("State the fact in up to 120 characters.")
-  await Server.facts.add(Details { wording })
+  id = await Server.facts.add(Details { wording })
+  toasts.show("Fact added. Readers will see it when it holds, unless you make it secret in Facts.")
+  id
 }
 
 fn options_for(search: Str, known: [ListedFact]) -> List<Option> {

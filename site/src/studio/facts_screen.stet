@@ -12,7 +12,7 @@ view FactsScreen() at "/studio/facts" in Studio {
     data_table.column("details.wording", "Fact", cell_class: "wrap"),
     data_table.column("changed", "Changed by", cell_class: "wrap", has_data: false),
     data_table.column("tested", "Tested by", cell_class: "wrap", has_data: false),
-    data_table.column("readers", "True for"),
+    data_table.column("readers", "True for", cell_class: "wide-only"),
     data_table.actions_column("Edit"),
   ]
 

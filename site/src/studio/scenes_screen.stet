@@ -24,7 +24,7 @@ view ScenesScreen() at "/studio/scenes" in Studio {
   if @scenes.is_empty() { <EmptyWorld/> } else { <SceneTable scenes={@scenes} known={@known}/> }
 }
 
-pub view EmptyWorld() {
+view EmptyWorld() {
   live is_sample_offered = Server.sample.is_offered()
 
   <div class="empty">
@@ -33,7 +33,9 @@ pub view EmptyWorld() {
     <p>"Publish a scene with no conditions, and every story will open with it."</p>
     if @is_sample_offered == true {
       <button on.click={await Server.sample.load()}>"Load a sample world"</button>
-      <small>"Its seven scenes are published at once. You can withdraw them later."</small>
+      <small>
+        "Its seven scenes are published at once. You can withdraw them later, but they stay in the books of those who have read them."
+      </small>
     }
   </div>
 }

@@ -1,0 +1,1 @@
+.card { max-width: none }

@@ -1,0 +1,2 @@
+form { align-content: start }
+textarea { min-height: 8rem }

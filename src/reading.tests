@@ -215,8 +215,12 @@ test "her book has her pages and her choices, to read or to download" with scena
     world = small_world(author("ann"))
     _ = published(author("bo"), written("Grave", needs: [world.dead]))
     rae = reader("rae")
-    read_on(rae, [0, 0])
+    read_on(rae, [0])
+    wait(24h)
+    read_on(rae, [0])
     tab = rae.open_tab("/book")
+    expect tab.texts(css("article .caption"))
+      == ["Page 1 · Mar 1, 2027", "Page 2 · Mar 1, 2027", "Page 3 · Mar 2, 2027"]
     expect tab.is_visible("as it happened to rae")
       and tab.is_visible("3 pages so far, by 2 authors")
     expect tab.texts(css("ol a")) == ["Ferry", "Wake", "Grave"]

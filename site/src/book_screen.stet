@@ -1,6 +1,7 @@
 // A reader's book: every page that she has been given, with the choices that she made.
 import browser
 import icons { Icon }
+import locale
 import /src/account
 import /src/reading { ShownPage }
 import /src/serial
@@ -62,14 +63,14 @@ view Contents(pages: [ShownPage]) {
   </section>
 }
 
+fn caption_of(page: ShownPage) -> Text {
+  day = locale.local_date(page.opened_at) else return "Page {page.number}"
+  "Page {page.number} · {locale.date(day)}"
+}
+
 view BookPage(page: ShownPage) {
   <Paper id="page-{page.number}">
-    <SceneText
-      caption="Page {page.number}"
-      title={page.title}
-      byline={page.byline}
-      body={page.body}
-    />
+    <SceneText caption={caption_of(page)} title={page.title} byline={page.byline} body={page.body}/>
     if page.chosen is some(chosen) {
       <MadeChoice label={chosen.label} outcome={chosen.outcome}/>
     } else {

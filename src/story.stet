@@ -65,6 +65,9 @@ pub fn Story.last_chose_at(self) -> Moment { @decisions.last()?.made_at else @be
 
 // Gives her the next scene. If there's none, or she has a choice to make first, nothing changes.
 pub fn Story.turn_page(edit self, scenes: [(SceneId, Scene)], now: Moment) {
+  // She's never left without a page while there's a scene that she may get.
+  claim @decisions.size < @pages.size or (every entry in scenes { not @may_get(entry.0, entry.1) })
+
   if @open_page() is not none { return }
   at = @next_scene(scenes) else return
   (scene_id, next) = scenes[at]

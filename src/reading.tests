@@ -1,3 +1,4 @@
+import calls { Edit }
 import tasks
 import test_tabs { BrowserTab, css, open_tab }
 import server/scenarios { TestClient, becomes_true, kill, start, wait }
@@ -116,6 +117,25 @@ test "of two choices that are sent at once, exactly one is made" with scenarios 
       replies = tasks.map_index(2, picked => rae.post_call(Server.reading.choose(1, picked)))
       expect replies.count(reply => reply.status() == 200) == 1
       expect titles(rae) == ["Ferry", if replies[0].status() == 200 { "Wake" } else { "Supper" }]
+    })
+  })
+}
+
+test "a reader who arrives as a scene is edited gets it whole, or not at all" with scenarios {
+  play(() => {
+    ann = author("ann")
+    (world, rae) = (small_world(ann), reader("rae"))
+    was = written("Wake", needs: [world.dead])
+    editing =
+      Server.scenes.update(world.wake, Edit.of(was, written("Feast", rules_out: [world.dead])))
+    simulate(only: [], () => {
+      replies = tasks.map_index(2, i => {
+        if i == 0 { ann.post_call(editing) } else { rae.post_call(Server.reading.choose(1, 0)) }
+      })
+
+      expect replies.all(reply => reply.status() == 200)
+      expect (titles(rae) == ["Ferry", "Wake"] and stage(rae) is :choosing)
+        or (titles(rae) == ["Ferry"] and stage(rae) is :waiting)
     })
   })
 }

@@ -61,6 +61,15 @@ test "a scene that's written for a situation lets its readers go on" with scenar
   })
 }
 
+test "a reader who came before the first scene is shown waiting too" with scenarios, test_tabs {
+  play(() => {
+    _ = reader("rae")
+    tab = author("ann").open_tab("/studio")
+    expect tab.texts(css(".stats dd")) == ["1", "0", "1", "1"]
+    expect tab.is_visible("No facts hold in their stories.") and tab.count(css(".notes li")) == 0
+  })
+}
+
 test "the same facts are one situation, whatever order they came in" with scenarios {
   play(() => {
     ann = author("ann")

@@ -54,6 +54,17 @@ test "a scene shows how many made each choice, even once they've moved" with sce
   })
 }
 
+test "a scene shows which way each fact is tested and changed" with scenarios, test_tabs {
+  play(() => {
+    ann = author("ann")
+    (dead, lamp) = (add_fact(ann, "Mara is dead"), add_fact(ann, "The lamp is lit"))
+    id = published(ann, written("Night", [lamp], [dead], [choice("Let go", [dead], [lamp])]))
+    tab = ann.open_tab("/studio/scenes/{id}")
+    expect tab.texts(css(".panel > .facts li")) == ["The lamp is lit", "not Mara is dead"]
+    expect tab.texts(css(".choice .badge")) == ["Mara is dead", "not The lamp is lit"]
+  })
+}
+
 test "an author is warned of a fact that nothing else makes true" with scenarios, test_tabs {
   play(() => {
     ann = author("ann")

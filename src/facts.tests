@@ -38,6 +38,17 @@ test "a fact can't be deleted while a scene tests it or any version changes it" 
   })
 }
 
+test "a fact that has been reworded isn't deleted from a screen that's behind" with scenarios {
+  play(() => {
+    ann = author("ann")
+    id = add_fact(ann, "Mara is dead")
+    as_it_was = ann.send(Server.facts.list())[0]
+    _ = ann.send(Server.facts.update(id, Edit.of(as_it_was.details, Details { wording: "Ivo is" })))
+    expect ann.send(Server.facts.delete(Seen.of(as_it_was))) fails e
+      and e.code == "changed_elsewhere"
+  })
+}
+
 test "a reader can't see or add facts" with scenarios {
   play(() => {
     rae = joined("rae")

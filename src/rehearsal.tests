@@ -11,7 +11,7 @@ test "an author tries both ways, and her own story isn't touched" with scenarios
     _ = small_world(ann)
     tab = ann.open_tab("/studio/rehearsal")
     tab.click("Let go")
-    expect tab.texts(css(".current h2")) == ["Wake"]
+    expect tab.texts(css(".current header > *")) == ["Page 2", "Wake", "by ann"]
     expect tab.texts(css(".holding .badge")) == ["Mara is dead"]
     tab.click("Go on")
     expect tab.is_visible("A reader would wait here")

@@ -32,3 +32,14 @@
 ## Other rules that a user would notice
 - Every fact is false when a story begins.
 - A scene can't both need and rule out a fact, and a choice can't make one both true and false.
+- A reader's page is fixed from the moment that she's given it, even if she hasn't chosen yet and its scene is then withdrawn.
+- A choice may have a short passage of its own, which she reads only if she makes it.
+- Rewording a fact, or making it secret, changes the list beside her page at once. That list isn't part of her book.
+- No two facts may differ only in capitals and spaces. A fact can be deleted only if no scene tests it and no version of a scene changes it.
+- A draft needs only a title. A published scene needs text and from one to six choices, and an edit to it takes effect as soon as it's saved.
+- A scene's text may have 20,000 characters. Each list of facts that it tests or changes may have 50.
+- A scene carries the name that its author had when its text or choices were last saved, even if an editor saved them.
+- Waiting readers are in the same situation if the same facts hold for them. A reader stops being listed once a scene fits, even before she has turned to it.
+- The studio counts everyone who has begun to read, including authors and disabled accounts. A rehearsal isn't counted.
+- A reader who has asked for emails gets at most one for each wait, even if the scene that ended it is withdrawn before she comes back.
+- The sample can only be loaded while there are no scenes and no facts. It renames the serial unless that already has a title.

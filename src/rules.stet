@@ -43,13 +43,17 @@ pub fn versions_are_fixed(before: State, after: State) -> Bool {
   })
 }
 
-// A scene that has a place keeps it, so it can't be deleted either. A new place comes last.
+// A scene that has a place keeps it, so it can't be deleted either. A new place comes last, and
+// scenes that are published in one change each get their own.
 pub fn places_are_fixed(before: State, after: State) -> Bool {
   after.last_place >= before.last_place
-    and after.scenes.all_changes(before.scenes, (_, old_scene, new_scene) => {
+    and after.scenes.all_changes(before.scenes, (id, old_scene, new_scene) => {
       if old_scene?.place is some(place) { return new_scene?.place == place }
       new_place = new_scene?.place else return true
       before.last_place < new_place <= after.last_place
+        and after.scenes.all_changes(before.scenes, (other_id, old_other, other) => {
+          other_id == id or old_other?.place is not none or other?.place != new_place
+        })
     })
 }
 

@@ -115,6 +115,20 @@ test "scenes stay in the order of publication" {
   expect broken_by("ann", :author, db => db.last_place = 0) == rule
 }
 
+fn broken_by_publishing_two(first: Int, second: Int) -> Text? {
+  broken_by("ann", :author, db => {
+    edit_scene(edit db, "sketch", it => it.place = first)
+    add_scene(edit db, "wake", second)
+    db.last_place = 3
+  })
+}
+
+test "two scenes that are published in one change can't share a place" {
+  expect broken_by_publishing_two(2, 3) is none and broken_by_publishing_two(3, 2) is none
+  place = each(2, 3)
+  expect broken_by_publishing_two(place, place) == "scenes stay in the order of publication"
+}
+
 fn broken_by_dropping_choices(id: Str) -> Text? {
   broken_by("ann", :author, db => {
     db.versions.put((id, 2), Version { ..version(id), script: Script { title: "Dead end" } })

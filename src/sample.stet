@@ -55,7 +55,8 @@ fn publish_all(edit db: State, edit tx: Tx, manuscripts: [Manuscript]) {
   }
 }
 
-// What the rules need to know of that loop: it leaves what was there, and adds complete scenes.
+// What the rules need to know of that loop: it leaves what was there, and adds complete scenes,
+// each in a place of its own.
 spec fn only_gains_scenes(before: State, after: State, author_id: Str) -> Bool {
   after.last_place >= before.last_place
     and (every key: (Text, Int) {
@@ -71,6 +72,13 @@ spec fn only_gains_scenes(before: State, after: State, author_id: Str) -> Bool {
           and before.last_place < place <= after.last_place
           and after.versions.row((id, added.version)) is some(version)
           and version.script.choices.size > 0)
+    })
+    and (every id: Text {
+      every other: Text {
+        if id != other and before.scenes.row(id) is none and before.scenes.row(other) is none {
+          after.scenes.row(id) is none or after.scenes.row(id)?.place != after.scenes.row(other)?.place
+        }
+      }
     })
 }
 

@@ -76,7 +76,8 @@ spec fn only_gains_scenes(before: State, after: State, author_id: Str) -> Bool {
     and (every id: Text {
       every other: Text {
         if id != other and before.scenes.row(id) is none and before.scenes.row(other) is none {
-          after.scenes.row(id) is none or after.scenes.row(id)?.place != after.scenes.row(other)?.place
+          after.scenes.row(id) is none
+            or after.scenes.row(id)?.place != after.scenes.row(other)?.place
         }
       }
     })

@@ -7,6 +7,7 @@ import server/saved_state
 import server/store
 import ./alerts
 import ./conditions { FactId }
+import ./pool_rules
 import ./roles { Role }
 import ./rules
 import ./scene { Choice, Scene, SceneId, Script, Version }
@@ -173,5 +174,20 @@ pub State is saved_state.Stored {
     earliest = story_rules.no_scene_is_passed_over(before, after)
     kept_earliest = tx.keeps_rule("she gets the earliest scene that she can", earliest)
     proved require kept_earliest
+
+    can_go_on = story_rules.new_pages_offer_choices(before, after)
+    tx.guard_rule("a new page has a choice to make", can_go_on)
+
+    // A new world is sound, and every change keeps it so.
+    if not tx.skips_proof {
+      proved require if pool_rules.is_sound(before) { can_go_on and pool_rules.is_sound(after) }
+    }
+  }
+
+  // Another release may have saved the rows, so a new one runs this before it starts serving.
+  // `before` is empty then. After that it needn't look through the scenes, by the proof above.
+  fn invariants(before: State, after: State, edit checks: saved_state.Checks) {
+    is_sound = before.scenes.size() > 0 or pool_rules.is_found_sound(after)
+    checks.guard_rule("no two scenes share a place, and each published one has a choice", is_sound)
   }
 }

@@ -68,6 +68,19 @@ pub fn Story.turn_page(edit self, scenes: [(SceneId, Scene)], now: Moment) {
   // She's never left without a page while there's a scene that she may get.
   claim @decisions.size < @pages.size or (every entry in scenes { not @may_get(entry.0, entry.1) })
 
+  // What she gets is such a scene, as it now stands, and none of the others was published earlier.
+  claim if @pages.size > old @pages.size {
+    any given in scenes {
+      @pages == old @pages + [Page { scene_id: given.0, version: given.1.version, opened_at: now }]
+        and (old self).may_get(given.0, given.1)
+        and (every entry in scenes {
+          if (old self).may_get(entry.0, entry.1) {
+            (given.1.place else 0) <= (entry.1.place else 0)
+          }
+        })
+    }
+  }
+
   if @open_page() is not none { return }
   at = @next_scene(scenes) else return
   (scene_id, next) = scenes[at]

@@ -65,6 +65,15 @@ pub fn new_pages_fit(before: State, after: State) -> Bool {
   })
 }
 
+// She could never get past a page that had none.
+pub fn new_pages_offer_choices(before: State, after: State) -> Bool {
+  each_change(before, after, (was, now) => {
+    page = now.pages.get(was.pages.size) else return true
+    version = after.versions.get((page.scene_id, page.version)) else return false
+    version.script.choices.size > 0
+  })
+}
+
 // She's left without a page only if no scene is available, and none is passed over for a later one.
 pub fn no_scene_is_passed_over(before: State, after: State) -> Bool {
   each_change(before, after, (was, now) => {

@@ -86,6 +86,14 @@ test "a new page is an unread scene that fits" {
   expect broken_by_saving(outdated) == rule
 }
 
+test "a new page has a choice to make" {
+  var dead_end = sample_state()
+  expect dead_end.versions.update(("wake", 1), it => it.script.choices = [])
+  saving = Private("rae", drowned_then("wake"))
+  expect broken_between(dead_end, "rae", :reader, db => db.stories.put("rae", saving))
+    == "a new page has a choice to make"
+}
+
 test "she gets the earliest scene that she can" {
   rule = "she gets the earliest scene that she can"
   expect broken_by_saving(drowned_then("dawn")) == rule

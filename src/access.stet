@@ -38,6 +38,12 @@ pub fn scene_to_change(db: State, user_id: Str, rank: Int, id: SceneId) -> Scene
 // ## Stories
 // Stories are private, and main.stet claims that only these four functions and the rules open one.
 
+// How a claim names someone's story. No code can call it.
+pub spec fn story_of(db: State, reader_id: Str) -> Story? {
+  stored = try db.stories.row(reader_id)
+  stored.read(private_rows.read_as(reader_id))
+}
+
 // Returns none if she hasn't begun to read.
 pub fn own_story(db: State, user: User) -> Story? {
   claim if result is not none { db.stories.row(user.id)?.owner == user.id }

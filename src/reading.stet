@@ -4,7 +4,7 @@ import server/backend { Tx, User }
 import server/private_rows { Private }
 import ./access
 import ./state { State }
-import ./story { Story }
+import ./story { Decision, Story }
 
 // A choice that she has made, and what came of it.
 pub data Chosen { label: Text, outcome: Text }
@@ -74,6 +74,14 @@ fn chosen_on(db: State, own: Story, page_number: Int) -> Chosen? {
 
 // Begins her story, or takes it up again after a wait. If no scene fits, she keeps her place.
 export mutation turn_page(_: User, edit db: State, edit tx: Tx) {
+  // It's never refused. She then has a page to choose on, unless no scene is available.
+  claim succeeds
+  claim access.story_of(db, tx.user_id) is some(now) and not now.could_go_on(db.scenes.entries())
+
+  // It makes no choice for her.
+  claim access.story_of(db, tx.user_id)?.decisions
+    == (access.story_of(old db, tx.user_id)?.decisions else [])
+
   var own = access.story_to_change(db, tx) else Story { began_at: tx.now }
   own.turn_page(db.all_scenes(), tx.now)
   db.stories.put(tx.user_id, Private(tx.user_id, own))
@@ -81,6 +89,19 @@ export mutation turn_page(_: User, edit db: State, edit tx: Tx) {
 
 // The page's number keeps a choice from a screen that's behind from landing on a later page.
 export mutation choose(_: User, edit db: State, edit tx: Tx, page_number: Size, picked: Size) {
+  // A choice is accepted just if the page that she names is waiting for one, and offers this one.
+  claim succeeds
+    == (access.story_of(old db, tx.user_id) is some(was)
+      and offers(old db, was, page_number, picked))
+
+  // What's saved is the choice that she picked, on the page that she named, and no other.
+  claim if succeeds {
+    access.story_of(old db, tx.user_id) is some(was)
+      and access.story_of(db, tx.user_id) is some(now)
+      and now.decisions.size == page_number
+      and now.decisions == was.decisions + [Decision { choice: picked, made_at: tx.now }]
+  }
+
   var own = access.story_to_change(db, tx) else fail not_reached()
   if chosen_on(db, own, page_number) is some(chosen) {
     fail calls.invalid("You've already chosen “{chosen.label}” on that page, and that stands.")
@@ -98,3 +119,10 @@ export mutation choose(_: User, edit db: State, edit tx: Tx, page_number: Size, 
 }
 
 fn not_reached() -> calls.CallError { calls.invalid("You haven't reached that page.") }
+
+spec fn offers(db: State, own: Story, page_number: Int, picked: Int) -> Bool {
+  page_number == own.decisions.size + 1
+    and own.pages.get(page_number - 1) is some(page)
+    and db.versions.row((page.scene_id, page.version)) is some(version)
+    and picked < version.script.choices.size
+}

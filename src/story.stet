@@ -28,6 +28,11 @@ spec fn Story.may_get(self, id: SceneId, candidate: Scene) -> Bool {
     and (every page in @pages { page.scene_id != id })
 }
 
+// She has chosen, and there's a scene that she may get.
+pub spec fn Story.could_go_on(self, scenes: [(SceneId, Scene)]) -> Bool {
+  @decisions.size == @pages.size and (any entry in scenes { @may_get(entry.0, entry.1) })
+}
+
 // Returns the position in `scenes` of the unread one that fits her story and was published
 // earliest. They may be in any order.
 pub fn Story.next_scene(self, scenes: [(SceneId, Scene)]) -> Size? {

@@ -33,6 +33,16 @@ pub data Bookmark {
 }
 
 export query bookmark(user: User, db: State) -> Bookmark {
+  claim succeeds
+    and if access.story_of(db, user.id) is some(own) {
+      marks_her_place(db, own, result)
+    } else {
+      result.stage is :not_begun
+        and result.page is none
+        and result.last_chosen is none
+        and result.so_far.is_empty()
+    }
+
   own = access.own_story(db, user) else return Bookmark { stage: :not_begun }
   Bookmark {
     stage: stage_of(db, own),
@@ -48,6 +58,14 @@ fn stage_of(db: State, own: Story) -> Stage {
 }
 
 export query book(user: User, db: State) -> List<ShownPage> {
+  // Her book has each of her own pages, in order, and nothing else.
+  claim succeeds
+    and if access.story_of(db, user.id) is some(own) {
+      result.size == own.pages.size and (every i, shown in result { shows_page(db, own, i, shown) })
+    } else {
+      result.is_empty()
+    }
+
   own = access.own_story(db, user) else return []
   List.filled_by(own.pages.size, i => i + 1).filter_map(number => shown_page(db, own, number))
 }
@@ -119,6 +137,63 @@ export mutation choose(_: User, edit db: State, edit tx: Tx, page_number: Size, 
 }
 
 fn not_reached() -> calls.CallError { calls.invalid("You haven't reached that page.") }
+
+// ## What the claims above mean
+// These read the rows themselves, so that a slip in one of the code's helpers can't be in them too.
+
+// It has the words of the version that her page points to, whatever has become of the scene since.
+spec fn shows_page(db: State, own: Story, at: Int, shown: ShownPage) -> Bool {
+  own.pages.get(at) is some(page)
+    and db.versions.row((page.scene_id, page.version)) is some(version)
+    and shown.number == at + 1
+    and shown.title == version.script.title
+    and shown.byline == version.byline
+    and shown.body == version.script.body
+    and shown.labels == version.script.choices.map(choice => choice.label)
+    and shown.opened_at == page.opened_at
+    and shows_choice(db, own, at, shown.chosen)
+}
+
+// It has the choice that she made on that page, and is none until she has made one.
+spec fn shows_choice(db: State, own: Story, at: Int, shown: Chosen?) -> Bool {
+  decision = own.decisions.get(at) else return shown is none
+  own.pages.get(at) is some(page)
+    and db.versions.row((page.scene_id, page.version)) is some(version)
+    and version.script.choices.get(decision.choice) is some(choice)
+    and shown?.label == choice.label
+    and shown?.outcome == choice.outcome
+}
+
+spec fn marks_her_place(db: State, own: Story, mark: Bookmark) -> Bool {
+  stage: Stage = if own.decisions.size < own.pages.size {
+    :choosing
+  } else if own.could_go_on(db.scenes.entries()) {
+    :ready
+  } else {
+    :waiting
+  }
+
+  mark.stage == stage
+    and (if mark.page is some(shown) {
+      shows_page(db, own, own.pages.size - 1, shown)
+    } else {
+      own.pages.is_empty()
+    })
+    and shows_choice(db, own, own.decisions.size - 1, mark.last_chosen)
+    and lists_her_facts(db, own, mark.so_far)
+}
+
+// It has every fact of her story that isn't secret, and no other.
+spec fn lists_her_facts(db: State, own: Story, wordings: [Text]) -> Bool {
+  (every id in own.facts {
+    if db.facts.row(id) is some(fact) and not fact.is_secret { wordings.has(fact.wording) }
+  })
+    and (every wording in wordings {
+      any id in own.facts {
+        db.facts.row(id) is some(fact) and not fact.is_secret and fact.wording == wording
+      }
+    })
+}
 
 spec fn offers(db: State, own: Story, page_number: Int, picked: Int) -> Bool {
   page_number == own.decisions.size + 1

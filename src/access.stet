@@ -60,6 +60,9 @@ pub fn story_to_change(db: State, tx: Tx) -> Story? {
 // Every reader's story, with nothing to say whose it is. It takes a `Staff` so that only an
 // author's call can get here, and that call should send them no more than totals.
 pub fn unnamed_stories(db: State, _: Staff) -> List<Story> {
+  claim result.size == db.stories.entries().size
+  claim every i, entry in db.stories.entries() { identical(story_of(db, entry.0), some(result[i])) }
+
   db.stories.all().keys().filter_map(reader_id => open_story(db, reader_id))
 }
 

@@ -33,6 +33,11 @@ pub spec fn Story.could_go_on(self, scenes: [(SceneId, Scene)]) -> Bool {
   @decisions.size == @pages.size and (any entry in scenes { @may_get(entry.0, entry.1) })
 }
 
+// She has chosen, and there's none.
+pub spec fn Story.is_stuck(self, scenes: [(SceneId, Scene)]) -> Bool {
+  @decisions.size == @pages.size and (every entry in scenes { not @may_get(entry.0, entry.1) })
+}
+
 // Returns the position in `scenes` of the unread one that fits her story and was published
 // earliest. They may be in any order.
 pub fn Story.next_scene(self, scenes: [(SceneId, Scene)]) -> Size? {

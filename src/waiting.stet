@@ -1,7 +1,11 @@
 // The situations where readers are waiting for a scene that nobody has published.
-import server/backend { Staff }
+import calls { Edit, Seen }
+import server/backend { Staff, Tx }
 import ./access
 import ./conditions { Conditions, FactId }
+import ./manuscript { Manuscript }
+import ./publishing { Standing }
+import ./scenes
 import ./scene { SceneId }
 import ./state { State }
 import ./story { Story }
@@ -80,10 +84,70 @@ pub data Reach { reached: Int, waiting: Int }
 // How many waiting readers would get a scene with these conditions. If it has been saved, pass its
 // id, since some of them may have read it.
 export query reach(staff: Staff, db: State, id: SceneId?, conditions: Conditions) -> Reach {
+  claim succeeds and result.waiting == readers_who(db, story => waits(db, story))
+  claim succeeds
+    and result.reached
+      == readers_who(db, story => waits(db, story) and would_get(story, id, conditions))
+
   waiting = only_waiting(db, access.unnamed_stories(db, staff))
   reached = waiting.count(story => {
     conditions.are_met_by(story.facts) and not story.pages.any(page => page.scene_id == id)
   })
 
   Reach { reached, waiting: waiting.size }
+}
+
+// ## "It would reach N" is how many can go on afterward
+// Nothing calls these two. `stet prove` shows that they return true, whatever is saved.
+
+pub fn publishing_reaches_that_many(
+  staff: Staff,
+  edit db: State,
+  edit tx: Tx,
+  seen: Seen<Standing>,
+) -> ProofOnly<Bool> fails nothing {
+  claim result
+
+  before = copy db
+  promised = reach(staff, db, seen.value.id, seen.value.conditions) catch _ {
+    return proof_only(false)
+  }
+
+  publishing.publish(staff, edit db, edit tx, seen) catch _ { return proof_only(true) }
+  proof_only(promised.reached == readers_freed(before, db))
+}
+
+// An edit to a published scene takes effect as soon as it's saved.
+pub fn editing_reaches_that_many(
+  staff: Staff,
+  edit db: State,
+  edit tx: Tx,
+  id: SceneId,
+  change: Edit<Manuscript>,
+) -> ProofOnly<Bool> fails nothing {
+  claim result
+
+  before = copy db
+  if db.scenes.get(id)?.status() != :published { return proof_only(true) }
+  saved = scenes.update(staff, edit db, edit tx, id, change) catch _ { return proof_only(true) }
+  promised = reach(staff, before, id, saved.conditions) catch _ { return proof_only(false) }
+  proof_only(promised.reached == readers_freed(before, db))
+}
+
+// ## What the claims above mean
+
+spec fn readers_freed(before: State, after: State) -> Int {
+  readers_who(after, story => waits(before, story) and story.could_go_on(after.scenes.entries()))
+}
+
+spec fn readers_who(db: State, test: fn(Story) -> Bool) -> Int {
+  db.stories.entries().count(entry => access.story_of(db, entry.0) is some(story) and test(story))
+}
+
+spec fn waits(db: State, story: Story) -> Bool { story.is_stuck(db.scenes.entries()) }
+
+spec fn would_get(story: Story, id: SceneId?, conditions: Conditions) -> Bool {
+  (every fact in conditions.needs { story.facts.has(fact) })
+    and (every fact in conditions.rules_out { not story.facts.has(fact) })
+    and (every page in story.pages { page.scene_id != id })
 }

@@ -29,27 +29,119 @@ pub data Situation {
 pub data Board { readers: Int, situations: List<Situation> }
 
 export query board(staff: Staff, db: State) -> Board {
-  stories = access.unnamed_stories(db, staff)
-  var groups = Map<List<FactId>, List<Story>>()
-  for story in only_waiting(db, stories) {
-    groups.get_or_insert(story.facts.keys().sorted(), []).push(story)
+  claim succeeds and result.readers == db.stories.entries().size
+
+  // Each waiting reader is in exactly one situation: the one that has just her facts.
+  claim succeeds and every entry in db.stories.entries() {
+    if access.story_of(db, entry.0) is some(story) and waits(db, story) {
+      result.situations.count(it => has_just(story, it.facts)) == 1
+    }
   }
 
-  situations = groups.map((facts, group) => Situation {
+  // A situation counts those readers and nobody else, and none is empty.
+  claim succeeds and every it in result.situations {
+    0 < it.readers == readers_who(db, story => waits(db, story) and has_just(story, it.facts))
+  }
+
+  claim succeeds
+    and result.situations.sum(it => it.readers) == readers_who(db, story => waits(db, story))
+
+  stories = access.unnamed_stories(db, staff)
+  Board { readers: stories.size, situations: situations_of(db, only_waiting(db, stories)) }
+}
+
+fn situations_of(db: State, stories: [Story]) -> List<Situation> {
+  claim every story in stories { result.count(it => has_just(story, it.facts)) == 1 }
+  claim every it in result {
+    0 < it.readers == stories.count(story => has_just(story, it.facts))
+  }
+
+  claim result.sum(it => it.readers) == stories.size
+
+  groups = group_by_facts(stories)
+  situations = groups.map((facts, group) => situation(db, facts, group))
+  prove every i, it in groups.entry_list() {
+    situations[i].facts == it.key and situations[i].readers == it.value.size
+  }
+
+  prove every story in stories { situations.count(it => has_just(story, it.facts)) == 1 }
+  prove every it in situations {
+    0 < it.readers == stories.count(story => has_just(story, it.facts))
+  }
+
+  prove situations.sum(it => it.readers) == stories.size
+  situations.sorted_by(it => (-it.readers, it.since, it.facts.join(" ")))
+}
+
+fn situation(db: State, facts: [FactId], group: [Story]) -> Situation {
+  claim result.facts == facts and result.readers == group.size
+
+  Situation {
     facts,
     readers: group.size,
     since: group.map(story => story.last_chose_at()).min() else panic("a group has a story"),
     arrivals: arrivals_of(db, group),
     drafts: drafts_for(db, Set.of(facts)),
-  })
+  }
+}
 
-  Board {
-    readers: stories.size,
-    situations: situations.sorted_by(it => (-it.readers, it.since, it.facts.join(" "))),
+fn group_by_facts(stories: [Story]) -> Map<List<FactId>, List<Story>> {
+  claim every story in stories {
+    result.entry_list().count(it => has_just(story, it.key)) == 1
+  }
+
+  claim every facts, group in result {
+    0 < group.size == stories.count(story => has_just(story, facts))
+  }
+
+  claim result.values().sum(group => group.size) == stories.size
+
+  var groups = Map<List<FactId>, List<Story>>()
+  for at, story in stories {
+    invariant every facts, _ in groups { facts.strictly_sorted((a, b) => a < b) }
+    invariant every earlier in stories[..at] {
+      groups.entry_list().count(it => has_just(earlier, it.key)) == 1
+    }
+
+    invariant every facts, group in groups {
+      0 < group.size == stories[..at].count(earlier => has_just(earlier, facts))
+    }
+
+    invariant groups.values().sum(group => group.size) == at
+
+    facts = sorted_facts(story)
+    prove every other, _ in groups { has_just(story, other) == (other == facts) } by {
+      sorts_one_way(story, facts, other)
+    }
+
+    prove every earlier in stories[..at] {
+      if has_just(earlier, facts) { groups.has(facts) }
+    }
+
+    groups.get_or_insert(facts, []).push(story)
+  }
+
+  groups
+}
+
+fn sorted_facts(story: Story) -> List<FactId> {
+  claim has_just(story, result) and result.strictly_sorted((a, b) => a < b)
+
+  story.facts.keys().sorted()
+}
+
+proof fn sorts_one_way(story: Story, these: [FactId], those: [FactId]) {
+  require these.strictly_sorted((a, b) => a < b) and those.strictly_sorted((a, b) => a < b)
+  claim if has_just(story, these) and has_just(story, those) { these == those }
+
+  if has_just(story, these) and has_just(story, those) {
+    same_members_sorted(these, those, (a, b) => a < b)
   }
 }
 
 fn only_waiting(db: State, stories: [Story]) -> List<Story> {
+  claim identical(result, stories.filter(story => waits(db, story)))
+
   scenes = db.all_scenes()
   stories.filter(story => story.is_waiting(scenes))
 }
@@ -64,8 +156,8 @@ fn arrivals_of(db: State, group: [Story]) -> List<Arrival> {
   }
 
   arrivals = counts.map(((scene_id, choice), readers) => {
-    title = db.latest_script(scene_id, access.scene(db, scene_id)).title
-    Arrival { scene_id, title, choice, readers }
+    saved = db.scenes.get(scene_id) else panic("a scene that has been read is never deleted")
+    Arrival { scene_id, title: db.latest_script(scene_id, saved).title, choice, readers }
   })
 
   arrivals.sorted_by(it => (-it.readers, it.scene_id[..], it.choice[..]))
@@ -145,6 +237,10 @@ spec fn readers_who(db: State, test: fn(Story) -> Bool) -> Int {
 }
 
 spec fn waits(db: State, story: Story) -> Bool { story.is_stuck(db.scenes.entries()) }
+
+spec fn has_just(story: Story, facts: [FactId]) -> Bool {
+  every fact: FactId { story.facts.has(fact) == facts.has(fact) }
+}
 
 spec fn would_get(story: Story, id: SceneId?, conditions: Conditions) -> Bool {
   (every fact in conditions.needs { story.facts.has(fact) })

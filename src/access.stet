@@ -81,7 +81,15 @@ fn open_story(db: State, reader_id: Str) -> Story? {
   stored.read(private_rows.read_as(reader_id)) else panic("a story is saved under its reader's id")
 }
 
+// Every fact of her story that isn't secret, in the order in which they came to hold.
+pub spec fn told_facts(db: State, own: Story) -> [Text] {
+  facts = own.facts.keys().filter_map(id => db.facts.row(id))
+  facts.filter(fact => not fact.is_secret).map(fact => Text(fact.wording))
+}
+
 pub fn facts_for_reader(db: State, own: Story) -> List<Text> {
-  facts = own.facts.filter_map(id => db.facts.get(id))
+  claim result == told_facts(db, own)
+
+  facts = own.facts.keys().filter_map(id => db.facts.get(id))
   facts.filter(fact => not fact.is_secret).map(fact => Text(fact.wording))
 }

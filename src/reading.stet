@@ -180,19 +180,7 @@ spec fn marks_her_place(db: State, own: Story, mark: Bookmark) -> Bool {
       own.pages.is_empty()
     })
     and shows_choice(db, own, own.decisions.size - 1, mark.last_chosen)
-    and lists_her_facts(db, own, mark.so_far)
-}
-
-// It has every fact of her story that isn't secret, and no other.
-spec fn lists_her_facts(db: State, own: Story, wordings: [Text]) -> Bool {
-  (every id in own.facts {
-    if db.facts.row(id) is some(fact) and not fact.is_secret { wordings.has(fact.wording) }
-  })
-    and (every wording in wordings {
-      any id in own.facts {
-        db.facts.row(id) is some(fact) and not fact.is_secret and fact.wording == wording
-      }
-    })
+    and mark.so_far == access.told_facts(db, own)
 }
 
 spec fn offers(db: State, own: Story, page_number: Int, picked: Int) -> Bool {

@@ -1,0 +1,75 @@
+// Proves that the reading screens tell a reader nothing but what she may know. Nothing calls this
+// code: `stet prove` shows that each function returns true, for any two worlds at all.
+import server/backend { Tx, User }
+import ./access { told_facts }
+import ./reading
+import ./state { State }
+import ./story { Story }
+
+// This lists all that she may know. So the worlds may differ in drafts, scenes that she hasn't
+// reached, later versions, other readers' stories, what her other choices would have done, and
+// secret facts, both in what they say and in whether they hold for her.
+spec fn look_alike(one: State, other: State, reader_id: Str) -> Bool {
+  here = access.story_of(one, reader_id) else return access.story_of(other, reader_id) is none
+  there = access.story_of(other, reader_id) else return false
+  here.pages.size == there.pages.size
+    and here.decisions == there.decisions
+    and (every at in 0..here.pages.size { read_alike(one, here, other, there, at) })
+    and told_facts(one, here) == told_facts(other, there)
+    and here.could_go_on(one.scenes.entries()) == there.could_go_on(other.scenes.entries())
+}
+
+// A page has the same words and labels, and the choice that she made there has the same passage.
+spec fn read_alike(one: State, here: Story, other: State, there: Story, at: Int) -> Bool {
+  page = here.pages.get(at) else return false
+  twin = there.pages.get(at) else return false
+  a = one.versions.row((page.scene_id, page.version)) else return false
+  b = other.versions.row((twin.scene_id, twin.version)) else return false
+  page.opened_at == twin.opened_at
+    and a.byline == b.byline
+    and a.script.title == b.script.title
+    and a.script.body == b.script.body
+    and a.script.choices.map(choice => choice.label) == b.script.choices.map(choice => choice.label)
+    and (if here.decisions.get(at) is some(made) {
+      a.script.choices.get(made.choice)?.outcome == b.script.choices.get(made.choice)?.outcome
+    })
+}
+
+type Outcome<T, E> = replied(T) | refused(E)
+
+fn outcome<T, E>(call: fn() -> T fails E) -> Outcome<T, E> {
+  :replied(call() catch refusal { return :refused(refusal) })
+}
+
+pub fn bookmark_tells_no_more(user: User, one: State, other: State) -> ProofOnly<Bool>
+    fails nothing {
+  claim result
+
+  (here, there) =
+    (outcome(() => reading.bookmark(user, one)), outcome(() => reading.bookmark(user, other)))
+  proof_only(not look_alike(one, other, user.id) or identical(here, there))
+}
+
+pub fn book_tells_no_more(user: User, one: State, other: State) -> ProofOnly<Bool> fails nothing {
+  claim result
+
+  (here, there) = (outcome(() => reading.book(user, one)), outcome(() => reading.book(user, other)))
+  proof_only(not look_alike(one, other, user.id) or identical(here, there))
+}
+
+// A choice is accepted in both worlds, or refused in the same words.
+pub fn choosing_tells_no_more(
+  user: User,
+  edit tx: Tx,
+  edit one: State,
+  edit other: State,
+  page_number: Size,
+  picked: Size,
+) -> ProofOnly<Bool> fails nothing {
+  claim result
+
+  spec were_alike = look_alike(one, other, tx.user_id)
+  here = outcome(() => reading.choose(user, edit one, edit tx, page_number, picked))
+  there = outcome(() => reading.choose(user, edit other, edit tx, page_number, picked))
+  proof_only(not were_alike or identical(here, there))
+}

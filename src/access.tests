@@ -1,4 +1,4 @@
-import calls { Edit, ExportCall }
+import calls { Edit, ExportCall, Seen }
 import server/access_test { Customer }
 import server/scenarios { Reply, TestClient, anonymous }
 import server/two_worlds
@@ -6,9 +6,11 @@ import ./account { joined, signed_in }
 import ./facts { add_fact }
 import ./main { play }
 import ./people { invited }
-import ./publishing { published, seen }
+import ./publishing { Standing, published, seen }
 import ./reading { read_on, reader, small_world }
-import ./scenes { author, choice, written }
+import ./scenes { author, choice, rewrite, written }
+import ./sample
+import ./catalog
 
 // This fails if a user can see or change what's another's, or use what's only for authors. It finds
 // each export by itself, so list here only what the app is meant to share.
@@ -26,12 +28,18 @@ test "only editors can tell what a member's email address is" with scenarios {
   set_time_limit(5m)
   two_worlds.run(play, worlds => {
     (admin, (bo, _)) = (signed_in("admin"), invited("bo", :author))
+    admin.send(Server.sample.load())
+    id = published(bo, written("Ferry"))
     _ = worlds.secretly_either(
       owner: admin,
       outsiders: [bo, anonymous()],
       () => admin.post_call(Server.people.invite("Ann", "ann@example.com", :reader)),
       () => admin.post_call(Server.people.invite("Ann", "amy@example.com", :reader)),
     )
+
+    bo.send(Server.reading.turn_page())
+    read_on(bo, [0])
+    bo.send(Server.publishing.withdraw(seen(bo, id)))
   })
 }
 
@@ -55,24 +63,41 @@ test "one reader can't tell what another has chosen" with scenarios {
 test "not even an editor can tell which reader is in which situation" with scenarios {
   set_time_limit(5m)
   two_worlds.run(play, worlds => {
-    ann = author("ann")
-    _ = published(ann, written("Ferry", choices: [
+    // The sample is loaded so that the test tries that too, and withdrawn so that both readers
+    // wait.
+    (ann, admin) = (author("ann"), signed_in("admin"))
+    admin.send(Server.sample.load())
+    for listed in admin.send(Server.catalog.list()) {
+      admin.send(Server.publishing.withdraw(seen(admin, listed.id)))
+    }
+
+    id = published(ann, written("Ferry", choices: [
       choice("Let go", [add_fact(ann, "Dead")]),
       choice("Hold"),
     ]))
     (rae, sam) = (reader("rae"), reader("sam"))
     _ = worlds.secretly_either(
       owner: rae,
-      outsiders: [ann, signed_in("admin")],
+      outsiders: [ann, admin],
       () => choose_apart(rae, sam),
       () => choose_apart(sam, rae),
     )
+
+    for writer in [copy ann, copy admin] {
+      writer.send(Server.publishing.withdraw(seen(writer, id)))
+      writer.send(Server.publishing.publish(seen(writer, id)))
+    }
   })
 }
 
 fn choose_apart(first: TestClient, second: TestClient) -> Reply {
   first.send(Server.reading.choose(1, 0))
   second.post_call(Server.reading.choose(1, 1))
+}
+
+// The test can't make up a scene's standing, so this hands the outsider a real one.
+fn try_to_withdraw(outsider: TestClient, standing: Seen<Standing>) {
+  expect outsider.send(Server.publishing.withdraw(standing)) fails e and e.kind is :forbidden
 }
 
 test "a reader can't tell what another choice would have done" with scenarios {
@@ -95,6 +120,7 @@ test "a reader can't tell what another choice would have done" with scenarios {
     rae.send(Server.reading.turn_page())
     _ = rae.send(Server.reading.bookmark())
     read_on(rae, [0])
+    try_to_withdraw(rae, seen(ann, id))
   })
 }
 
@@ -103,7 +129,7 @@ test "a reader can't tell what a secret fact of her own story says" with scenari
   two_worlds.run(play, worlds => {
     ann = author("ann")
     id = add_fact(ann, "Somebody did it", is_secret: true)
-    _ = published(ann, written("Ferry", choices: [choice("Row", [id])]))
+    ferry = published(ann, written("Ferry", choices: [choice("Row", [id])]))
     rae = reader("rae")
     read_on(rae, [0])
     _ = worlds.secretly_either(
@@ -112,6 +138,8 @@ test "a reader can't tell what a secret fact of her own story says" with scenari
       () => ann.post_call(name_culprit(id, "The ferryman did it")),
       () => ann.post_call(name_culprit(id, "The verger did it")),
     )
+
+    try_to_withdraw(rae, seen(ann, ferry))
   })
 }
 
@@ -152,6 +180,7 @@ fn read_own_scenes(writer: TestClient, user: TestClient, name: Str) {
   ids = ["Quay", "Ferry"].map(
     place => published(writer, written("{place} of {name}", choices: choices))
   )
+  rewrite(writer, ids[1], written("Raft of {name}", choices: choices))
   user.send(Server.reading.turn_page())
   read_on(user, [0])
   for id in ids { writer.send(Server.publishing.withdraw(seen(writer, id))) }

@@ -148,6 +148,98 @@ fn name_culprit(id: Str, wording: Str) -> ExportCall<facts.Details> {
   Server.facts.update(id, Edit.of(vague, facts.Details { wording, is_secret: true }))
 }
 
+// Both worlds have the same page and the same passage. Her choice makes one secret fact true in
+// one of them, and makes another false in the other, among facts that she's shown.
+test "a reader can't tell whether a secret fact holds for her" with scenarios {
+  set_time_limit(5m)
+  two_worlds.run(play, worlds => {
+    ann = author("ann")
+    [followed, cursed] =
+      ["She is followed", "She is cursed"].map(it => add_fact(ann, it, is_secret: true)) else never
+    [key, lamp, wet] =
+      ["Has the key", "Has the lamp", "Is wet"].map(it => add_fact(ann, it)) else never
+    _ = published(ann, written("Quay", choices: [choice("Board", [followed, key, lamp])]))
+    id = published(ann, written("Ferry"))
+    _ = published(ann, written("Shore"))
+    ill_fated = written("Ferry", choices: [choice("Row", [cursed, wet])])
+    lucky = written("Ferry", choices: [choice("Row", [wet], [followed])])
+    rae = joined("rae")
+    _ = worlds.secretly_either(
+      owner: ann,
+      outsiders: [rae],
+      () => ann.post_call(Server.scenes.update(id, Edit.of(written("Ferry"), ill_fated))),
+      () => ann.post_call(Server.scenes.update(id, Edit.of(written("Ferry"), lucky))),
+    )
+
+    rae.send(Server.reading.turn_page())
+    read_on(rae, [0, 0])
+    expect rae.send(Server.reading.bookmark()).so_far == ["Has the key", "Has the lamp", "Is wet"]
+    try_to_withdraw(rae, seen(ann, id))
+  })
+}
+
+// It would fit both of them. Rae is waiting, and Sam comes to wait after it has been written.
+test "a reader can't tell that there's a draft" with scenarios {
+  set_time_limit(5m)
+  two_worlds.run(play, worlds => {
+    ann = author("ann")
+    (id, rae, sam) = (published(ann, written("Ferry")), reader("rae"), reader("sam"))
+    read_on(rae, [0])
+    _ = worlds.secretly(
+      owner: ann,
+      outsiders: [rae, sam, anonymous()],
+      () => ann.post_call(Server.scenes.add(written("Grave"))),
+    )
+
+    rae.send(Server.reading.turn_page())
+    read_on(sam, [0])
+    for outsider in [rae, sam] { try_to_withdraw(outsider, seen(ann, id)) }
+  })
+}
+
+// It doesn't fit Rae, who is waiting. It fits Sam, but he still has an earlier scene to read.
+test "a reader can't tell that a scene which she hasn't reached is published" with scenarios {
+  set_time_limit(5m)
+  two_worlds.run(play, worlds => {
+    ann = author("ann")
+    (world, rae, sam) = (small_world(ann), reader("rae"), reader("sam"))
+    _ = published(ann, written("Grave", needs: [world.dead]))
+    read_on(rae, [1, 0])
+    standing = seen(ann, ann.send(Server.scenes.add(written("Spring", needs: [world.dead]))))
+    _ = worlds.secretly(
+      owner: ann,
+      outsiders: [rae, sam, anonymous()],
+      () => ann.post_call(Server.publishing.publish(standing)),
+    )
+
+    rae.send(Server.reading.turn_page())
+    read_on(sam, [0])
+    for outsider in [rae, sam] { try_to_withdraw(outsider, standing) }
+  })
+}
+
+// The ferry is in her book already, and the wake is on the path that she didn't take.
+test "a reader can't tell that a scene was rewritten, behind her or off her path" with scenarios {
+  set_time_limit(5m)
+  is_behind_her = each(true, false)
+  two_worlds.run(play, worlds => {
+    ann = author("ann")
+    (world, rae) = (small_world(ann), reader("rae"))
+    read_on(rae, [1])
+    id = if is_behind_her { world.ferry } else { world.wake }
+    change = Edit.of(ann.send(Server.scenes.to_edit(id)), written("Storm", needs: [world.dead]))
+    standing = seen(ann, id)
+    _ = worlds.secretly(
+      owner: ann,
+      outsiders: [rae],
+      () => ann.post_call(Server.scenes.update(id, change)),
+    )
+
+    read_on(rae, [0])
+    try_to_withdraw(rae, standing)
+  })
+}
+
 // This lists what a reader may use after `except`, so that a route that's added later is refused.
 const only_for_authors = """
   /_calls/* except /_calls/account/* /_calls/reset/* /_calls/session /_calls/sign_out

@@ -1,0 +1,208 @@
+// Generated steps by an author and three readers, taken both on the server and in a plain model.
+// The model is written from NOTES.md and calls none of the server's code. Each of its pages is a
+// whole copy of the scene, and its order of publication is a list.
+import calls { Seen }
+import server/scenarios { TestClient, kill, start }
+import ./account { joined }
+import ./facts { add_fact }
+import ./main { play }
+import ./manuscript { Manuscript }
+import ./publishing { published, seen }
+import ./scenes { author, choice, rewrite, written }
+
+// There are two facts, and the second is secret. A scene tests them, and a choice sets them.
+type Sign = left_alone | yes | no
+type Signs = [Sign; 2]
+data Plot { tests: Signs, choices: [Signs; 2] }
+
+type Who = rae | sam | tam
+
+// A step's number picks one of the scenes that there are.
+type Step =
+  | draft(Plot)
+  | publish_new(Plot)
+  | revise(u8, Plot)
+  | publish(u8)
+  | withdraw(u8)
+  | turn(Who)
+  | choose(Who, Bool)
+  | read_to_end(Who, Bool)
+  | choose_again(Who)
+  | restart
+
+type Steps = List<Step> where it.size <= 12
+
+// ## The model
+
+data ModelScene { id: Text, title: Text, plot: Plot, is_in_print: Bool = false }
+data ModelPage { scene: ModelScene, picked: Size? = none }
+
+data ModelStory {
+  has_begun: Bool = false,
+  holds: [Bool; 2] = [false, false],
+  pages: List<ModelPage> = [],
+}
+
+data Model {
+  scenes: List<ModelScene> = [],
+  order: List<Size> = [],  // positions in `scenes`
+  stories: List<ModelStory> = List.filled(3, ModelStory {}),
+}
+
+fn ModelStory.is_choosing(self) -> Bool { @pages.any(page => page.picked is none) }
+
+fn ModelStory.fits(self, plot: Plot) -> Bool {
+  [0, 1].all(i => plot.tests[i] != if @holds[i] { Sign.no } else { Sign.yes })
+}
+
+fn Model.next_for(self, story: ModelStory) -> ModelScene? {
+  in_order = @order.map(at => @scenes[at])
+  in_order.first_where(
+    it => it.is_in_print and story.fits(it.plot) and story.pages.all(page => page.scene.id != it.id)
+  )
+}
+
+fn Model.stage(self, story: ModelStory) -> reading.Stage {
+  if not story.has_begun { return :not_begun }
+  if story.is_choosing() { return :choosing }
+  if @next_for(story) is none { :waiting } else { :ready }
+}
+
+fn Model.turn(edit self, who: Who) {
+  next = @next_for(@stories[Int(who)])
+  edit story = @stories[Int(who)]
+  story.has_begun = true
+  if not story.is_choosing() and next is some(scene) { story.pages.push(ModelPage { scene }) }
+}
+
+fn Model.choose(edit self, who: Who, picked: Size) {
+  edit story = @stories[Int(who)]
+  last = story.pages.size - 1
+  story.pages[last].picked = picked
+  for i, sign in copy story.pages[last].scene.plot.choices[picked] {
+    if sign is not :left_alone { story.holds[i] = sign is :yes }
+  }
+
+  @turn(who)
+}
+
+fn Model.publish(edit self, at: Size) {
+  @scenes[at].is_in_print = true
+  if not @order.has(at) { @order.push(at) }
+}
+
+// ## Taking a step in both
+
+data Cast { ann: TestClient, readers: List<TestClient>, facts: List<Text> }
+
+fn Cast.facts_with(self, signs: Signs, sign: Sign) -> List<Text> {
+  [0, 1].filter(i => signs[i] == sign).map(i => @facts[i])
+}
+
+fn Cast.manuscript(self, title: Str, plot: Plot) -> Manuscript {
+  choices = [0, 1].map(
+    i => choice(
+      "{title}, way {i}",
+      @facts_with(plot.choices[i], :yes),
+      @facts_with(plot.choices[i], :no),
+    )
+  )
+  written(title, @facts_with(plot.tests, :yes), @facts_with(plot.tests, :no), choices)
+}
+
+// Each step has its own title, so that no two versions read alike.
+fn take_step(cast: Cast, edit model: Model, step: Step, title: Str) {
+  match step {
+    :draft(plot) => {
+      id = cast.ann.send(Server.scenes.add(cast.manuscript(title, plot)))
+      model.scenes.push(ModelScene { id, title, plot })
+    }
+    :publish_new(plot) => {
+      id = published(cast.ann, cast.manuscript(title, plot))
+      model.scenes.push(ModelScene { id, title, plot })
+      model.publish(model.scenes.size - 1)
+    }
+    :revise(number, plot) => {
+      edit scene = model.scenes[Int(number) % model.scenes.size]
+      rewrite(cast.ann, scene.id, cast.manuscript(title, plot))
+      (scene.title, scene.plot) = (Text(title), plot)
+    }
+    :publish(number) => {
+      at = Int(number) % model.scenes.size
+      cast.ann.send(Server.publishing.publish(seen(cast.ann, model.scenes[at].id)))
+      model.publish(at)
+    }
+    :withdraw(number) => {
+      at = Int(number) % model.scenes.size
+      reply = cast.ann.post_call(Server.publishing.withdraw(seen(cast.ann, model.scenes[at].id)))
+      expect (reply.status() == 200) == model.order.has(at)
+      model.scenes[at].is_in_print = false
+    }
+    :turn(who) => {
+      cast.readers[Int(who)].send(Server.reading.turn_page())
+      model.turn(who)
+    }
+    :choose(who, is_second) => choose(cast, edit model, who, is_second)
+    :read_to_end(who, is_second) => while model.stories[Int(who)].is_choosing() {
+      choose(cast, edit model, who, is_second)
+    }
+    :choose_again(who) => {
+      made = model.stories[Int(who)].pages.count(page => page.picked is not none)
+      expect cast.readers[Int(who)].send(Server.reading.choose(made, 0)) fails e
+        and e.kind is :invalid
+    }
+    :restart => {
+      kill()
+      start([])
+    }
+  }
+}
+
+fn choose(cast: Cast, edit model: Model, who: Who, is_second: Bool) {
+  (story, picked) = (copy model.stories[Int(who)], Size(Int(is_second)))
+  reply = cast.readers[Int(who)].post_call(Server.reading.choose(story.pages.size, picked))
+  expect (reply.status() == 200) == story.is_choosing()
+  if story.is_choosing() { model.choose(who, picked) }
+}
+
+// ## Comparing them
+
+fn ModelPage.label(self) -> Text? { @picked.map(way => "{@scene.title}, way {way}") }
+
+fn expect_same_books(cast: Cast, model: Model) {
+  for i, story in model.stories {
+    book = cast.readers[i].send(Server.reading.book())
+    expect book.map(page => (page.title, page.chosen?.label))
+      == story.pages.map(page => (page.scene.title, page.label()))
+
+    mark = cast.readers[i].send(Server.reading.bookmark())
+    expect mark.stage == model.stage(story) and mark.page == book.last()
+    expect mark.so_far.join("") == if story.holds[0] { "Mara is dead" } else { "" }
+  }
+}
+
+// Few generated steps would get a reader far from nothing, so each run begins with these.
+const opening: List<Step> = [
+  :publish_new(Plot {
+    tests: [:left_alone, :left_alone],
+    choices: [[:yes, :left_alone], [:left_alone, :yes]],
+  }),
+  :publish_new(Plot { tests: [:yes, :left_alone], choices: [[:left_alone, :yes], [:no, :yes]] }),
+  :turn(:rae),
+  :turn(:sam),
+  :choose(:rae, false),
+]
+
+test "the server agrees with a plain model, after every step" (steps: Steps) with scenarios {
+  set_time_limit(5m)
+  play(() => {
+    ann = author("ann")
+    facts = [add_fact(ann, "Mara is dead"), add_fact(ann, "Ivo saw it", is_secret: true)]
+    cast = Cast { ann, readers: Who.all.map(who => joined(who.name)), facts }
+    var model = Model {}
+    for i, step in opening + steps {
+      take_step(cast, edit model, step, "Scene {i}")
+      if i >= opening.size - 1 { expect_same_books(cast, model) }
+    }
+  })
+}

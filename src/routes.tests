@@ -1,8 +1,7 @@
 // Generated steps by an author and three readers, taken both on the server and in a plain model.
 // The model is written from NOTES.md and calls none of the server's code. Each of its pages is a
 // whole copy of the scene, and its order of publication is a list.
-import calls { Seen }
-import server/scenarios { TestClient, kill, start }
+import server/scenarios { TestClient, kill, start, wait }
 import ./account { joined }
 import ./facts { add_fact }
 import ./main { play }
@@ -39,6 +38,7 @@ data ModelPage { scene: ModelScene, picked: Size? = none }
 
 data ModelStory {
   has_begun: Bool = false,
+  last_chose_at: Moment = Moment.epoch(),  // or when she began
   holds: [Bool; 2] = [false, false],
   pages: List<ModelPage> = [],
 }
@@ -55,10 +55,14 @@ fn ModelStory.fits(self, plot: Plot) -> Bool {
   [0, 1].all(i => plot.tests[i] != if @holds[i] { Sign.no } else { Sign.yes })
 }
 
+fn ModelStory.page_of(self, id: Str) -> ModelPage? {
+  @pages.first_where(page => page.scene.id == id)
+}
+
 fn Model.next_for(self, story: ModelStory) -> ModelScene? {
   in_order = @order.map(at => @scenes[at])
   in_order.first_where(
-    it => it.is_in_print and story.fits(it.plot) and story.pages.all(page => page.scene.id != it.id)
+    it => it.is_in_print and story.fits(it.plot) and story.page_of(it.id) is none
   )
 }
 
@@ -71,14 +75,14 @@ fn Model.stage(self, story: ModelStory) -> reading.Stage {
 fn Model.turn(edit self, who: Who) {
   next = @next_for(@stories[Int(who)])
   edit story = @stories[Int(who)]
-  story.has_begun = true
+  if not story.has_begun { (story.has_begun, story.last_chose_at) = (true, Clock.now()) }
   if not story.is_choosing() and next is some(scene) { story.pages.push(ModelPage { scene }) }
 }
 
 fn Model.choose(edit self, who: Who, picked: Size) {
   edit story = @stories[Int(who)]
   last = story.pages.size - 1
-  story.pages[last].picked = picked
+  (story.pages[last].picked, story.last_chose_at) = (picked, Clock.now())
   for i, sign in copy story.pages[last].scene.plot.choices[picked] {
     if sign is not :left_alone { story.holds[i] = sign is :yes }
   }
@@ -181,6 +185,78 @@ fn expect_same_books(cast: Cast, model: Model) {
   }
 }
 
+fn Model.waiting(self) -> List<ModelStory> { @stories.filter(story => @stage(story) is :waiting) }
+
+fn expect_same_board(cast: Cast, model: Model) {
+  board = cast.ann.send(Server.waiting.board())
+  expect board.readers == model.stories.count(story => story.has_begun)
+  crowds = board.situations.map(it => it.readers)
+  expect crowds.sum() == model.waiting().size and crowds == crowds.sorted().reversed()
+  expect Set.of(board.situations.map(it => it.facts.sorted())).size == crowds.size
+
+  for situation in board.situations {
+    group = model.waiting()
+      .filter(story => [0, 1].all(i => story.holds[i] == situation.facts.has(cast.facts[i])))
+    expect situation.readers == group.size
+
+    // The steps are two minutes apart.
+    first_came =
+      group.map(story => story.last_chose_at).min() else panic("a situation has a reader")
+    expect first_came - 1m < situation.since <= first_came
+
+    last_pages = group.filter_map(story => story.pages.last())
+    expect situation.arrivals.sum(it => it.readers) == last_pages.size
+    for arrival in situation.arrivals {
+      expect arrival.readers == last_pages.count(
+        page => page.scene.id == arrival.scene_id and page.label() == arrival.choice
+      )
+      expect model.scenes.any(it => it.id == arrival.scene_id and it.title == arrival.title)
+    }
+
+    drafts = model.scenes.filter(it => not model.order.any(at => model.scenes[at].id == it.id))
+    expect situation.drafts.map(it => it.title)
+      == drafts.filter(it => group[0].fits(it.plot)).map(it => it.title)
+  }
+}
+
+// This publishes the scene in a copy of the model, and sees who can then go on.
+fn expect_same_reach(cast: Cast, model: Model, at: Size) {
+  var later = copy model
+  later.publish(at)
+  (scene, waiting) = (model.scenes[at], model.waiting())
+  conditions = cast.manuscript(scene.title, scene.plot).conditions
+  reach = cast.ann.send(Server.waiting.reach(scene.id, conditions))
+  expect reach.waiting == waiting.size and reach.reached == waiting.size - later.waiting().size
+
+  // A new scene with the same conditions would also reach those who have read this one.
+  later.scenes[at].id = "new"
+  reach_if_new = cast.ann.send(Server.waiting.reach(none, conditions))
+  expect reach_if_new.reached == waiting.count(story => later.stage(story) is :ready)
+}
+
+fn expect_same_counts(cast: Cast, model: Model) {
+  listed = cast.ann.send(Server.catalog.list())
+  expect listed.map(it => it.id) == model.scenes.map(it => it.id)
+  for at, scene in model.scenes {
+    pages = model.stories.filter_map(story => story.page_of(scene.id))
+    expect listed[at].readers == pages.size
+      and listed[at].place == model.order.find(at).map(i => i + 1)
+
+    details = cast.ann.send(Server.catalog.details(scene.id))
+    expect details.readers == pages.size
+    expect details.picks == [0, 1].map(way => Int(pages.count(page => page.picked == way)))
+
+    versions = cast.ann.send(Server.history.of_scene(scene.id, none)).versions
+    expect versions[0].readers == pages.count(page => page.scene.title == scene.title)
+    expect versions.sum(it => it.readers) == pages.size
+  }
+
+  for usage in cast.ann.send(Server.facts.usages()) {
+    i = cast.facts.find(usage.id) else never
+    expect usage.readers == model.stories.count(story => story.holds[i])
+  }
+}
+
 // Few generated steps would get a reader far from nothing, so each run begins with these.
 const opening: List<Step> = [
   :publish_new(Plot {
@@ -191,9 +267,11 @@ const opening: List<Step> = [
   :turn(:rae),
   :turn(:sam),
   :choose(:rae, false),
+  :choose(:sam, true),
 ]
 
-test "the server agrees with a plain model, after every step" (steps: Steps) with scenarios {
+test "the server agrees with a plain model, for readers and in the studio" (steps: Steps)
+    with scenarios {
   set_time_limit(5m)
   play(() => {
     ann = author("ann")
@@ -202,7 +280,13 @@ test "the server agrees with a plain model, after every step" (steps: Steps) wit
     var model = Model {}
     for i, step in opening + steps {
       take_step(cast, edit model, step, "Scene {i}")
-      if i >= opening.size - 1 { expect_same_books(cast, model) }
+      wait(2m)
+      if i < opening.size - 1 { continue }
+      expect_same_books(cast, model)
+      expect_same_board(cast, model)
+      for at in 0..model.scenes.size { expect_same_reach(cast, model, at) }
     }
+
+    expect_same_counts(cast, model)
   })
 }

@@ -84,6 +84,13 @@ export mutation add(_: Staff, edit db: State, edit tx: Tx, details: Details) -> 
 }
 
 export mutation update(_: Staff, edit db: State, id: FactId, change: Edit<Details>) -> Details {
+  // An edit is only saved over the fact that its form began with, and it's saved whole.
+  claim if succeeds {
+    (old db).facts.row(id) is some(was)
+      and change.over(Details { wording: was.wording, is_secret: was.is_secret }) == result
+      and db.facts.row(id) == Fact { wording: result.wording, is_secret: result.is_secret }
+  }
+
   saved = db.facts.get(id) else fail calls.not_found("That fact has been deleted.")
   details = change.over(Details(saved))
   check_is_distinct(db, id, details.wording)

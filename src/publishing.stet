@@ -19,7 +19,34 @@ fn scene_as_seen(db: State, tx: Tx, seen: Seen<Standing>) -> Scene {
   saved
 }
 
+// The scene is as they saw it.
+spec fn is_as_seen(db: State, seen: Standing) -> Bool {
+  db.scenes.row(seen.id) is some(saved)
+    and saved.version == seen.version
+    and saved.conditions == seen.conditions
+    and (saved.place is none) == (seen.status is :draft)
+    and (saved.place is none or saved.is_withdrawn == (seen.status is :withdrawn))
+}
+
+// That scene alone has changed, and it still has the words and the conditions that they saw.
+spec fn only_changes_status(
+  before: State,
+  after: State,
+  seen: Standing,
+  is_withdrawn: Bool,
+) -> Bool {
+  after.scenes.differs_only_at(before.scenes, seen.id)
+    and after.scenes.row(seen.id) is some(saved)
+    and saved.version == seen.version
+    and saved.conditions == seen.conditions
+    and saved.place is not none
+    and saved.is_withdrawn == is_withdrawn
+}
+
 export mutation publish(_: Staff, edit db: State, edit tx: Tx, seen: Seen<Standing>) {
+  claim if succeeds { is_as_seen(old db, seen.value) }
+  claim if succeeds { only_changes_status(old db, db, seen.value, false) }
+
   saved = scene_as_seen(db, tx, seen)
   put_in_print(edit db, seen.value.id, saved)
 }
@@ -38,6 +65,9 @@ pub fn put_in_print(edit db: State, id: SceneId, take saved: Scene) {
 
 // Nobody else is given the scene, but it stays in the books that have it.
 export mutation withdraw(_: Staff, edit db: State, edit tx: Tx, seen: Seen<Standing>) {
+  claim if succeeds { is_as_seen(old db, seen.value) }
+  claim if succeeds { only_changes_status(old db, db, seen.value, true) }
+
   var saved = scene_as_seen(db, tx, seen)
   if saved.status() is :draft { fail calls.invalid("This scene hasn't been published.") }
   saved.is_withdrawn = true
@@ -45,6 +75,11 @@ export mutation withdraw(_: Staff, edit db: State, edit tx: Tx, seen: Seen<Stand
 }
 
 export mutation delete_draft(_: Staff, edit db: State, edit tx: Tx, seen: Seen<Standing>) {
+  claim if succeeds { is_as_seen(old db, seen.value) }
+  claim if succeeds {
+    db.scenes.differs_only_at(old db.scenes, seen.value.id) and db.scenes.row(seen.value.id) is none
+  }
+
   (id, saved) = (seen.value.id, scene_as_seen(db, tx, seen))
   if saved.status() is not :draft {
     fail calls.invalid("This scene may be in readers' books, so it can only be withdrawn.")

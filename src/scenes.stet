@@ -31,6 +31,13 @@ export mutation update(
   id: SceneId,
   change: Edit<Manuscript>,
 ) -> Manuscript {
+  // An edit is only saved over the scene that its form began with, and it's saved whole.
+  claim if succeeds {
+    saved_manuscript(old db, id) is some(was)
+      and change.over(was) == result
+      and saved_manuscript(db, id) == result
+  }
+
   var saved = access.scene_to_change(db, tx.user_id, tx.role, id)
   previous = manuscript.of_scene(db, id, saved)
   written = change.over(previous)
@@ -45,6 +52,12 @@ export mutation update(
 
   db.scenes.put(id, saved)
   written
+}
+
+spec fn saved_manuscript(db: State, id: SceneId) -> Manuscript? {
+  saved = try db.scenes.row(id)
+  latest = try db.versions.row((id, saved.version))
+  Manuscript { script: latest.script, conditions: saved.conditions }
 }
 
 fn save_version(edit db: State, tx: Tx, id: SceneId, saved: Scene, script: Script) {

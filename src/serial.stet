@@ -18,6 +18,12 @@ fn TitlePage.new(db: State) -> TitlePage {
 export query title_page(_: User?, db: State) -> TitlePage by anyone { TitlePage(db) }
 
 export mutation update(staff: Staff, edit db: State, change: Edit<TitlePage>) -> TitlePage {
+  // An edit is only saved over the title page that its form began with, and it's saved whole.
+  claim if succeeds {
+    change.over(TitlePage { title: old db.title, introduction: old db.introduction }) == result
+      and TitlePage { title: db.title, introduction: db.introduction } == result
+  }
+
   access.check_editor(staff)
   edited = change.over(TitlePage(db))
   (db.title, db.introduction) = (edited.title, edited.introduction)

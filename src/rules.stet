@@ -35,6 +35,14 @@ pub fn scenes_are_own(before: State, after: State, tx: Tx) -> Bool {
   })
 }
 
+// Its words are its versions, which are in another table.
+pub fn versions_are_own(before: State, after: State, tx: Tx) -> Bool {
+  after.versions.all_changes(before.versions, ((id, _), _, _) => {
+    scene = before.scenes.get(id) else return after.scenes.get(id)?.author_id == tx.user_id
+    scene.author_id == tx.user_id or is_by_editor(tx)
+  })
+}
+
 // A page's words and choices are those of the version that it points to.
 pub fn versions_are_fixed(before: State, after: State) -> Bool {
   after.versions.all_changes(before.versions, ((id, _), old_version, new_version) => {

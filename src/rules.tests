@@ -90,6 +90,16 @@ test "only its author or an editor changes a scene" {
     == rule
 }
 
+test "only its author or an editor adds or removes a scene's versions" {
+  rule = "only its author or an editor changes a scene"
+  for (user_id, role, broken) in [("bo", Role.author, some(rule)), ("ed", :editor, none)] {
+    expect broken_by(user_id, role, db => db.versions.put(("ferry", 2), version("New"))) == broken
+    expect broken_by(user_id, role, db => db.versions.remove(("sketch", 1))) == broken
+  }
+
+  expect broken_by("ann", :author, db => db.versions.put(("nowhere", 1), version("New"))) == rule
+}
+
 test "a version never changes, and only a draft's is removed" {
   rule = "a version never changes, and only a draft's is removed"
   id = each("sketch", "ferry")

@@ -121,7 +121,8 @@ pub State is saved_state.Stored {
     )
 
     same_title_page = rules.only_editors_name_the_serial(before, after, tx)
-    tx.guard_rule("only an editor changes the title page", same_title_page)
+    kept_title_page = tx.keeps_rule("only an editor changes the title page", same_title_page)
+    proved require kept_title_page
 
     tx.guard_rule(
       "only a reader turns her emails on or off",
@@ -132,7 +133,8 @@ pub State is saved_state.Stored {
     kept_by_authors = tx.keeps_rule("only authors write facts and scenes", by_authors)
     proved require kept_by_authors
 
-    own_scenes = rules.scenes_are_own(before, after, tx)
+    own_scenes =
+      rules.scenes_are_own(before, after, tx) and rules.versions_are_own(before, after, tx)
     kept_own_scenes = tx.keeps_rule("only its author or an editor changes a scene", own_scenes)
     proved require kept_own_scenes
 

@@ -192,6 +192,7 @@ test "a reader can't tell that there's a draft" with scenarios {
     )
 
     rae.send(Server.reading.turn_page())
+    expect sam.send(Server.reading.choose(2, 0)) fails e and e.kind is :invalid
     read_on(sam, [0])
     for outsider in [rae, sam] { try_to_withdraw(outsider, seen(ann, id)) }
   })

@@ -83,6 +83,30 @@ test "the same facts are one situation, whatever order they came in" with scenar
   })
 }
 
+// The lamp is in two situations, which are each smaller than the key's. The last reader has it
+// too, but isn't waiting.
+test "common ground is how many a scene that needs one fact would reach" with scenarios, test_tabs {
+  play(() => {
+    ann = author("ann")
+    [key, lamp, wet, lost] = ["Key", "Lamp", "Wet", "Lost"].map(it => add_fact(ann, it)) else never
+    ways = [
+      choice("Door", [key]),
+      choice("Stair", [lamp]),
+      choice("Well", [lamp, wet]),
+      choice("Maze", [lamp, lost]),
+    ]
+    _ = published(ann, written("Cellar", choices: ways))
+    _ = published(ann, written("Maze", needs: [lost]))
+    picks: List<Size> = [0, 0, 0, 1, 1, 2, 2, 3]
+    for i, picked in picks { read_on(reader("reader{i}"), [picked]) }
+
+    tab = ann.open_tab("/studio")
+    expect tab.texts(css(".common > *")) == ["Lamp", "4", "", "Key", "3", "", "Wet", "2", ""]
+    tab.click(css(".common span", text: "Lamp"))
+    expect becomes_true(15s, () => tab.has_text(css(".reach"), "It would reach 4 of 7."))
+  })
+}
+
 test "a withdrawn scene wouldn't reach those who have read it" with scenarios {
   play(() => {
     ann = author("ann")

@@ -4,7 +4,7 @@ import server/backend { Tx, User }
 import server/private_rows { Private }
 import ./access
 import ./state { State }
-import ./story { Decision, Story }
+import ./story { Decision, Page, Story }
 
 // A choice that she has made, and what came of it.
 pub data Chosen { label: Text, outcome: Text }
@@ -100,6 +100,11 @@ export mutation turn_page(_: User, edit db: State, edit tx: Tx) {
   claim access.story_of(db, tx.user_id)?.decisions
     == (access.story_of(old db, tx.user_id)?.decisions else [])
 
+  // It leaves the scenes alone, and gives her the earliest that she can get.
+  claim identical(db.scenes, old db.scenes)
+  claim access.story_of(db, tx.user_id) is some(now)
+    and got_earliest(db, access.story_of(old db, tx.user_id)?.pages else [], now)
+
   var own = access.story_to_change(db, tx) else Story { began_at: tx.now }
   own.turn_page(db.all_scenes(), tx.now)
   db.stories.put(tx.user_id, Private(tx.user_id, own))
@@ -181,6 +186,20 @@ spec fn marks_her_place(db: State, own: Story, mark: Bookmark) -> Bool {
     })
     and shows_choice(db, own, own.decisions.size - 1, mark.last_chosen)
     and mark.so_far == access.told_facts(db, own)
+}
+
+// If she has a new page, every scene that was published before it is closed to her.
+spec fn got_earliest(db: State, had_read: [Page], now: Story) -> Bool {
+  given = now.pages.get(had_read.size) else return true
+  db.scenes.row(given.scene_id)?.place is some(place)
+    and (every entry in db.scenes.entries() {
+      if entry.1.place is some(earlier) and earlier < place {
+        entry.1.is_withdrawn
+          or (any page in had_read { page.scene_id == entry.0 })
+          or (any fact in entry.1.conditions.needs { not now.facts.has(fact) })
+          or (any fact in entry.1.conditions.rules_out { now.facts.has(fact) })
+      }
+    })
 }
 
 spec fn offers(db: State, own: Story, page_number: Int, picked: Int) -> Bool {

@@ -77,15 +77,29 @@ pub fn new_pages_offer_choices(before: State, after: State) -> Bool {
 // She's left without a page only if no scene is available, and none is passed over for a later one.
 pub fn no_scene_is_passed_over(before: State, after: State) -> Bool {
   each_change(before, after, (was, now) => {
-    scenes = after.scenes.all().to_list()
-    page = now.pages.get(was.pages.size) else {
-      is_choosing = now.decisions.size < now.pages.size
-      return is_choosing or scenes.all(((id, other)) => not is_available(id, other, was, now))
-    }
+    page = now.pages.get(was.pages.size)
+      else return now.decisions.size < now.pages.size or not has_available(after, was, now, none)
 
     place = after.scenes.get(page.scene_id)?.place else return false
-    scenes.all(
-      ((id, other)) => not is_available(id, other, was, now) or place <= (other.place else 0)
-    )
+    not has_available(after, was, now, place)
+  })
+}
+
+// With `ahead_of`, only a scene that was published before that place counts.
+fn has_available(db: State, was: Story, now: Story, ahead_of: Int?) -> Bool {
+  claim if result {
+    any entry in db.scenes.entries() {
+      entry.1.place is some(place)
+        and (if ahead_of is some(given) { place < given })
+        and not entry.1.is_withdrawn
+        and (every page in was.pages { page.scene_id != entry.0 })
+        and (every fact in entry.1.conditions.needs { now.facts.has(fact) })
+        and (every fact in entry.1.conditions.rules_out { not now.facts.has(fact) })
+    }
+  }
+
+  db.scenes.all().to_list().any(((id, other)) => {
+    if ahead_of is some(place) and place <= (other.place else 0) { return false }
+    is_available(id, other, was, now)
   })
 }

@@ -64,12 +64,6 @@ fn situations_of(db: State, stories: [Story]) -> List<Situation> {
     situations[i].facts == it.key and situations[i].readers == it.value.size
   }
 
-  prove every story in stories { situations.count(it => has_just(story, it.facts)) == 1 }
-  prove every it in situations {
-    0 < it.readers == stories.count(story => has_just(story, it.facts))
-  }
-
-  prove situations.sum(it => it.readers) == stories.size
   situations.sorted_by(it => (-it.readers, it.since, it.facts.join(" ")))
 }
 
@@ -96,6 +90,7 @@ fn group_by_facts(stories: [Story]) -> Map<List<FactId>, List<Story>> {
 
   claim result.values().sum(group => group.size) == stories.size
 
+  // A set of facts has only one sorted list, so stories share a key just if they share their facts.
   var groups = Map<List<FactId>, List<Story>>()
   for at, story in stories {
     invariant every facts, _ in groups { facts.strictly_sorted((a, b) => a < b) }

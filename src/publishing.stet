@@ -35,7 +35,8 @@ spec fn only_changes_status(
   seen: Standing,
   is_withdrawn: Bool,
 ) -> Bool {
-  after.scenes.differs_only_at(before.scenes, seen.id)
+  identical(after.versions, before.versions)
+    and after.scenes.differs_only_at(before.scenes, seen.id)
     and after.scenes.row(seen.id) is some(saved)
     and saved.version == seen.version
     and saved.conditions == seen.conditions
@@ -78,6 +79,11 @@ export mutation delete_draft(_: Staff, edit db: State, edit tx: Tx, seen: Seen<S
   claim if succeeds { is_as_seen(old db, seen.value) }
   claim if succeeds {
     db.scenes.differs_only_at(old db.scenes, seen.value.id) and db.scenes.row(seen.value.id) is none
+  }
+
+  // Every other scene keeps its versions.
+  claim every key: (SceneId, Int) {
+    key.0 == seen.value.id or identical(db.versions.row(key), (old db).versions.row(key))
   }
 
   (id, saved) = (seen.value.id, scene_as_seen(db, tx, seen))

@@ -5,6 +5,7 @@
 - **Does a scene that's edited, or withdrawn and brought back, count as newly published?** We took it not to. It keeps the place that it got when it was first published, and nobody who has read it gets it again.
 - **When is a waiting reader's next page decided?** When she turns to it, and not at the moment that a scene is published. Until then it's unread, so she gets any edit that its author has made meanwhile.
 - **May authors know who is waiting?** We took it that they may not. They see situations and counts, with no names. In a very small audience they may still guess.
+- **May a secret fact decide which scene a reader gets?** We took it that it may, since that's what it's for. So she can sometimes guess one from her next page, or from having to wait.
 
 ## Rules that must always hold
 
@@ -19,7 +20,7 @@
 8. She's never given a page that has no choice to make.
 
 ### Writing
-9. A scene's place in the order of publication never changes, and a scene that's published later comes after it.
+9. A scene's place in the order of publication never changes, no two scenes share one, and a scene that's published later comes after it.
 10. A scene that has ever been published can be withdrawn, but not deleted.
 11. No save overwrites another person's without asking, and nobody publishes or deletes a scene that has changed since they saw it.
 

@@ -19,32 +19,58 @@ Open http://127.0.0.1:8081 and sign in with those, which makes you the first edi
 
 ## What's proved
 
-These are proved for every change that the server can save, and are also checked each time that it saves one. The proofs trust Stet's store.
+The proofs trust Stet's store, and that signing in finds the right user. They're about calls that return, so they don't rule out a panic, and they stop at the server's reply.
+
+### Every change that the server can save
+
+These cover any mutation that's added later, and are also checked each time that a change is saved.
 
 - A reader is only given a published scene that she hasn't read and whose conditions her story meets. No such scene is passed over for one that was published later.
 - A choice never leaves her waiting while there's such a scene.
 - A page is never removed from her story or pointed at other words, and the version that it points to never changes.
 - A choice that has been made is never changed or made again, and her facts change only as her choices say.
 - Nobody but its reader changes a story.
-- A published scene has a choice, and keeps its place in the order for good.
-- Only authors and editors write facts and scenes, and only its author or an editor changes a scene's conditions or status, or which version is its latest.
+- A published scene has a choice, and keeps its place in the order for good. A new place comes after all the others, and no two scenes share one, even if they're published together.
+- Every page that she's given has a choice to make.
+- Only authors and editors write facts and scenes. Only its author or an editor changes a scene or its versions, and only an editor the title page.
 
-It's also proved that the function which turns a page gives her one whenever a scene fits, and that the test for "waiting" is true just when she has chosen and no scene fits. The compiler checks that only four functions in src/access.stet, and the rules, can open a story.
+Two of those, that no place is shared and that every page has a choice, rest on the scenes having been that way before the change. That's proved of a new world, and of each change to it. Scenes that another release saved are checked before the server starts.
+
+### Reading
+
+- A choice is accepted just when the page that she names is the one awaiting her choice, and offers it. What's saved is the choice that she picked, on that page.
+- Turning the page is never refused, makes no choice for her, and gives her a page whenever a scene is available.
+- Her book has each of her pages, in order, with the words of the version that it points to and the choice that she made there. Her bookmark has the latest of those, says rightly whether she's choosing, waiting or able to go on, and lists just the facts of her story that aren't secret.
+- Her book, her bookmark and any refusal of a choice depend only on her pages' words, labels and dates, the choices that she made and their passages, the facts that she's shown, and whether she can go on. So they say nothing else about drafts, unreached scenes, other choices, secret facts or other readers. She may still guess a secret from which scene she gets, or from having to wait. The other calls that a reader can make are only tested, and nothing checks how long a reply takes.
+
+The compiler also checks that only four functions in src/access.stet, and the rules, can open a story.
+
+### The studio
+
+- Each waiting reader is counted in exactly one situation, the one that has just her facts. Nobody else is counted in any, and none is empty.
+- "It would reach N of M" has the number who are waiting, and the number of those who meet the conditions and haven't read the scene. If that saved scene is then published, or that edit to a published one is saved, with nothing else changed meanwhile, exactly N of them can go on. For a scene that hasn't been saved yet, that last step is only tested.
+- A scene is only published, withdrawn or deleted if its version, conditions and status are as the caller saw them, and no other scene is affected.
+- An edit to a scene, a fact or the title page is saved whole, and only if Stet's test for a clash with someone else's edit lets it through.
+
+## What's only checked as it runs
+
+Each save is refused if it would delete a fact that's in use, or have a scene name one that doesn't exist. So is one that sets someone else's name, unless an editor does, or that turns someone else's emails on or off. These are tested too, but not proved.
 
 ## What's only tested
 
-- That a fair call succeeds, that the choice which is saved is the one that she picked, and that her book shows the saved pages.
-- Privacy: that no reply tells one reader about another's story, tells an author which reader is where, or gives a reader a secret fact or the result of a choice that she didn't make.
-- All that the screens show, including the situations and every count in the studio.
-- Emails, accounts and roles, edits that clash, lost replies, crashes and restarts.
-- That only an editor changes the title page, and that a fact in use isn't deleted. Both are checked at each save too.
+- That an author's or an editor's fair call succeeds.
+- The rest of a situation: its place in the list, its time, how its readers arrived, and which drafts would fit. Also how many readers each scene, version, choice and fact has. src/routes.tests compares these, and the readers' books, with a plain model over generated steps.
+- Privacy, across every route. src/access.tests plays a scene in two worlds that differ in one secret, and compares what outsiders are sent. The secrets are an email address, a reader's choice, which reader is where, a draft, a scene that she hasn't reached, a later edit, what another choice would do, and a secret fact's wording or whether it holds for her. It also tests which roles may call what.
+- All that the screens show and send, including "Common ground", which the page adds up.
+- Rehearsals, emails, accounts and roles, calls that race, lost replies, crashes and restarts.
 
 Everything is held in memory, and the studio goes through every story to make its counts. With 600 scenes and 200 readers of nearly 600 pages each, measured once by hand, the server used about 100 MB and its slowest query took about 80 ms.
 
 ## Finding your way
 
 - src/story.stet picks the next scene and applies a choice. src/scene.stet says what a scene is.
-- src/state.stet is what's saved, and src/rules.stet and src/story_rules.stet are what every change has to obey. src/access.stet says who may see and do what.
+- src/state.stet is what's saved, and src/rules.stet and src/story_rules.stet are what every change has to obey. src/pool_rules.stet is what has to be true of all the scenes at once. src/access.stet says who may see and do what.
+- The other claims are at the top of the functions that they're about, apart from the proof of privacy, which is src/privacy.stet. proofs/found/ holds the proofs that took a long search, and is kept by `stet prove`.
 - The other files in src/ export what the screens call. The .tests file beside each tries it, mostly through the page.
 - site/src/ has the readers' screens, and site/src/studio/ the authors'.
 

@@ -5,6 +5,7 @@ import ./account { joined, signed_in }
 import ./facts { add_fact }
 import ./main { play }
 import ./people { invited }
+import ./publishing { published }
 import ./scene { Choice }
 
 pub fn author(name: Str) -> TestClient { invited(name, :author).0 }
@@ -106,6 +107,44 @@ test "an author writes a scene, picking one fact and coining another" with scena
     var saved = ann.send(Server.scenes.to_edit(tab.address().cut_last('/').1 else never))
     saved.script.choices[0].id = 0
     expect saved == written("Tower", [lamp], [dead], [choice("Ring", [rung.id], [lamp])])
+  })
+}
+
+fn coin_slowly(tab: BrowserTab, field: Str, wording: Str) {
+  tab.set_network(:late_request(5s), only: "facts/add")
+  pick(tab, field, wording, "Add the fact “{wording}”")
+}
+
+// Enter is sent from the title, since a test can't click a button that's disabled.
+fn try_to_save(tab: BrowserTab) { tab.press_in("Title", "enter") }
+
+test "a scene isn't saved without a fact that's still being coined" with scenarios, test_tabs {
+  play(() => {
+    ann = author("ann")
+    id = published(ann, written("Supper"))
+    address = each("/studio/scenes/new", "/studio/scenes/{id}/edit")
+    tab = ann.open_tab(address)
+    tab.type("Title", "Breakfast")
+    coin_slowly(tab, "Must not be true", "Mara is dead")
+    try_to_save(tab)
+    wait(10s)
+    expect tab.address() == address
+
+    try_to_save(tab)
+    expect tab.texts(css("h1")) == ["Breakfast"]
+    expect tab.texts(css(".panel > .facts li")) == ["not Mara is dead"]
+  })
+}
+
+test "picking a fact doesn't lose one that's still being coined" with scenarios, test_tabs {
+  play(() => {
+    ann = author("ann")
+    _ = add_fact(ann, "Ivo has left")
+    tab = ann.open_tab("/studio/scenes/new")
+    coin_slowly(tab, "Must not be true", "Mara is dead")
+    pick(tab, "Must not be true", "ivo", "Ivo has left")
+    wait(10s)
+    expect tab.texts(css(".chip")).sorted() == ["Ivo has left ×", "Mara is dead ×"]
   })
 }
 

@@ -1,5 +1,5 @@
 import test_tabs { BrowserTab, css }
-import server/scenarios { TestClient, wait }
+import server/scenarios { TestClient, becomes_true, wait }
 import ./conditions { Conditions, FactId }
 import ./account { joined, signed_in }
 import ./facts { add_fact }
@@ -145,6 +145,73 @@ test "picking a fact doesn't lose one that's still being coined" with scenarios,
     pick(tab, "Must not be true", "ivo", "Ivo has left")
     wait(10s)
     expect tab.texts(css(".chip")).sorted() == ["Ivo has left ×", "Mara is dead ×"]
+  })
+}
+
+table Picker  | label: Str {
+  needs       | "Must be true"
+  rules_out   | "Must not be true"
+  makes_true  | "Choice 1: Makes true"
+  makes_false | "Choice 1: Makes false"
+}
+
+type Delay = none_at_all | request | reply
+type Picking = known(Picker) | coined(Picker, Delay) | take_out_a_known_one | pause
+type Pickings = List<Picking> where it.size <= 5
+
+// Each step has a fact of its own. Returns the wordings that the author has left in each picker.
+fn pick_facts(tab: BrowserTab, steps: [Picking]) -> List<List<Text>> {
+  var wanted = List.filled(4, List<Text>()), removable = List<(Picker, Text)>()
+  for i, step in steps {
+    wording: Text = "Fact {i}"
+    match step {
+      :known(picker) => {
+        pick(tab, picker.label, wording, wording)
+        wanted[Int(picker)].push(wording)
+        removable.push((picker, wording))
+      }
+      :coined(picker, delay) => {
+        if delay is :request { tab.set_network(:late_request(5s), only: "facts/add") }
+        if delay is :reply { tab.set_network(:late_reply(5s), only: "facts/add") }
+        pick(tab, picker.label, wording, "Add the fact “{wording}”")
+        wanted[Int(picker)].push(wording)
+      }
+      :take_out_a_known_one => {
+        (picker, unwanted) = removable.pop() else continue
+        tab.click("Remove: {unwanted}")
+        wanted[Int(picker)].retain(other => other != unwanted)
+      }
+      :pause => wait(3s)
+    }
+  }
+
+  wanted
+}
+
+test "a scene is saved with just the facts that were picked, however slow the network" (
+  steps: Pickings,
+) with scenarios, test_tabs {
+  set_time_limit(5m)
+  play(() => {
+    ann = author("ann")
+    for i, step in steps {
+      if step is :known(_) { _ = add_fact(ann, "Fact {i}") }
+    }
+
+    id = published(ann, written("Ferry"))
+    tab = ann.open_tab("/studio/scenes/{id}/edit")
+    wanted = pick_facts(tab, steps)
+    expect becomes_true(1m, () => {
+      if tab.address().ends_with("/edit") { try_to_save(tab) }
+      not tab.address().ends_with("/edit")
+    })
+
+    (saved, known) = (ann.send(Server.scenes.to_edit(id)), ann.send(Server.facts.list()))
+    (tested, only) = (saved.conditions, saved.script.choices[0])
+    wordings = [tested.needs, tested.rules_out, only.makes_true, only.makes_false].map(
+      ids => known.filter(it => ids.has(it.id)).map(it => Text(it.details.wording))
+    )
+    expect wordings == wanted
   })
 }
 

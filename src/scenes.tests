@@ -206,6 +206,7 @@ test "a scene is saved with just the facts that were picked, however slow the ne
       not tab.address().ends_with("/edit")
     })
 
+    wait(10s)  // A late request may have been overtaken by the page's next try.
     (saved, known) = (ann.send(Server.scenes.to_edit(id)), ann.send(Server.facts.list()))
     (tested, only) = (saved.conditions, saved.script.choices[0])
     wordings = [tested.needs, tested.rules_out, only.makes_true, only.makes_false].map(

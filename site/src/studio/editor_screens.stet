@@ -9,6 +9,7 @@ import /src/conditions { FactIds }
 import /src/facts
 import /src/manuscript { Manuscript }
 import /src/scenes
+import ./fact_picker { SaveButton }
 import ./frame { Studio }
 import ./manuscript_fields { ManuscriptFields }
 import ./reach { ReachPanel }
@@ -52,7 +53,7 @@ view NewScene(needs: Text = "") at "/studio/scenes/new" in Studio {
       >
         "Cancel"
       </button>
-      <button class="primary">"Save draft"</button>
+      <SaveButton label="Save draft"/>
     </footer>
   </form>
 }
@@ -107,7 +108,7 @@ view EditScene(id: Text) at "/studio/scenes/{id}/edit" in Studio {
       >
         "Cancel"
       </button>
-      <button class="primary">"Save"</button>
+      <SaveButton label="Save"/>
     </footer>
   </form>
 }

@@ -18,17 +18,19 @@ pub view FactPicker(label: Str, context: Str = "", edit ids: Draft<FactIds>, kno
   var search = ""
   live chosen = (@ids.value() else []).map(id => Option { value: id, label: wording_of(id, known) })
 
+  fn set_ids(wanted: List<Text>) {
+    @ids.set(FactIds.of(wanted) else fail calls.invalid("Choose up to 50 facts."))
+  }
+
+  // The author can go on picking while a new fact waits for its id, so that joins whatever the
+  // field has by then.
   action choose(picked: List<Option>) {
-    queue if running
+    overlap if running
 
-    var picked_ids = List<Text>()
-    for option in picked {
-      picked_ids.push(
-        if option.value == new_fact { await coin(option.label) } else { option.value }
-      )
-    }
-
-    @ids.set(FactIds.of(picked_ids) else fail calls.invalid("Choose up to 50 facts."))
+    set_ids(picked.map(option => option.value).filter(id => id != new_fact))
+    typed = picked.first_where(option => option.value == new_fact)?.label else return
+    id = await coin(typed)
+    set_ids((@ids.value() else []) + [id])
   }
 
   <div class="picker">
@@ -46,7 +48,13 @@ pub view FactPicker(label: Str, context: Str = "", edit ids: Draft<FactIds>, kno
         if option.value == new_fact { "Add the fact “{option.label}”" } else { {option.label} }
       }
     </MultiSelect>
+    if choose.running { <small class="muted">"Adding the fact…"</small> }
   </div>
+}
+
+// Submits a form that has pickers. It waits for any new fact, or the scene would be saved without it.
+pub view SaveButton(label: Str) {
+  <button class="primary" disabled={not Server.facts.add.pending.is_empty()}>{label}</button>
 }
 
 fn coin(typed: Text) -> Text {

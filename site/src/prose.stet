@@ -51,3 +51,8 @@ test "lines become paragraphs, with italics and breaks" {
   expect blocks("The *Heron*\r\n\n  * * *\n2 * 3\n") == [opening, :pause, closing]
   expect blocks(" \n").is_empty()
 }
+
+test "a name or a word that's blanked out with asterisks is shown as it was typed" {
+  line = each("The Countess of *** came.", "D**n the tide.", "*****")
+  expect blocks(line) == [:paragraph([Run { text: line }])]
+}

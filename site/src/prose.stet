@@ -56,3 +56,13 @@ test "a name or a word that's blanked out with asterisks is shown as it was type
   line = each("The Countess of *** came.", "D**n the tide.", "*****")
   expect blocks(line) == [:paragraph([Run { text: line }])]
 }
+
+type Keystroke = letter | space | asterisk
+
+test "a paragraph loses only the asterisks around its italics" (keys: List<Keystroke>) {
+  typed = keys.map(key => Text(["é", " ", "*"][Int(key)])).join("")
+  shown = runs(typed)
+  expect shown.map(run => if run.is_italic { "*{run.text}*" } else { run.text }).join("") == typed
+  expect not shown.any(run => run.is_italic and run.text.is_blank())
+  expect shown.sum(run => run.text.split_text("**").size - 1) == typed.split_text("**").size - 1
+}

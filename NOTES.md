@@ -37,7 +37,9 @@
 - A choice may have a short passage of its own, which she reads only if she makes it.
 - Rewording a fact, or making it secret, changes the list beside her page at once. That list isn't part of her book.
 - No two facts may differ only in capitals and spaces. A fact can be deleted only if no scene tests it and no version of a scene changes it.
+- A scene can't be saved while a fact that was added from its form is still on its way to the server.
 - A draft needs only a title. A published scene needs text and from one to six choices, and an edit to it takes effect as soon as it's saved.
+- A pair of single asterisks around some words makes italics. Any others are shown as they were typed, apart from a line of just three, which is a break.
 - A scene's text may have 20,000 characters. Each list of facts that it tests or changes may have 50.
 - A scene carries the name that its author had when its text or choices were last saved, even if an editor saved them.
 - Waiting readers are in the same situation if the same facts hold for them. A reader stops being listed once a scene fits, even before she has turned to it.

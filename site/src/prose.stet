@@ -14,20 +14,26 @@ pub fn blocks(text: Str) -> List<Block> {
   })
 }
 
-// An asterisk that has no partner is left as it is.
+// An asterisk is left as it is unless it has a partner, with something between them. So are
+// several in a row, which blank out a name or a word.
 fn runs(line: Str) -> List<Run> {
-  var found = List<Run>()
-  parts = line.split('*').list()
-  for i, part in parts {
-    is_opened = i % 2 == 1
-    if is_opened and i == parts.size - 1 {
-      found.push(Run { text: "*{part}" })
-    } else if not part.is_empty() {
-      found.push(Run { text: part, is_italic: is_opened })
+  var found = List<Run>(), done = 0, opening: Size? = none
+  for at in 0..line.size {
+    if line[at] != '*' or line.bytes.get(at - 1) == '*' or line.bytes.get(at + 1) == '*' {
+      continue
+    }
+
+    if opening is some(start) and not line[start + 1..at].is_blank() {
+      found.push(Run { text: line[done..start] })
+      found.push(Run { text: line[start + 1..at], is_italic: true })
+      (done, opening) = (at + 1, none)
+    } else {
+      opening = at
     }
   }
 
-  found
+  found.push(Run { text: line[done..] })
+  found.filter(run => not run.text.is_empty())
 }
 
 pub view Prose(text: Str, ...div) {
@@ -47,7 +53,7 @@ pub view Prose(text: Str, ...div) {
 
 test "lines become paragraphs, with italics and breaks" {
   opening: Block = :paragraph([Run { text: "The " }, Run { text: "Heron", is_italic: true }])
-  closing: Block = :paragraph([Run { text: "2 " }, Run { text: "* 3" }])
+  closing: Block = :paragraph([Run { text: "2 * 3" }])
   expect blocks("The *Heron*\r\n\n  * * *\n2 * 3\n") == [opening, :pause, closing]
   expect blocks(" \n").is_empty()
 }

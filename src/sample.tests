@@ -34,3 +34,14 @@ test "the sample doesn't rename a serial that has been named" with scenarios {
     expect editor.send(Server.serial.title_page()) == named
   })
 }
+
+test "the sample doesn't replace an introduction that an editor has written" with scenarios {
+  play(() => {
+    editor = signed_in("admin")
+    untitled = editor.send(Server.serial.title_page())
+    introduced = TitlePage { ..untitled, introduction: "We haven't agreed on a name yet." }
+    _ = editor.send(Server.serial.update(Edit.of(untitled, introduced)))
+    editor.send(Server.sample.load())
+    expect editor.send(Server.serial.title_page()) == TitlePage { ..introduced, title: "Low Water" }
+  })
+}

@@ -17,6 +17,15 @@ export query is_offered(staff: Staff, db: State) -> Bool {
 
 // The scenes are published as the editor's own. A serial that has been named keeps its title page.
 export mutation load(staff: Staff, edit db: State, edit tx: Tx) {
+  // It writes over nothing that anyone has written.
+  claim if succeeds {
+    (db.title == old db.title or old db.title == state.first_title)
+      and (db.introduction == old db.introduction
+        or old db.introduction == state.first_introduction)
+      and (old db).scenes.entries().is_empty()
+      and (old db).facts.entries().is_empty()
+  }
+
   access.check_editor(staff)
   if not is_empty(db) {
     fail calls.invalid("The sample can only be loaded into an empty world.")

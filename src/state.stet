@@ -44,6 +44,7 @@ pub fn wording_key(wording: Str) -> Text {
 pub data Alert { last_page_announced: Int = 0 }
 
 pub const first_title = "An Untitled Serial"
+pub const first_introduction = "One world, many authors, and a book that's yours alone."
 
 pub type State {
   // By user id. Show these to others, and not email addresses.
@@ -55,7 +56,7 @@ pub type State {
   pub stories: store.Table<Text, Private<Story>> = store.Table(),  // by reader
   pub alerts: store.Table<Text, Alert> = store.Table(),  // by reader
   pub title: serial.Title = first_title,
-  pub introduction: serial.Introduction = "One world, many authors, and a book that's yours alone.",
+  pub introduction: serial.Introduction = first_introduction,
 }
 
 pub State is store.Tables

@@ -18,7 +18,7 @@ pub view FactPicker(label: Str, context: Str = "", edit ids: Draft<FactIds>, kno
   var search = ""
   live chosen = (@ids.value() else []).map(id => Option { value: id, label: wording_of(id, known) })
 
-  fn set_ids(wanted: List<Text>) {
+  fn set_ids(take wanted: List<Text>) {
     @ids.set(FactIds.of(wanted) else fail calls.invalid("Choose up to 50 facts."))
   }
 
@@ -52,7 +52,8 @@ pub view FactPicker(label: Str, context: Str = "", edit ids: Draft<FactIds>, kno
   </div>
 }
 
-// Submits a form that has pickers. It waits for any new fact, or the scene would be saved without it.
+// Submits a form that has pickers. It waits for any new fact, or the scene would be saved without
+// it.
 pub view SaveButton(label: Str) {
   <button class="primary" disabled={not Server.facts.add.pending.is_empty()}>{label}</button>
 }

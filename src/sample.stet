@@ -32,7 +32,8 @@ export mutation load(staff: Staff, edit db: State, edit tx: Tx) {
   }
 
   if db.title == state.first_title {
-    (db.title, db.introduction) = (sample_world.title, sample_world.introduction)
+    db.title = sample_world.title
+    if db.introduction == state.first_introduction { db.introduction = sample_world.introduction }
   }
 
   fact_ids = add_facts(edit db, edit tx)

@@ -13,7 +13,8 @@ test "an editor loads the sample once, and its choices lead different ways" with
     editor.send(Server.sample.load())
     expect editor.send(Server.sample.load()) fails e and e.message.contains("an empty world")
 
-    expect editor.send(Server.serial.title_page()).title == "Low Water"
+    expect editor.send(Server.serial.title_page())
+      == TitlePage { title: "Low Water", introduction: sample_world.introduction }
 
     (rae, sam) = (reader("rae"), reader("sam"))
     read_on(rae, [0, 0, 1, 1])

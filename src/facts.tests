@@ -24,6 +24,19 @@ test "no two facts read alike, whatever their capitals and spaces" with scenario
   })
 }
 
+test "a fact that's pasted with a no-break space is found, and isn't added again"
+    with scenarios, test_tabs {
+  play(() => {
+    ann = author("ann")
+    _ = add_fact(ann, "Mara is\u{a0}dead")
+    expect add_fact(ann, "Mara is dead") fails e and e.message.contains("There's already a fact")
+
+    tab = ann.open_tab("/studio/scenes/new")
+    tab.type("Must not be true", "mara  is dead")
+    expect tab.count(css("[role=option]")) == 1 and not tab.screen().contains("Add the fact")
+  })
+}
+
 test "a fact can't be deleted while a scene tests it or any version changes it" with scenarios {
   play(() => {
     ann = author("ann")

@@ -24,6 +24,24 @@ test "no two facts read alike, whatever their capitals and spaces" with scenario
   })
 }
 
+type Gap = space | two_spaces | tab | line_break | no_break | thin | ideographic
+data TypedWord { is_other: Bool, is_capital: Bool, gap: Gap }
+type TypedWords = List<TypedWord> where 1 <= it.size <= 2
+
+fn typed(words: [TypedWord]) -> Text {
+  gaps = [" ", "  ", "\t", "\n", "\u{a0}", "\u{2009}", "\u{3000}"]
+  spellings = [["éva", "Éva"], ["left", "LEFT"]]
+  words.map(it => "{spellings[Int(it.is_other)][Int(it.is_capital)]}{gaps[Int(it.gap)]}").join("")
+}
+
+test "two wordings read alike just if they have the same words" (
+  these: TypedWords,
+  those: TypedWords,
+) {
+  expect (state.wording_key(typed(these)) == state.wording_key(typed(those)))
+    == (these.map(it => it.is_other) == those.map(it => it.is_other))
+}
+
 test "a fact that's pasted with a no-break space is found, and isn't added again"
     with scenarios, test_tabs {
   play(() => {

@@ -36,7 +36,7 @@
 - A reader's page is fixed from the moment that she's given it, even if she hasn't chosen yet and its scene is then withdrawn.
 - A choice may have a short passage of its own, which she reads only if she makes it.
 - Rewording a fact, or making it secret, changes the list beside her page at once. That list isn't part of her book.
-- No two facts may differ only in capitals and spaces. A fact can be deleted only if no scene tests it and no version of a scene changes it.
+- No two facts may differ only in capitals, or in the kind or number of spaces between their words. If an earlier release saved such a pair, neither can be edited without rewording it. A fact can be deleted only if no scene tests it and no version of a scene changes it.
 - A scene can't be saved while a fact that was added from its form is still on its way to the server.
 - A draft needs only a title. A published scene needs text and from one to six choices, and an edit to it takes effect as soon as it's saved.
 - A pair of single asterisks around some words makes italics. Any others are shown as they were typed, apart from a line of just three, which is a break.

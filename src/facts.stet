@@ -3,6 +3,7 @@ import calls { Edit, Seen }
 import fields
 import unicode
 import server/backend { Staff, Tx }
+import ../share/wording { wording_key }
 import ./access
 import ./conditions { FactId }
 import ./scene { SceneId, Status }
@@ -110,8 +111,9 @@ export mutation delete(_: Staff, edit db: State, seen: Seen<ListedFact>) {
 }
 
 fn check_is_distinct(db: State, id: FactId, wording: Wording) {
-  (other_id, other) = db.facts.find(it => it.wording, state.wording_key(wording)) else return
-  if other_id != id {
-    fail calls.invalid("There's already a fact “{other.wording}”.", field: "wording")
+  for row in db.facts.all_with_key(it => it.wording, wording_key(wording)) {
+    if row.key() != id {
+      fail calls.invalid("There's already a fact “{row.value().wording}”.", field: "wording")
+    }
   }
 }

@@ -38,7 +38,7 @@ test "two wordings read alike just if they have the same words" (
   these: TypedWords,
   those: TypedWords,
 ) {
-  expect (state.wording_key(typed(these)) == state.wording_key(typed(those)))
+  expect (wording_key(typed(these)) == wording_key(typed(those)))
     == (these.map(it => it.is_other) == those.map(it => it.is_other))
 }
 

@@ -1,6 +1,7 @@
 // The rules that every change to the saved data has to follow. `State.rules` applies them. They say
 // what must hold in their own terms, and don't call the code that makes the changes.
 import server/saved_state { Tx }
+import ../share/wording { wording_key }
 import ./roles { Role }
 import ./state { State }
 
@@ -71,6 +72,15 @@ pub fn published_scenes_offer_choices(before: State, after: State) -> Bool {
     if scene.place is none or scene.is_withdrawn { return true }
     after.versions.get((id, scene.version)) is some(latest) and latest.script.choices.size > 0
   })
+}
+
+// Otherwise authors couldn't tell which fact a scene means.
+pub fn new_wordings_are_distinct(before: State, after: State) -> Bool {
+  after.facts.all_new_values(
+    before.facts,
+    fact => wording_key(fact.wording),
+    key => after.facts.count_by(it => it.wording, key) == 1,
+  )
 }
 
 // Removing a fact is rare, so that can afford to look through every scene and version.

@@ -151,6 +151,17 @@ test "a published scene offers a choice" {
   expect broken_by_dropping_choices("ferry") == "a published scene offers a choice"
 }
 
+test "no two facts read alike, but a pair that was saved earlier can be told apart" {
+  twin = Fact { wording: " DEAD", is_secret: false }
+  expect broken_by("ann", :author, db => db.facts.put(each("twin", "spare"), twin))
+    == "no two facts read alike"
+
+  var earlier = sample_state()
+  earlier.facts.insert("twin", twin)
+  reworded = Fact { ..twin, wording: "drowned" }
+  expect broken_between(earlier, "ann", :author, db => db.facts.put("twin", reworded)) is none
+}
+
 test "a scene's facts exist" {
   rule = "a scene's facts exist"
   expect broken_by("ann", :author, db => db.facts.remove("spare")) is none

@@ -1,10 +1,10 @@
 // What the server saves. Rows are held in memory, and each change is synced to a log on disk before
 // the reply is sent. rules.stet and story_rules.stet spell out the rules for every change.
-import unicode
 import server/members
 import server/private_rows { Private }
 import server/saved_state
 import server/store
+import ../share/wording { wording_key }
 import ./alerts
 import ./conditions { FactId }
 import ./pool_rules
@@ -26,18 +26,14 @@ pub type Wording = Text
 // facts of her own story, apart from those that are secret.
 pub data Fact { wording: Wording, is_secret: Bool }
 
-// No two facts read alike, or authors couldn't tell which one a scene means.
+// A rule keeps new wordings distinct. A unique index would stop the server from starting if two
+// facts that an earlier release saved read alike.
 pub data FactIndexes { wording: store.Index<Text> }
 
 pub FactIndexes is store.Indexes<FactId, Fact> {
   fn add_keys(edit self, _id: FactId, saved: Fact) {
-    @wording.add_unique(wording_key(saved.wording))
+    @wording.add(wording_key(saved.wording))
   }
-}
-
-// Two wordings read alike if they differ only in their capitals and spaces.
-pub fn wording_key(wording: Str) -> Text {
-  unicode.name_key(wording.split(' ').list().filter(word => not word.is_empty()).join(" "))
 }
 
 // A reader has one of these while she wants to be emailed.
@@ -153,6 +149,8 @@ pub State is saved_state.Stored {
     proved require kept_choices
 
     tx.guard_rule("a scene's facts exist", rules.mentioned_facts_exist(before, after))
+
+    tx.guard_rule("no two facts read alike", rules.new_wordings_are_distinct(before, after))
 
     own_stories = story_rules.stories_are_own(before, after, tx)
     kept_own_stories = tx.keeps_rule("only its reader adds to a story", own_stories)

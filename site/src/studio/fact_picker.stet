@@ -5,6 +5,7 @@ import text_search
 import unicode
 import widgets/combobox { MultiSelect, Option }
 import widgets/toasts
+import /share/wording { wording_key }
 import /src/conditions { FactIds }
 import /src/facts { Details, ListedFact }
 import /src/state { Wording }
@@ -66,12 +67,12 @@ fn coin(typed: Text) -> Text {
 }
 
 fn options_for(search: Str, known: [ListedFact]) -> List<Option> {
-  typed = unicode.trim(search)
+  (typed, key) = (unicode.trim(search), wording_key(search))
   var options = known
-    .filter(listed => text_search.contains(listed.details.wording, typed))
+    .filter(listed => text_search.contains(wording_key(listed.details.wording), key))
     .map(listed => Option { value: listed.id, label: listed.details.wording })
 
-  is_known = options.any(option => unicode.equals_no_case(option.label, typed))
+  is_known = options.any(option => wording_key(option.label) == key)
   options.truncate(100)
   if not typed.is_empty() and not is_known {
     options.push(Option { value: new_fact, label: typed })

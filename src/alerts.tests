@@ -3,8 +3,8 @@ import server/scenarios { Checkpoint, checkpoint, last_as_reply, wait }
 import ./account { signed_in }
 import ./main { play }
 import ./people { invited }
-import ./publishing { published }
-import ./reading { read_on, reader, small_world }
+import ./publishing { published, seen }
+import ./reading { read_on, reader, small_world, stage }
 import ./scenes { author, rewrite, written }
 
 fn mails_to(name: Str, since: Checkpoint) -> Int {
@@ -36,6 +36,33 @@ test "a reader who asks gets one email when her wait is over" with scenarios, te
     read_on(rae, [0, 0])
     _ = published(ann, written("Spring"))
     expect mails_to("rae", since) == 2
+  })
+}
+
+test "she's emailed again if the scene was withdrawn before she came back" with scenarios {
+  play(() => {
+    (ann, rae, since) = (author("ann"), reader("rae"), checkpoint())
+    rae.send(Server.alerts.set_on(true))
+    id = published(ann, written("Ferry"))
+    expect mails_to("rae", since) == 1
+
+    ann.send(Server.publishing.withdraw(seen(ann, id)))
+    expect stage(rae) is :waiting
+    _ = published(ann, written("Raft"))
+    expect mails_to("rae", since) == 2
+  })
+}
+
+test "turning her emails off and on doesn't bring a second for the same wait" with scenarios {
+  play(() => {
+    (ann, rae, since) = (author("ann"), reader("rae"), checkpoint())
+    rae.send(Server.alerts.set_on(true))
+    _ = published(ann, written("Ferry"))
+    expect mails_to("rae", since) == 1
+
+    for is_on in [false, true] { rae.send(Server.alerts.set_on(is_on)) }
+    _ = published(ann, written("Wake"))
+    expect mails_to("rae", since) == 1
   })
 }
 

@@ -1,6 +1,7 @@
 import test_tabs
 import server/scenarios { Checkpoint, checkpoint, last_as_reply, wait }
 import ./account { signed_in }
+import ./facts { add_fact }
 import ./main { play }
 import ./people { invited }
 import ./publishing { published, seen }
@@ -63,6 +64,47 @@ test "turning her emails off and on doesn't bring a second for the same wait" wi
     for is_on in [false, true] { rae.send(Server.alerts.set_on(is_on)) }
     _ = published(ann, written("Wake"))
     expect mails_to("rae", since) == 1
+  })
+}
+
+// A step's Bool picks one of two scenes, apart from the switch's.
+type Step = publish(Bool) | withdraw(Bool) | set_fits(Bool, Bool) | set_on(Bool) | go_on
+type Steps = List<Step> where it.size <= 10
+
+test "she gets one email each time that a wait ends with her switch on, and no others" (
+  steps: Steps,
+) with scenarios {
+  set_time_limit(5m)
+  play(() => {
+    (ann, rae, since) = (author("ann"), reader("rae"), checkpoint())
+    never_true = add_fact(ann, "Pigs fly")
+    ids = ["Ferry", "Wake"].map(title => ann.send(Server.scenes.add(written(title))))
+    var is_on = false, due = 0
+    for step in [Step.set_on(true), :publish(false)] + steps {
+      was_waiting = stage(rae) is :waiting
+      match step {
+        :publish(which) => ann.send(Server.publishing.publish(seen(ann, ids[Int(which)])))
+        :withdraw(which) =>
+          _ = ann.post_call(Server.publishing.withdraw(seen(ann, ids[Int(which)])))
+        :set_fits(which, fits) => rewrite(
+          ann,
+          ids[Int(which)],
+          written("Raft", needs: if fits { [] } else { [never_true] }),
+        )
+        :set_on(wanted) => {
+          rae.send(Server.alerts.set_on(wanted))
+          is_on = wanted
+        }
+        :go_on => if stage(rae) is :choosing {
+          read_on(rae, [0])
+        } else {
+          rae.send(Server.reading.turn_page())
+        }
+      }
+
+      if is_on and was_waiting and stage(rae) is :ready { due += 1 }
+      expect mails_to("rae", since) == due
+    }
   })
 }
 

@@ -44,5 +44,5 @@
 - A scene carries the name that its author had when its text or choices were last saved, even if an editor saved them.
 - Waiting readers are in the same situation if the same facts hold for them. A reader stops being listed once a scene fits, even before she has turned to it.
 - The studio counts everyone who has begun to read, including authors and disabled accounts. A rehearsal isn't counted.
-- A reader who has asked for emails gets at most one for each wait, even if the scene that ended it is withdrawn before she comes back.
+- A reader who has asked for emails gets one each time that her wait ends. If the scene is withdrawn before she comes back, she's waiting again, and gets another when that ends.
 - The sample can only be loaded while there are no scenes and no facts. If the serial has no title yet, it gets the sample's, and the sample's introduction too unless an editor has written one.

@@ -66,14 +66,19 @@ pub fn unnamed_stories(db: State, _: Staff) -> List<Story> {
   db.stories.all().keys().filter_map(reader_id => open_story(db, reader_id))
 }
 
-// For her email alert: the number of the page that she could now turn to, if there is one.
-pub fn page_ready_for(db: State, reader_id: Str, scenes: [(SceneId, Scene)]) -> Int? {
-  story = try open_story(db, reader_id)
-  if story.open_page() is none and not story.is_waiting(scenes) {
-    story.pages.size + 1
-  } else {
-    none
-  }
+// For her email alert: whether she'd be waiting with the scenes as they `were`, and can go on with
+// them as they `are`.
+pub fn is_wait_over(
+  db: State,
+  reader_id: Str,
+  were: [(SceneId, Scene)],
+  are: [(SceneId, Scene)],
+) -> Bool {
+  claim result
+    == (story_of(db, reader_id) is some(story) and story.is_stuck(were) and story.could_go_on(are))
+
+  story = open_story(db, reader_id) else return false
+  story.is_waiting(were) and not story.is_waiting(are)
 }
 
 fn open_story(db: State, reader_id: Str) -> Story? {

@@ -11,11 +11,7 @@ import ./state { Alert, database, State }
 export query is_on(user: User, db: State) -> Bool { db.alerts.has(user.id) }
 
 export mutation set_on(_: User, edit db: State, edit tx: Tx, is_on: Bool) {
-  if not is_on {
-    db.alerts.remove(tx.user_id)
-  } else if not db.alerts.has(tx.user_id) {
-    db.alerts.insert(tx.user_id, Alert {})
-  }
+  if is_on { db.alerts.put(tx.user_id, Alert {}) } else { db.alerts.remove(tx.user_id) }
 }
 
 // Each job holds a reader's id.
@@ -23,14 +19,13 @@ data AlertMails {}
 
 AlertMails is jobs.Queue { name = "alerts" }
 
-// Queues a mail to each of them who can now go on. She gets at most one for each wait.
-pub fn queue_mails(edit db: State, edit tx: Tx) {
-  scenes = db.all_scenes()
-  for (reader_id, alert) in db.alerts.all().to_list() {
-    page_number = access.page_ready_for(db, reader_id, scenes) else continue
-    if page_number <= alert.last_page_announced { continue }
-    db.alerts.put(reader_id, Alert { last_page_announced: page_number })
-    AlertMails {}.add(edit tx, "readers", reader_id)
+// Queues a mail to each of them whose wait this change has ended.
+pub fn queue_mails(before: State, after: State, edit tx: Tx) {
+  (were, are) = (before.all_scenes(), after.all_scenes())
+  for reader_id in after.alerts.all().keys() {
+    if access.is_wait_over(after, reader_id, were, are) {
+      AlertMails {}.add(edit tx, "readers", reader_id)
+    }
   }
 }
 

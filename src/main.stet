@@ -23,7 +23,7 @@ claim never uses private_rows.read_as except [
   access.own_story,
   access.story_to_change,
   access.unnamed_stories,
-  access.page_ready_for,
+  access.is_wait_over,
   state.State.rules,
 ]
 

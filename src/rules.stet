@@ -13,9 +13,7 @@ pub fn names_are_own(before: State, after: State, tx: Tx) -> Bool {
 }
 
 pub fn alerts_are_own(before: State, after: State, tx: Tx) -> Bool {
-  after.alerts.all_changes(before.alerts, (id, old_alert, new_alert) => {
-    id == tx.user_id or (old_alert is not none and new_alert is not none)
-  })
+  after.alerts.all_changes(before.alerts, (id, _, _) => id == tx.user_id)
 }
 
 pub fn only_editors_name_the_serial(before: State, after: State, tx: Tx) -> Bool {

@@ -37,7 +37,8 @@ pub FactIndexes is store.Indexes<FactId, Fact> {
 }
 
 // A reader has one of these while she wants to be emailed.
-pub data Alert { last_page_announced: Int = 0 }
+pub data Alert {}
+pub Alert is store.Row { removed = ["last_page_announced"] }
 
 pub const first_title = "An Untitled Serial"
 pub const first_introduction = "One world, many authors, and a book that's yours alone."
@@ -93,7 +94,7 @@ pub State is saved_state.Stored {
   fn add_to_change(before: State, edit after: State, edit tx: saved_state.Tx) {
     is_same_pool =
       after.scenes.all_changes(before.scenes, (_, _, scene) => scene?.status() != :published)
-    if not is_same_pool { alerts.queue_mails(edit after, edit tx) }
+    if not is_same_pool { alerts.queue_mails(before, after, edit tx) }
   }
 
   // This runs after every change, whichever mutation, job or sign-up made it. If a rule is broken,

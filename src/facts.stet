@@ -78,6 +78,13 @@ fn facts_in_use(db: State) -> Set<FactId> {
 }
 
 export mutation add(_: Staff, edit db: State, edit tx: Tx, details: Details) -> FactId {
+  // A fact that's added as a secret is saved as one, and no other fact is touched.
+  claim if succeeds {
+    (old db).facts.row(result) is none
+      and db.facts.row(result) == Fact { wording: details.wording, is_secret: details.is_secret }
+      and db.facts.differs_only_at(old db.facts, result)
+  }
+
   id = tx.new_id()
   check_is_distinct(db, id, details.wording)
   db.facts.insert(id, details.to_fact())
@@ -92,6 +99,9 @@ export mutation update(_: Staff, edit db: State, id: FactId, change: Edit<Detail
       and db.facts.row(id) == Fact { wording: result.wording, is_secret: result.is_secret }
   }
 
+  // No other fact is touched, so none stops being a secret.
+  claim db.facts.differs_only_at(old db.facts, id)
+
   saved = db.facts.get(id) else fail calls.not_found("That fact has been deleted.")
   details = change.over(Details(saved))
   check_is_distinct(db, id, details.wording)
@@ -100,6 +110,13 @@ export mutation update(_: Staff, edit db: State, id: FactId, change: Edit<Detail
 }
 
 export mutation delete(_: Staff, edit db: State, seen: Seen<ListedFact>) {
+  // Only that fact goes, and only if it's as they saw it.
+  claim db.facts.differs_only_at(old db.facts, seen.value.id)
+  claim if succeeds and (old db).facts.row(seen.value.id) is some(was) {
+    seen.value.details == Details { wording: was.wording, is_secret: was.is_secret }
+      and db.facts.row(seen.value.id) is none
+  }
+
   id = seen.value.id
   saved = db.facts.get(id) else return
   seen.check_unchanged(ListedFact { id, details: Details(saved) })

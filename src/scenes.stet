@@ -12,6 +12,14 @@ export query to_edit(staff: Staff, db: State, id: SceneId) -> Manuscript {
 }
 
 export mutation add(_: Staff, edit db: State, edit tx: Tx, written: Manuscript) -> SceneId {
+  // It's saved whole, as a new draft that no reader can get, and no other scene is touched.
+  claim if succeeds {
+    (old db).scenes.row(result) is none
+      and saved_manuscript(db, result) == written
+      and db.scenes.row(result)?.place is none
+      and leaves_others_alone(old db, db, result)
+  }
+
   add_draft(edit db, edit tx, written)
 }
 
@@ -38,6 +46,13 @@ export mutation update(
       and saved_manuscript(db, id) == result
   }
 
+  // It never publishes or withdraws the scene, and no other scene is touched.
+  claim if succeeds {
+    db.scenes.row(id)?.place == (old db).scenes.row(id)?.place
+      and db.scenes.row(id)?.is_withdrawn == (old db).scenes.row(id)?.is_withdrawn
+      and leaves_others_alone(old db, db, id)
+  }
+
   var saved = access.scene_to_change(db, tx.user_id, tx.role, id)
   previous = manuscript.of_scene(db, id, saved)
   written = change.over(previous)
@@ -58,6 +73,13 @@ spec fn saved_manuscript(db: State, id: SceneId) -> Manuscript? {
   saved = try db.scenes.row(id)
   latest = try db.versions.row((id, saved.version))
   Manuscript { script: latest.script, conditions: saved.conditions }
+}
+
+spec fn leaves_others_alone(before: State, after: State, id: SceneId) -> Bool {
+  after.scenes.differs_only_at(before.scenes, id)
+    and (every key: (SceneId, Int) {
+      key.0 == id or identical(after.versions.row(key), before.versions.row(key))
+    })
 }
 
 fn save_version(edit db: State, tx: Tx, id: SceneId, saved: Scene, script: Script) {

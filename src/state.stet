@@ -31,9 +31,7 @@ pub data Fact { wording: Wording, is_secret: Bool }
 pub data FactIndexes { wording: store.Index<Text> }
 
 pub FactIndexes is store.Indexes<FactId, Fact> {
-  fn add_keys(edit self, _id: FactId, saved: Fact) {
-    @wording.add(wording_key(saved.wording))
-  }
+  fn add_keys(edit self, _id: FactId, saved: Fact) { @wording.add(wording_key(saved.wording)) }
 }
 
 // A reader has one of these while she wants to be emailed.

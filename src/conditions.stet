@@ -8,7 +8,11 @@ pub type FactIds = List<FactId> where it.size <= 50, "Choose up to 50 facts."
 // The facts that must hold, and those that must not.
 pub data Conditions { needs: FactIds = [], rules_out: FactIds = [] }
 
-pub fn Conditions.tested_facts(self) -> List<FactId> { @needs + @rules_out }
+pub fn Conditions.tested_facts(self) -> List<FactId> {
+  claim every id: FactId { result.has(id) == (@needs.has(id) or @rules_out.has(id)) }
+
+  @needs + @rules_out
+}
 
 pub fn Conditions.are_met_by(self, facts: Set<FactId>) -> Bool {
   claim result

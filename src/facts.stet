@@ -6,6 +6,7 @@ import server/backend { Staff, Tx }
 import ../share/wording { wording_key }
 import ./access
 import ./conditions { FactId }
+import ./rules
 import ./scene { SceneId, Status }
 import ./state { Fact, State, Wording }
 
@@ -70,11 +71,11 @@ export query usages(staff: Staff, db: State) -> List<Usage> {
 
 // Earlier versions count too, since a reader may have one open, or have its facts in her story.
 fn facts_in_use(db: State) -> Set<FactId> {
-  var in_use = Set<FactId>()
-  for (_, saved) in db.all_scenes() { in_use.extend(saved.conditions.tested_facts()) }
+  claim every id: FactId { result.has(id) == rules.mentions(db, id) }
 
-  for row in db.versions.all() { in_use.extend(row.value().script.changed_facts()) }
-  in_use
+  tested = db.all_scenes().flat_map(entry => entry.1.conditions.tested_facts())
+  changed = db.versions.all().to_list().flat_map(entry => entry.1.script.changed_facts())
+  Set.of(tested + changed)
 }
 
 export mutation add(_: Staff, edit db: State, edit tx: Tx, details: Details) -> FactId {

@@ -99,7 +99,14 @@ pub fn mentioned_facts_exist(before: State, after: State) -> Bool {
     )
 }
 
+pub spec fn mentions(db: State, id: Str) -> Bool {
+  (any entry in db.scenes.entries() { entry.1.conditions.tested_facts().has(id) })
+    or (any entry in db.versions.entries() { entry.1.script.changed_facts().has(id) })
+}
+
 fn is_mentioned(db: State, id: Str) -> Bool {
+  claim result == mentions(db, id)
+
   db.scenes.all().values().any(scene => scene.conditions.tested_facts().has(id))
     or db.versions.all().values().any(version => version.script.changed_facts().has(id))
 }

@@ -46,6 +46,10 @@ export mutation load(staff: Staff, edit db: State, edit tx: Tx) {
 
 // Returns their ids, by wording.
 fn add_facts(edit db: State, edit tx: Tx) -> Map<Text, FactId> {
+  claim every id: FactId {
+    (old db).facts.row(id) is none or db.facts.row(id) is not none
+  }
+
   var ids = Map<Text, FactId>()
   for wording in sample_world.facts {
     id = tx.new_id()
@@ -57,6 +61,8 @@ fn add_facts(edit db: State, edit tx: Tx) -> Map<Text, FactId> {
 }
 
 fn publish_all(edit db: State, edit tx: Tx, manuscripts: [Manuscript]) {
+  claim if succeeds { only_gains_scenes(old db, db, tx.user_id) }
+
   for written in manuscripts {
     invariant only_gains_scenes(old db, db, tx.user_id)
 
@@ -66,18 +72,23 @@ fn publish_all(edit db: State, edit tx: Tx, manuscripts: [Manuscript]) {
 }
 
 // What the rules need to know of that loop: it leaves what was there, and adds complete scenes,
-// each in a place of its own.
+// each in a place of its own, that name only facts that exist.
 spec fn only_gains_scenes(before: State, after: State, author_id: Str) -> Bool {
   after.last_place >= before.last_place
     and (every key: (Text, Int) {
-      before.versions.row(key) is none
-        or identical(after.versions.row(key), before.versions.row(key))
+      identical(after.versions.row(key), before.versions.row(key))
+        or (before.versions.row(key) is none
+          and before.scenes.row(key.0) is none
+          and after.scenes.row(key.0)?.author_id == author_id
+          and after.versions.row(key) is some(added)
+          and added.script.changed_facts().all(fact => after.facts.row(fact) is not none))
     })
     and (every id: Text {
       identical(after.scenes.row(id), before.scenes.row(id))
         or (before.scenes.row(id) is none
           and after.scenes.row(id) is some(added)
           and added.author_id == author_id
+          and added.conditions.tested_facts().all(fact => after.facts.row(fact) is not none)
           and added.place is some(place)
           and before.last_place < place <= after.last_place
           and after.versions.row((id, added.version)) is some(version)

@@ -30,6 +30,10 @@ pub type Choices = List<Choice> where it.size <= 6, "A scene can have up to six 
 pub data Script { title: Title, body: Body = "", choices: Choices = [] }
 
 pub fn Script.changed_facts(self) -> List<FactId> {
+  claim every id: FactId {
+    result.has(id) == (any it in @choices { it.makes_true.has(id) or it.makes_false.has(id) })
+  }
+
   @choices.flat_map(choice => choice.makes_true + choice.makes_false)
 }
 

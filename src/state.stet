@@ -111,19 +111,17 @@ pub State is saved_state.Stored {
       introduction: _,
     } = after
 
-    tx.guard_rule(
-      "only an editor can set someone else's name",
-      rules.names_are_own(before, after, tx),
-    )
+    own_names = rules.names_are_own(before, after, tx)
+    kept_own_names = tx.keeps_rule("only an editor can set someone else's name", own_names)
+    proved require kept_own_names
 
     same_title_page = rules.only_editors_name_the_serial(before, after, tx)
     kept_title_page = tx.keeps_rule("only an editor changes the title page", same_title_page)
     proved require kept_title_page
 
-    tx.guard_rule(
-      "only a reader turns her emails on or off",
-      rules.alerts_are_own(before, after, tx),
-    )
+    own_alerts = rules.alerts_are_own(before, after, tx)
+    kept_own_alerts = tx.keeps_rule("only a reader turns her emails on or off", own_alerts)
+    proved require kept_own_alerts
 
     by_authors = rules.only_authors_write(before, after, tx)
     kept_by_authors = tx.keeps_rule("only authors write facts and scenes", by_authors)
@@ -147,7 +145,9 @@ pub State is saved_state.Stored {
     kept_choices = tx.keeps_rule("a published scene offers a choice", have_choices)
     proved require kept_choices
 
-    tx.guard_rule("a scene's facts exist", rules.mentioned_facts_exist(before, after))
+    facts_exist = rules.mentioned_facts_exist(before, after)
+    kept_facts_exist = tx.keeps_rule("a scene's facts exist", facts_exist)
+    proved require kept_facts_exist
 
     tx.guard_rule("no two facts read alike", rules.new_wordings_are_distinct(before, after))
 

@@ -50,6 +50,18 @@ pub fn versions_are_fixed(before: State, after: State) -> Bool {
   })
 }
 
+// The studio reads every scene's latest version, so one that's missing would break it for everyone.
+pub fn scenes_keep_their_words(before: State, after: State) -> Bool {
+  after.versions.all_changes(
+    before.versions,
+    ((id, _), _, version) => version is not none or not after.scenes.has(id),
+  )
+    and after.scenes.all_changes(before.scenes, (id, old_scene, new_scene) => {
+      scene = new_scene else return true
+      old_scene?.version == scene.version or after.versions.has((id, scene.version))
+    })
+}
+
 // A scene that has a place keeps it, so it can't be deleted either. A new place comes last, and
 // scenes that are published in one change each get their own.
 pub fn places_are_fixed(before: State, after: State) -> Bool {

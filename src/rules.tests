@@ -51,6 +51,11 @@ pub fn edit_scene(edit db: State, id: Str, make_edit: fn(edit Scene)) {
   expect db.scenes.update(id, saved => make_edit(edit saved))
 }
 
+fn delete_sketch(edit db: State) {
+  db.versions.remove(("sketch", 1))
+  db.scenes.remove("sketch")
+}
+
 test "only an editor can set someone else's name" {
   expect broken_by("ann", :reader, db => db.names.put("ann", "Ann")) is none
   expect broken_by("ed", :editor, db => db.names.put("ann", "Ann")) is none
@@ -94,9 +99,10 @@ test "only its author or an editor adds or removes a scene's versions" {
   rule = "only its author or an editor changes a scene"
   for (user_id, role, broken) in [("bo", Role.author, some(rule)), ("ed", :editor, none)] {
     expect broken_by(user_id, role, db => db.versions.put(("ferry", 2), version("New"))) == broken
-    expect broken_by(user_id, role, db => db.versions.remove(("sketch", 1))) == broken
+    expect broken_by(user_id, role, db => delete_sketch(edit db)) == broken
   }
 
+  expect broken_by("bo", :author, db => db.versions.remove(("sketch", 1))) == rule
   expect broken_by("ann", :author, db => db.versions.put(("nowhere", 1), version("New"))) == rule
 }
 
@@ -105,7 +111,7 @@ test "a version never changes, and only a draft's is removed" {
   id = each("sketch", "ferry")
   expect broken_by("ann", :author, db => db.versions.put((id, 2), version("New"))) is none
   expect broken_by("ann", :author, db => db.versions.put((id, 1), version("New"))) == rule
-  expect broken_by("ann", :author, db => db.versions.remove(("sketch", 1))) is none
+  expect broken_by("ann", :author, db => delete_sketch(edit db)) is none
   expect broken_by("ann", :author, db => db.versions.remove(("ferry", 1))) == rule
 }
 
@@ -149,6 +155,13 @@ fn broken_by_dropping_choices(id: Str) -> Text? {
 test "a published scene offers a choice" {
   expect broken_by_dropping_choices("sketch") is none
   expect broken_by_dropping_choices("ferry") == "a published scene offers a choice"
+}
+
+test "a scene has its versions until it's deleted" {
+  rule = "a scene has its versions until it's deleted"
+  expect broken_by("ann", :author, db => db.versions.remove(("sketch", 1))) == rule
+  expect broken_by("ann", :author, db => edit_scene(edit db, "sketch", it => it.version = 2))
+    == rule
 }
 
 test "no two facts read alike, but a pair that was saved earlier can be told apart" {

@@ -145,6 +145,10 @@ pub State is saved_state.Stored {
     kept_choices = tx.keeps_rule("a published scene offers a choice", have_choices)
     proved require kept_choices
 
+    have_words = rules.scenes_keep_their_words(before, after)
+    kept_words = tx.keeps_rule("a scene has its versions until it's deleted", have_words)
+    proved require kept_words
+
     facts_exist = rules.mentioned_facts_exist(before, after)
     kept_facts_exist = tx.keeps_rule("a scene's facts exist", facts_exist)
     proved require kept_facts_exist

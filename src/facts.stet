@@ -73,9 +73,27 @@ export query usages(staff: Staff, db: State) -> List<Usage> {
 fn facts_in_use(db: State) -> Set<FactId> {
   claim every id: FactId { result.has(id) == rules.mentions(db, id) }
 
-  tested = db.all_scenes().flat_map(entry => entry.1.conditions.tested_facts())
-  changed = db.versions.all().to_list().flat_map(entry => entry.1.script.changed_facts())
-  Set.of(tested + changed)
+  var in_use = Set.of(db.all_scenes().flat_map(entry => entry.1.conditions.tested_facts()))
+  spec tested = copy in_use
+
+  // This holds only one version's text at a time.
+  for row in db.versions.all() {
+    invariant every id: FactId {
+      if in_use.has(id) { rules.mentions(db, id) }
+    }
+
+    invariant every id: FactId {
+      if tested.has(id) { in_use.has(id) }
+    }
+
+    invariant every entry in db.versions.entries() {
+      _rest.rows_left().has(entry.0) or entry.1.script.changed_facts().all(id => in_use.has(id))
+    }
+
+    in_use.extend(row.value().script.changed_facts())
+  }
+
+  in_use
 }
 
 export mutation add(_: Staff, edit db: State, edit tx: Tx, details: Details) -> FactId {

@@ -6,6 +6,9 @@
 - **When is a waiting reader's next page decided?** When she turns to it, and not at the moment that a scene is published. Until then it's unread, so she gets any edit that its author has made meanwhile.
 - **May authors know who is waiting?** We took it that they may not. They see situations and counts, with no names. In a very small audience they may still guess.
 - **May a secret fact decide which scene a reader gets?** We took it that it may, since that's what it's for. So she can sometimes guess one from her next page, or from having to wait.
+- **Should a reader be emailed again if her scene is withdrawn before she comes back?** We took it that she should, once another fits, or she might never hear. So an author who withdraws and publishes a scene five times sends five emails. The alternative is a limit, such as one a day.
+- **Should "Write their scene" also rule out the facts that don't hold for those readers?** It only fills in the facts that do, up to 50. So unless its author adds "Mara has drowned" under "Must not be true", a scene for readers with whom she's alive can also reach those with whom she isn't.
+- **May any author make a secret fact public, or reword one that others' scenes use?** We took it that facts belong to the whole collective. Readers see the change at once, and there's no history of it. The alternative is to leave that to editors.
 
 ## Rules that must always hold
 
@@ -27,7 +30,7 @@
 ### Who may see and do what
 12. A **visitor** sees only the serial's title and introduction, and can join as a reader.
 13. A **reader** sees and adds to her own book, and nobody else does, not even an editor. She can't see scenes that she hasn't reached, what a choice would do before she makes it, or facts that are marked secret.
-14. An **author** can read as any reader does. Authors also see every scene and fact, including each other's drafts, and the situations where readers wait. They write scenes, add and reword facts, and change only their own scenes.
+14. An **author** can read as any reader does. Authors also see every scene and fact, including each other's drafts, and the situations where readers wait. They write scenes, add, edit and delete facts, and change only their own scenes.
 15. An **editor** can do all that an author can, to anyone's scene. Only editors name the serial, see who has an account, invite people and give roles.
 
 ## Other rules that a user would notice

@@ -33,6 +33,8 @@ These cover any mutation that's added later, and are also checked each time that
 - A published scene has a choice, and keeps its place in the order for good. A new place comes after all the others, and no two scenes share one, even if they're published together.
 - Every page that she's given has a choice to make.
 - Only authors and editors write facts and scenes. Only its author or an editor changes a scene or its versions, and only an editor the title page.
+- A scene is only made to name facts that exist, and a fact that's in use is never deleted. A scene has its versions until it's deleted.
+- Only an editor sets someone else's name, and only a reader turns her own emails on or off.
 
 Two of those, that no place is shared and that every page has a choice, rest on the scenes having been that way before the change. That's proved of a new world, and of each change to it. Scenes that another release saved are checked before the server starts.
 
@@ -43,28 +45,31 @@ Two of those, that no place is shared and that every page has a choice, rest on 
 - Her book has each of her pages, in order, with the words of the version that it points to and the choice that she made there. Her bookmark has the latest of those, says rightly whether she's choosing, waiting or able to go on, and lists just the facts of her story that aren't secret.
 - Her book, her bookmark and any refusal of a choice depend only on her pages' words, labels and dates, the choices that she made and their passages, the facts that she's shown, and whether she can go on. So they say nothing else about drafts, unreached scenes, other choices, secret facts or other readers. She may still guess a secret from which scene she gets, or from having to wait. The other calls that a reader can make are only tested, and nothing checks how long a reply takes.
 
-The compiler also checks that only four functions in src/access.stet, and the rules, can open a story.
+The compiler also checks that only four functions in src/access.stet, and the rules, can open a story. It doesn't check who calls them. One gives any author's export all of the stories, in the order of their readers' ids, so that no name is sent with one is only tested.
 
 ### The studio
 
 - Each waiting reader is counted in exactly one situation, the one that has just her facts. Nobody else is counted in any, and none is empty.
 - "It would reach N of M" has the number who are waiting, and the number of those who meet the conditions and haven't read the scene. If that saved scene is then published, or that edit to a published one is saved, with nothing else changed meanwhile, exactly N of them can go on. For a scene that hasn't been saved yet, that last step is only tested.
-- A scene is only published, withdrawn or deleted if its version, conditions and status are as the caller saw them, and no other scene is affected.
+- Publish, Withdraw and Delete only work if the scene's version, conditions and status are as the caller saw them. A new scene is saved whole, as a draft, and an edit never publishes or withdraws one. None of these affects another scene.
+- A new fact is saved as it was given, secret or not, and a fact is only deleted if it's as the caller saw it. Adding, editing or deleting one leaves the others alone.
+- The sample never replaces a title or an introduction that an editor has changed, and only loads if there are no scenes and no facts.
 - An edit to a scene, a fact or the title page is saved whole, and only if Stet's test for a clash with someone else's edit lets it through.
 
 ## What's only checked as it runs
 
-Each save is refused if it would delete a fact that's in use, or have a scene name one that doesn't exist. So is one that sets someone else's name, unless an editor does, or that turns someone else's emails on or off. These are tested too, but not proved.
+Each save is refused if it would make two facts read alike. That's tested too, but not proved.
 
 ## What's only tested
 
 - That an author's or an editor's fair call succeeds.
 - The rest of a situation: its place in the list, its time, how its readers arrived, and which drafts would fit. Also how many readers each scene, version, choice and fact has. src/routes.tests compares these, and the readers' books, with a plain model over generated steps.
 - Privacy, across every route. src/access.tests plays a scene in two worlds that differ in one secret, and compares what outsiders are sent. The secrets are an email address, a reader's choice, which reader is where, a draft, a scene that she hasn't reached, a later edit, what another choice would do, and a secret fact's wording or whether it holds for her. It also tests which roles may call what.
-- All that the screens show and send, including "Common ground", which the page adds up.
-- Rehearsals, emails, accounts and roles, calls that race, lost replies, crashes and restarts.
+- All that the screens show and send, including "Common ground", which the page adds up, and italics. That includes that a scene is sent with just the facts that its author picked, which src/scenes.tests tries on a slow network.
+- That a reader is emailed once each time that her wait ends. The function that decides whether it has ended is proved, but not the queueing or the sending.
+- Rehearsals, accounts and roles, calls that race, lost replies, crashes, restarts, and that the server won't start on unsound scenes.
 
-Everything is held in memory, and the studio goes through every story to make its counts. With 600 scenes and 200 readers of nearly 600 pages each, measured once by hand, the server used about 100 MB and its slowest query took about 80 ms.
+Everything is held in memory, and the studio goes through every story to make its counts. With 600 scenes and 200 readers of nearly 600 pages each, measured once by hand, the server used about 100 MB and its slowest query took about 80 ms. The waiting board grows fastest, since it lists every draft that fits each situation, and is run again after each save while an author has it open. With 2,000 readers, nearly all in different situations, and 100 drafts that fit them all, it was 16 MB and took 0.4 s. A book is sent whole, and 3,000 pages of the longest kind took 0.3 s in English.
 
 ## Finding your way
 
@@ -72,7 +77,7 @@ Everything is held in memory, and the studio goes through every story to make it
 - src/state.stet is what's saved, and src/rules.stet and src/story_rules.stet are what every change has to obey. src/pool_rules.stet is what has to be true of all the scenes at once. src/access.stet says who may see and do what.
 - The other claims are at the top of the functions that they're about, apart from the proof of privacy, which is src/privacy.stet. proofs/found/ holds the proofs that took a long search, and is kept by `stet prove`.
 - The other files in src/ export what the screens call. The .tests file beside each tries it, mostly through the page.
-- site/src/ has the readers' screens, and site/src/studio/ the authors'.
+- share/ is what both the server and the page use. site/src/ has the readers' screens, and site/src/studio/ the authors'.
 
 The page uses Stet's look, tables, diff view, dialogs, menus, toasts and combobox. Three parts that might have fitted were left out. The studio's sections are links and not `tabs`, since each has an address. Choices have no `shortcuts`, since a stray key shouldn't make one that can't be undone. And there are no `tooltips`, so that hints can be read on a phone.
 

@@ -125,6 +125,13 @@ export mutation choose(_: User, edit db: State, edit tx: Tx, page_number: Size, 
       and now.decisions == was.decisions + [Decision { choice: picked, made_at: tx.now }]
   }
 
+  // Any page that she gets next fits her story as that choice has left it.
+  claim if succeeds {
+    access.story_of(old db, tx.user_id) is some(was)
+      and access.story_of(db, tx.user_id) is some(now)
+      and got_one_that_fits(db, was.pages, now)
+  }
+
   var own = access.story_to_change(db, tx) else fail not_reached()
   if chosen_on(db, own, page_number) is some(chosen) {
     fail calls.invalid("You've already chosen “{chosen.label}” on that page, and that stands.")
@@ -186,6 +193,18 @@ spec fn marks_her_place(db: State, own: Story, mark: Bookmark) -> Bool {
     })
     and shows_choice(db, own, own.decisions.size - 1, mark.last_chosen)
     and mark.so_far == access.told_facts(db, own)
+}
+
+// If she has a new page, it's the latest version of a scene that's open to her.
+spec fn got_one_that_fits(db: State, had_read: [Page], now: Story) -> Bool {
+  given = now.pages.get(had_read.size) else return true
+  db.scenes.row(given.scene_id) is some(scene)
+    and given.version == scene.version
+    and scene.place is not none
+    and not scene.is_withdrawn
+    and had_read.all(page => page.scene_id != given.scene_id)
+    and scene.conditions.needs.all(fact => now.facts.has(fact))
+    and scene.conditions.rules_out.all(fact => not now.facts.has(fact))
 }
 
 // If she has a new page, every scene that was published before it is closed to her.

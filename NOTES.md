@@ -1,14 +1,7 @@
 # Notes
 
 ## Open questions about the spec
-- **Can a story end, or be begun again?** The brief describes a serial that keeps growing, in which each choice is made only once. So a reader has one book, there's no restart, and there are no endings: every published scene offers a choice.
-- **Does a scene that's edited, or withdrawn and brought back, count as newly published?** We took it not to. It keeps the place that it got when it was first published, and nobody who has read it gets it again.
-- **When is a waiting reader's next page decided?** When she turns to it, and not at the moment that a scene is published. Until then it's unread, so she gets any edit that its author has made meanwhile.
-- **May authors know who is waiting?** We took it that they may not. They see situations and counts, with no names. In a very small audience they may still guess.
-- **May a secret fact decide which scene a reader gets?** We took it that it may, since that's what it's for. So she can sometimes guess one from her next page, or from having to wait.
-- **Should a reader be emailed again if her scene is withdrawn before she comes back?** We took it that she should, once another fits, or she might never hear. So an author who withdraws and publishes a scene five times sends five emails. The alternative is a limit, such as one a day.
 - **Should "Write their scene" also rule out the facts that don't hold for those readers?** It only fills in the facts that do, up to 50. So unless its author adds "Mara has drowned" under "Must not be true", a scene for readers with whom she's alive can also reach those with whom she isn't.
-- **May any author make a secret fact public, or reword one that others' scenes use?** We took it that facts belong to the whole collective. Readers see the change at once, and there's no history of it. The alternative is to leave that to editors.
 
 ## Rules that must always hold
 
@@ -32,13 +25,18 @@
 13. A **reader** sees and adds to her own book, and nobody else does, not even an editor. She can't see scenes that she hasn't reached, what a choice would do before she makes it, or facts that are marked secret.
 14. An **author** can read as any reader does. Authors also see every scene and fact, including each other's drafts, and the situations where readers wait. They write scenes, add, edit and delete facts, and change only their own scenes.
 15. An **editor** can do all that an author can, to anyone's scene. Only editors name the serial, see who has an account, invite people and give roles.
+16. Authors and editors never learn who is waiting: nothing that they're sent says which reader is where. They see situations and counts, from which they may still guess in a very small audience.
 
 ## Other rules that a user would notice
 - Every fact is false when a story begins.
+- For now, stories have no endings and can't be begun again. A reader has one book, and every published scene offers a choice.
+- A scene that's edited, or withdrawn and brought back, keeps the place that it got when it was first published. Nobody who has read it gets it again.
+- A waiting reader's next page is fixed when she turns to it, and not when a scene is published. So she gets any edit that its author has made meanwhile.
+- A secret fact may decide her next scene, so she can sometimes guess one from her next page, or from having to wait.
 - A scene can't both need and rule out a fact, and a choice can't make one both true and false.
 - A reader's page is fixed from the moment that she's given it, even if she hasn't chosen yet and its scene is then withdrawn.
 - A choice may have a short passage of its own, which she reads only if she makes it.
-- Rewording a fact, or making it secret, changes the list beside her page at once. That list isn't part of her book.
+- Any author may reword a fact, or change whether it's secret, and there's no history of that. It changes the list beside a reader's page at once. That list isn't part of her book.
 - No two facts may differ only in capitals, or in the kind or number of spaces between their words. If an earlier release saved such a pair, neither can be edited without rewording it. A fact can be deleted only if no scene tests it and no version of a scene changes it.
 - A scene can't be saved while a fact that was added from its form is still on its way to the server.
 - A draft needs only a title. A published scene needs text and from one to six choices, and an edit to it takes effect as soon as it's saved.
@@ -47,5 +45,5 @@
 - A scene carries the name that its author had when its text or choices were last saved, even if an editor saved them.
 - Waiting readers are in the same situation if the same facts hold for them. A reader stops being listed once a scene fits, even before she has turned to it.
 - The studio counts everyone who has begun to read, including authors and disabled accounts. A rehearsal isn't counted.
-- A reader who has asked for emails gets one each time that her wait ends. If the scene is withdrawn before she comes back, she's waiting again, and gets another when that ends.
+- A reader who has asked for emails gets one each time that her wait ends, with no daily limit. If the scene is withdrawn before she comes back, she's waiting again, and gets another when that ends.
 - The sample can only be loaded while there are no scenes and no facts. If the serial has no title yet, it gets the sample's, and the sample's introduction too unless an editor has written one.

@@ -1,0 +1,51 @@
+// What "Write their scene" fills in.
+import test_tabs { BrowserTab, css }
+import server/scenarios { TestClient }
+import ./conditions { FactId }
+import ./facts { add_fact }
+import ./main { play }
+import ./publishing { published }
+import ./reading { read_on, reader }
+import ./scenes { author, choice, written }
+
+fn numbered(first: Int, last: Int) -> List<Text> {
+  List.filled_by(last - first + 1, i => "Fact {first + i}")
+}
+
+fn add_facts(writer: TestClient, count: Int) -> List<FactId> {
+  numbered(1, count).map(wording => add_fact(writer, wording))
+}
+
+// Publishes scenes that each make the next 50 of the facts true, and has a reader take them all.
+fn read_long_story(writer: TestClient, facts: [FactId]) {
+  rae = reader("rae")
+  for some_facts in facts.chunks(50) {
+    _ = published(writer, written("Day", choices: [choice("Go on", some_facts)]))
+    rae.send(Server.reading.turn_page())
+    read_on(rae, [0])
+  }
+}
+
+// The wordings in the form's two lists.
+fn needed(tab: BrowserTab) -> List<Text> { picked(tab, "Must be true") }
+fn ruled_out(tab: BrowserTab) -> List<Text> { picked(tab, "Must not be true") }
+
+fn picked(tab: BrowserTab, label: Str) -> List<Text> {
+  chips = tab.texts(css(".picker:has([aria-label='{label}']) .chip"))
+  chips.map(chip => Text(chip.strip_suffix(" ×") else panic("a chip ends with its button")))
+}
+
+test "the form for a story of 1,000 facts is the same after a reload" with scenarios, test_tabs {
+  set_time_limit(5m)
+  play(() => {
+    ann = author("ann")
+    read_long_story(ann, add_facts(ann, 1_000))
+    tab = ann.open_tab("/studio")
+    tab.click("Write their scene")
+    expect needed(tab) == numbered(951, 1_000) and ruled_out(tab).is_empty()
+
+    before = tab.screen()
+    tab.reload()
+    expect tab.screen() == before
+  })
+}

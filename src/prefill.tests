@@ -49,3 +49,21 @@ test "the form for a story of 1,000 facts is the same after a reload" with scena
     expect tab.screen() == before
   })
 }
+
+// These are the two links that fill in a form from a story.
+test "a filled-in form can be reloaded, however long the story" with scenarios, test_tabs {
+  set_time_limit(5m)
+  (length, is_rehearsal) = (each(0, 50, 51, 1_000), each(false, true))
+  play(() => {
+    ann = author("ann")
+    read_long_story(ann, add_facts(ann, length))
+    picks = "0".repeat(length.ceil_div(50))
+    tab = ann.open_tab(if is_rehearsal { "/studio/rehearsal?picks={picks}" } else { "/studio" })
+    tab.click(if is_rehearsal { "Write her scene" } else { "Write their scene" })
+    expect needed(tab) == numbered(max(1, length - 49), length)
+
+    before = tab.screen()
+    tab.reload()
+    expect tab.screen() == before
+  })
+}

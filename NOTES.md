@@ -44,6 +44,7 @@
 - A scene's text may have 20,000 characters. Each list of facts that it tests or changes may have 50.
 - A scene carries the name that its author had when its text or choices were last saved, even if an editor saved them.
 - Waiting readers are in the same situation if the same facts hold for them. A reader stops being listed once a scene fits, even before she has turned to it.
+- "Write their scene" needs the facts that hold for those readers, or the 50 most recently added of them. "Write her scene", in a rehearsal, takes the 50 that came to hold last. The form says how many were left out, and is the same after a reload.
 - The studio counts everyone who has begun to read, including authors and disabled accounts. A rehearsal isn't counted.
 - A reader who has asked for emails gets one each time that her wait ends, with no daily limit. If the scene is withdrawn before she comes back, she's waiting again, and gets another when that ends.
 - The sample can only be loaded while there are no scenes and no facts. If the serial has no title yet, it gets the sample's, and the sample's introduction too unless an editor has written one.

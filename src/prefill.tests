@@ -35,6 +35,13 @@ fn picked(tab: BrowserTab, label: Str) -> List<Text> {
   chips.map(chip => Text(chip.strip_suffix(" ×") else panic("a chip ends with its button")))
 }
 
+// What the form says was left out, as in "3 facts were".
+fn left_out(tab: BrowserTab) -> Text? {
+  warning = try tab.texts(css("form .warning")).first()
+  expect warning.ends_with("So this scene may reach other readers too.")
+  Text(warning.cut_text(" left out").0)
+}
+
 test "the form for a story of 1,000 facts is the same after a reload" with scenarios, test_tabs {
   set_time_limit(5m)
   play(() => {
@@ -43,6 +50,7 @@ test "the form for a story of 1,000 facts is the same after a reload" with scena
     tab = ann.open_tab("/studio")
     tab.click("Write their scene")
     expect needed(tab) == numbered(951, 1_000) and ruled_out(tab).is_empty()
+    expect left_out(tab) == "950 facts were"
 
     before = tab.screen()
     tab.reload()
@@ -61,6 +69,11 @@ test "a filled-in form can be reloaded, however long the story" with scenarios, 
     tab = ann.open_tab(if is_rehearsal { "/studio/rehearsal?picks={picks}" } else { "/studio" })
     tab.click(if is_rehearsal { "Write her scene" } else { "Write their scene" })
     expect needed(tab) == numbered(max(1, length - 49), length)
+    expect left_out(tab) == match length {
+      51 => some("1 fact was")
+      1_000 => some("950 facts were")
+      else => none
+    }
 
     before = tab.screen()
     tab.reload()

@@ -2,6 +2,7 @@
 import server/backend { Now, Staff }
 import ./access
 import ./conditions { FactId }
+import ./prefill { Prefill }
 import ./scene { Scene, SceneId, Script, Status }
 import ./state { State }
 import ./story { Story }
@@ -9,8 +10,8 @@ import ./story { Story }
 pub data Step { title: Text, label: Text, outcome: Text }
 pub data OpenScene { id: SceneId, script: Script, byline: Text, status: Status }
 
-// `open` is none if a reader would be waiting here.
-pub data Rehearsal { steps: List<Step>, open: OpenScene?, facts: List<FactId> }
+// If a reader would be waiting here, it has a `prefill` for her scene in place of an `open` one.
+pub data Rehearsal { steps: List<Step>, open: OpenScene?, prefill: Prefill?, facts: List<FactId> }
 
 // Makes each of `picks` in turn. It stops early at one that's no longer offered.
 export query play_through(
@@ -32,7 +33,13 @@ export query play_through(
     story.turn_page(scenes, now)
   }
 
-  Rehearsal { steps, open: open_scene(db, story), facts: story.facts.keys() }
+  (open, facts) = (open_scene(db, story), story.facts.keys())
+  Rehearsal {
+    steps,
+    open,
+    prefill: if open is none { prefill.for_story(facts) } else { none },
+    facts,
+  }
 }
 
 // The drafts come after all that's been published, with the oldest first.

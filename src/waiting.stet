@@ -4,6 +4,7 @@ import server/backend { Staff, Tx }
 import ./access
 import ./conditions { Conditions, FactId }
 import ./manuscript { Manuscript }
+import ./prefill { Prefill }
 import ./publishing { Standing }
 import ./scenes
 import ./scene { SceneId }
@@ -23,6 +24,7 @@ pub data Situation {
   since: Moment,
   arrivals: List<Arrival>,
   drafts: List<FittingDraft>,
+  prefill: Prefill,
 }
 
 // `readers` counts everyone who has begun. The most crowded situation comes first.
@@ -76,6 +78,7 @@ fn situation(db: State, facts: [FactId], group: [Story]) -> Situation {
     since: group.map(story => story.last_chose_at()).min() else panic("a group has a story"),
     arrivals: arrivals_of(db, group),
     drafts: drafts_for(db, Set.of(facts)),
+    prefill: prefill.for_story(facts),
   }
 }
 

@@ -14,8 +14,9 @@ import ./frame { Studio }
 import ./manuscript_fields { ManuscriptFields }
 import ./reach { ReachPanel }
 
-// `needs` has the ids of the facts to start with, between commas.
-view NewScene(needs: Text = "") at "/studio/scenes/new" in Studio {
+// `needs` has the ids of the facts to start with, between commas. `left_out` counts the facts
+// that there was no room for.
+view NewScene(needs: Text = "", left_out: Int = 0) at "/studio/scenes/new" in Studio {
   live known = await Server.facts.list()
   var draft =
     Draft<Manuscript>.blank().preset((edit new) => new.conditions.needs.set(ids_in(needs)))
@@ -36,6 +37,11 @@ view NewScene(needs: Text = "") at "/studio/scenes/new" in Studio {
       <p>"Only authors can see it until it's published."</p>
     </hgroup>
     <drafts.Autosave name="new scene"/>
+    if left_out > 0 {
+      <p class="alert warning">
+        "{left_out.with_noun("fact was", "facts were")} left out, since each list under “Who gets it” can have only 50. So this scene may reach other readers too."
+      </p>
+    }
     <ManuscriptFields draft={edit @draft} known={@known}>
       if @draft.conditions.value() is some(conditions) {
         <ReachPanel id={none} conditions={conditions}/>
@@ -58,7 +64,7 @@ view NewScene(needs: Text = "") at "/studio/scenes/new" in Studio {
   </form>
 }
 
-// If there are more than a scene may have, it takes the newest, which come last.
+// If an address has more than a scene may, this takes those that come last.
 fn ids_in(list: Str) -> FactIds {
   ids = list.split(',').list().filter(id => not id.is_empty()).map(id => Text(id))
   copy ids[max(0, ids.size - 50)..]

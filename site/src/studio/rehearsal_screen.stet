@@ -5,6 +5,7 @@ import /src/rehearsal { OpenScene, Step }
 import ../page_parts { MadeChoice, Paper, SceneText }
 import ./badges { FactBadges, StatusBadge }
 import ./frame { Studio }
+import ./write_link { WriteLink }
 
 // `picks` has a digit for each choice so far, so that a rehearsal can be shared as a link.
 view RehearsalScreen(
@@ -40,13 +41,12 @@ view RehearsalScreen(
           known={@known}
           on.pick={go_to("{made}{value}")}
         />
-      } else {
+      }
+      if @played.prefill is some(prefill) {
         <div class="empty">
           <Icon name={icons.bookmark}/>
           <h2>"A reader would wait here"</h2>
-          <a class="button primary" href="/studio/scenes/new?needs={@played.facts.join(",")}">
-            "Write her scene"
-          </a>
+          <WriteLink class="button primary" prefill={prefill}>"Write her scene"</WriteLink>
         </div>
       }
     </div>

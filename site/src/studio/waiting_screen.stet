@@ -6,6 +6,7 @@ import /src/facts { ListedFact }
 import /src/waiting { Situation }
 import ./badges { FactBadges, wording_of }
 import ./frame { Studio }
+import ./write_link { WriteLink }
 
 const page_size = 10
 
@@ -62,10 +63,10 @@ view SituationCard(situation: Situation, known: [ListedFact]) {
           "First arrived " <RelativeTime at={situation.since} is_past={true}/>
         </small>
       </hgroup>
-      <a class="button end" href="/studio/scenes/new?needs={situation.facts.join(",")}">
+      <WriteLink class="button end" prefill={situation.prefill}>
         <Icon name={icons.pen_line}/>
         "Write their scene"
-      </a>
+      </WriteLink>
     </div>
     if situation.facts.is_empty() { <p class="muted">"No facts hold in their stories."</p> }
     <FactBadges holding={situation.facts} known={known}/>

@@ -1,5 +1,5 @@
 import test_tabs { css }
-import server/scenarios { becomes_true, wait }
+import server/scenarios { TestClient, becomes_true, wait }
 import ./facts { add_fact }
 import ./main { play }
 import ./publishing { published, seen }
@@ -123,13 +123,55 @@ test "many situations are shown ten at a time, and none as none" with scenarios,
   play(() => {
     ann = author("ann")
     expect ann.open_tab("/studio").is_visible("Nobody is waiting")
-    for title in ["Door", "Stair"] {
-      ways = List.filled_by(4, i => choice("Way {i}", [add_fact(ann, "{title} {i}")]))
-      _ = published(ann, written(title, choices: ways))
-    }
-
-    for i in 0..11 { read_on(reader("reader{i}"), [i / 4, i % 4]) }
+    _ = eleven_situations(ann)
     expect ann.open_tab("/studio").count(css(".situation")) == 10
     expect ann.open_tab("/studio?page=9").texts(css(".situation .badge")) == ["Door 2", "Stair 2"]
+  })
+}
+
+// Reader i waits with "Door {i / 4}" and "Stair {i % 4}". Returns those facts' ids, by wording.
+fn eleven_situations(writer: TestClient) -> Map<Text, FactId> {
+  var ids = Map<Text, FactId>()
+  for title in ["Door", "Stair"] {
+    for i in 0..4 { ids["{title} {i}"] = add_fact(writer, "{title} {i}") }
+    ways = List.filled_by(4, i => choice("Way {i}", [ids["{title} {i}"]]))
+    _ = published(writer, written(title, choices: ways))
+  }
+
+  for i in 0..11 { read_on(reader("reader{i}"), [i / 4, i % 4]) }
+  ids
+}
+
+test "a browser is sent only the situations on its page" with scenarios, test_tabs {
+  play(() => {
+    ann = author("ann")
+    _ = eleven_situations(ann)
+
+    // The one reader on the second page last chose "Way 2".
+    received = ann.open_tab("/studio?page=2").received_text()
+    expect received.contains("Way 2") and [0, 1, 3].all(i => not received.contains("Way {i}"))
+  })
+}
+
+test "a situation names three drafts, and opens the rest" with scenarios, test_tabs {
+  play(() => {
+    ann = author("ann")
+    (drowned, left) = (add_fact(ann, "Mara has drowned"), add_fact(ann, "Ivo has left"))
+    _ = published(ann, written("Ferry", choices: [choice("Let go", [drowned])]))
+    read_on(reader("rae"), [0])
+    drafts = [
+      written("Wake", needs: [drowned], rules_out: [left]),
+      written("Grave", needs: [drowned]),
+      written("Wedding", rules_out: [drowned]),
+    ]
+    for draft in drafts + List.filled_by(30, i => written("Idea {i + 1}")) {
+      _ = ann.send(Server.scenes.add(draft))
+    }
+
+    tab = ann.open_tab("/studio")
+    named: List<Text> = ["Ferry", "Wake", "Grave", "Idea 30"]
+    expect tab.texts(css(".notes a")) == named
+    tab.click("and 29 more")
+    expect tab.texts(css(".notes a")) == named + List.filled_by(29, i => "Idea {29 - i}")
   })
 }

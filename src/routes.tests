@@ -187,6 +187,16 @@ fn expect_same_books(cast: Cast, model: Model) {
 
 fn Model.waiting(self) -> List<ModelStory> { @stories.filter(story => @stage(story) is :waiting) }
 
+// Those that test the most facts come first, and among equals the most recently added.
+fn Model.drafts_for(self, story: ModelStory) -> List<Text> {
+  drafts =
+    @scenes.filter(it => not @order.any(at => @scenes[at].id == it.id) and story.fits(it.plot))
+  [2, 1, 0].flat_map(tested => {
+    equals = drafts.filter(it => it.plot.tests.count(sign => sign is not :left_alone) == tested)
+    equals.reversed().map(it => it.title)
+  })
+}
+
 fn expect_same_board(cast: Cast, model: Model) {
   board = cast.ann.send(Server.waiting.board())
   expect board.readers == model.stories.count(story => story.has_begun)
@@ -213,9 +223,8 @@ fn expect_same_board(cast: Cast, model: Model) {
       expect model.scenes.any(it => it.id == arrival.scene_id and it.title == arrival.title)
     }
 
-    drafts = model.scenes.filter(it => not model.order.any(at => model.scenes[at].id == it.id))
-    expect situation.drafts.map(it => it.title)
-      == drafts.filter(it => group[0].fits(it.plot)).map(it => it.title)
+    fitting = model.drafts_for(group[0])
+    expect situation.drafts.map(it => it.title) == fitting[..min(3, fitting.size)]
   }
 }
 

@@ -48,6 +48,10 @@ export query board(staff: Staff, db: State) -> Board {
   claim succeeds
     and result.situations.sum(it => it.readers) == readers_who(db, story => waits(db, story))
 
+  // However many readers and drafts there are, it has ten situations that name three drafts each.
+  claim succeeds and result.situations.size <= 10
+  claim succeeds and every it in result.situations { it.drafts.size <= 3 }
+
   stories = access.unnamed_stories(db, staff)
   Board { readers: stories.size, situations: situations_of(db, only_waiting(db, stories)) }
 }

@@ -27,6 +27,9 @@
 15. An **editor** can do all that an author can, to anyone's scene. Only editors name the serial, see who has an account, invite people and give roles.
 16. Authors and editors never learn who is waiting: nothing that they're sent says which reader is where. They see situations and counts, from which they may still guess in a very small audience.
 
+### The waiting board
+17. Every waiting reader is counted in exactly one situation, on exactly one page.
+
 ## Other rules that a user would notice
 - Every fact is false when a story begins.
 - For now, stories have no endings and can't be begun again. A reader has one book, and every published scene offers a choice.
@@ -44,6 +47,8 @@
 - A scene's text may have 20,000 characters. Each list of facts that it tests or changes may have 50.
 - A scene carries the name that its author had when its text or choices were last saved, even if an editor saved them.
 - Waiting readers are in the same situation if the same facts hold for them. A reader stops being listed once a scene fits, even before she has turned to it.
+- The board has ten situations to a page: the most crowded first, and among equals the one that has waited longest. Its totals and "Common ground" cover every page. An author whose page no longer exists sees the last one.
+- A situation names three fitting drafts at most: those that test the most facts, and among equals the most recently added. "and N more" opens the rest, in the same order.
 - "Write their scene" needs the facts that hold for those readers, or the 50 most recently added of them. "Write her scene", in a rehearsal, takes the 50 that came to hold last. The form says how many were left out, and is the same after a reload.
 - The studio counts everyone who has begun to read, including authors and disabled accounts. A rehearsal isn't counted.
 - A reader who has asked for emails gets one each time that her wait ends, with no daily limit. If the scene is withdrawn before she comes back, she's waiting again, and gets another when that ends.

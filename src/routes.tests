@@ -198,11 +198,16 @@ fn Model.drafts_for(self, story: ModelStory) -> List<Text> {
 }
 
 fn expect_same_board(cast: Cast, model: Model) {
-  board = cast.ann.send(Server.waiting.board())
+  board = cast.ann.send(Server.waiting.board(1))
   expect board.readers == model.stories.count(story => story.has_begun)
   crowds = board.situations.map(it => it.readers)
   expect crowds.sum() == model.waiting().size and crowds == crowds.sorted().reversed()
   expect Set.of(board.situations.map(it => it.facts.sorted())).size == crowds.size
+  expect board.waiting == model.waiting().size and board.situation_count == crowds.size
+  for i, id in cast.facts {
+    expect board.common_ground.filter(it => it.id == id).sum(it => it.readers)
+      == model.waiting().count(story => story.holds[i])
+  }
 
   for situation in board.situations {
     group = model.waiting()
@@ -225,6 +230,7 @@ fn expect_same_board(cast: Cast, model: Model) {
 
     fitting = model.drafts_for(group[0])
     expect situation.drafts.map(it => it.title) == fitting[..min(3, fitting.size)]
+    expect situation.more_drafts.map(it => it.title) == fitting[min(3, fitting.size)..]
   }
 }
 

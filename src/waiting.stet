@@ -7,7 +7,7 @@ import ./manuscript { Manuscript }
 import ./prefill { Prefill }
 import ./publishing { Standing }
 import ./scenes
-import ./scene { SceneId }
+import ./scene { Scene, SceneId }
 import ./state { State }
 import ./story { Story }
 
@@ -17,46 +17,78 @@ pub data Arrival { scene_id: SceneId, title: Text, choice: Text, readers: Int }
 pub data FittingDraft { key id: SceneId, title: Text, byline: Text }
 
 // Waiting readers whose stories have the same facts are in one situation, since a new scene would
-// reach all of them or none. `since` is when the first of them began to wait.
+// reach all of them or none. `since` is when the first of them began to wait. `drafts` are the
+// closest of those that would fit, and `more_drafts` the rest.
 pub data Situation {
   key facts: List<FactId>,
   readers: Int,
   since: Moment,
   arrivals: List<Arrival>,
   drafts: List<FittingDraft>,
+  more_drafts: List<FittingDraft>,
   prefill: Prefill,
 }
 
-// `readers` counts everyone who has begun. The most crowded situation comes first.
-pub data Board { readers: Int, situations: List<Situation> }
+// `readers` counts the waiting readers for whom the fact holds.
+pub data CommonFact { key id: FactId, readers: Int }
 
-export query board(staff: Staff, db: State) -> Board {
+// `situations` are those on one page, and the rest covers every page. `readers` counts everyone who
+// has begun.
+pub data Board {
+  readers: Int,
+  waiting: Int,
+  situation_count: Int,
+  common_ground: List<CommonFact>,
+  page: Int,
+  page_count: Int,
+  situations: List<Situation>,
+}
+
+// As much of a situation as it takes to find its page.
+data Crowd { facts: List<FactId>, readers: Int, since: Moment }
+
+const page_size = 10
+
+// If there's no such page, it gives the nearest.
+export query board(staff: Staff, db: State, page: Int) -> Board {
   claim succeeds and result.readers == db.stories.entries().size
+  claim succeeds and result.waiting == readers_who(db, story => waits(db, story))
 
-  // Each waiting reader is in exactly one situation: the one that has just her facts.
-  claim succeeds and every entry in db.stories.entries() {
-    if access.story_of(db, entry.0) is some(story) and waits(db, story) {
-      result.situations.count(it => has_just(story, it.facts)) == 1
-    }
+  // It's one page of all the situations. `every_page`, below, says what the pages add up to.
+  spec all = all_crowds(staff, db)
+  claim succeeds and result.situation_count == all.size
+  claim succeeds and result.page_count == max(1, (all.size + 9) / 10)
+  claim succeeds and result.page == max(1, min(page, result.page_count))
+  claim succeeds and result.situations.size == min(10, all.size - (result.page - 1) * 10)
+  claim succeeds and every i, it in result.situations {
+    it.facts == all[(result.page - 1) * 10 + i].facts
+      and it.readers == all[(result.page - 1) * 10 + i].readers
   }
-
-  // A situation counts those readers and nobody else, and none is empty.
-  claim succeeds and every it in result.situations {
-    0 < it.readers == readers_who(db, story => waits(db, story) and has_just(story, it.facts))
-  }
-
-  claim succeeds
-    and result.situations.sum(it => it.readers) == readers_who(db, story => waits(db, story))
 
   // However many readers and drafts there are, it has ten situations that name three drafts each.
   claim succeeds and result.situations.size <= 10
   claim succeeds and every it in result.situations { it.drafts.size <= 3 }
 
   stories = access.unnamed_stories(db, staff)
-  Board { readers: stories.size, situations: situations_of(db, only_waiting(db, stories)) }
+  waiting = only_waiting(db, stories)
+  crowds = crowds_of(waiting)
+  page_count = max(1, crowds.size.ceil_div(page_size))
+  shown = page.clamp(1, page_count)
+  on_page = crowds[(shown - 1) * page_size..min(shown * page_size, crowds.size)]
+  drafts = closest_drafts_first(db)
+  Board {
+    readers: stories.size,
+    waiting: waiting.size,
+    situation_count: crowds.size,
+    common_ground: common_ground(crowds),
+    page: shown,
+    page_count,
+    situations: on_page.map(crowd => situation(db, crowd, waiting, drafts)),
+  }
 }
 
-fn situations_of(db: State, stories: [Story]) -> List<Situation> {
+// The most crowded comes first.
+fn crowds_of(stories: [Story]) -> List<Crowd> {
   claim every story in stories { result.count(it => has_just(story, it.facts)) == 1 }
   claim every it in result {
     0 < it.readers == stories.count(story => has_just(story, it.facts))
@@ -65,24 +97,47 @@ fn situations_of(db: State, stories: [Story]) -> List<Situation> {
   claim result.sum(it => it.readers) == stories.size
 
   groups = group_by_facts(stories)
-  situations = groups.map((facts, group) => situation(db, facts, group))
+  crowds = groups.map((facts, group) => crowd_of(facts, group))
   prove every i, it in groups.entry_list() {
-    situations[i].facts == it.key and situations[i].readers == it.value.size
+    crowds[i].facts == it.key and crowds[i].readers == it.value.size
   }
 
-  situations.sorted_by(it => (-it.readers, it.since, it.facts.join(" ")))
+  crowds.sorted_by(it => (-it.readers, it.since, it.facts.join(" ")))
 }
 
-fn situation(db: State, facts: [FactId], group: [Story]) -> Situation {
+fn crowd_of(facts: [FactId], group: [Story]) -> Crowd {
   claim result.facts == facts and result.readers == group.size
 
+  since = group.map(story => story.last_chose_at()).min() else panic("a group has a story")
+  Crowd { facts, readers: group.size, since }
+}
+
+// When there are many small situations, these are the single facts that would reach the most.
+fn common_ground(crowds: [Crowd]) -> List<CommonFact> {
+  var counts = Map<FactId, Int>()
+  for crowd in crowds {
+    for id in crowd.facts { counts.get_or_insert(id, 0) += crowd.readers }
+  }
+
+  var ranked = counts.map((id, readers) => CommonFact { id, readers }).sorted_by(it => -it.readers)
+  ranked.truncate(10)
+  ranked
+}
+
+fn situation(db: State, crowd: Crowd, waiting: [Story], drafts: [(SceneId, Scene)]) -> Situation {
+  claim result.facts == crowd.facts and result.readers == crowd.readers and result.drafts.size <= 3
+
+  facts = Set.of(crowd.facts)
+  fitting = drafts_for(db, drafts, facts)
+  named = min(3, fitting.size)
   Situation {
-    facts,
-    readers: group.size,
-    since: group.map(story => story.last_chose_at()).min() else panic("a group has a story"),
-    arrivals: arrivals_of(db, group),
-    drafts: drafts_for(db, Set.of(facts)),
-    prefill: prefill.for_story(facts),
+    facts: crowd.facts,
+    readers: crowd.readers,
+    since: crowd.since,
+    arrivals: arrivals_of(db, waiting.filter(story => story.facts.same_as(facts))),
+    drafts: fitting[..named],
+    more_drafts: fitting[named..],
+    prefill: prefill.for_story(crowd.facts),
   }
 }
 
@@ -165,9 +220,15 @@ fn arrivals_of(db: State, group: [Story]) -> List<Arrival> {
   arrivals.sorted_by(it => (-it.readers, it.scene_id[..], it.choice[..]))
 }
 
-fn drafts_for(db: State, facts: Set<FactId>) -> List<FittingDraft> {
-  db.all_scenes().filter_map(((id, saved)) => {
-    if saved.status() is not :draft or not saved.conditions.are_met_by(facts) { return none }
+// Those that test the most facts come first, and among equals the most recently added.
+fn closest_drafts_first(db: State) -> List<(SceneId, Scene)> {
+  newest_first = db.all_scenes().filter(((_, saved)) => saved.status() is :draft).reversed()
+  newest_first.sorted_by(((_, saved)) => -Set.of(saved.conditions.tested_facts()).size)
+}
+
+fn drafts_for(db: State, drafts: [(SceneId, Scene)], facts: Set<FactId>) -> List<FittingDraft> {
+  drafts.filter_map(((id, saved)) => {
+    if not saved.conditions.are_met_by(facts) { return none }
     latest = db.version(id, saved.version)
     FittingDraft { id, title: latest.script.title, byline: latest.byline }
   })
@@ -189,6 +250,50 @@ export query reach(staff: Staff, db: State, id: SceneId?, conditions: Conditions
   })
 
   Reach { reached, waiting: waiting.size }
+}
+
+// ## The pages add up to the whole board
+// Nothing calls this. It's all that an author would see by going through the pages.
+
+pub fn every_page(staff: Staff, db: State) -> List<Situation> {
+  // Each waiting reader is in exactly one situation, on one page: the one that has just her facts.
+  claim succeeds and every entry in db.stories.entries() {
+    if access.story_of(db, entry.0) is some(story) and waits(db, story) {
+      result.count(it => has_just(story, it.facts)) == 1
+    }
+  }
+
+  // A situation counts those readers and nobody else, and none is empty.
+  claim succeeds and every it in result {
+    0 < it.readers == readers_who(db, story => waits(db, story) and has_just(story, it.facts))
+  }
+
+  claim succeeds and result.sum(it => it.readers) == readers_who(db, story => waits(db, story))
+
+  spec crowds = all_crowds(staff, db)
+  var seen = List<Situation>()
+  for at in 0..board(staff, db, 1).page_count {
+    invariant seen.size == min(at * 10, crowds.size)
+    invariant every i, it in seen {
+      it.facts == crowds[i].facts and it.readers == crowds[i].readers
+    }
+
+    seen.append(board(staff, db, at + 1).situations)
+  }
+
+  prove identical(seen.map(it => it.facts), crowds.map(it => it.facts))
+  prove identical(seen.map(it => it.readers), crowds.map(it => it.readers))
+  prove seen.map(it => it.readers).sum() == crowds.sum(it => it.readers)
+  prove every story: Story {
+    seen.map(it => it.facts).count(facts => has_just(story, facts))
+      == crowds.count(it => has_just(story, it.facts))
+  }
+
+  prove every story: Story {
+    seen.count(it => has_just(story, it.facts)) == crowds.count(it => has_just(story, it.facts))
+  }
+
+  seen
 }
 
 // ## "It would reach N" is how many can go on afterward
@@ -229,6 +334,10 @@ pub fn editing_reaches_that_many(
 }
 
 // ## What the claims above mean
+
+spec fn all_crowds(staff: Staff, db: State) -> [Crowd] {
+  crowds_of(only_waiting(db, access.unnamed_stories(db, staff)))
+}
 
 spec fn readers_freed(before: State, after: State) -> Int {
   readers_who(after, story => waits(before, story) and story.could_go_on(after.scenes.entries()))

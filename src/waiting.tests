@@ -78,7 +78,7 @@ test "the same facts are one situation, whatever order they came in" with scenar
     _ = published(ann, written("Cellar", choices: choices))
     for i, name in ["rae", "sam", "tam"] { read_on(reader(name), [min(i, 1)]) }
 
-    [only] = ann.send(Server.waiting.board()).situations else panic("there should be one")
+    [only] = ann.send(Server.waiting.board(1)).situations else panic("there should be one")
     expect only.arrivals.map(it => "{it.readers} {it.choice}") == ["2 Lamp first", "1 Key first"]
   })
 }
@@ -150,6 +150,31 @@ test "a browser is sent only the situations on its page" with scenarios, test_ta
     // The one reader on the second page last chose "Way 2".
     received = ann.open_tab("/studio?page=2").received_text()
     expect received.contains("Way 2") and [0, 1, 3].all(i => not received.contains("Way {i}"))
+  })
+}
+
+test "the totals cover every page, and a page that goes gives way to the last"
+    with scenarios, test_tabs {
+  play(() => {
+    ann = author("ann")
+    ids = eleven_situations(ann)
+    tab = ann.open_tab("/studio")
+    common = tab.texts(css(".common > :not(.bar)")).join(" ")
+    expect common == "Door 0 4 Door 1 4 Stair 0 3 Stair 1 3 Stair 2 3 Door 2 3 Stair 3 2"
+    expect tab.count(css(".situation")) == 10
+    expect tab.texts(css(".stats dd")) == ["11", "0", "11", "11"]
+    first_page = tab.texts(css(".situation .badge"))
+
+    tab.click("Next page")
+    expect tab.texts(css(".situation .badge")) == ["Door 2", "Stair 2"]
+    expect tab.texts(css(".stats dd")) == ["11", "0", "11", "11"]
+    expect tab.texts(css(".common > :not(.bar)")).join(" ") == common
+
+    _ = published(ann, written("Attic", needs: [ids["Door 0"], ids["Stair 0"]]))
+    expect becomes_true(15s, () => tab.count(css(".situation")) == 10)
+    expect tab.texts(css(".situation .badge")) == first_page[2..] + ["Door 2", "Stair 2"]
+    expect tab.texts(css(".stats dd")) == ["11", "1", "10", "10"]
+      and not tab.is_visible("Next page")
   })
 }
 

@@ -3,19 +3,14 @@ import icons { Icon }
 import extra/data_table/pagination { Pagination }
 import widgets/relative_time { RelativeTime }
 import /src/facts { ListedFact }
-import /src/waiting { Situation }
+import /src/waiting { CommonFact, FittingDraft, Situation }
 import ./badges { FactBadges, wording_of }
 import ./frame { Studio }
 import ./write_link { WriteLink }
 
-const page_size = 10
-
 view WaitingScreen(edit page: Int = 1) at "/studio" in Studio {
-  live board = await Server.waiting.board()
+  live board = await Server.waiting.board(@page)
   live known = await Server.facts.list()
-  live waiting = @board.situations.sum(situation => situation.readers)
-  live page_count = @board.situations.size.ceil_div(page_size)
-  live shown_page = @page.clamp(1, max(1, @page_count))
 
   <title>"Waiting readers"</title>
   <header>
@@ -26,22 +21,24 @@ view WaitingScreen(edit page: Int = 1) at "/studio" in Studio {
   </header>
   <dl class="stats">
     <div><dt>"Readers"</dt><dd>{@board.readers.with_commas()}</dd></div>
-    <div><dt>"Have a page to read"</dt><dd>{(@board.readers - @waiting).with_commas()}</dd></div>
-    <div><dt>"Waiting"</dt><dd>{@waiting.with_commas()}</dd></div>
-    <div><dt>"Situations"</dt><dd>{@board.situations.size.with_commas()}</dd></div>
+    <div>
+      <dt>"Have a page to read"</dt><dd>{(@board.readers - @board.waiting).with_commas()}</dd>
+    </div>
+    <div><dt>"Waiting"</dt><dd>{@board.waiting.with_commas()}</dd></div>
+    <div><dt>"Situations"</dt><dd>{@board.situation_count.with_commas()}</dd></div>
   </dl>
-  if @page_count > 0 {
+  if @board.waiting > 0 {
     <div class="workbench">
       <div class="stack">
-        for i, situation in @board.situations if i / page_size == @shown_page - 1 {
+        for situation in @board.situations {
           <SituationCard situation={situation} known={@known}/>
         }
-        if @page_count > 1 {
-          <Pagination page={@shown_page} page_count={@page_count} on.change={@page = value}/>
+        if @board.page_count > 1 {
+          <Pagination page={@board.page} page_count={@board.page_count} on.change={@page = value}/>
         }
       </div>
       <aside>
-        <CommonGround situations={@board.situations} waiting={@waiting} known={@known}/>
+        <CommonGround facts={@board.common_ground} waiting={@board.waiting} known={@known}/>
       </aside>
     </div>
   } else {
@@ -77,27 +74,34 @@ view SituationCard(situation: Situation, known: [ListedFact]) {
           <a href="/studio/scenes/{arrival.scene_id}">{arrival.title}</a>
         </li>
       }
-      for draft in situation.drafts {
-        <li>
-          "A draft by {draft.byline} would fit: "
-          <a href="/studio/scenes/{draft.id}">{draft.title}</a>
-        </li>
-      }
+      for draft in situation.drafts { <DraftNote draft={draft}/> }
     </ul>
+    if not situation.more_drafts.is_empty() {
+      <details>
+        <summary>"and {situation.more_drafts.size.with_commas()} more"</summary>
+        <ul class="notes">
+          for draft in situation.more_drafts { <DraftNote draft={draft}/> }
+        </ul>
+      </details>
+    }
   </article>
 }
 
-// When there are many small situations, this shows which single facts would reach the most readers.
-view CommonGround(situations: [Situation], waiting: Int, known: [ListedFact]) {
-  live counts = readers_by_fact(situations)
+view DraftNote(draft: FittingDraft) {
+  <li>
+    "A draft by {draft.byline} would fit: "
+    <a href="/studio/scenes/{draft.id}">{draft.title}</a>
+  </li>
+}
 
-  if not @counts.is_empty() {
+view CommonGround(facts: [CommonFact], waiting: Int, known: [ListedFact]) {
+  if not facts.is_empty() {
     <section class="panel">
       <h2>"Common ground"</h2>
       <small class="muted">
         "A scene that needs just one of these facts would reach this many."
       </small>
-      for (id, readers) in @counts key id {
+      for CommonFact { id, readers } in facts key id {
         <a class="common" href="/studio/scenes/new?needs={id}">
           <span>{wording_of(id, known)}</span>
           <b>{readers}</b>
@@ -106,15 +110,4 @@ view CommonGround(situations: [Situation], waiting: Int, known: [ListedFact]) {
       }
     </section>
   }
-}
-
-fn readers_by_fact(situations: [Situation]) -> List<(Text, Int)> {
-  var counts = Map<Text, Int>()
-  for situation in situations {
-    for id in situation.facts { counts.get_or_insert(id, 0) += situation.readers }
-  }
-
-  var ranked = counts.map((id, readers) => (copy id, readers)).sorted_by(entry => -entry.1)
-  ranked.truncate(10)
-  ranked
 }

@@ -5,7 +5,7 @@ import ./conditions { FactId }
 import ./facts { add_fact }
 import ./main { play }
 import ./publishing { published }
-import ./reading { read_on, reader }
+import ./reading { read_on, reader, stage }
 import ./scenes { author, choice, written }
 
 fn numbered(first: Int, last: Int) -> List<Text> {
@@ -40,6 +40,41 @@ fn left_out(tab: BrowserTab) -> Text? {
   warning = try tab.texts(css("form .warning")).first()
   expect warning.ends_with("So this scene may reach other readers too.")
   Text(warning.cut_text(" left out").0)
+}
+
+// The first choice changes nothing.
+fn publish_ferry(writer: TestClient) {
+  drowned = add_fact(writer, "Mara has drowned")
+  _ = published(writer, written("Ferry", choices: [choice("Hold on"), choice("Let go", [drowned])]))
+}
+
+fn write_and_publish(tab: BrowserTab, title: Str) {
+  tab.type("Title", title)
+  tab.type("Text", "The text of {title}.")
+  tab.click("Add a choice")
+  tab.type("Choice 1: What the reader does", "Go on")
+  tab.click("Save draft")
+  tab.click("Publish")
+  tab.click("Publish it")
+}
+
+test "breakfast with Mara doesn't reach a reader who lets her drown" with scenarios, test_tabs {
+  play(() => {
+    ann = author("ann")
+    publish_ferry(ann)
+    rae = reader("rae")
+    read_on(rae, [0])
+    tab = ann.open_tab("/studio")
+    tab.click("Write their scene")
+    filled_in = (needed(tab), ruled_out(tab), left_out(tab))
+    write_and_publish(tab, "Breakfast with Mara")
+    expect stage(rae) is :ready
+
+    sam = reader("sam")
+    read_on(sam, [1])
+    expect stage(sam) is :waiting
+    expect filled_in == ([], ["Mara has drowned"], none)
+  })
 }
 
 test "the form for a story of 1,000 facts is the same after a reload" with scenarios, test_tabs {

@@ -21,6 +21,8 @@ export query play_through(
   picks: List<Size>,
   with_drafts: Bool,
 ) -> Rehearsal {
+  claim if succeeds and result.prefill is some(it) { it.is_just_for(result.facts, db) }
+
   scenes = if with_drafts { as_if_published(db) } else { db.all_scenes() }
   var story = Story { began_at: now }, steps = List<Step>()
   story.turn_page(scenes, now)

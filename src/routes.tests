@@ -197,6 +197,14 @@ fn Model.drafts_for(self, story: ModelStory) -> List<Text> {
   })
 }
 
+// What "Write their scene" asks of a fact.
+fn Model.filled_in(self, theirs: ModelStory, fact: Int) -> Sign {
+  if theirs.holds[fact] { return :yes }
+  is_in_play = @stories.any(story => story.holds[fact])
+    or @scenes.any(it => it.is_in_print and it.plot.choices.any(signs => signs[fact] is :yes))
+  if is_in_play { :no } else { :left_alone }
+}
+
 fn expect_same_board(cast: Cast, model: Model) {
   board = cast.ann.send(Server.waiting.board(1))
   expect board.readers == model.stories.count(story => story.has_begun)
@@ -227,6 +235,11 @@ fn expect_same_board(cast: Cast, model: Model) {
       )
       expect model.scenes.any(it => it.id == arrival.scene_id and it.title == arrival.title)
     }
+
+    tests: Signs = [model.filled_in(group[0], 0), model.filled_in(group[0], 1)]
+    filled_in = situation.prefill.conditions
+    expect filled_in.needs == cast.facts_with(tests, :yes) and situation.prefill.left_out == 0
+    expect filled_in.rules_out == cast.facts_with(tests, :no)
 
     fitting = model.drafts_for(group[0])
     expect situation.drafts.map(it => it.title) == fitting[..min(3, fitting.size)]

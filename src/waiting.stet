@@ -69,6 +69,9 @@ export query board(staff: Staff, db: State, page: Int) -> Board {
   claim succeeds and result.situations.size <= 10
   claim succeeds and every it in result.situations { it.drafts.size <= 3 }
 
+  // "Write their scene" fits those readers. If it leaves nothing out, it fits nobody else.
+  claim succeeds and every it in result.situations { it.prefill.is_just_for(it.facts, db) }
+
   stories = access.unnamed_stories(db, staff)
   waiting = only_waiting(db, stories)
   crowds = crowds_of(waiting)

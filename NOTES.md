@@ -1,7 +1,7 @@
 # Notes
 
 ## Open questions about the spec
-- **Should "Write their scene" also rule out the facts that don't hold for those readers?** It only fills in the facts that do, up to 50. So unless its author adds "Mara has drowned" under "Must not be true", a scene for readers with whom she's alive can also reach those with whom she isn't.
+- **Should "Write her scene", at the end of a rehearsal, rule out facts as "Write their scene" does?** We took it that it should, since its scene could contradict a reader in just the same way. The alternative is that it fills in only "Must be true".
 
 ## Rules that must always hold
 
@@ -29,6 +29,7 @@
 
 ### The waiting board
 17. Every waiting reader is counted in exactly one situation, on exactly one page.
+18. When "Write their scene" leaves nothing out, the conditions that it fills in fit those readers, and no reader whose facts then differ from theirs.
 
 ## Other rules that a user would notice
 - Every fact is false when a story begins.
@@ -49,7 +50,10 @@
 - Waiting readers are in the same situation if the same facts hold for them. A reader stops being listed once a scene fits, even before she has turned to it.
 - The board has ten situations to a page: the most crowded first, and among equals the one that has waited longest. Its totals and "Common ground" cover every page. An author whose page no longer exists sees the last one.
 - A situation names three fitting drafts at most: those that test the most facts, and among equals the most recently added. "and N more" opens the rest, in the same order.
-- "Write their scene" needs the facts that hold for those readers, or the 50 most recently added of them. "Write her scene", in a rehearsal, takes the 50 that came to hold last. The form says how many were left out, and is the same after a reload.
+- "Write their scene" needs the facts that hold for those readers, or the 50 most recently added of them.
+- It rules out each other fact, secret or not, that holds in some reader's story or is made true by a choice of a published scene, as that scene now stands. Of more than 50, it takes those that hold in the most stories, and among equals the most recently added.
+- If either list was cut, the form says how many facts were left out of the two together. It's the same form after a reload, even if those readers have moved on.
+- "Write her scene", in a rehearsal, does the same, but of more than 50 facts that hold it needs those that came to hold last. A link under "Common ground" needs its one fact, and rules out none.
 - The studio counts everyone who has begun to read, including authors and disabled accounts. A rehearsal isn't counted.
 - A reader who has asked for emails gets one each time that her wait ends, with no daily limit. If the scene is withdrawn before she comes back, she's waiting again, and gets another when that ends.
 - The sample can only be loaded while there are no scenes and no facts. If the serial has no title yet, it gets the sample's, and the sample's introduction too unless an editor has written one.

@@ -58,7 +58,7 @@ export query details(staff: Staff, db: State, id: SceneId) -> Details {
   saved = access.scene(db, id)
   latest = db.version(id, saved.version)
   readings = readings_of(db, access.unnamed_stories(db, staff), id)
-  attainable = made_true_by_others(db, id)
+  attainable = made_true_in_print(db, apart_from: id)
   Details {
     standing: Standing(id, saved),
     script: latest.script,
@@ -82,11 +82,12 @@ fn readings_of(db: State, stories: [Story], id: SceneId) -> List<Int?> {
   readings
 }
 
-fn made_true_by_others(db: State, id: SceneId) -> Set<FactId> {
+// The facts that a choice of a published scene makes true, as that scene now stands.
+pub fn made_true_in_print(db: State, apart_from: SceneId? = none) -> Set<FactId> {
   var facts = Set<FactId>()
-  for (other_id, other) in db.all_scenes() {
-    if other_id == id or other.status() is not :published { continue }
-    for choice in db.latest_script(other_id, other).choices { facts.extend(choice.makes_true) }
+  for (id, saved) in db.all_scenes() {
+    if id == apart_from or saved.status() is not :published { continue }
+    for choice in db.latest_script(id, saved).choices { facts.extend(choice.makes_true) }
   }
 
   facts

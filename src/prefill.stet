@@ -1,7 +1,9 @@
 // The conditions that a new scene's form starts with, when it's written for a story.
 import ./access
+import ./catalog
 import ./conditions { Conditions, FactId, FactIds }
 import ./state { State }
+import ./story { Story }
 
 // `left_out` counts the facts that its lists had no room for.
 pub data Prefill { conditions: Conditions, left_out: Int }
@@ -17,10 +19,44 @@ pub spec fn Prefill.is_just_for(self, holding: [FactId], db: State) -> Bool {
   }
 }
 
-// If more facts hold than a scene may need, it takes those that come last.
-pub fn for_story(holding: [FactId]) -> Prefill {
-  needs = last_that_fit(holding)
-  Prefill { conditions: Conditions { needs }, left_out: holding.size - needs.size }
+// The facts that hold in some story, or that a published scene can make true. Those that hold in
+// the most stories come last, and among equals the most recently added.
+pub fn facts_in_play(db: State, stories: [Story]) -> List<FactId> {
+  claim every story in stories { story.facts.all(id => result.has(id)) }
+
+  var holders = Map.of(catalog.made_true_in_print(db).keys(), id => (copy id, 0))
+  for at, story in stories {
+    invariant every earlier in stories[..at] { earlier.facts.all(id => holders.has(id)) }
+
+    for id in story.facts {
+      invariant every earlier in stories[..at] { earlier.facts.all(other => holders.has(other)) }
+      invariant story.facts.all(other => _rest.has(other) or holders.has(other))
+
+      holders.get_or_insert(id, 0) += 1
+    }
+  }
+
+  holders.keys().sorted_by(id => (holders[id], id[..]))
+}
+
+// It needs the facts that hold, and rules out the others that are in play. Where there are more
+// than a scene may have, it takes those that come last.
+pub fn for_story(holding: [FactId], in_play: [FactId]) -> Prefill {
+  claim every id in result.conditions.needs { holding.has(id) }
+  claim every id in result.conditions.rules_out { not holding.has(id) }
+  claim result.left_out >= 0
+  claim if result.left_out == 0 {
+    (every id in holding { result.conditions.needs.has(id) })
+      and (every id in in_play { holding.has(id) or result.conditions.rules_out.has(id) })
+  }
+
+  held = Set.of(holding)
+  failing = in_play.filter(id => not held.has(id))
+  (needs, rules_out) = (last_that_fit(holding), last_that_fit(failing))
+  Prefill {
+    conditions: Conditions { needs, rules_out: rules_out.sorted() },
+    left_out: holding.size - needs.size + failing.size - rules_out.size,
+  }
 }
 
 fn last_that_fit(ids: [FactId]) -> FactIds { copy ids[max(0, ids.size - 50)..] }

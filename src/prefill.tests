@@ -1,12 +1,14 @@
 // What "Write their scene" fills in.
 import test_tabs { BrowserTab, css }
-import server/scenarios { TestClient }
+import server/scenarios { TestClient, becomes_true, wait }
+import ./account { signed_in }
 import ./conditions { FactId }
 import ./facts { add_fact }
 import ./main { play }
-import ./publishing { published }
+import ./publishing { published, seen }
 import ./reading { read_on, reader, stage }
-import ./scenes { author, choice, written }
+import ./sample
+import ./scenes { author, choice, rewrite, written }
 
 fn numbered(first: Int, last: Int) -> List<Text> {
   List.filled_by(last - first + 1, i => "Fact {first + i}")
@@ -74,6 +76,109 @@ test "breakfast with Mara doesn't reach a reader who lets her drown" with scenar
     read_on(sam, [1])
     expect stage(sam) is :waiting
     expect filled_in == ([], ["Mara has drowned"], none)
+  })
+}
+
+// Opens the form for the situation that comes first on the board.
+fn write_for_first(writer: TestClient) -> BrowserTab {
+  tab = writer.open_tab("/studio")
+  tab.click(css(".situation:first-child .button"))
+  tab
+}
+
+fn comes_to_reach(tab: BrowserTab, readers: Str) -> Bool {
+  becomes_true(15s, () => tab.texts(css(".reach b")) == [readers])
+}
+
+test "in the sample, it rules out every other fact, even a secret one" with scenarios, test_tabs {
+  play(() => {
+    editor = signed_in("admin")
+    editor.send(Server.sample.load())
+    read_on(reader("rae"), [1, 0, 1, 1])
+    read_on(reader("sam"), [1, 0, 1, 0])
+    tab = write_for_first(editor)
+    expect needed(tab) == ["Mara owes you her life"]
+    expect ruled_out(tab) == [
+      "Ivo knows whose child you are",
+      "Mara has drowned",
+      "You carry the parish ledger",
+      "The bell has been rung",
+      "The town knows who signed",
+      "Ivo saw what you did on the ferry",
+    ]
+
+    expect comes_to_reach(tab, "1 of 2")
+    tab.click("Remove: The bell has been rung")
+    expect comes_to_reach(tab, "2 of 2")
+  })
+}
+
+test "it rules out only what a story has, or a published scene now gives"
+    with scenarios, test_tabs {
+  play(() => {
+    ann = author("ann")
+    [_, b, c, edited_out, unchosen] =
+      ["A", "B", "C", "D", "E"].map(it => add_fact(ann, it)) else never
+    _ = ann.send(Server.scenes.add(written("Draft", choices: [choice("Go on", [b])])))
+    quay =
+      published(ann, written("Quay", choices: [choice("Left", [c]), choice("Right", [unchosen])]))
+    sam = reader("sam")
+    read_on(sam, [0])
+    ann.send(Server.publishing.withdraw(seen(ann, quay)))
+    publish_ferry(ann)
+    attic = published(ann, written("Attic", needs: [c], choices: [choice("Go on", [edited_out])]))
+    rewrite(ann, attic, written("Attic", needs: [c]))
+    read_on(reader("rae"), [0])
+
+    expect stage(sam) is :ready
+    expect ruled_out(write_for_first(ann)) == ["C", "Mara has drowned"]
+  })
+}
+
+test "of over 50 facts, it rules out the commonest and then the newest" with scenarios, test_tabs {
+  play(() => {
+    ann = author("ann")
+    facts = add_facts(ann, 60)
+    ways = [choice("None"), choice("Few", facts[..10]), choice("Many", facts[10..])]
+    _ = published(ann, written("Fork", choices: ways))
+    read_on(reader("rae"), [0])
+    read_on(reader("sam"), [1])
+    tab = write_for_first(ann)
+    expect needed(tab).is_empty() and ruled_out(tab) == numbered(1, 10) + numbered(21, 60)
+    expect left_out(tab) == "10 facts were"
+  })
+}
+
+// Proxies commonly allow an address 8 KB, or 4 KB at the least.
+test "with both lists cut, the form survives its readers moving on" with scenarios, test_tabs {
+  play(() => {
+    ann = author("ann")
+    facts = add_facts(ann, 103)
+    read_long_story(ann, facts[..51])
+    ways = [choice("Left", facts[51..101]), choice("Right", facts[101..])]
+    _ = published(ann, written("Fork", rules_out: [facts[0]], choices: ways))
+    tab = write_for_first(ann)
+    expect tab.address().size < 4_000
+
+    _ = published(ann, written("Anywhere"))
+    tab.reload()
+    expect needed(tab) == numbered(2, 51) and ruled_out(tab) == numbered(54, 103)
+    expect left_out(tab) == "3 facts were"
+
+    write_and_publish(tab, "Theirs")
+    saved = ann.send(Server.scenes.to_edit(tab.address().cut_last('/').1 else never))
+    expect saved.conditions == Conditions { needs: facts[1..51], rules_out: facts[53..] }
+  })
+}
+
+test "a scene that's written from a rehearsal rules out the same facts" with scenarios, test_tabs {
+  play(() => {
+    ann = author("ann")
+    publish_ferry(ann)
+    tab = ann.open_tab("/studio/rehearsal")
+    tab.click("Hold on")
+    tab.click("Write her scene")
+    expect needed(tab).is_empty() and ruled_out(tab) == ["Mara has drowned"]
   })
 }
 

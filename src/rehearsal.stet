@@ -15,7 +15,7 @@ pub data Rehearsal { steps: List<Step>, open: OpenScene?, prefill: Prefill?, fac
 
 // Makes each of `picks` in turn. It stops early at one that's no longer offered.
 export query play_through(
-  _: Staff,
+  staff: Staff,
   db: State,
   now: Now,
   picks: List<Size>,
@@ -36,12 +36,9 @@ export query play_through(
   }
 
   (open, facts) = (open_scene(db, story), story.facts.keys())
-  Rehearsal {
-    steps,
-    open,
-    prefill: if open is none { prefill.for_story(facts) } else { none },
-    facts,
-  }
+  if open is not none { return Rehearsal { steps, open, prefill: none, facts } }
+  in_play = prefill.facts_in_play(db, access.unnamed_stories(db, staff))
+  Rehearsal { steps, open, prefill: prefill.for_story(facts, in_play), facts }
 }
 
 // The drafts come after all that's been published, with the oldest first.

@@ -78,7 +78,7 @@ export query board(staff: Staff, db: State, page: Int) -> Board {
   page_count = max(1, crowds.size.ceil_div(page_size))
   shown = page.clamp(1, page_count)
   on_page = crowds[(shown - 1) * page_size..min(shown * page_size, crowds.size)]
-  drafts = closest_drafts_first(db)
+  (drafts, in_play) = (closest_drafts_first(db), prefill.facts_in_play(db, stories))
   Board {
     readers: stories.size,
     waiting: waiting.size,
@@ -86,7 +86,7 @@ export query board(staff: Staff, db: State, page: Int) -> Board {
     common_ground: common_ground(crowds),
     page: shown,
     page_count,
-    situations: on_page.map(crowd => situation(db, crowd, waiting, drafts)),
+    situations: on_page.map(crowd => situation(db, crowd, waiting, drafts, in_play)),
   }
 }
 
@@ -127,8 +127,15 @@ fn common_ground(crowds: [Crowd]) -> List<CommonFact> {
   ranked
 }
 
-fn situation(db: State, crowd: Crowd, waiting: [Story], drafts: [(SceneId, Scene)]) -> Situation {
+fn situation(
+  db: State,
+  crowd: Crowd,
+  waiting: [Story],
+  drafts: [(SceneId, Scene)],
+  in_play: [FactId],
+) -> Situation {
   claim result.facts == crowd.facts and result.readers == crowd.readers and result.drafts.size <= 3
+  claim identical(result.prefill, prefill.for_story(crowd.facts, in_play))
 
   facts = Set.of(crowd.facts)
   fitting = drafts_for(db, drafts, facts)
@@ -140,7 +147,7 @@ fn situation(db: State, crowd: Crowd, waiting: [Story], drafts: [(SceneId, Scene
     arrivals: arrivals_of(db, waiting.filter(story => story.facts.same_as(facts))),
     drafts: fitting[..named],
     more_drafts: fitting[named..],
-    prefill: prefill.for_story(crowd.facts),
+    prefill: prefill.for_story(crowd.facts, in_play),
   }
 }
 

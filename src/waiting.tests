@@ -104,6 +104,7 @@ test "common ground is how many a scene that needs one fact would reach" with sc
     expect tab.texts(css(".common > *")) == ["Lamp", "4", "", "Key", "3", "", "Wet", "2", ""]
     tab.click(css(".common span", text: "Lamp"))
     expect becomes_true(15s, () => tab.has_text(css(".reach"), "It would reach 4 of 7."))
+    expect tab.texts(css(".chip")) == ["Lamp ×"]
   })
 }
 

@@ -5,7 +5,7 @@ import form_state
 import router
 import widgets/dialog
 import /src/catalog
-import /src/conditions { FactIds }
+import /src/conditions { Conditions, FactIds }
 import /src/facts
 import /src/manuscript { Manuscript }
 import /src/scenes
@@ -14,12 +14,17 @@ import ./frame { Studio }
 import ./manuscript_fields { ManuscriptFields }
 import ./reach { ReachPanel }
 
-// `needs` has the ids of the facts to start with, between commas. `left_out` counts the facts
-// that there was no room for.
-view NewScene(needs: Text = "", left_out: Int = 0) at "/studio/scenes/new" in Studio {
+// `needs` and `rules_out` have the ids of the facts to start with, between commas. `left_out`
+// counts the facts that there was no room for.
+view NewScene(
+  needs: Text = "",
+  rules_out: Text = "",
+  left_out: Int = 0,
+) at "/studio/scenes/new" in Studio {
   live known = await Server.facts.list()
-  var draft =
-    Draft<Manuscript>.blank().preset((edit new) => new.conditions.needs.set(ids_in(needs)))
+  var draft = Draft<Manuscript>.blank().preset((edit new) => {
+    new.conditions.set(Conditions { needs: ids_in(needs), rules_out: ids_in(rules_out) })
+  })
 
   <title>"New scene"</title>
   <form

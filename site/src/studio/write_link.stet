@@ -4,7 +4,9 @@ import /src/prefill { Prefill }
 // The address has all that's filled in, so a reload gives the same form even if the readers have
 // moved on. It's short enough to load because a scene's lists are.
 pub view WriteLink(prefill: Prefill, children: view(), ...a) {
-  needs = prefill.conditions.needs.join(",")
+  (needs, rules_out) = (prefill.conditions.needs.join(","), prefill.conditions.rules_out.join(","))
 
-  <a href="/studio/scenes/new?needs={needs}&left_out={prefill.left_out}" ...>children()</a>
+  <a href="/studio/scenes/new?needs={needs}&rules_out={rules_out}&left_out={prefill.left_out}" ...>
+    children()
+  </a>
 }

@@ -43,6 +43,7 @@
 - Any author may reword a fact, or change whether it's secret, and there's no history of that. It changes the list beside a reader's page at once. That list isn't part of her book.
 - No two facts may differ only in capitals, or in the kind or number of spaces between their words. If an earlier release saved such a pair, neither can be edited without rewording it. A fact can be deleted only if no scene tests it and no version of a scene changes it.
 - A scene can't be saved while a fact that was added from its form is still on its way to the server.
+- One press empties a scene's "Must not be true", whether the scene is new or being edited.
 - A draft needs only a title. A published scene needs text and from one to six choices, and an edit to it takes effect as soon as it's saved.
 - A pair of single asterisks around some words makes italics. Any others are shown as they were typed, apart from a line of just three, which is a break.
 - A scene's text may have 20,000 characters. Each list of facts that it tests or changes may have 50.

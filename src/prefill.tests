@@ -90,13 +90,18 @@ fn comes_to_reach(tab: BrowserTab, readers: Str) -> Bool {
   becomes_true(15s, () => tab.texts(css(".reach b")) == [readers])
 }
 
+// Both save Mara. The first then ties up the rope, and the second rings the bell.
+fn sample_with_two_waiting() -> TestClient {
+  editor = signed_in("admin")
+  editor.send(Server.sample.load())
+  read_on(reader("rae"), [1, 0, 1, 1])
+  read_on(reader("sam"), [1, 0, 1, 0])
+  editor
+}
+
 test "in the sample, it rules out every other fact, even a secret one" with scenarios, test_tabs {
   play(() => {
-    editor = signed_in("admin")
-    editor.send(Server.sample.load())
-    read_on(reader("rae"), [1, 0, 1, 1])
-    read_on(reader("sam"), [1, 0, 1, 0])
-    tab = write_for_first(editor)
+    tab = write_for_first(sample_with_two_waiting())
     expect needed(tab) == ["Mara owes you her life"]
     expect ruled_out(tab) == [
       "Ivo knows whose child you are",
@@ -110,6 +115,20 @@ test "in the sample, it rules out every other fact, even a secret one" with scen
     expect comes_to_reach(tab, "1 of 2")
     tab.click("Remove: The bell has been rung")
     expect comes_to_reach(tab, "2 of 2")
+  })
+}
+
+test "one press empties what's ruled out, and leaves what's needed" with scenarios, test_tabs {
+  play(() => {
+    tab = write_for_first(sample_with_two_waiting())
+    tab.click("Empty “Must not be true”")
+    expect comes_to_reach(tab, "2 of 2")
+    wait(2s)
+    tab.reload()
+    expect needed(tab) == ["Mara owes you her life"] and ruled_out(tab).is_empty()
+
+    write_and_publish(tab, "Morning")
+    expect tab.texts(css(".panel > .facts li")) == ["Mara owes you her life"]
   })
 }
 

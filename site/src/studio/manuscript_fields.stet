@@ -46,6 +46,14 @@ pub view ManuscriptFields(edit draft: Draft<Manuscript>, known: [ListedFact], ch
         <h2>"Who gets it"</h2>
         <FactPicker label="Must be true" ids={edit @draft.conditions.needs} known={known}/>
         <FactPicker label="Must not be true" ids={edit @draft.conditions.rules_out} known={known}/>
+        <button
+          type="button"
+          class="small clear"
+          disabled={@draft.conditions.rules_out.is_empty()}
+          on.click={@draft.conditions.rules_out.set([])}
+        >
+          "Empty “Must not be true”"
+        </button>
         <small class="muted">
           "Any other fact may be either way. If someone in this scene could be dead by now, rule that out."
         </small>

@@ -201,3 +201,20 @@ test "a situation names three drafts, and opens the rest" with scenarios, test_t
     expect tab.texts(css(".notes a")) == named + List.filled_by(29, i => "Idea {29 - i}")
   })
 }
+
+test "words of 110 letters wrap on a phone's board" with scenarios, test_tabs {
+  set_time_limit(2m)
+  play(() => {
+    ann = author("ann")
+    [fact, title, label, draft] = ["f", "s", "c", "d"].map(it => it.repeat(110)) else never
+    _ = published(ann, written(title, choices: [choice(label, [add_fact(ann, fact)])]))
+    _ = ann.send(Server.scenes.add(written(draft)))
+    read_on(reader("rae"), [0])
+    tab = ann.open_tab("/studio")
+    tab.resize(390, 800)
+    words = css(".situation :is(.badge span, .notes em, .notes a)")
+    expect tab.texts(words) == [fact, "“{label}”", title, draft]
+    expect tab.bounding_boxes(words).all(box => box.x >= 0.0 and box.x + box.width <= 390.0)
+    expect not tab.overflows_horizontally(css("html, .situation, .badge"))
+  })
+}

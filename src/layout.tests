@@ -1,0 +1,57 @@
+// These need a real browser, since the simulated one has no layout.
+import calls { Edit }
+import test_tabs { BrowserTab, css }
+import server/scenarios
+import ./account { signed_in }
+import ./facts { add_fact }
+import ./main { play }
+import ./publishing { published }
+import ./reading { read_on, reader }
+import ./scenes { choice, written }
+import ./serial { TitlePage }
+
+// The page can't be scrolled sideways, and nothing spills out of a box that holds people's words.
+fn is_all_inside(tab: BrowserTab) -> Bool {
+  not tab.overflows_horizontally(css("html, .panel, .paper, .badge, .chip, .option, td, dialog"))
+}
+
+test "the longest title, choice, name and fact wrap on every screen" with scenarios, test_tabs {
+  set_time_limit(5m)
+  width = each(390, 1_280)
+  play(() => {
+    editor = signed_in("admin")
+    _ = editor.send(
+      Server.account.rename(Edit.of(editor.send(Server.account.me()).name, "N".repeat(100)))
+    )
+    named = TitlePage { title: "T".repeat(80), introduction: "I".repeat(200) }
+    _ = editor.send(Server.serial.update(Edit.of(editor.send(Server.serial.title_page()), named)))
+    (held, other) = (add_fact(editor, "F".repeat(120)), add_fact(editor, "G".repeat(120)))
+    ways = [choice("C".repeat(200), [held], [other])]
+    id = published(editor, written("S".repeat(120), rules_out: [other], choices: ways))
+    _ = published(editor, written("R".repeat(120), needs: [held], choices: ways))
+    _ = published(editor, written("U".repeat(120), needs: [other]))
+    draft = editor.send(Server.scenes.add(written("D".repeat(120), choices: ways)))
+    read_on(reader("rae"), [0, 0])
+    editor.send(Server.reading.turn_page())
+    read_on(editor, [0])
+
+    addresses: List<Text> = [
+      "/", "/book", "/account", "/people", "/studio", "/studio/facts", "/studio/serial",
+      "/studio/rehearsal?picks=0", "/studio/scenes", "/studio/scenes/new?needs={held}",
+      "/studio/scenes/{id}", "/studio/scenes/{id}/edit", "/studio/scenes/{id}/history",
+      "/studio/scenes/{draft}",
+    ]
+
+    tab = editor.open_tab("/")
+    tab.resize(width, 800)
+    var spilling = List<Text>()
+    for address in addresses {
+      tab.visit(address)
+      if not is_all_inside(tab) { spilling.push(address) }
+    }
+
+    tab.click("Publish")
+    if not is_all_inside(tab) { spilling.push("a dialog") }
+    expect spilling == []
+  })
+}

@@ -57,4 +57,5 @@
 - "Write her scene", in a rehearsal, does the same, but of more than 50 facts that hold it needs those that came to hold last. A link under "Common ground" needs its one fact, and rules out none.
 - The studio counts everyone who has begun to read, including authors and disabled accounts. A rehearsal isn't counted.
 - A reader who has asked for emails gets one each time that her wait ends, with no daily limit. If the scene is withdrawn before she comes back, she's waiting again, and gets another when that ends.
+- A long word in a title, a choice, a name or a fact wraps. Only one's own name in the top bar is cut short instead.
 - The sample can only be loaded while there are no scenes and no facts. If the serial has no title yet, it gets the sample's, and the sample's introduction too unless an editor has written one.

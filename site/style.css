@@ -17,6 +17,7 @@
 body { background: var(--desk) }
 h1, h2 { font-family: var(--font-book); letter-spacing: 0 }
 h2 { font-size: 1.3rem }
+dialog, td.wrap { overflow-wrap: anywhere }
 .brand { font-family: var(--font-book); font-size: 1.25rem }
 
 /* A table stands out from the desk, so it needs margins. On a phone its rows are cards instead. */

@@ -11,8 +11,12 @@ import ./scenes { choice, written }
 import ./serial { TitlePage }
 
 // The page can't be scrolled sideways, and nothing spills out of a box that holds people's words.
+// A table's icon buttons are meant to hang over the edge of their cells.
 fn is_all_inside(tab: BrowserTab) -> Bool {
-  not tab.overflows_horizontally(css("html, .panel, .paper, .badge, .chip, .option, td, dialog"))
+  cells = ":has(> table), td:not(:has(button.icon))"
+  not tab.overflows_horizontally(
+    css("html, .panel, .paper, .badge, .chip, .option, dialog, {cells}")
+  )
 }
 
 test "the longest title, choice, name and fact wrap on every screen" with scenarios, test_tabs {

@@ -45,7 +45,7 @@ view SceneTable(scenes: List<ListedScene>, known: [ListedFact]) {
     data_table.column("title", "Title", cell_class: "wrap"),
     data_table.column("place", "Order"),
     data_table.column("status", "Status", filter: true, cell_class: "card-top"),
-    data_table.column("byline", "Author", filter: true),
+    data_table.column("byline", "Author", filter: true, cell_class: "wrap"),
     data_table.column("when", "Conditions", cell_class: "wrap", has_data: false),
     data_table.column("readers", "Readers"),
   ]

@@ -132,6 +132,22 @@ test "one press empties what's ruled out, and leaves what's needed" with scenari
   })
 }
 
+test "unsaved writing for one situation doesn't change another's form" with scenarios, test_tabs {
+  play(() => {
+    tab = write_for_first(sample_with_two_waiting())
+    tab.type("Title", "Silence")
+    wait(2s)
+    tab.click("Waiting")
+    tab.click(css(".situation:nth-child(2) .button"))
+    expect needed(tab) == ["Mara owes you her life", "The bell has been rung"]
+    expect ruled_out(tab).size == 5 and tab.value("Title") == ""
+
+    tab.click("Continue here")
+    expect needed(tab) == ["Mara owes you her life"]
+    expect ruled_out(tab).size == 6 and tab.value("Title") == "Silence"
+  })
+}
+
 test "it rules out only what a story has, or a published scene now gives"
     with scenarios, test_tabs {
   play(() => {

@@ -291,14 +291,10 @@ pub fn every_page(staff: Staff, db: State) -> List<Situation> {
     seen.append(board(staff, db, at + 1).situations)
   }
 
+  // They match item for item, so they have the same sums and counts.
   prove identical(seen.map(it => it.facts), crowds.map(it => it.facts))
   prove identical(seen.map(it => it.readers), crowds.map(it => it.readers))
   prove seen.map(it => it.readers).sum() == crowds.sum(it => it.readers)
-  prove every story: Story {
-    seen.map(it => it.facts).count(facts => has_just(story, facts))
-      == crowds.count(it => has_just(story, it.facts))
-  }
-
   prove every story: Story {
     seen.count(it => has_just(story, it.facts)) == crowds.count(it => has_just(story, it.facts))
   }

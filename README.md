@@ -6,13 +6,15 @@ A serial that a fiction collective writes as loose scenes, and that each reader 
 - **Authors** have a studio. It shows the situations where readers are waiting, and how many of them a scene would reach as it's being written. They can also see where each fact is used, compare a scene's versions, and rehearse the world with or without its drafts.
 - **Editors** also name the serial, and give out roles. Any editor can demote or disable another.
 
-[NOTES.md](NOTES.md) has the rules, and the questions that the brief left open.
+"Write their scene" starts a scene for one situation. It needs the facts that hold there, and rules out the others that any story has or any published scene can make true, up to 50 of each. It goes by the world as it is when it's pressed, so **a fact that comes into the world later isn't ruled out**, and the scene can reach readers for whom that holds. The same goes for a fact that only a draft can make true so far, or only a page that a reader still has open from before an edit or a withdrawal.
+
+[NOTES.md](NOTES.md) has the rules, and any open question.
 
 ## Starting it
 
     ADMIN_EMAIL=you@example.com ADMIN_PASSWORD=a-long-password stet run --watch
 
-Open http://127.0.0.1:8081 and sign in with those, which makes you the first editor. Under Studio, then Scenes, you can load a sample world. Anyone else can join as a reader, with a code that's mailed to them, and `stet run` prints that mail. It needs Node 22.15 or later, and so do the tests:
+Open http://127.0.0.1:8081 and sign in with those, which makes you the first editor. Under Studio, then Scenes, you can load a sample world. Anyone else can join as a reader, with a code that's mailed to them, and `stet run` prints that mail. It needs Node 22.15 or later, and so do the tests, some of which also need Chromium:
 
     stet prove --thorough
     stet test --thorough --scripts
@@ -49,7 +51,9 @@ The compiler also checks that only four functions in src/access.stet, and the ru
 
 ### The studio
 
-- Each waiting reader is counted in exactly one situation, the one that has just her facts. Nobody else is counted in any, and none is empty.
+- Each waiting reader is counted in exactly one situation, the one that has just her facts, on exactly one page of the board. Nobody else is counted in any, and none is empty. That's of the pages at one moment, since a situation can move while an author turns them.
+- A look at the board has ten situations at most, and each names at most three drafts before "and N more". Its numbers of readers, waiting readers and situations cover every page. Asking for a page past the end gives the last.
+- The conditions that the server gives for "Write their scene" fit those readers. If it says that nothing was left out, they fit no reader whose facts then differ. The same is true of a rehearsal's "Write her scene". Which facts it picks, and how many it says were left out, are only tested.
 - "It would reach N of M" has the number who are waiting, and the number of those who meet the conditions and haven't read the scene. If that saved scene is then published, or that edit to a published one is saved, with nothing else changed meanwhile, exactly N of them can go on. For a scene that hasn't been saved yet, that last step is only tested.
 - Publish, Withdraw and Delete only work if the scene's version, conditions and status are as the caller saw them. A new scene is saved whole, as a draft, and an edit never publishes or withdraws one. None of these affects another scene.
 - A new fact is saved as it was given, secret or not, and a fact is only deleted if it's as the caller saw it. Adding, editing or deleting one leaves the others alone.
@@ -63,17 +67,18 @@ Each save is refused if it would make two facts read alike. That's tested too, b
 ## What's only tested
 
 - That an author's or an editor's fair call succeeds.
-- The rest of a situation: its place in the list, its time, how its readers arrived, and which drafts would fit. Also how many readers each scene, version, choice and fact has. src/routes.tests compares these, and the readers' books, with a plain model over generated steps.
+- The rest of a situation: its place in the list, its time, how its readers arrived, which drafts would fit and in what order, and which facts "Write their scene" rules out. Also the counts under "Common ground", and how many readers each scene, version, choice and fact has. src/routes.tests compares these, and the readers' books, with a plain model over generated steps.
 - Privacy, across every route. src/access.tests plays a scene in two worlds that differ in one secret, and compares what outsiders are sent. The secrets are an email address, a reader's choice, which reader is where, a draft, a scene that she hasn't reached, a later edit, what another choice would do, and a secret fact's wording or whether it holds for her. It also tests which roles may call what.
-- All that the screens show and send, including "Common ground", which the page adds up, and italics. That includes that a scene is sent with just the facts that its author picked, which src/scenes.tests tries on a slow network.
+- All that the screens show and send, including italics, and that a filled-in form is the same after a reload. That includes that a scene is sent with just the facts that its author picked, which src/scenes.tests tries on a slow network. src/layout.tests tries the longest words in Chromium, at a phone's width and a laptop's.
 - That a reader is emailed once each time that her wait ends. The function that decides whether it has ended is proved, but not the queueing or the sending.
 - Rehearsals, accounts and roles, calls that race, lost replies, crashes, restarts, and that the server won't start on unsound scenes.
 
-Everything is held in memory, and the studio goes through every story to make its counts. With 600 scenes and 200 readers of nearly 600 pages each, measured once by hand, the server used about 100 MB and its slowest query took about 80 ms. The waiting board grows fastest, since it lists every draft that fits each situation, and is run again after each save while an author has it open. With 2,000 readers, nearly all in different situations, and 100 drafts that fit them all, it was 16 MB and took 0.4 s. A book is sent whole, and 3,000 pages of the longest kind took 0.3 s in English.
+Everything is held in memory, and the studio goes through every story to make its counts. With 600 scenes and 200 readers of nearly 600 pages each, measured once by hand, the server used about 100 MB and its slowest query took about 80 ms. The waiting board is run again after each save while an author has it open. It sends one page, with every draft that fits those ten situations, but still groups every story. With 2,000 readers in different situations of 100 facts each, and 100 drafts that fit them all, a page was 155 KB and took about 0.25 s. With 500 facts each, the grouping went over a request's 256 MB of memory, and the board was refused. A book is sent whole, and 3,000 pages of the longest kind took 0.3 s in English.
 
 ## Finding your way
 
 - src/story.stet picks the next scene and applies a choice. src/scene.stet says what a scene is.
+- src/waiting.stet makes the board, and src/prefill.stet picks what "Write their scene" fills in.
 - src/state.stet is what's saved, and src/rules.stet and src/story_rules.stet are what every change has to obey. src/pool_rules.stet is what has to be true of all the scenes at once. src/access.stet says who may see and do what.
 - The other claims are at the top of the functions that they're about, apart from the proof of privacy, which is src/privacy.stet. proofs/found/ holds the proofs that took a long search, and is kept by `stet prove`.
 - The other files in src/ export what the screens call. The .tests file beside each tries it, mostly through the page.

@@ -1,40 +1,54 @@
 # Notes
 
 ## Open questions about the spec
-- **Should "Write her scene", at the end of a rehearsal, rule out facts as "Write their scene" does?** We took it that it should, since its scene could contradict a reader in just the same way. The alternative is that it fills in only "Must be true".
+- **May authors guess from the board's totals that books share a reader?** Nothing that they're sent ties a book to a reader or to another book. But "1 reader" beside "3 waiting books" can only mean one thing. We took it that this is accepted, since both totals were asked for. The alternative is to hide "Readers" while there are very few.
 
 ## Rules that must always hold
 
 ### Reading
+A story is what has happened in one book. Each book keeps rules 1 to 8 by itself.
+
 1. A reader never gets a scene whose conditions her story fails.
-2. She gets the earliest published of the scenes that fit her story and that she hasn't read.
-3. She never gets a scene twice, and never gets a draft or a withdrawn scene.
-4. With no scene available she keeps her place. As soon as one is, she can go on.
-5. A page that she has been given never changes or disappears, whatever an author does. That covers its words, its choices and what they do.
+2. She gets the earliest published of the scenes that fit her story and that she hasn't read in that book.
+3. She never gets a scene twice in one book, and never gets a draft or a withdrawn scene.
+4. With no scene available she keeps her place. As soon as one is, she can go on, unless the book is finished.
+5. A page that she has been given never changes or disappears, whatever an author does. That covers its words, its choices and what they do, including which of them are endings.
 6. Each choice is made only once, and is never taken back. She can't pass a page without making its choice.
 7. The facts of her story change only by her own choices, and just as those choices say.
 8. She's never given a page that has no choice to make.
 
+### Books
+9. A book is finished just when she has made an ending in it. It then never gets another page, and is never waiting.
+10. Nothing done in one book changes another, and a choice lands only on the book and page where she saw it.
+11. Her books are numbered from 1, and none is ever deleted. A new one has no facts and nothing read.
+12. She can begin another just when each of her books is finished or waiting, fewer than three are unfinished, and some published scene fits a story with no facts. It gets its first page at once.
+
 ### Writing
-9. A scene's place in the order of publication never changes, no two scenes share one, and a scene that's published later comes after it.
-10. A scene that has ever been published can be withdrawn, but not deleted.
-11. No save overwrites another person's without asking, and nobody publishes or deletes a scene that has changed since they saw it.
+13. A scene's place in the order of publication never changes, no two scenes share one, and a scene that's published later comes after it.
+14. A scene that has ever been published can be withdrawn, but not deleted.
+15. No save overwrites another person's without asking, and nobody publishes or deletes a scene that has changed since they saw it.
 
 ### Who may see and do what
-12. A **visitor** sees only the serial's title and introduction, and can join as a reader.
-13. A **reader** sees and adds to her own book, and nobody else does, not even an editor. She can't see scenes that she hasn't reached, what a choice would do before she makes it, or facts that are marked secret.
-14. An **author** can read as any reader does. Authors also see every scene and fact, including each other's drafts, and the situations where readers wait. They write scenes, add, edit and delete facts, and change only their own scenes.
-15. An **editor** can do all that an author can, to anyone's scene. Only editors name the serial, see who has an account, invite people and give roles.
-16. Authors and editors never learn who is waiting: nothing that they're sent says which reader is where. They see situations and counts, from which they may still guess in a very small audience.
+16. A **visitor** sees only the serial's title and introduction, and can join as a reader.
+17. A **reader** sees and adds to her own books, and nobody else does, not even an editor. She can't see scenes that she hasn't reached, what a choice would do or whether it's an ending before she makes it, or facts that are marked secret.
+18. An **author** can read as any reader does. Authors also see every scene and fact, including each other's drafts, and the situations where books wait. They write scenes, add, edit and delete facts, and change only their own scenes.
+19. An **editor** can do all that an author can, to anyone's scene. Only editors name the serial, see who has an account, invite people and give roles.
+20. Nothing that an author or an editor is sent says whose a book is, or which books share a reader. They see situations and counts, from which they may still guess in a very small audience.
 
 ### The waiting board
-17. Every waiting reader is counted in exactly one situation, on exactly one page.
-18. When "Write their scene" leaves nothing out, the conditions that it fills in fit those readers, and no reader whose facts then differ from theirs.
+21. Every waiting book is counted in exactly one situation, on exactly one page.
+22. When "Write their scene" leaves nothing out, the conditions that it fills in fit those books, and no unfinished book whose facts then differ from theirs.
 
 ## Other rules that a user would notice
 - Every fact is false when a story begins.
-- For now, stories have no endings and can't be begun again. A reader has one book, and every published scene offers a choice.
-- A scene that's edited, or withdrawn and brought back, keeps the place that it got when it was first published. Nobody who has read it gets it again.
+- An ending changes facts as any choice does. "The End" follows its passage, and closes the book on screen, in print and in the download. A rehearsal stops there too.
+- Her first book begins even if no scene fits it. If she can't begin another, she's told every reason why.
+- A book "has a page to read" if she has a choice to make in it, or if a scene fits and she has yet to turn to it.
+- "Read" and "Your book" open the book that she last began or chose in, and name any others that have a page to read. Opening a book, or turning its page after a wait, doesn't change which that is.
+- Book 2 is read at /read/2, and bound at /book/2. Those addresses always mean the signed-in reader's own book.
+- Her shelf lists her books, newest first. It's linked to once she has two, and from then on a book's cover and its download have its number. The day that a book was finished is in her own time zone.
+- A story that was saved before there were books is its reader's Book 1, and no choice that was saved then is an ending.
+- A scene that's edited, or withdrawn and brought back, keeps the place that it got when it was first published. No book that has it gets it again.
 - A waiting reader's next page is fixed when she turns to it, and not when a scene is published. So she gets any edit that its author has made meanwhile.
 - A secret fact may decide her next scene, so she can sometimes guess one from her next page, or from having to wait.
 - A scene can't both need and rule out a fact, and a choice can't make one both true and false.
@@ -48,14 +62,15 @@
 - A pair of single asterisks around some words makes italics. Any others are shown as they were typed, apart from a line of just three, which is a break.
 - A scene's text may have 20,000 characters. Each list of facts that it tests or changes may have 50.
 - A scene carries the name that its author had when its text or choices were last saved, even if an editor saved them.
-- Waiting readers are in the same situation if the same facts hold for them. A reader stops being listed once a scene fits, even before she has turned to it.
+- Waiting books are in the same situation if the same facts hold in them. A book stops being listed once a scene fits, even before its reader has turned to it.
 - The board has ten situations to a page: the most crowded first, and among equals the one that has waited longest. Its totals and "Common ground" cover every page. An author whose page no longer exists sees the last one.
 - A situation names three fitting drafts at most: those that test the most facts, and among equals the most recently added. "and N more" opens the rest, in the same order.
-- "Write their scene" needs the facts that hold for those readers, or the 50 most recently added of them.
-- It rules out each other fact, secret or not, that holds in some reader's story or is made true by a choice of a published scene, as that scene now stands. Of more than 50, it takes those that hold in the most stories, and among equals the most recently added.
-- If either list was cut, the form says how many facts were left out of the two together. It's the same form after a reload, even if those readers have moved on.
+- "Write their scene" needs the facts that hold in those books, or the 50 most recently added of them.
+- It rules out each other fact, secret or not, that holds in some unfinished book or is made true by a choice of a published scene, as that scene now stands. An ending doesn't count as such a choice, here or for the warning that new readers can't reach a scene. Of more than 50, it takes those that hold in the most unfinished books, and among equals the most recently added.
+- If either list was cut, the form says how many facts were left out of the two together. It's the same form after a reload, even if those books have moved on.
 - "Write her scene", in a rehearsal, does the same, but of more than 50 facts that hold it needs those that came to hold last. A link under "Common ground" needs its one fact, and rules out none.
-- The studio counts everyone who has begun to read, including authors and disabled accounts. A rehearsal isn't counted.
-- A reader who has asked for emails gets one each time that her wait ends, with no daily limit. If the scene is withdrawn before she comes back, she's waiting again, and gets another when that ends.
+- The studio counts books, including those of authors and disabled accounts. Only the board's "Readers" counts people. The counts for scenes, versions, choices and facts include finished books. A rehearsal isn't counted.
+- The list of facts says "by an ending" of a scene where only endings make that change.
+- A reader who has asked for emails gets one for each change that ends the wait of any of her books, with no daily limit. It names each of those books by number, with a link. If the scene is withdrawn before she comes back, the book is waiting again, and she gets another when that ends.
 - A long word in a title, a choice, a name or a fact wraps. Only one's own name in the top bar is cut short instead.
 - The sample can only be loaded while there are no scenes and no facts. If the serial has no title yet, it gets the sample's, and the sample's introduction too unless an editor has written one.

@@ -109,6 +109,7 @@ test "a reader can't tell what another choice would have done" with scenarios {
     var deadly = copy harmless
     deadly.script.choices[1].outcome = "She drowns."
     deadly.script.choices[1].makes_true = [dead]
+    deadly.script.choices[1].is_ending = true
     (id, rae) = (published(ann, written("Quay")), joined("rae"))
     _ = worlds.secretly_either(
       owner: ann,

@@ -14,12 +14,14 @@ spec fn look_alike(one: State, other: State, reader_id: Str) -> Bool {
   there = access.story_of(other, reader_id) else return false
   here.pages.size == there.pages.size
     and here.decisions == there.decisions
+    and here.is_finished == there.is_finished
     and (every at in 0..here.pages.size { read_alike(one, here, other, there, at) })
     and told_facts(one, here) == told_facts(other, there)
     and here.could_go_on(one.scenes.entries()) == there.could_go_on(other.scenes.entries())
 }
 
-// A page has the same words and labels, and the choice that she made there has the same passage.
+// A page has the same words and labels. The choice that she made there has the same passage, and is
+// an ending in both worlds or in neither.
 spec fn read_alike(one: State, here: Story, other: State, there: Story, at: Int) -> Bool {
   page = here.pages.get(at) else return false
   twin = there.pages.get(at) else return false
@@ -32,6 +34,8 @@ spec fn read_alike(one: State, here: Story, other: State, there: Story, at: Int)
     and a.script.choices.map(choice => choice.label) == b.script.choices.map(choice => choice.label)
     and (if here.decisions.get(at) is some(made) {
       a.script.choices.get(made.choice)?.outcome == b.script.choices.get(made.choice)?.outcome
+        and a.script.choices.get(made.choice)?.is_ending
+          == b.script.choices.get(made.choice)?.is_ending
     })
 }
 

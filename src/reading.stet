@@ -7,7 +7,7 @@ import ./state { State }
 import ./story { Decision, Page, Story }
 
 // A choice that she has made, and what came of it.
-pub data Chosen { label: Text, outcome: Text }
+pub data Chosen { label: Text, outcome: Text, is_ending: Bool }
 
 // Pages are numbered from 1. Of the choices that she hasn't made, she only ever gets the labels.
 pub data ShownPage {
@@ -21,7 +21,7 @@ pub data ShownPage {
 }
 
 // With `ready`, a scene has become available since she began to wait.
-pub type Stage = not_begun | choosing | waiting | ready
+pub type Stage = not_begun | choosing | waiting | ready | finished
 
 // `page` is her latest page, and `last_chosen` her latest choice, which is on the page before that
 // while she's choosing. `so_far` has the facts of her story that aren't secret.
@@ -53,6 +53,7 @@ export query bookmark(user: User, db: State) -> Bookmark {
 }
 
 fn stage_of(db: State, own: Story) -> Stage {
+  if own.is_finished { return :finished }
   if own.open_page() is not none { return :choosing }
   if own.is_waiting(db.all_scenes()) { :waiting } else { :ready }
 }
@@ -87,12 +88,13 @@ fn shown_page(db: State, own: Story, number: Int) -> ShownPage? {
 
 fn chosen_on(db: State, own: Story, page_number: Int) -> Chosen? {
   choice = try db.choice_made(own, page_number - 1)
-  Chosen { label: choice.label, outcome: choice.outcome }
+  Chosen { label: choice.label, outcome: choice.outcome, is_ending: choice.is_ending }
 }
 
 // Begins her story, or takes it up again after a wait. If no scene fits, she keeps her place.
 export mutation turn_page(_: User, edit db: State, edit tx: Tx) {
-  // It's never refused. She then has a page to choose on, unless no scene is available.
+  // It's never refused. She then has a page to choose on, unless the book is finished or no
+  // scene is available.
   claim succeeds
   claim access.story_of(db, tx.user_id) is some(now) and not now.could_go_on(db.scenes.entries())
 
@@ -174,10 +176,13 @@ spec fn shows_choice(db: State, own: Story, at: Int, shown: Chosen?) -> Bool {
     and version.script.choices.get(decision.choice) is some(choice)
     and shown?.label == choice.label
     and shown?.outcome == choice.outcome
+    and shown?.is_ending == choice.is_ending
 }
 
 spec fn marks_her_place(db: State, own: Story, mark: Bookmark) -> Bool {
-  stage: Stage = if own.decisions.size < own.pages.size {
+  stage: Stage = if own.is_finished {
+    :finished
+  } else if own.decisions.size < own.pages.size {
     :choosing
   } else if own.could_go_on(db.scenes.entries()) {
     :ready

@@ -6,7 +6,8 @@ import ./account { join_by_form, joined }
 import ./facts { add_fact }
 import ./main { play }
 import ./publishing { published, seen }
-import ./scenes { author, choice, rewrite, written }
+import ./scenes { author, choice, ending, rewrite, written }
+import ./alerts
 
 // Someone who has joined and begun to read.
 pub fn reader(name: Str) -> TestClient {
@@ -41,6 +42,19 @@ pub fn small_world(writer: TestClient) -> SmallWorld {
     supper: published(writer, written("Supper", rules_out: [dead])),
     wake: published(writer, written("Wake", needs: [dead])),
   }
+}
+
+pub data Crossing { drowned: Text, across: Text, ferry: Text }
+
+pub const swim = 0
+pub const row = 1
+pub const stay = 2
+
+// The only scene is a ferry, where "Swim" is an ending.
+pub fn crossing(writer: TestClient) -> Crossing {
+  (drowned, across) = (add_fact(writer, "You drowned"), add_fact(writer, "You are across"))
+  choices = [ending("Swim", [drowned]), choice("Row", [across]), choice("Stay")]
+  Crossing { drowned, across, ferry: published(writer, written("Ferry", choices: choices)) }
 }
 
 test "each reader gets the scenes that fit her own choices" with scenarios {
@@ -153,7 +167,7 @@ test "a choice is made once, even if the server crashes or its disk fails" with 
 
 // ## Through the page
 
-fn choose_by_form(tab: BrowserTab, label: Str) {
+pub fn choose_by_form(tab: BrowserTab, label: Str) {
   tab.click(label)
   tab.click("Make this choice")
 }
@@ -255,5 +269,32 @@ test "her book has her pages and her choices, to read or to download" with scena
 
     empty = joined("sam").open_tab("/book")
     expect empty.is_visible("Each page that you read will be bound here.")
+  })
+}
+
+test "an ending closes her book, and no page or email follows it" with scenarios, test_tabs {
+  play(() => {
+    ann = author("ann")
+    _ = crossing(ann)
+    (rae, since) = (reader("rae"), scenarios.checkpoint())
+    rae.send(Server.alerts.set_on(true))
+    tab = rae.open_tab("/")
+    expect tab.texts(css(".option")) == ["Swim", "Row", "Stay"]
+    expect not tab.received_text().contains("is_ending")
+
+    choose_by_form(tab, "Swim")
+    _ = published(ann, written("Anywhere"))
+    rae.send(Server.reading.turn_page())
+    wait(1m)
+    expect tab.texts(css(".recap :is(p, h2)")) == ["You chose: Swim", "After: Swim", "The End"]
+    expect tab.texts(css(".so-far li")) == ["You drowned"] and tab.count(css(".pause")) == 0
+    expect stage(rae) is :finished and titles(rae) == ["Ferry"]
+    expect since.outgoing_calls("MAIL rae@example.com").is_empty()
+
+    tab.click("Your book")
+    expect tab.texts(css("#page-1 > :last-child")) == ["The End"]
+    expect tab.is_visible("1 page, by 1 author") and not tab.is_visible("Go on with your story")
+    tab.click("Download")
+    expect tab.downloads()[0].text().ends_with("> Swim\n\nAfter: Swim\n\n\nThe End\n")
   })
 }

@@ -15,13 +15,14 @@ pub type Label = Text
 pub type Outcome = Text where it.char_count() <= 2_000, "Keep this to 2,000 characters."
 
 // `outcome` is the passage that a reader gets once she has chosen. `id` only tells a scene's
-// choices apart while it's being edited.
+// choices apart while it's being edited. An ending finishes her book.
 pub data Choice {
   key id: Int,
   label: Label,
   outcome: Outcome = "",
   makes_true: FactIds = [],
   makes_false: FactIds = [],
+  is_ending: Bool = false,
 }
 
 pub type Choices = List<Choice> where it.size <= 6, "A scene can have up to six choices."

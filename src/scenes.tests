@@ -14,6 +14,10 @@ pub fn choice(label: Str, makes_true: List<FactId> = [], makes_false: List<FactI
   Choice { id: 0, label, outcome: "After: {label}", makes_true, makes_false }
 }
 
+pub fn ending(label: Str, makes_true: List<FactId> = []) -> Choice {
+  Choice { ..choice(label, makes_true), is_ending: true }
+}
+
 pub fn written(
   title: Str,
   needs: List<FactId> = [],

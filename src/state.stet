@@ -171,6 +171,10 @@ pub State is saved_state.Stored {
     kept_facts_follow = tx.keeps_rule("her facts change only as her choices say", facts_follow)
     proved require kept_facts_follow
 
+    endings = story_rules.only_endings_finish(before, after)
+    kept_endings = tx.keeps_rule("a book is finished just when she has made an ending", endings)
+    proved require kept_endings
+
     pages_fit = story_rules.new_pages_fit(before, after)
     kept_pages_fit = tx.keeps_rule("a new page is an unread scene that fits", pages_fit)
     proved require kept_pages_fit

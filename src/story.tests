@@ -41,6 +41,16 @@ test "she can't pass a page without choosing" {
   expect titles(story) == ["ferry"]
 }
 
+test "an ending changes her facts, and no page comes after it" {
+  scenes = [entry("ferry", 1), entry("supper", 2)]
+  var story = Story { began_at: now }
+  story.turn_page(scenes, now)
+  story.choose([Choice { id: 0, label: "Swim", makes_true: ["dead"], is_ending: true }], 0, now)
+  story.turn_page(scenes, now)
+  expect titles(story) == ["ferry"] and story.is_finished and story.facts.keys() == ["dead"]
+  expect not story.is_waiting(scenes) and not story.is_waiting([])
+}
+
 // ## Against a plain model, which keeps a story's facts as bits
 
 type Bits = u8 where it < 8
@@ -52,7 +62,11 @@ data DrawnScene {
   rules_out: Bits,
   makes_true: Bits,
   makes_false: Bits,
+  luck: u8,
 }
+
+// Endings are rare, so that most stories are still long.
+fn DrawnScene.is_ending(self) -> Bool { @luck % 8 == 7 }
 
 fn ids(bits: u8) -> List<FactId> {
   masks: List<u8> = [1, 2, 4]
@@ -69,6 +83,7 @@ fn read_by_model(drawn: [DrawnScene]) -> List<Text> {
     ) else return read
     i = unread.remove(at)
     read.push("{i}")
+    if drawn[i].is_ending() { return read }
     facts = (facts & ~drawn[i].makes_false) | drawn[i].makes_true
   }
 }
@@ -86,7 +101,8 @@ test "any pool of scenes is read in the same order as by the model" (drawn: List
     page = story.open_page() else break
     one = drawn[page.scene_id.to_int() else never]
     (makes_true, makes_false) = (ids(one.makes_true), ids(one.makes_false))
-    story.choose([Choice { id: 0, label: "Go on", makes_true, makes_false }], 0, now)
+    only = Choice { id: 0, label: "Go on", makes_true, makes_false, is_ending: one.is_ending() }
+    story.choose([only], 0, now)
   }
 
   expect titles(story) == read_by_model(drawn)

@@ -16,7 +16,7 @@ fn each_change(before: State, after: State, rule: fn(Story, Story) -> Bool) -> B
     reader = private_rows.read_as(id)
     stored = new_row else return false
     now = stored.read(reader) else return false
-    previous = old_row else return rule(Story { began_at: now.began_at }, now)
+    previous = old_row else return rule(Story { began_at: now.began_at, is_finished: false }, now)
     previous.read(reader) is some(was) and rule(was, now)
   })
 }
@@ -48,6 +48,19 @@ pub fn facts_follow_choices(before: State, after: State) -> Bool {
   })
 }
 
+// A book is finished by the change that makes an ending in it, and by no other. It then stays so,
+// with the pages that it had.
+pub fn only_endings_finish(before: State, after: State) -> Bool {
+  each_change(before, after, (was, now) => {
+    if was.is_finished { return now.is_finished and now.pages == was.pages }
+    decision = now.decisions.get(was.decisions.size) else return not now.is_finished
+    page = was.pages.get(was.decisions.size) else return false
+    version = after.versions.get((page.scene_id, page.version)) else return false
+    choice = version.script.choices.get(decision.choice) else return false
+    now.is_finished == choice.is_ending
+  })
+}
+
 // Whether a scene is in print, is new to her, and fits her story now that she has chosen.
 fn is_available(id: SceneId, candidate: Scene, was: Story, now: Story) -> Bool {
   candidate.place is not none
@@ -74,9 +87,11 @@ pub fn new_pages_offer_choices(before: State, after: State) -> Bool {
   })
 }
 
-// She's left without a page only if no scene is available, and none is passed over for a later one.
+// Until the end, she's left without a page only if no scene is available, and none is passed over
+// for a later one.
 pub fn no_scene_is_passed_over(before: State, after: State) -> Bool {
   each_change(before, after, (was, now) => {
+    if now.is_finished { return true }
     page = now.pages.get(was.pages.size)
       else return now.decisions.size < now.pages.size or not has_available(after, was, now, none)
 

@@ -33,6 +33,8 @@ fn sample_state() -> State {
   sample
 }
 
+fn save(edit db: State, new: Story) { db.stories.put("rae", Private("rae", new)) }
+
 fn broken_by_saving(new: Story, user_id: Str = "rae", owner: Str = "rae") -> Text? {
   broken_between(sample_state(), user_id, :editor, db => db.stories.put("rae", Private(owner, new)))
 }
@@ -98,4 +100,22 @@ test "she gets the earliest scene that she can" {
   rule = "she gets the earliest scene that she can"
   expect broken_by_saving(drowned_then("dawn")) == rule
   expect broken_by_saving(story(["quay", "ferry"], [1, 0], ["lamp", "dead"])) == rule
+}
+
+test "a book is finished just when she has made an ending" {
+  rule = "a book is finished just when she has made an ending"
+  drowned = story(["quay", "ferry"], [1, 0], ["lamp", "dead"])
+  finished = Story { ..drowned, is_finished: true }
+  expect broken_by_saving(finished) == rule
+
+  var deadly = sample_state()
+  expect deadly.versions.update(("ferry", 1), it => it.script.choices[0].is_ending = true)
+  expect broken_between(deadly, "rae", :reader, db => save(edit db, finished)) is none
+  expect broken_between(deadly, "rae", :reader, db => save(edit db, drowned_then("wake"))) == rule
+
+  // Nor can it be opened again.
+  save(edit deadly, finished)
+  for reopened in [drowned, drowned_then("wake")] {
+    expect broken_between(deadly, "rae", :reader, db => save(edit db, reopened)) == rule
+  }
 }

@@ -6,7 +6,7 @@ import /src/account
 import /src/reading { ShownPage }
 import /src/serial
 import ./cover { Cover }
-import ./page_parts { MadeChoice, Paper, SceneText }
+import ./page_parts { MadeChoice, Paper, SceneText, TheEnd }
 import ./shell { Shell }
 
 view BookScreen() at "/book" in Shell {
@@ -26,9 +26,11 @@ view BookScreen() at "/book" in Shell {
         <small>{extent(@pages)}</small>
       </Cover>
       for page in @pages { <BookPage page={page}/> }
-      <a class="button primary onward" href="/">
-        if @pages.is_empty() { "Go to the first page" } else { "Go on with your story" }
-      </a>
+      if not is_finished(@pages) {
+        <a class="button primary onward" href="/">
+          if @pages.is_empty() { "Go to the first page" } else { "Go on with your story" }
+        </a>
+      }
     </div>
     if not @pages.is_empty() {
       <aside>
@@ -46,10 +48,13 @@ view BookScreen() at "/book" in Shell {
   </main>
 }
 
+fn is_finished(pages: [ShownPage]) -> Bool { pages.last()?.chosen?.is_ending == true }
+
 fn extent(pages: [ShownPage]) -> Text {
   if pages.is_empty() { return "Each page that you read will be bound here." }
   authors = Set.of(pages.map(page => page.byline)).size
-  "{pages.size.with_noun("page", "pages")} so far, by {authors.with_noun("author", "authors")}"
+  so_far = if is_finished(pages) { "" } else { " so far" }
+  "{pages.size.with_noun("page", "pages")}{so_far}, by {authors.with_noun("author", "authors")}"
 }
 
 view Contents(pages: [ShownPage]) {
@@ -73,6 +78,7 @@ view BookPage(page: ShownPage) {
     <SceneText caption={caption_of(page)} title={page.title} byline={page.byline} body={page.body}/>
     if page.chosen is some(chosen) {
       <MadeChoice label={chosen.label} outcome={chosen.outcome}/>
+      if chosen.is_ending { <TheEnd/> }
     } else {
       <p class="undecided">"You have yet to choose."</p>
     }
@@ -86,6 +92,7 @@ fn as_text(title: Str, reader: Str, pages: [ShownPage]) -> Text {
     chosen = page.chosen else continue
     text.add("\n> {chosen.label}\n")
     if not chosen.outcome.is_blank() { text.add("\n{chosen.outcome.trim()}\n") }
+    if chosen.is_ending { text.add("\n\nThe End\n") }
   }
 
   text

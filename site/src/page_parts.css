@@ -26,6 +26,9 @@ header h2 { font-size: clamp(1.7rem, 5vw, 2.2rem); font-weight: 400; line-height
 .label { display: flex; gap: 0.6rem; color: var(--primary-text); font: italic 1.2rem/1.5 var(--font-book) }
 .label :global(svg) { flex: none; margin-top: 0.35rem }
 
+.the-end { display: flex; gap: 1.25rem; align-items: center; justify-content: center; margin: 0; color: var(--primary-text); font: italic 400 1.9rem var(--font-book) }
+.the-end::before, .the-end::after { content: ""; flex: 0 1 4rem; border-top: 1px solid }
+
 .so-far { display: grid; gap: 0.5rem; overflow-wrap: anywhere }
 .so-far ul { margin: 0; padding: 0; list-style: none; font: 1.05rem/1.35 var(--font-book) }
 .so-far li { margin: 0; padding-block: 0.55rem; border-top: 1px solid var(--border) }
@@ -34,4 +37,5 @@ header h2 { font-size: clamp(1.7rem, 5vw, 2.2rem); font-weight: 400; line-height
   .paper { display: block; padding: 0; border: 0; background: none; box-shadow: none; break-before: page }
   .paper header { margin-bottom: 2rem }
   .made-choice { margin-top: 1.5rem }
+  .the-end { margin-top: 3rem; break-before: avoid }
 }

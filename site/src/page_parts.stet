@@ -26,6 +26,9 @@ pub view MadeChoice(label: Str, outcome: Str) {
   </div>
 }
 
+// What follows an ending's passage.
+pub view TheEnd() { <h2 class="the-end">"The End"</h2> }
+
 // The facts that hold in a story.
 pub view SoFar(heading: Str, facts: [Text]) {
   <section class="so-far" aria-label={heading}>

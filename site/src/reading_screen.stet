@@ -4,7 +4,7 @@ import /src/reading { Bookmark, ShownPage }
 import /src/serial
 import ./alert_switch { AlertSwitch }
 import ./cover { Cover }
-import ./page_parts { MadeChoice, Paper, SceneText, SoFar }
+import ./page_parts { MadeChoice, Paper, SceneText, SoFar, TheEnd }
 import ./prose { Prose }
 import ./shell { Shell }
 
@@ -42,7 +42,10 @@ fn turn_page() {
 
 view Pages(bookmark: Bookmark) {
   if bookmark.last_chosen is some(chosen) {
-    <Paper class="recap"><MadeChoice label={chosen.label} outcome={chosen.outcome}/></Paper>
+    <Paper class="recap">
+      <MadeChoice label={chosen.label} outcome={chosen.outcome}/>
+      if bookmark.stage is :finished { <TheEnd/> }
+    </Paper>
   }
   if bookmark.stage is :choosing and bookmark.page is some(page) {
     <Paper class="current" key={page.number}>
@@ -54,7 +57,7 @@ view Pages(bookmark: Bookmark) {
       />
       <ChoiceForm page={page}/>
     </Paper>
-  } else {
+  } else if bookmark.stage is not :finished {
     <Pause is_ready={bookmark.stage is :ready} last_page={bookmark.page}/>
   }
 }

@@ -26,8 +26,8 @@ export query list(_: Staff, db: State) -> List<ListedFact> {
   facts.sorted_by(listed => unicode.lower(listed.details.wording))
 }
 
-// A scene that changes or tests a fact.
-pub data Mention { key id: SceneId, title: Text, status: Status }
+// A scene that changes or tests a fact. With `is_by_ending`, only its endings make that change.
+pub data Mention { key id: SceneId, title: Text, status: Status, is_by_ending: Bool = false }
 
 // `readers` counts the stories in which the fact holds.
 pub data Usage {
@@ -55,11 +55,13 @@ export query usages(staff: Staff, db: State) -> List<Usage> {
     script = db.latest_script(id, saved)
     mention = Mention { id, title: script.title, status: saved.status() }
     for fact in Set.of(script.choices.flat_map(choice => copy choice.makes_true)) {
-      by_id[fact].made_true_by.push(mention)
+      is_by_ending = script.choices.all(it => it.is_ending or not it.makes_true.has(fact))
+      by_id[fact].made_true_by.push(Mention { ..mention, is_by_ending })
     }
 
     for fact in Set.of(script.choices.flat_map(choice => copy choice.makes_false)) {
-      by_id[fact].made_false_by.push(mention)
+      is_by_ending = script.choices.all(it => it.is_ending or not it.makes_false.has(fact))
+      by_id[fact].made_false_by.push(Mention { ..mention, is_by_ending })
     }
 
     for fact in Set.of(saved.conditions.needs) { by_id[fact].needed_by.push(mention) }

@@ -5,7 +5,7 @@ import ./main { play }
 import ./people { invited }
 import ./publishing { published }
 import ./reading { read_on, reader, small_world }
-import ./scenes { author, choice, rewrite, written }
+import ./scenes { author, choice, ending, rewrite, written }
 
 pub fn add_fact(author: TestClient, wording: Wording, is_secret: Bool = false) -> FactId {
   author.send(Server.facts.add(Details { wording, is_secret }))
@@ -122,5 +122,17 @@ test "each fact is listed with its scenes and its readers" with scenarios, test_
     expect tab.texts(css("td li"))
       == ["true in Ferry", "false in Bell (draft)", "needed by Wake", "ruled out by Supper"]
     expect tab.is_visible("2 readers")
+  })
+}
+
+test "a change that only a scene's endings make is marked" with scenarios, test_tabs {
+  play(() => {
+    ann = author("ann")
+    [cold, dry, wet] = ["Cold", "Dry", "Wet"].map(it => add_fact(ann, it)) else never
+    var swim = ending("Swim", [cold, wet])
+    swim.makes_false = [dry]
+    _ = published(ann, written("Ferry", choices: [swim, choice("Wade", [wet])]))
+    expect ann.open_tab("/studio/facts").texts(css("td li"))
+      == ["true in Ferry, by an ending", "false in Ferry, by an ending", "true in Ferry"]
   })
 }

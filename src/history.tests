@@ -3,7 +3,7 @@ import server/scenarios
 import ./account { signed_in }
 import ./main { play }
 import ./publishing { published }
-import ./reading { reader }
+import ./reading { crossing, read_on, reader, row, stage, swim }
 import ./scenes { author, rewrite, written }
 
 test "authors see what each version changed, and how many have it" with scenarios, test_tabs {
@@ -26,5 +26,28 @@ test "authors see what each version changed, and how many have it" with scenario
 
     expect ann.send(Server.history.of_scene(id, 3)) fails e and e.kind is :not_found
     expect tam.send(Server.reading.book())[0].byline == "ann"
+  })
+}
+
+test "an ending is marked by its author, and fixed on a page once that's given"
+    with scenarios, test_tabs {
+  play(() => {
+    ann = author("ann")
+    (world, rae, sam) = (crossing(ann), reader("rae"), reader("sam"))
+    read_on(sam, [row])
+    tab = ann.open_tab("/studio/scenes/{world.ferry}")
+    expect tab.texts(css(".choice:has(.ending) h3")) == ["Swim"]
+    tab.click("Edit")
+    for number in [1, 2] { tab.click("Choice {number}: This ends the story") }
+    tab.click("Save")
+    expect tab.texts(css(".choice:has(.ending) h3")) == ["Row"]
+
+    tab.click("2 versions")
+    expect tab.texts(css("del")) == ["This ends the story"]
+    expect tab.texts(css("ins")) == ["This ends the story"]
+
+    expect stage(sam) is :waiting
+    read_on(rae, [swim])
+    expect stage(rae) is :finished
   })
 }

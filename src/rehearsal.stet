@@ -11,7 +11,14 @@ pub data Step { title: Text, label: Text, outcome: Text }
 pub data OpenScene { id: SceneId, script: Script, byline: Text, status: Status }
 
 // If a reader would be waiting here, it has a `prefill` for her scene in place of an `open` one.
-pub data Rehearsal { steps: List<Step>, open: OpenScene?, prefill: Prefill?, facts: List<FactId> }
+// After an ending it has neither.
+pub data Rehearsal {
+  steps: List<Step>,
+  open: OpenScene?,
+  prefill: Prefill?,
+  facts: List<FactId>,
+  is_finished: Bool,
+}
 
 // Makes each of `picks` in turn. It stops early at one that's no longer offered.
 export query play_through(
@@ -22,6 +29,7 @@ export query play_through(
   with_drafts: Bool,
 ) -> Rehearsal {
   claim if succeeds and result.prefill is some(it) { it.is_just_for(result.facts, db) }
+  claim if succeeds and result.is_finished { result.open is none and result.prefill is none }
 
   scenes = if with_drafts { as_if_published(db) } else { db.all_scenes() }
   var story = Story { began_at: now }, steps = List<Step>()
@@ -35,10 +43,13 @@ export query play_through(
     story.turn_page(scenes, now)
   }
 
-  (open, facts) = (open_scene(db, story), story.facts.keys())
-  if open is not none { return Rehearsal { steps, open, prefill: none, facts } }
+  (open, facts, is_finished) = (open_scene(db, story), story.facts.keys(), story.is_finished)
+  if open is not none or is_finished {
+    return Rehearsal { steps, open, prefill: none, facts, is_finished }
+  }
+
   in_play = prefill.facts_in_play(db, access.unnamed_stories(db, staff))
-  Rehearsal { steps, open, prefill: prefill.for_story(facts, in_play), facts }
+  Rehearsal { steps, open, prefill: prefill.for_story(facts, in_play), facts, is_finished }
 }
 
 // The drafts come after all that's been published, with the oldest first.

@@ -104,13 +104,16 @@ test "an author writes a scene, picking one fact and coining another" with scena
     tab.type("Choice 1: What she reads next", "After: Ring")
     pick(tab, "Choice 1: Makes true", "It has rung", "Add the fact “It has rung”")
     pick(tab, "Choice 1: Makes false", "lamp", "The lamp is lit")
+    is_ending = each(false, true)
+    if is_ending { tab.click("Choice 1: This ends the story") }
     tab.click("Save draft")
 
     rung = ann.send(Server.facts.list())[0]
     expect rung.details.wording == "It has rung"
     var saved = ann.send(Server.scenes.to_edit(tab.address().cut_last('/').1 else never))
     saved.script.choices[0].id = 0
-    expect saved == written("Tower", [lamp], [dead], [choice("Ring", [rung.id], [lamp])])
+    ring = Choice { ..choice("Ring", [rung.id], [lamp]), is_ending }
+    expect saved == written("Tower", [lamp], [dead], [ring])
   })
 }
 

@@ -1,7 +1,7 @@
-// How the studio shows facts, and a scene's status.
+// How the studio shows facts, what a choice does, and a scene's status.
 import icons { Icon }
 import /src/facts { ListedFact }
-import /src/scene { Status }
+import /src/scene { Choice, Status }
 
 pub fn wording_of(id: Str, known: [ListedFact]) -> Text {
   known.first_where(listed => listed.id == id)?.details.wording else "(a deleted fact)"
@@ -17,6 +17,15 @@ pub view FactBadges(holding: [Text], failing: [Text] = [], known: [ListedFact]) 
       <li class="badge danger"><span><b>"not "</b>{wording_of(id, known)}</span></li>
     }
   </ul>
+}
+
+pub const ending_mark = "This ends the story"
+
+pub view ChoiceEffects(choice: Choice, known: [ListedFact]) {
+  <FactBadges holding={choice.makes_true} failing={choice.makes_false} known={known}/>
+  if choice.is_ending {
+    <p class="badge primary ending"><Icon name={icons.flag}/>{ending_mark}</p>
+  }
 }
 
 pub view StatusBadge(status: Status) {

@@ -78,6 +78,7 @@ view MentionRow(verb: Str, scene: Mention) {
   <li>
     <span class="muted">"{verb} "</span>
     <a href="/studio/scenes/{scene.id}">{scene.title}</a>
+    if scene.is_by_ending { <span class="muted">", by an ending"</span> }
     if scene.status is not :published { <span class="muted">" ({scene.status.name})"</span> }
   </li>
 }

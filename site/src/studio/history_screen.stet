@@ -5,7 +5,7 @@ import widgets/relative_time { RelativeTime }
 import /src/facts { ListedFact }
 import /src/history { ListedVersion }
 import /src/scene { Script }
-import ./badges { wording_of }
+import ./badges { ending_mark, wording_of }
 import ./frame { Studio }
 
 view HistoryScreen(id: Text, version: Int? = none) at "/studio/scenes/{id}/history" in Studio {
@@ -63,6 +63,7 @@ fn paragraphs(script: Script, known: [ListedFact]) -> List<Paragraph> {
     all.append(lines_of(choice.outcome))
     for id in choice.makes_true { all.push(effect("Makes true: {wording_of(id, known)}")) }
     for id in choice.makes_false { all.push(effect("Makes false: {wording_of(id, known)}")) }
+    if choice.is_ending { all.push(effect(ending_mark)) }
   }
 
   all

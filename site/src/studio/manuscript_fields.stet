@@ -5,6 +5,7 @@ import /src/facts { ListedFact }
 import /src/manuscript { Manuscript }
 import /src/scene { Choice }
 import ../layout { Field }
+import ./badges { ending_mark }
 import ./fact_picker { FactPicker }
 
 const max_choices = 6
@@ -102,5 +103,9 @@ view ChoiceFields(name: Str, edit choice: Draft<Choice>, known: [ListedFact], on
         known={known}
       />
     </div>
+    <label>
+      <input type="checkbox" aria-label="{name}: {ending_mark}" checked={edit @choice.is_ending}/>
+      {ending_mark}
+    </label>
   </section>
 }

@@ -2,8 +2,8 @@
 import icons { Icon }
 import /src/facts { ListedFact }
 import /src/rehearsal { OpenScene, Step }
-import ../page_parts { MadeChoice, Paper, SceneText }
-import ./badges { FactBadges, StatusBadge }
+import ../page_parts { MadeChoice, Paper, SceneText, TheEnd }
+import ./badges { ChoiceEffects, FactBadges, StatusBadge }
 import ./frame { Studio }
 import ./write_link { WriteLink }
 
@@ -31,7 +31,10 @@ view RehearsalScreen(
   <div class="workbench">
     <div class="pages">
       if @played.steps.last() is some(step) {
-        <Paper class="recap"><MadeChoice label={step.label} outcome={step.outcome}/></Paper>
+        <Paper class="recap">
+          <MadeChoice label={step.label} outcome={step.outcome}/>
+          if @played.is_finished { <TheEnd/> }
+        </Paper>
       }
       if @played.open is some(open) {
         made = @picks.first_bytes(@played.steps.size)
@@ -79,7 +82,7 @@ view OpenPage(open: OpenScene, number: Int, known: [ListedFact], on.pick: Int) {
       for i, choice in open.script.choices key (open.id, i) {
         <div class="offer">
           <button class="plain option" on.click={on.pick(i)}>{choice.label}</button>
-          <FactBadges holding={choice.makes_true} failing={choice.makes_false} known={known}/>
+          <ChoiceEffects choice={choice} known={known}/>
         </div>
       }
       if open.script.choices.is_empty() { <p class="muted">"This draft has no choices yet."</p> }

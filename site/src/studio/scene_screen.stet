@@ -10,7 +10,7 @@ import /src/publishing { Standing }
 import /src/scene { Choice }
 import ../page_parts { Paper, SceneText }
 import ../prose { Prose }
-import ./badges { FactBadges, StatusBadge }
+import ./badges { ChoiceEffects, FactBadges, StatusBadge }
 import ./frame { Studio }
 import ./reach { ReachPanel }
 
@@ -67,7 +67,7 @@ view ChoiceDetails(choice: Choice, picks: Int?, known: [ListedFact]) {
       <small class="picks muted">{count.with_noun("reader", "readers")}</small>
     }
     if not choice.outcome.is_blank() { <Prose text={choice.outcome}/> }
-    <FactBadges holding={choice.makes_true} failing={choice.makes_false} known={known}/>
+    <ChoiceEffects choice={choice} known={known}/>
   </section>
 }
 

@@ -16,14 +16,18 @@ test "an editor loads the sample once, and its choices lead different ways" with
     expect editor.send(Server.serial.title_page())
       == TitlePage { title: "Low Water", introduction: sample_world.introduction }
 
-    (rae, sam) = (reader("rae"), reader("sam"))
+    rae = reader("rae")
     read_on(rae, [0, 0, 1, 1])
     expect titles(rae)[2..] == ["Supper at the Lock House", "The Tower at St. Anne's"]
     expect stage(rae) is :waiting
 
-    // Sam lets Mara drown, and then calls her back, so an early scene comes to fit him.
-    read_on(sam, [1, 1, 0, 0, 0])
-    expect titles(sam)[4..] == ["Who Answers the Bell", "Supper at the Lock House"]
+    // They let Mara drown, and then ring for her. Either answer is an ending, though opening the
+    // door makes the supper fit.
+    for answer, name in ["sam", "tam"] {
+      mourner = reader(name)
+      read_on(mourner, [0, 1, 0, 0, answer])
+      expect titles(mourner)[4..] == ["Who Answers the Bell"] and stage(mourner) is :finished
+    }
   })
 }
 

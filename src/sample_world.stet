@@ -182,11 +182,13 @@ const answer = Manuscript {
         outcome: "Her hand is very cold, and then, as you hold it, it isn't.",
         makes_true: [saved],
         makes_false: [drowned],
+        is_ending: true,
       },
       Choice {
         id: 2,
         label: "Tell her not yet",
         outcome: "“Right you are,” she says. “We'll wait.”",
+        is_ending: true,
       },
     ],
   },

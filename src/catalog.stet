@@ -41,7 +41,8 @@ export query list(staff: Staff, db: State) -> List<ListedScene> {
   })
 }
 
-// `never_made_true` has the facts that it needs and that no other published scene can make true.
+// `never_made_true` has the facts that it needs and that no other published scene can make true
+// without ending the story.
 // `picks` has how many readers made each of its choices, in this version or an earlier one.
 pub data Details {
   standing: Standing,
@@ -82,12 +83,15 @@ fn readings_of(db: State, stories: [Story], id: SceneId) -> List<Int?> {
   readings
 }
 
-// The facts that a choice of a published scene makes true, as that scene now stands.
+// The facts that a choice of a published scene makes true, as that scene now stands. An ending
+// doesn't count, since no scene comes after it.
 pub fn made_true_in_print(db: State, apart_from: SceneId? = none) -> Set<FactId> {
   var facts = Set<FactId>()
   for (id, saved) in db.all_scenes() {
     if id == apart_from or saved.status() is not :published { continue }
-    for choice in db.latest_script(id, saved).choices { facts.extend(choice.makes_true) }
+    for choice in db.latest_script(id, saved).choices {
+      if not choice.is_ending { facts.extend(choice.makes_true) }
+    }
   }
 
   facts

@@ -4,7 +4,7 @@ import ./account { signed_in }
 import ./facts { add_fact }
 import ./main { play }
 import ./publishing { published, seen }
-import ./reading { read_on, reader, small_world }
+import ./reading { crossing, read_on, reader, small_world, swim }
 import ./scenes { author, choice, rewrite, written }
 
 test "scenes are listed in order, with their conditions and readers" with scenarios, test_tabs {
@@ -73,6 +73,19 @@ test "an author is warned of a fact that nothing else makes true" with scenarios
     _ = ann.send(Server.scenes.add(written("Tower", choices: ringing)))
     id = published(ann, written("Echo", needs: [world.dead, rung], choices: ringing))
     expect ann.open_tab("/studio/scenes/{id}").texts(css(".alert .badge")) == ["The bell has rung"]
+  })
+}
+
+test "new readers can't reach a scene that needs what only an ending gives"
+    with scenarios, test_tabs {
+  play(() => {
+    ann = author("ann")
+    world = crossing(ann)
+    read_on(reader("rae"), [swim])
+    id = published(ann, written("Wake", needs: [world.drowned, world.across]))
+    tab = ann.open_tab("/studio/scenes/{id}")
+    expect tab.has_text(css(".alert"), "New readers can't reach it yet.")
+    expect tab.texts(css(".alert .badge")) == ["You drowned"]
   })
 }
 

@@ -8,10 +8,11 @@ import ./story { Story }
 // `left_out` counts the facts that its lists had no room for.
 pub data Prefill { conditions: Conditions, left_out: Int }
 
-// It fits every reader who has just these facts. Unless some were left out, it fits no other.
+// It fits every unfinished book that has just these facts. Unless some were left out, it fits no
+// other that's unfinished.
 pub spec fn Prefill.is_just_for(self, holding: [FactId], db: State) -> Bool {
   every entry in db.stories.entries() {
-    if access.story_of(db, entry.0) is some(story) {
+    if access.story_of(db, entry.0) is some(story) and not story.is_finished {
       is_alike = every fact: FactId { story.facts.has(fact) == holding.has(fact) }
       fits = @conditions.are_met_by(story.facts)
       if is_alike { fits } else { not fits or @left_out > 0 }
@@ -19,17 +20,23 @@ pub spec fn Prefill.is_just_for(self, holding: [FactId], db: State) -> Bool {
   }
 }
 
-// The facts that hold in some story, or that a published scene can make true. Those that hold in
-// the most stories come last, and among equals the most recently added.
+// The facts that hold in some unfinished story, or that a published scene can make true. Those that
+// hold in the most of those stories come last, and among equals the most recently added.
 pub fn facts_in_play(db: State, stories: [Story]) -> List<FactId> {
-  claim every story in stories { story.facts.all(id => result.has(id)) }
+  claim every story in stories { story.is_finished or story.facts.all(id => result.has(id)) }
 
   var holders = Map.of(catalog.made_true_in_print(db).keys(), id => (copy id, 0))
   for at, story in stories {
-    invariant every earlier in stories[..at] { earlier.facts.all(id => holders.has(id)) }
+    invariant every earlier in stories[..at] {
+      earlier.is_finished or earlier.facts.all(id => holders.has(id))
+    }
 
+    if story.is_finished { continue }
     for id in story.facts {
-      invariant every earlier in stories[..at] { earlier.facts.all(other => holders.has(other)) }
+      invariant every earlier in stories[..at] {
+        earlier.is_finished or earlier.facts.all(other => holders.has(other))
+      }
+
       invariant story.facts.all(other => _rest.has(other) or holders.has(other))
 
       holders.get_or_insert(id, 0) += 1

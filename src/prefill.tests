@@ -6,9 +6,9 @@ import ./conditions { FactId }
 import ./facts { add_fact }
 import ./main { play }
 import ./publishing { published, seen }
-import ./reading { read_on, reader, stage }
+import ./reading { crossing, read_on, reader, stage, stay, swim }
 import ./sample
-import ./scenes { author, choice, rewrite, written }
+import ./scenes { author, choice, ending, rewrite, written }
 
 fn numbered(first: Int, last: Int) -> List<Text> {
   List.filled_by(last - first + 1, i => "Fact {first + i}")
@@ -167,6 +167,33 @@ test "it rules out only what a story has, or a published scene now gives"
 
     expect stage(sam) is :ready
     expect ruled_out(write_for_first(ann)) == ["C", "Mara has drowned"]
+  })
+}
+
+test "a fact that only an ending or a finished book has isn't ruled out" with scenarios, test_tabs {
+  play(() => {
+    ann = author("ann")
+    _ = crossing(ann)
+    read_on(reader("rae"), [swim])
+    read_on(reader("sam"), [stay])
+    tab = write_for_first(ann)
+    expect needed(tab).is_empty() and ruled_out(tab) == ["You are across"]
+
+    tab.visit("/studio/rehearsal?picks={stay}")
+    tab.click("Write her scene")
+    expect needed(tab).is_empty() and ruled_out(tab) == ["You are across"]
+  })
+}
+
+test "a finished book doesn't make a fact one of the commonest" with scenarios, test_tabs {
+  play(() => {
+    ann = author("ann")
+    facts = add_facts(ann, 60)
+    ways = [choice("None"), choice("Few", facts[..10]), choice("Many", facts[10..])]
+    _ = published(ann, written("Fork", choices: ways + [ending("Last", facts[..10])]))
+    read_on(reader("rae"), [0])
+    read_on(reader("sam"), [3])
+    expect ruled_out(write_for_first(ann)) == numbered(11, 60)
   })
 }
 

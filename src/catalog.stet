@@ -8,7 +8,7 @@ import ./scene { SceneId, Script, Status }
 import ./state { State }
 import ./story { Story }
 
-// `readers` counts the books that the scene is in.
+// `books` counts the books that the scene is in.
 pub data ListedScene {
   id: SceneId,
   place: Int?,
@@ -16,15 +16,15 @@ pub data ListedScene {
   byline: Text,
   status: Status,
   conditions: Conditions,
-  readers: Int,
+  books: Int,
 }
 
 pub ListedScene is fields.Fields
 
 export query list(staff: Staff, db: State) -> List<ListedScene> {
-  var readers = Map<SceneId, Int>()
+  var books = Map<SceneId, Int>()
   for story in access.unnamed_stories(db, staff) {
-    for page in story.pages { readers.get_or_insert(page.scene_id, 0) += 1 }
+    for page in story.pages { books.get_or_insert(page.scene_id, 0) += 1 }
   }
 
   db.all_scenes().map(((id, saved)) => {
@@ -36,14 +36,14 @@ export query list(staff: Staff, db: State) -> List<ListedScene> {
       byline: latest.byline,
       status: saved.status(),
       conditions: saved.conditions,
-      readers: readers.get(id) else 0,
+      books: books.get(id) else 0,
     }
   })
 }
 
 // `never_made_true` has the facts that it needs and that no other published scene can make true
 // without ending the story.
-// `picks` has how many readers made each of its choices, in this version or an earlier one.
+// `picks` has the number of books in which each choice was made, in any version.
 pub data Details {
   standing: Standing,
   script: Script,
@@ -51,7 +51,7 @@ pub data Details {
   place: Int?,
   may_change: Bool,
   never_made_true: List<FactId>,
-  readers: Int,
+  books: Int,
   picks: List<Int>,
 }
 
@@ -67,12 +67,12 @@ export query details(staff: Staff, db: State, id: SceneId) -> Details {
     place: saved.place,
     may_change: access.may_change(staff.id, staff.role, saved),
     never_made_true: saved.conditions.needs.filter(fact => not attainable.has(fact)),
-    readers: readings.size,
+    books: readings.size,
     picks: latest.script.choices.map(choice => readings.count(picked => picked == choice.id)),
   }
 }
 
-// For each reader who was given the scene, the id of the choice that she made, if she has.
+// For each book that has the scene, the id of the choice that was made there, if one has been.
 fn readings_of(db: State, stories: [Story], id: SceneId) -> List<Int?> {
   var readings = List<Int?>()
   for story in stories {

@@ -7,7 +7,7 @@ import ./publishing { published, seen }
 import ./reading { crossing, read_on, reader, small_world, swim }
 import ./scenes { author, choice, rewrite, written }
 
-test "scenes are listed in order, with their conditions and readers" with scenarios, test_tabs {
+test "scenes are listed in order, with their conditions and books" with scenarios, test_tabs {
   play(() => {
     (ann, bo) = (author("ann"), author("bo"))
     _ = bo.send(Server.scenes.add(written("Attic")))
@@ -48,9 +48,9 @@ test "a scene shows how many made each choice, even once they've moved" with sce
 
     tab = ann.open_tab("/studio/scenes/{world.ferry}")
     expect tab.texts(css(".choice h3")) == ["Hold on", "Let go"]
-    expect tab.texts(css(".picks")) == ["1 reader", "2 readers"]
+    expect tab.texts(css(".picks")) == ["1 book", "2 books"]
     expect tab.texts(css(".choice .badge")) == ["Mara is dead"]
-    expect tab.is_visible("It's in 4 readers' books.")
+    expect tab.is_visible("It's in 4 books.")
   })
 }
 

@@ -29,12 +29,12 @@ export query list(_: Staff, db: State) -> List<ListedFact> {
 // A scene that changes or tests a fact. With `is_by_ending`, only its endings make that change.
 pub data Mention { key id: SceneId, title: Text, status: Status, is_by_ending: Bool = false }
 
-// `readers` counts the stories in which the fact holds.
+// `books` counts those in which the fact holds, finished or not.
 pub data Usage {
   id: FactId,
   details: Details,
   may_delete: Bool,
-  readers: Int,
+  books: Int,
   made_true_by: List<Mention> = [],
   made_false_by: List<Mention> = [],
   needed_by: List<Mention> = [],
@@ -47,8 +47,8 @@ export query usages(staff: Staff, db: State) -> List<Usage> {
   (stories, in_use) = (access.unnamed_stories(db, staff), facts_in_use(db))
   var by_id = Map<FactId, Usage>()
   for ListedFact { id, details } in list(staff, db) {
-    readers = stories.count(story => story.facts.has(id))
-    by_id[id] = Usage { id, details, may_delete: not in_use.has(id), readers }
+    books = stories.count(story => story.facts.has(id))
+    by_id[id] = Usage { id, details, may_delete: not in_use.has(id), books }
   }
 
   for (id, saved) in db.all_scenes() {

@@ -110,7 +110,7 @@ test "an author adds facts, rewords one and deletes another" with scenarios, tes
   })
 }
 
-test "each fact is listed with its scenes and its readers" with scenarios, test_tabs {
+test "each fact is listed with its scenes and its books" with scenarios, test_tabs {
   play(() => {
     ann = author("ann")
     dead = small_world(ann).dead
@@ -121,7 +121,7 @@ test "each fact is listed with its scenes and its readers" with scenarios, test_
     tab = ann.open_tab("/studio/facts")
     expect tab.texts(css("td li"))
       == ["true in Ferry", "false in Bell (draft)", "needed by Wake", "ruled out by Supper"]
-    expect tab.is_visible("2 readers")
+    expect tab.is_visible("2 books")
   })
 }
 

@@ -5,7 +5,7 @@ import ./access
 import ./scene { SceneId, Script }
 import ./state { State }
 
-pub data ListedVersion { key number: Int, saved_by: Text, saved_at: Moment, readers: Int }
+pub data ListedVersion { key number: Int, saved_by: Text, saved_at: Moment, books: Int }
 
 // `versions` has the newest first. `previous` is the script before the one that's shown.
 pub data History { versions: List<ListedVersion>, number: Int, shown: Script, previous: Script? }
@@ -20,12 +20,12 @@ export query of_scene(staff: Staff, db: State, id: SceneId, number: Int?) -> His
     .flat_map(story => story.pages.filter(page => page.scene_id == id))
   versions = db.versions.all().under(id).reversed().map(row => {
     ((_, each_number), version) = (row.key(), row.value())
-    readers = pages.count(page => page.version == each_number)
+    books = pages.count(page => page.version == each_number)
     ListedVersion {
       number: each_number,
       saved_by: version.saved_by,
       saved_at: version.saved_at,
-      readers,
+      books,
     }
   })
 

@@ -18,7 +18,7 @@ test "authors see what each version changed, and how many have it" with scenario
 
     tab = ann.open_tab("/studio/scenes/{id}")
     tab.click("2 versions")
-    expect tab.texts(css(".readers")) == ["1 reader", "2 readers"]
+    expect tab.texts(css(".books")) == ["1 book", "2 books"]
     expect tab.texts(css("aside small")) == ["The Editor, now", "ann, now"]
     expect tab.texts(css("del")) == ["text"] and tab.texts(css("ins")) == ["tale"]
     tab.click("Version 1")

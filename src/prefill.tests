@@ -40,7 +40,7 @@ fn picked(tab: BrowserTab, label: Str) -> List<Text> {
 // What the form says was left out, as in "3 facts were".
 fn left_out(tab: BrowserTab) -> Text? {
   warning = try tab.texts(css("form .warning")).first()
-  expect warning.ends_with("So this scene may reach other readers too.")
+  expect warning.ends_with("So this scene may reach other books too.")
   Text(warning.cut_text(" left out").0)
 }
 

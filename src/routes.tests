@@ -208,19 +208,19 @@ fn Model.filled_in(self, theirs: ModelStory, fact: Int) -> Sign {
 fn expect_same_board(cast: Cast, model: Model) {
   board = cast.ann.send(Server.waiting.board(1))
   expect board.readers == model.stories.count(story => story.has_begun)
-  crowds = board.situations.map(it => it.readers)
+  crowds = board.situations.map(it => it.books)
   expect crowds.sum() == model.waiting().size and crowds == crowds.sorted().reversed()
   expect Set.of(board.situations.map(it => it.facts.sorted())).size == crowds.size
   expect board.waiting == model.waiting().size and board.situation_count == crowds.size
   for i, id in cast.facts {
-    expect board.common_ground.filter(it => it.id == id).sum(it => it.readers)
+    expect board.common_ground.filter(it => it.id == id).sum(it => it.books)
       == model.waiting().count(story => story.holds[i])
   }
 
   for situation in board.situations {
     group = model.waiting()
       .filter(story => [0, 1].all(i => story.holds[i] == situation.facts.has(cast.facts[i])))
-    expect situation.readers == group.size
+    expect situation.books == group.size
 
     // The steps are two minutes apart.
     first_came =
@@ -228,9 +228,9 @@ fn expect_same_board(cast: Cast, model: Model) {
     expect first_came - 1m < situation.since <= first_came
 
     last_pages = group.filter_map(story => story.pages.last())
-    expect situation.arrivals.sum(it => it.readers) == last_pages.size
+    expect situation.arrivals.sum(it => it.books) == last_pages.size
     for arrival in situation.arrivals {
-      expect arrival.readers == last_pages.count(
+      expect arrival.books == last_pages.count(
         page => page.scene.id == arrival.scene_id and page.label() == arrival.choice
       )
       expect model.scenes.any(it => it.id == arrival.scene_id and it.title == arrival.title)
@@ -267,21 +267,21 @@ fn expect_same_counts(cast: Cast, model: Model) {
   expect listed.map(it => it.id) == model.scenes.map(it => it.id)
   for at, scene in model.scenes {
     pages = model.stories.filter_map(story => story.page_of(scene.id))
-    expect listed[at].readers == pages.size
+    expect listed[at].books == pages.size
       and listed[at].place == model.order.find(at).map(i => i + 1)
 
     details = cast.ann.send(Server.catalog.details(scene.id))
-    expect details.readers == pages.size
+    expect details.books == pages.size
     expect details.picks == [0, 1].map(way => Int(pages.count(page => page.picked == way)))
 
     versions = cast.ann.send(Server.history.of_scene(scene.id, none)).versions
-    expect versions[0].readers == pages.count(page => page.scene.title == scene.title)
-    expect versions.sum(it => it.readers) == pages.size
+    expect versions[0].books == pages.count(page => page.scene.title == scene.title)
+    expect versions.sum(it => it.books) == pages.size
   }
 
   for usage in cast.ann.send(Server.facts.usages()) {
     i = cast.facts.find(usage.id) else never
-    expect usage.readers == model.stories.count(story => story.holds[i])
+    expect usage.books == model.stories.count(story => story.holds[i])
   }
 }
 

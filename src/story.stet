@@ -46,6 +46,10 @@ pub spec fn Story.is_stuck(self, scenes: [(SceneId, Scene)]) -> Bool {
     and (every entry in scenes { not @may_get(entry.0, entry.1) })
 }
 
+pub spec fn Story.has_page_to_read(self, scenes: [(SceneId, Scene)]) -> Bool {
+  @decisions.size < @pages.size or @could_go_on(scenes)
+}
+
 // Returns the position in `scenes` of the unread one that fits her story and was published
 // earliest. They may be in any order.
 pub fn Story.next_scene(self, scenes: [(SceneId, Scene)]) -> Size? {

@@ -1,4 +1,4 @@
-// The situations where readers are waiting for a scene that nobody has published.
+// The situations where books are waiting for a scene that nobody has published.
 import calls { Edit, Seen }
 import server/backend { Staff, Tx }
 import ./access
@@ -11,17 +11,17 @@ import ./scene { Scene, SceneId }
 import ./state { State }
 import ./story { Story }
 
-// How some readers came to be waiting: the last scene that they read, and what they chose there.
-pub data Arrival { scene_id: SceneId, title: Text, choice: Text, readers: Int }
+// How some books came to be waiting: their last scene, and what was chosen there.
+pub data Arrival { scene_id: SceneId, title: Text, choice: Text, books: Int }
 
 pub data FittingDraft { key id: SceneId, title: Text, byline: Text }
 
-// Waiting readers whose stories have the same facts are in one situation, since a new scene would
-// reach all of them or none. `since` is when the first of them began to wait. `drafts` are the
-// closest of those that would fit, and `more_drafts` the rest.
+// Waiting books that have the same facts are in one situation, since a new scene would reach all of
+// them or none. `since` is when the first of them began to wait. `drafts` are the closest of those
+// that would fit, and `more_drafts` the rest.
 pub data Situation {
   key facts: List<FactId>,
-  readers: Int,
+  books: Int,
   since: Moment,
   arrivals: List<Arrival>,
   drafts: List<FittingDraft>,
@@ -29,14 +29,16 @@ pub data Situation {
   prefill: Prefill,
 }
 
-// `readers` counts the waiting readers for whom the fact holds.
-pub data CommonFact { key id: FactId, readers: Int }
+// `books` counts the waiting books in which the fact holds.
+pub data CommonFact { key id: FactId, books: Int }
 
 // `situations` are those on one page, and the rest covers every page. `readers` counts everyone who
-// has begun.
+// has begun. Each of their books has a page `to_read`, is `waiting` or is `finished`.
 pub data Board {
   readers: Int,
+  to_read: Int,
   waiting: Int,
+  finished: Int,
   situation_count: Int,
   common_ground: List<CommonFact>,
   page: Int,
@@ -45,14 +47,17 @@ pub data Board {
 }
 
 // As much of a situation as it takes to find its page.
-data Crowd { facts: List<FactId>, readers: Int, since: Moment }
+data Crowd { facts: List<FactId>, books: Int, since: Moment }
 
 const page_size = 10
 
 // If there's no such page, it gives the nearest.
 export query board(staff: Staff, db: State, page: Int) -> Board {
   claim succeeds and result.readers == db.stories.entries().size
-  claim succeeds and result.waiting == readers_who(db, story => waits(db, story))
+  claim succeeds
+    and result.to_read == books_that(db, story => story.has_page_to_read(db.scenes.entries()))
+  claim succeeds and result.waiting == books_that(db, story => waits(db, story))
+  claim succeeds and result.finished == books_that(db, story => story.is_finished)
 
   // It's one page of all the situations. `every_page`, below, says what the pages add up to.
   spec all = all_crowds(staff, db)
@@ -62,18 +67,20 @@ export query board(staff: Staff, db: State, page: Int) -> Board {
   claim succeeds and result.situations.size == min(10, all.size - (result.page - 1) * 10)
   claim succeeds and every i, it in result.situations {
     it.facts == all[(result.page - 1) * 10 + i].facts
-      and it.readers == all[(result.page - 1) * 10 + i].readers
+      and it.books == all[(result.page - 1) * 10 + i].books
   }
 
-  // However many readers and drafts there are, it has ten situations that name three drafts each.
+  // However many books and drafts there are, it has ten situations that name three drafts each.
   claim succeeds and result.situations.size <= 10
   claim succeeds and every it in result.situations { it.drafts.size <= 3 }
 
-  // "Write their scene" fits those readers. If it leaves nothing out, it fits nobody else.
+  // "Write their scene" fits those books. If it leaves nothing out, it fits no other that's
+  // unfinished.
   claim succeeds and every it in result.situations { it.prefill.is_just_for(it.facts, db) }
 
   stories = access.unnamed_stories(db, staff)
   waiting = only_waiting(db, stories)
+  finished = stories.count(story => story.is_finished)
   crowds = crowds_of(waiting)
   page_count = max(1, crowds.size.ceil_div(page_size))
   shown = page.clamp(1, page_count)
@@ -81,7 +88,9 @@ export query board(staff: Staff, db: State, page: Int) -> Board {
   (drafts, in_play) = (closest_drafts_first(db), prefill.facts_in_play(db, stories))
   Board {
     readers: stories.size,
+    to_read: stories.size - waiting.size - finished,
     waiting: waiting.size,
+    finished,
     situation_count: crowds.size,
     common_ground: common_ground(crowds),
     page: shown,
@@ -94,35 +103,35 @@ export query board(staff: Staff, db: State, page: Int) -> Board {
 fn crowds_of(stories: [Story]) -> List<Crowd> {
   claim every story in stories { result.count(it => has_just(story, it.facts)) == 1 }
   claim every it in result {
-    0 < it.readers == stories.count(story => has_just(story, it.facts))
+    0 < it.books == stories.count(story => has_just(story, it.facts))
   }
 
-  claim result.sum(it => it.readers) == stories.size
+  claim result.sum(it => it.books) == stories.size
 
   groups = group_by_facts(stories)
   crowds = groups.map((facts, group) => crowd_of(facts, group))
   prove every i, it in groups.entry_list() {
-    crowds[i].facts == it.key and crowds[i].readers == it.value.size
+    crowds[i].facts == it.key and crowds[i].books == it.value.size
   }
 
-  crowds.sorted_by(it => (-it.readers, it.since, it.facts.join(" ")))
+  crowds.sorted_by(it => (-it.books, it.since, it.facts.join(" ")))
 }
 
 fn crowd_of(facts: [FactId], group: [Story]) -> Crowd {
-  claim result.facts == facts and result.readers == group.size
+  claim result.facts == facts and result.books == group.size
 
   since = group.map(story => story.last_chose_at()).min() else panic("a group has a story")
-  Crowd { facts, readers: group.size, since }
+  Crowd { facts, books: group.size, since }
 }
 
 // When there are many small situations, these are the single facts that would reach the most.
 fn common_ground(crowds: [Crowd]) -> List<CommonFact> {
   var counts = Map<FactId, Int>()
   for crowd in crowds {
-    for id in crowd.facts { counts.get_or_insert(id, 0) += crowd.readers }
+    for id in crowd.facts { counts.get_or_insert(id, 0) += crowd.books }
   }
 
-  var ranked = counts.map((id, readers) => CommonFact { id, readers }).sorted_by(it => -it.readers)
+  var ranked = counts.map((id, books) => CommonFact { id, books }).sorted_by(it => -it.books)
   ranked.truncate(10)
   ranked
 }
@@ -134,7 +143,7 @@ fn situation(
   drafts: [(SceneId, Scene)],
   in_play: [FactId],
 ) -> Situation {
-  claim result.facts == crowd.facts and result.readers == crowd.readers and result.drafts.size <= 3
+  claim result.facts == crowd.facts and result.books == crowd.books and result.drafts.size <= 3
   claim identical(result.prefill, prefill.for_story(crowd.facts, in_play))
 
   facts = Set.of(crowd.facts)
@@ -142,7 +151,7 @@ fn situation(
   named = min(3, fitting.size)
   Situation {
     facts: crowd.facts,
-    readers: crowd.readers,
+    books: crowd.books,
     since: crowd.since,
     arrivals: arrivals_of(db, waiting.filter(story => story.facts.same_as(facts))),
     drafts: fitting[..named],
@@ -213,7 +222,7 @@ fn only_waiting(db: State, stories: [Story]) -> List<Story> {
   stories.filter(story => story.is_waiting(scenes))
 }
 
-// A reader who is waiting for her first page has no arrival.
+// A book that's waiting for its first page has no arrival.
 fn arrivals_of(db: State, group: [Story]) -> List<Arrival> {
   var counts = Map<(SceneId, Text), Int>()
   for story in group {
@@ -222,12 +231,12 @@ fn arrivals_of(db: State, group: [Story]) -> List<Arrival> {
     counts.get_or_insert((page.scene_id, Text(choice.label)), 0) += 1
   }
 
-  arrivals = counts.map(((scene_id, choice), readers) => {
+  arrivals = counts.map(((scene_id, choice), books) => {
     saved = db.scenes.get(scene_id) else panic("a scene that has been read is never deleted")
-    Arrival { scene_id, title: db.latest_script(scene_id, saved).title, choice, readers }
+    Arrival { scene_id, title: db.latest_script(scene_id, saved).title, choice, books }
   })
 
-  arrivals.sorted_by(it => (-it.readers, it.scene_id[..], it.choice[..]))
+  arrivals.sorted_by(it => (-it.books, it.scene_id[..], it.choice[..]))
 }
 
 // Those that test the most facts come first, and among equals the most recently added.
@@ -246,13 +255,13 @@ fn drafts_for(db: State, drafts: [(SceneId, Scene)], facts: Set<FactId>) -> List
 
 pub data Reach { reached: Int, waiting: Int }
 
-// How many waiting readers would get a scene with these conditions. If it has been saved, pass its
-// id, since some of them may have read it.
+// How many waiting books would get a scene with these conditions. If it has been saved, pass its
+// id, since some of them may have it already.
 export query reach(staff: Staff, db: State, id: SceneId?, conditions: Conditions) -> Reach {
-  claim succeeds and result.waiting == readers_who(db, story => waits(db, story))
+  claim succeeds and result.waiting == books_that(db, story => waits(db, story))
   claim succeeds
     and result.reached
-      == readers_who(db, story => waits(db, story) and would_get(story, id, conditions))
+      == books_that(db, story => waits(db, story) and would_get(story, id, conditions))
 
   waiting = only_waiting(db, access.unnamed_stories(db, staff))
   reached = waiting.count(story => {
@@ -266,35 +275,33 @@ export query reach(staff: Staff, db: State, id: SceneId?, conditions: Conditions
 // Nothing calls this. It's all that an author would see by going through the pages.
 
 pub fn every_page(staff: Staff, db: State) -> List<Situation> {
-  // Each waiting reader is in exactly one situation, on one page: the one that has just her facts.
+  // Each waiting book is in exactly one situation, on one page: the one that has just its facts.
   claim succeeds and every entry in db.stories.entries() {
     if access.story_of(db, entry.0) is some(story) and waits(db, story) {
       result.count(it => has_just(story, it.facts)) == 1
     }
   }
 
-  // A situation counts those readers and nobody else, and none is empty.
+  // A situation counts those books and no others, and none is empty.
   claim succeeds and every it in result {
-    0 < it.readers == readers_who(db, story => waits(db, story) and has_just(story, it.facts))
+    0 < it.books == books_that(db, story => waits(db, story) and has_just(story, it.facts))
   }
 
-  claim succeeds and result.sum(it => it.readers) == readers_who(db, story => waits(db, story))
+  claim succeeds and result.sum(it => it.books) == books_that(db, story => waits(db, story))
 
   spec crowds = all_crowds(staff, db)
   var seen = List<Situation>()
   for at in 0..board(staff, db, 1).page_count {
     invariant seen.size == min(at * 10, crowds.size)
-    invariant every i, it in seen {
-      it.facts == crowds[i].facts and it.readers == crowds[i].readers
-    }
+    invariant every i, it in seen { it.facts == crowds[i].facts and it.books == crowds[i].books }
 
     seen.append(board(staff, db, at + 1).situations)
   }
 
   // They match item for item, so they have the same sums and counts.
   prove identical(seen.map(it => it.facts), crowds.map(it => it.facts))
-  prove identical(seen.map(it => it.readers), crowds.map(it => it.readers))
-  prove seen.map(it => it.readers).sum() == crowds.sum(it => it.readers)
+  prove identical(seen.map(it => it.books), crowds.map(it => it.books))
+  prove seen.map(it => it.books).sum() == crowds.sum(it => it.books)
   prove every story: Story {
     seen.count(it => has_just(story, it.facts)) == crowds.count(it => has_just(story, it.facts))
   }
@@ -319,7 +326,7 @@ pub fn publishing_reaches_that_many(
   }
 
   publishing.publish(staff, edit db, edit tx, seen) catch _ { return proof_only(true) }
-  proof_only(promised.reached == readers_freed(before, db))
+  proof_only(promised.reached == books_freed(before, db))
 }
 
 // An edit to a published scene takes effect as soon as it's saved.
@@ -336,7 +343,7 @@ pub fn editing_reaches_that_many(
   if db.scenes.get(id)?.status() != :published { return proof_only(true) }
   saved = scenes.update(staff, edit db, edit tx, id, change) catch _ { return proof_only(true) }
   promised = reach(staff, before, id, saved.conditions) catch _ { return proof_only(false) }
-  proof_only(promised.reached == readers_freed(before, db))
+  proof_only(promised.reached == books_freed(before, db))
 }
 
 // ## What the claims above mean
@@ -345,11 +352,11 @@ spec fn all_crowds(staff: Staff, db: State) -> [Crowd] {
   crowds_of(only_waiting(db, access.unnamed_stories(db, staff)))
 }
 
-spec fn readers_freed(before: State, after: State) -> Int {
-  readers_who(after, story => waits(before, story) and story.could_go_on(after.scenes.entries()))
+spec fn books_freed(before: State, after: State) -> Int {
+  books_that(after, story => waits(before, story) and story.could_go_on(after.scenes.entries()))
 }
 
-spec fn readers_who(db: State, test: fn(Story) -> Bool) -> Int {
+spec fn books_that(db: State, test: fn(Story) -> Bool) -> Int {
   db.stories.entries().count(entry => access.story_of(db, entry.0) is some(story) and test(story))
 }
 

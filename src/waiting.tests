@@ -3,7 +3,7 @@ import server/scenarios { TestClient, becomes_true, wait }
 import ./facts { add_fact }
 import ./main { play }
 import ./publishing { published, seen }
-import ./reading { read_on, reader, small_world, stage }
+import ./reading { crossing, read_on, reader, small_world, stage, swim }
 import ./scenes { author, choice, written }
 
 test "authors see where readers wait, the most crowded place first" with scenarios, test_tabs {
@@ -19,14 +19,14 @@ test "authors see where readers wait, the most crowded place first" with scenari
     read_on(reader("uma"), [0])
 
     tab = ann.open_tab("/studio")
-    expect tab.texts(css(".stats dd")) == ["4", "1", "3", "2"]
-    expect tab.texts(css(".situation h2")) == ["2 readers", "1 reader"]
+    expect tab.texts(css(".stats dd")) == ["4", "1", "3", "0", "2"]
+    expect tab.texts(css(".situation h2")) == ["2 books", "1 book"]
     expect tab.texts(css(".situation time")) == ["2 hours ago", "3 hours ago"]
     expect tab.texts(css(".situation .badge")) == ["Mara is dead"]
     expect tab.texts(css(".notes li")) == [
-      "2 last chose “Go on” in Wake",
+      "2 books stopped after “Go on” in Wake",
       "A draft by bo would fit: Grave",
-      "1 last chose “Go on” in Supper",
+      "1 book stopped after “Go on” in Supper",
     ]
 
     expect tab.texts(css(".common > *")) == ["Mara is dead", "2", ""]
@@ -43,21 +43,21 @@ test "a scene that's written for a situation lets its readers go on" with scenar
     tab = ann.open_tab("/studio")
     tab.click("Write their scene")
     read_on(sam, [1, 0])
-    expect becomes_true(15s, () => tab.has_text(css(".reach"), "It would reach 1 of 2."))
+    expect becomes_true(15s, () => tab.has_text(css(".reach"), "It would reach 1 of 2 books."))
 
     tab.type("Title", "Grave")
     tab.type("Text", "Earth.")
     tab.click("Add a choice")
     tab.type("Choice 1: What the reader does", "Leave")
     tab.click("Save draft")
-    expect tab.has_text(css(".reach"), "It would reach 1 of 2.")
+    expect tab.has_text(css(".reach"), "It would reach 1 of 2 books.")
     tab.click("Publish")
     tab.click("Publish it")
     expect stage(rae) is :ready and stage(sam) is :waiting
 
     // Rae hasn't turned her page, but it has been written, so she's no longer listed.
     tab.click("Waiting")
-    expect tab.texts(css(".stats dd")) == ["2", "1", "1", "1"]
+    expect tab.texts(css(".stats dd")) == ["2", "1", "1", "0", "1"]
   })
 }
 
@@ -65,8 +65,31 @@ test "a reader who came before the first scene is shown waiting too" with scenar
   play(() => {
     _ = reader("rae")
     tab = author("ann").open_tab("/studio")
-    expect tab.texts(css(".stats dd")) == ["1", "0", "1", "1"]
+    expect tab.texts(css(".stats dd")) == ["1", "0", "1", "0", "1"]
     expect tab.is_visible("No facts hold in their stories.") and tab.count(css(".notes li")) == 0
+  })
+}
+
+test "a finished book isn't waiting, but counts for its scenes and facts"
+    with scenarios, test_tabs {
+  play(() => {
+    ann = author("ann")
+    world = crossing(ann)
+    read_on(reader("rae"), [swim])
+    if each(false, true) { _ = published(ann, written("Anywhere")) }
+    tab = ann.open_tab("/studio")
+    expect tab.texts(css(".stats dt"))
+      == ["Readers", "Books with a page to read", "Waiting books", "Finished books", "Situations"]
+    expect tab.texts(css(".stats dd")) == ["1", "0", "0", "1", "0"]
+
+    tab.visit("/studio/scenes/{world.ferry}")
+    expect tab.is_visible("It's in 1 book.")
+    expect tab.texts(css(".picks")) == ["1 book", "0 books", "0 books"]
+    tab.click("1 version")
+    expect tab.texts(css(".books")) == ["1 book"]
+    tab.click("Facts")
+    expect tab.texts(css("tbody :is(.wording, td.wide-only)"))
+      == ["You are across", "0 books", "You drowned", "1 book"]
   })
 }
 
@@ -79,7 +102,7 @@ test "the same facts are one situation, whatever order they came in" with scenar
     for i, name in ["rae", "sam", "tam"] { read_on(reader(name), [min(i, 1)]) }
 
     [only] = ann.send(Server.waiting.board(1)).situations else panic("there should be one")
-    expect only.arrivals.map(it => "{it.readers} {it.choice}") == ["2 Lamp first", "1 Key first"]
+    expect only.arrivals.map(it => "{it.books} {it.choice}") == ["2 Lamp first", "1 Key first"]
   })
 }
 
@@ -103,7 +126,7 @@ test "common ground is how many a scene that needs one fact would reach" with sc
     tab = ann.open_tab("/studio")
     expect tab.texts(css(".common > *")) == ["Lamp", "4", "", "Key", "3", "", "Wet", "2", ""]
     tab.click(css(".common span", text: "Lamp"))
-    expect becomes_true(15s, () => tab.has_text(css(".reach"), "It would reach 4 of 7."))
+    expect becomes_true(15s, () => tab.has_text(css(".reach"), "It would reach 4 of 7 books."))
     expect tab.texts(css(".chip")) == ["Lamp ×"]
   })
 }
@@ -123,7 +146,7 @@ test "a withdrawn scene wouldn't reach those who have read it" with scenarios {
 test "many situations are shown ten at a time, and none as none" with scenarios, test_tabs {
   play(() => {
     ann = author("ann")
-    expect ann.open_tab("/studio").is_visible("Nobody is waiting")
+    expect ann.open_tab("/studio").is_visible("No book is waiting")
     _ = eleven_situations(ann)
     expect ann.open_tab("/studio").count(css(".situation")) == 10
     expect ann.open_tab("/studio?page=9").texts(css(".situation .badge")) == ["Door 2", "Stair 2"]
@@ -163,18 +186,18 @@ test "the totals cover every page, and a page that goes gives way to the last"
     common = tab.texts(css(".common > :not(.bar)")).join(" ")
     expect common == "Door 0 4 Door 1 4 Stair 0 3 Stair 1 3 Stair 2 3 Door 2 3 Stair 3 2"
     expect tab.count(css(".situation")) == 10
-    expect tab.texts(css(".stats dd")) == ["11", "0", "11", "11"]
+    expect tab.texts(css(".stats dd")) == ["11", "0", "11", "0", "11"]
     first_page = tab.texts(css(".situation .badge"))
 
     tab.click("Next page")
     expect tab.texts(css(".situation .badge")) == ["Door 2", "Stair 2"]
-    expect tab.texts(css(".stats dd")) == ["11", "0", "11", "11"]
+    expect tab.texts(css(".stats dd")) == ["11", "0", "11", "0", "11"]
     expect tab.texts(css(".common > :not(.bar)")).join(" ") == common
 
     _ = published(ann, written("Attic", needs: [ids["Door 0"], ids["Stair 0"]]))
     expect becomes_true(15s, () => tab.count(css(".situation")) == 10)
     expect tab.texts(css(".situation .badge")) == first_page[2..] + ["Door 2", "Stair 2"]
-    expect tab.texts(css(".stats dd")) == ["11", "1", "10", "10"]
+    expect tab.texts(css(".stats dd")) == ["11", "1", "10", "0", "10"]
       and not tab.is_visible("Next page")
   })
 }

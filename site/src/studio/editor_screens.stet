@@ -44,7 +44,7 @@ view NewScene(
     <drafts.Autosave name="new scene"/>
     if left_out > 0 {
       <p class="alert warning">
-        "{left_out.with_noun("fact was", "facts were")} left out, since each list under “Who gets it” can have only 50. So this scene may reach other readers too."
+        "{left_out.with_noun("fact was", "facts were")} left out, since each list under “Who gets it” can have only 50. So this scene may reach other books too."
       </p>
     }
     <ManuscriptFields draft={edit @draft} known={@known}>
@@ -97,7 +97,7 @@ view EditScene(id: Text) at "/studio/scenes/{id}/edit" in Studio {
         if @details.standing.status is :draft {
           "Only authors can see it until it's published."
         } else {
-          "Readers who already have this scene keep it as it was. Your changes are for those who come later."
+          "Books that already have this scene keep it as it was. Your changes are for those that come to it later."
         }
       </p>
     </hgroup>

@@ -12,7 +12,7 @@ view FactsScreen() at "/studio/facts" in Studio {
     data_table.column("details.wording", "Fact", cell_class: "wrap"),
     data_table.column("changed", "Changed by", cell_class: "wrap", has_data: false),
     data_table.column("tested", "Tested by", cell_class: "wrap", has_data: false),
-    data_table.column("readers", "True for", cell_class: "wide-only"),
+    data_table.column("books", "True for", cell_class: "wide-only"),
     data_table.actions_column("Edit"),
   ]
 
@@ -47,7 +47,7 @@ view FactsScreen() at "/studio/facts" in Studio {
           up="needed by"
           down="ruled out by"
         />
-        "readers" => "{usage.readers.with_noun("reader", "readers")}"
+        "books" => "{usage.books.with_noun("book", "books")}"
         "actions" => <button
           class="ghost icon"
           aria-label="Edit {usage.details.wording}"

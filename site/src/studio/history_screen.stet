@@ -16,7 +16,7 @@ view HistoryScreen(id: Text, version: Int? = none) at "/studio/scenes/{id}/histo
   <header>
     <hgroup>
       <h1>"Version {@history.number}"</h1>
-      <p>"Each reader keeps the version that she was given. What this one changed is marked."</p>
+      <p>"Each book keeps the version that it was given. What this one changed is marked."</p>
     </hgroup>
     <a class="button" href="/studio/scenes/{id}">"Back to the scene"</a>
   </header>
@@ -52,7 +52,7 @@ view VersionRow(id: Text, listed: ListedVersion, is_shown: Bool) {
       </a>
       <small>"{listed.saved_by}, " <RelativeTime at={listed.saved_at} is_past={true}/></small>
     </div>
-    <span class="readers muted">{listed.readers.with_noun("reader", "readers")}</span>
+    <span class="books muted">{listed.books.with_noun("book", "books")}</span>
   </li>
 }
 

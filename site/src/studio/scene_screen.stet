@@ -64,7 +64,7 @@ view ChoiceDetails(choice: Choice, picks: Int?, known: [ListedFact]) {
   <section class="choice">
     <h3>{choice.label}</h3>
     if picks is some(count) {
-      <small class="picks muted">{count.with_noun("reader", "readers")}</small>
+      <small class="picks muted">{count.with_noun("book", "books")}</small>
     }
     if not choice.outcome.is_blank() { <Prose text={choice.outcome}/> }
     <ChoiceEffects choice={choice} known={known}/>
@@ -89,7 +89,7 @@ view Audience(details: Details, known: [ListedFact]) {
       </div>
     }
     if details.place is not none {
-      <p>"It's in {details.readers.with_noun("reader's book", "readers' books")}."</p>
+      <p>"It's in {details.books.with_noun("book", "books")}."</p>
     }
   </section>
 }

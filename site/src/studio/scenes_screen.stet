@@ -47,7 +47,7 @@ view SceneTable(scenes: List<ListedScene>, known: [ListedFact]) {
     data_table.column("status", "Status", filter: true, cell_class: "card-top"),
     data_table.column("byline", "Author", filter: true, cell_class: "wrap"),
     data_table.column("when", "Conditions", cell_class: "wrap", has_data: false),
-    data_table.column("readers", "Readers"),
+    data_table.column("books", "Books"),
   ]
 
   live table = data_table.table(scenes, scene => scene.id, @columns, default_sort: "place")

@@ -1,4 +1,4 @@
-// Where readers are waiting, so that authors know what to write next.
+// Where books are waiting, so that authors know what to write next.
 import icons { Icon }
 import extra/data_table/pagination { Pagination }
 import widgets/relative_time { RelativeTime }
@@ -12,19 +12,20 @@ view WaitingScreen(edit page: Int = 1) at "/studio" in Studio {
   live board = await Server.waiting.board(@page)
   live known = await Server.facts.list()
 
-  <title>"Waiting readers"</title>
+  <title>"Waiting books"</title>
   <header>
     <hgroup>
-      <h1>"Waiting readers"</h1>
+      <h1>"Waiting books"</h1>
       <p>"No published scene fits these stories. Write one, and they can go on."</p>
     </hgroup>
   </header>
   <dl class="stats">
     <div><dt>"Readers"</dt><dd>{@board.readers.with_commas()}</dd></div>
     <div>
-      <dt>"Have a page to read"</dt><dd>{(@board.readers - @board.waiting).with_commas()}</dd>
+      <dt>"Books with a page to read"</dt><dd>{@board.to_read.with_commas()}</dd>
     </div>
-    <div><dt>"Waiting"</dt><dd>{@board.waiting.with_commas()}</dd></div>
+    <div><dt>"Waiting books"</dt><dd>{@board.waiting.with_commas()}</dd></div>
+    <div><dt>"Finished books"</dt><dd>{@board.finished.with_commas()}</dd></div>
     <div><dt>"Situations"</dt><dd>{@board.situation_count.with_commas()}</dd></div>
   </dl>
   if @board.waiting > 0 {
@@ -44,8 +45,8 @@ view WaitingScreen(edit page: Int = 1) at "/studio" in Studio {
   } else {
     <div class="empty">
       <Icon name={icons.coffee}/>
-      <h2>"Nobody is waiting"</h2>
-      <p>"When a reader runs out of scenes, her situation will show here."</p>
+      <h2>"No book is waiting"</h2>
+      <p>"When a book runs out of scenes, its situation will show here."</p>
       <a class="button" href="/studio/scenes">"Go to the scenes"</a>
     </div>
   }
@@ -55,7 +56,7 @@ view SituationCard(situation: Situation, known: [ListedFact]) {
   <article class="panel situation">
     <div class="row">
       <hgroup>
-        <h2>{situation.readers.with_noun("reader", "readers")}</h2>
+        <h2>{situation.books.with_noun("book", "books")}</h2>
         <small class="muted">
           "First arrived " <RelativeTime at={situation.since} is_past={true}/>
         </small>
@@ -70,7 +71,7 @@ view SituationCard(situation: Situation, known: [ListedFact]) {
     <ul class="notes">
       for i, arrival in situation.arrivals key i {
         <li>
-          "{arrival.readers} last chose " <em>"“{arrival.choice}”"</em> " in "
+          "{arrival.books.with_noun("book", "books")} stopped after " <em>"“{arrival.choice}”"</em> " in "
           <a href="/studio/scenes/{arrival.scene_id}">{arrival.title}</a>
         </li>
       }
@@ -99,13 +100,13 @@ view CommonGround(facts: [CommonFact], waiting: Int, known: [ListedFact]) {
     <section class="panel">
       <h2>"Common ground"</h2>
       <small class="muted">
-        "A scene that needs just one of these facts would reach this many."
+        "A scene that needs just one of these facts would reach this many books."
       </small>
-      for CommonFact { id, readers } in facts key id {
+      for CommonFact { id, books } in facts key id {
         <a class="common" href="/studio/scenes/new?needs={id}">
           <span>{wording_of(id, known)}</span>
-          <b>{readers}</b>
-          <span class="bar" style.width="{100 * readers / max(waiting, 1)}%"></span>
+          <b>{books}</b>
+          <span class="bar" style.width="{100 * books / max(waiting, 1)}%"></span>
         </a>
       }
     </section>

@@ -1,7 +1,7 @@
 // The link to a new scene's form, filled in for a story.
 import /src/prefill { Prefill }
 
-// The address has all that's filled in, so a reload gives the same form even if the readers have
+// The address has all that's filled in, so a reload gives the same form even if the books have
 // moved on. It's short enough to load because a scene's lists are.
 pub view WriteLink(prefill: Prefill, children: view(), ...a) {
   (needs, rules_out) = (prefill.conditions.needs.join(","), prefill.conditions.rules_out.join(","))

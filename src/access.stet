@@ -38,32 +38,39 @@ pub fn scene_to_change(db: State, user_id: Str, rank: Int, id: SceneId) -> Scene
 // ## Stories
 // Stories are private, and main.stet claims that only these four functions and the rules open one.
 
-// How a claim names someone's story. No code can call it.
-pub spec fn story_of(db: State, reader_id: Str) -> Story? {
-  stored = try db.stories.row(reader_id)
+// How a claim names the story in one of someone's books. No code can call it.
+pub spec fn story_of(db: State, reader_id: Str, number: Int) -> Story? {
+  stored = try db.stories.row((reader_id, number))
   stored.read(private_rows.read_as(reader_id))
 }
 
-// Returns none if she hasn't begun to read.
-pub fn own_story(db: State, user: User) -> Story? {
-  claim if result is not none { db.stories.row(user.id)?.owner == user.id }
+// Returns none if she hasn't begun that book.
+pub fn own_story(db: State, user: User, number: Int) -> Story? {
+  claim if result is not none { db.stories.row((user.id, number))?.owner == user.id }
 
-  open_story(db, user.id)
+  open_story(db, user.id, number)
 }
 
-pub fn story_to_change(db: State, tx: Tx) -> Story? {
-  claim if result is not none { db.stories.row(tx.user_id)?.owner == tx.user_id }
+pub fn story_to_change(db: State, tx: Tx, number: Int) -> Story? {
+  claim if result is not none { db.stories.row((tx.user_id, number))?.owner == tx.user_id }
 
-  open_story(db, tx.user_id)
+  open_story(db, tx.user_id, number)
 }
 
-// Every reader's story, with nothing to say whose it is. It takes a `Staff` so that only an
-// author's call can get here, and that call should send them no more than totals.
+// Every book's story, with no name on it. It takes a `Staff` so that only an author's call can get
+// here. One reader's books are side by side, so that call should send totals, and never this order.
 pub fn unnamed_stories(db: State, _: Staff) -> List<Story> {
   claim result.size == db.stories.entries().size
-  claim every i, entry in db.stories.entries() { identical(story_of(db, entry.0), some(result[i])) }
+  claim every i, entry in db.stories.entries() {
+    identical(story_of(db, entry.0.0, entry.0.1), some(result[i]))
+  }
 
-  db.stories.all().keys().filter_map(reader_id => open_story(db, reader_id))
+  db.stories.all().keys().filter_map(((reader_id, number)) => open_story(db, reader_id, number))
+}
+
+// Everyone who has begun to read has a Book 1.
+pub fn reader_count(db: State, _: Staff) -> Int {
+  db.stories.all().keys().count(((_, number)) => number == 1)
 }
 
 // For her email alert: whether she'd be waiting with the scenes as they `were`, and can go on with
@@ -75,14 +82,16 @@ pub fn is_wait_over(
   are: [(SceneId, Scene)],
 ) -> Bool {
   claim result
-    == (story_of(db, reader_id) is some(story) and story.is_stuck(were) and story.could_go_on(are))
+    == (story_of(db, reader_id, 1) is some(story)
+      and story.is_stuck(were)
+      and story.could_go_on(are))
 
-  story = open_story(db, reader_id) else return false
+  story = open_story(db, reader_id, 1) else return false
   story.is_waiting(were) and not story.is_waiting(are)
 }
 
-fn open_story(db: State, reader_id: Str) -> Story? {
-  stored = try db.stories.get(reader_id)
+fn open_story(db: State, reader_id: Str, number: Int) -> Story? {
+  stored = try db.stories.get((reader_id, number))
   stored.read(private_rows.read_as(reader_id)) else panic("a story is saved under its reader's id")
 }
 

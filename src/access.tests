@@ -37,7 +37,7 @@ test "only editors can tell what a member's email address is" with scenarios {
       () => admin.post_call(Server.people.invite("Ann", "amy@example.com", :reader)),
     )
 
-    bo.send(Server.reading.turn_page())
+    bo.send(Server.reading.turn_page(1))
     read_on(bo, [0])
     bo.send(Server.publishing.withdraw(seen(bo, id)))
   })
@@ -51,8 +51,8 @@ test "one reader can't tell what another has chosen" with scenarios {
     _ = worlds.secretly_either(
       owner: rae,
       outsiders: [sam, anonymous()],
-      () => rae.post_call(Server.reading.choose(1, 0)),
-      () => rae.post_call(Server.reading.choose(1, 1)),
+      () => rae.post_call(Server.reading.choose(1, 1, 0)),
+      () => rae.post_call(Server.reading.choose(1, 1, 1)),
     )
 
     read_on(sam, [0])
@@ -91,8 +91,8 @@ test "not even an editor can tell which reader is in which situation" with scena
 }
 
 fn choose_apart(first: TestClient, second: TestClient) -> Reply {
-  first.send(Server.reading.choose(1, 0))
-  second.post_call(Server.reading.choose(1, 1))
+  first.send(Server.reading.choose(1, 1, 0))
+  second.post_call(Server.reading.choose(1, 1, 1))
 }
 
 // The test can't make up a scene's standing, so this hands the outsider a real one.
@@ -118,7 +118,7 @@ test "a reader can't tell what another choice would have done" with scenarios {
       () => ann.post_call(Server.scenes.update(id, Edit.of(written("Quay"), deadly))),
     )
 
-    rae.send(Server.reading.turn_page())
+    rae.send(Server.reading.turn_page(1))
     _ = rae.send(Server.reading.bookmark())
     read_on(rae, [0])
     try_to_withdraw(rae, seen(ann, id))
@@ -172,7 +172,7 @@ test "a reader can't tell whether a secret fact holds for her" with scenarios {
       () => ann.post_call(Server.scenes.update(id, Edit.of(written("Ferry"), lucky))),
     )
 
-    rae.send(Server.reading.turn_page())
+    rae.send(Server.reading.turn_page(1))
     read_on(rae, [0, 0])
     expect rae.send(Server.reading.bookmark()).so_far == ["Has the key", "Has the lamp", "Is wet"]
     try_to_withdraw(rae, seen(ann, id))
@@ -192,8 +192,8 @@ test "a reader can't tell that there's a draft" with scenarios {
       () => ann.post_call(Server.scenes.add(written("Grave"))),
     )
 
-    rae.send(Server.reading.turn_page())
-    expect sam.send(Server.reading.choose(2, 0)) fails e and e.kind is :invalid
+    rae.send(Server.reading.turn_page(1))
+    expect sam.send(Server.reading.choose(1, 2, 0)) fails e and e.kind is :invalid
     read_on(sam, [0])
     for outsider in [rae, sam] { try_to_withdraw(outsider, seen(ann, id)) }
   })
@@ -214,7 +214,7 @@ test "a reader can't tell that a scene which she hasn't reached is published" wi
       () => ann.post_call(Server.publishing.publish(standing)),
     )
 
-    rae.send(Server.reading.turn_page())
+    rae.send(Server.reading.turn_page(1))
     read_on(sam, [0])
     for outsider in [rae, sam] { try_to_withdraw(outsider, standing) }
   })
@@ -275,7 +275,7 @@ fn read_own_scenes(writer: TestClient, user: TestClient, name: Str) {
     place => published(writer, written("{place} of {name}", choices: choices))
   )
   rewrite(writer, ids[1], written("Raft of {name}", choices: choices))
-  user.send(Server.reading.turn_page())
+  user.send(Server.reading.turn_page(1))
   read_on(user, [0])
   for id in ids { writer.send(Server.publishing.withdraw(seen(writer, id))) }
 }

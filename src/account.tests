@@ -93,6 +93,6 @@ test "an author's new name goes on new scenes, and not on old pages" with scenar
     tab.click("Change name")
     _ = published(ann, written("Wake"))
     read_on(rae, [0])
-    expect rae.send(Server.reading.book()).map(page => page.byline) == ["ann", "A. N. Other"]
+    expect rae.send(Server.reading.book()).pages.map(page => page.byline) == ["ann", "A. N. Other"]
   })
 }

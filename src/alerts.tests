@@ -33,7 +33,7 @@ test "a reader who asks gets one email when her wait is over" with scenarios, te
     mail = last_as_reply(since.outgoing_calls("MAIL rae@example.com"))
     expect mail.body.contains("https://app.example")
 
-    rae.send(Server.reading.turn_page())
+    rae.send(Server.reading.turn_page(1))
     read_on(rae, [0, 0])
     _ = published(ann, written("Spring"))
     expect mails_to("rae", since) == 2
@@ -98,7 +98,7 @@ test "she gets one email each time that a wait ends with her switch on, and no o
         :go_on => if stage(rae) is :choosing {
           read_on(rae, [0])
         } else {
-          rae.send(Server.reading.turn_page())
+          rae.send(Server.reading.turn_page(1))
         }
       }
 
@@ -114,7 +114,7 @@ test "nobody is emailed who has a page open, has opted out or is disabled"
     ann = author("ann")
     _ = published(ann, written("Ferry"))
     (rae, sam, (tam, tam_id)) = (reader("rae"), reader("sam"), invited("tam"))
-    tam.send(Server.reading.turn_page())
+    tam.send(Server.reading.turn_page(1))
     for someone in [copy rae, copy sam, copy tam] { someone.send(Server.alerts.set_on(true)) }
     read_on(sam, [0])
     read_on(tam, [0])

@@ -25,7 +25,7 @@ test "authors see what each version changed, and how many have it" with scenario
     expect tab.has_text(css(".changes"), "The text of Ferry.") and tab.count(css("ins")) == 0
 
     expect ann.send(Server.history.of_scene(id, 3)) fails e and e.kind is :not_found
-    expect tam.send(Server.reading.book())[0].byline == "ann"
+    expect tam.send(Server.reading.book()).pages[0].byline == "ann"
   })
 }
 

@@ -36,7 +36,7 @@ test "the longest title, choice, name and fact wrap on every screen" with scenar
     _ = published(editor, written("U".repeat(120), needs: [other]))
     draft = editor.send(Server.scenes.add(written("D".repeat(120), choices: ways)))
     read_on(reader("rae"), [0, 0])
-    editor.send(Server.reading.turn_page())
+    editor.send(Server.reading.turn_page(1))
     read_on(editor, [0])
 
     addresses: List<Text> = [

@@ -12,7 +12,7 @@ pub data Prefill { conditions: Conditions, left_out: Int }
 // other that's unfinished.
 pub spec fn Prefill.is_just_for(self, holding: [FactId], db: State) -> Bool {
   every entry in db.stories.entries() {
-    if access.story_of(db, entry.0) is some(story) and not story.is_finished {
+    if access.story_of(db, entry.0.0, entry.0.1) is some(story) and not story.is_finished {
       is_alike = every fact: FactId { story.facts.has(fact) == holding.has(fact) }
       fits = @conditions.are_met_by(story.facts)
       if is_alike { fits } else { not fits or @left_out > 0 }

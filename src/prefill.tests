@@ -23,7 +23,7 @@ fn read_long_story(writer: TestClient, facts: [FactId]) {
   rae = reader("rae")
   for some_facts in facts.chunks(50) {
     _ = published(writer, written("Day", choices: [choice("Go on", some_facts)]))
-    rae.send(Server.reading.turn_page())
+    rae.send(Server.reading.turn_page(1))
     read_on(rae, [0])
   }
 }

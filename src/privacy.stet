@@ -6,12 +6,13 @@ import ./reading
 import ./state { State }
 import ./story { Story }
 
-// This lists all that she may know. So the worlds may differ in drafts, scenes that she hasn't
-// reached, later versions, other readers' stories, what her other choices would have done, and
+// This lists all that she may know of a book. So the worlds may differ in drafts, scenes that she
+// hasn't reached, later versions, every other book, what her other choices would have done, and
 // secret facts, both in what they say and in whether they hold for her.
-spec fn look_alike(one: State, other: State, reader_id: Str) -> Bool {
-  here = access.story_of(one, reader_id) else return access.story_of(other, reader_id) is none
-  there = access.story_of(other, reader_id) else return false
+spec fn look_alike(one: State, other: State, reader_id: Str, number: Int) -> Bool {
+  here = access.story_of(one, reader_id, number)
+    else return access.story_of(other, reader_id, number) is none
+  there = access.story_of(other, reader_id, number) else return false
   here.pages.size == there.pages.size
     and here.decisions == there.decisions
     and here.is_finished == there.is_finished
@@ -45,20 +46,26 @@ fn outcome<T, E>(call: fn() -> T fails E) -> Outcome<T, E> {
   :replied(call() catch refusal { return :refused(refusal) })
 }
 
-pub fn bookmark_tells_no_more(user: User, one: State, other: State) -> ProofOnly<Bool>
+pub fn bookmark_tells_no_more(user: User, one: State, other: State, number: Int?) -> ProofOnly<Bool>
     fails nothing {
   claim result
 
-  (here, there) =
-    (outcome(() => reading.bookmark(user, one)), outcome(() => reading.bookmark(user, other)))
-  proof_only(not look_alike(one, other, user.id) or identical(here, there))
+  (here, there) = (
+    outcome(() => reading.bookmark(user, one, number)),
+    outcome(() => reading.bookmark(user, other, number)),
+  )
+  proof_only(not look_alike(one, other, user.id, number else 1) or identical(here, there))
 }
 
-pub fn book_tells_no_more(user: User, one: State, other: State) -> ProofOnly<Bool> fails nothing {
+pub fn book_tells_no_more(user: User, one: State, other: State, number: Int?) -> ProofOnly<Bool>
+    fails nothing {
   claim result
 
-  (here, there) = (outcome(() => reading.book(user, one)), outcome(() => reading.book(user, other)))
-  proof_only(not look_alike(one, other, user.id) or identical(here, there))
+  (here, there) = (
+    outcome(() => reading.book(user, one, number)),
+    outcome(() => reading.book(user, other, number)),
+  )
+  proof_only(not look_alike(one, other, user.id, number else 1) or identical(here, there))
 }
 
 // A choice is accepted in both worlds, or refused in the same words.
@@ -67,13 +74,14 @@ pub fn choosing_tells_no_more(
   edit tx: Tx,
   edit one: State,
   edit other: State,
+  book_number: Int,
   page_number: Size,
   picked: Size,
 ) -> ProofOnly<Bool> fails nothing {
   claim result
 
-  spec were_alike = look_alike(one, other, tx.user_id)
-  here = outcome(() => reading.choose(user, edit one, edit tx, page_number, picked))
-  there = outcome(() => reading.choose(user, edit other, edit tx, page_number, picked))
+  spec were_alike = look_alike(one, other, tx.user_id, book_number)
+  here = outcome(() => reading.choose(user, edit one, edit tx, book_number, page_number, picked))
+  there = outcome(() => reading.choose(user, edit other, edit tx, book_number, page_number, picked))
   proof_only(not were_alike or identical(here, there))
 }

@@ -1,4 +1,4 @@
-// A reader's own story: where she is, her book so far, and going on.
+// One of a reader's books: where she is in it, its pages so far, and going on.
 import calls
 import server/backend { Tx, User }
 import server/private_rows { Private }
@@ -26,30 +26,46 @@ pub type Stage = not_begun | choosing | waiting | ready | finished
 // `page` is her latest page, and `last_chosen` her latest choice, which is on the page before that
 // while she's choosing. `so_far` has the facts of her story that aren't secret.
 pub data Bookmark {
+  book_number: Int,
   stage: Stage,
   page: ShownPage? = none,
   last_chosen: Chosen? = none,
   so_far: List<Text> = [],
 }
 
-export query bookmark(user: User, db: State) -> Bookmark {
-  claim succeeds
-    and if access.story_of(db, user.id) is some(own) {
-      marks_her_place(db, own, result)
-    } else {
-      result.stage is :not_begun
-        and result.page is none
-        and result.last_chosen is none
-        and result.so_far.is_empty()
-    }
+export query bookmark(user: User, db: State, number: Int? = none) -> Bookmark {
+  spec wanted = number else 1
+  claim succeeds == is_hers(db, user.id, wanted)
+  claim if succeeds {
+    result.book_number == wanted
+      and if access.story_of(db, user.id, wanted) is some(own) {
+        marks_her_place(db, own, result)
+      } else {
+        result.stage is :not_begun
+          and result.page is none
+          and result.last_chosen is none
+          and result.so_far.is_empty()
+      }
+  }
 
-  own = access.own_story(db, user) else return Bookmark { stage: :not_begun }
+  book_number = number else 1
+  own = access.own_story(db, user, book_number) else {
+    check_is_first(book_number)
+    return Bookmark { book_number, stage: :not_begun }
+  }
+
   Bookmark {
+    book_number,
     stage: stage_of(db, own),
     page: shown_page(db, own, own.pages.size),
     last_chosen: chosen_on(db, own, own.decisions.size),
     so_far: access.facts_for_reader(db, own),
   }
+}
+
+// Her first book is there to be opened before she has begun it, and no other is.
+fn check_is_first(book_number: Int) {
+  if book_number != 1 { fail calls.not_found("You have no such book.") }
 }
 
 fn stage_of(db: State, own: Story) -> Stage {
@@ -58,17 +74,30 @@ fn stage_of(db: State, own: Story) -> Stage {
   if own.is_waiting(db.all_scenes()) { :waiting } else { :ready }
 }
 
-export query book(user: User, db: State) -> List<ShownPage> {
-  // Her book has each of her own pages, in order, and nothing else.
-  claim succeeds
-    and if access.story_of(db, user.id) is some(own) {
-      result.size == own.pages.size and (every i, shown in result { shows_page(db, own, i, shown) })
-    } else {
-      result.is_empty()
-    }
+pub data Book { number: Int, pages: List<ShownPage> }
 
-  own = access.own_story(db, user) else return []
-  List.filled_by(own.pages.size, i => i + 1).filter_map(number => shown_page(db, own, number))
+export query book(user: User, db: State, number: Int? = none) -> Book {
+  // It has each of that book's pages, in order, and nothing else.
+  spec wanted = number else 1
+  claim succeeds == is_hers(db, user.id, wanted)
+  claim if succeeds {
+    result.number == wanted
+      and if access.story_of(db, user.id, wanted) is some(own) {
+        result.pages.size == own.pages.size
+          and (every i, shown in result.pages { shows_page(db, own, i, shown) })
+      } else {
+        result.pages.is_empty()
+      }
+  }
+
+  book_number = number else 1
+  own = access.own_story(db, user, book_number) else {
+    check_is_first(book_number)
+    return Book { number: book_number, pages: [] }
+  }
+
+  pages = List.filled_by(own.pages.size, i => i + 1).filter_map(page => shown_page(db, own, page))
+  Book { number: book_number, pages }
 }
 
 fn shown_page(db: State, own: Story, number: Int) -> ShownPage? {
@@ -91,50 +120,70 @@ fn chosen_on(db: State, own: Story, page_number: Int) -> Chosen? {
   Chosen { label: choice.label, outcome: choice.outcome, is_ending: choice.is_ending }
 }
 
-// Begins her story, or takes it up again after a wait. If no scene fits, she keeps her place.
-export mutation turn_page(_: User, edit db: State, edit tx: Tx) {
-  // It's never refused. She then has a page to choose on, unless the book is finished or no
-  // scene is available.
-  claim succeeds
-  claim access.story_of(db, tx.user_id) is some(now) and not now.could_go_on(db.scenes.entries())
+// Begins her first book, or takes one up again after a wait. If no scene fits, she keeps her place.
+export mutation turn_page(_: User, edit db: State, edit tx: Tx, book_number: Int) {
+  // It's never refused for a book of hers. She then has a page to choose on, unless the book is
+  // finished or no scene is available.
+  claim succeeds == is_hers(old db, tx.user_id, book_number)
+  claim if succeeds {
+    access.story_of(db, tx.user_id, book_number) is some(now)
+      and not now.could_go_on(db.scenes.entries())
+  }
 
   // It makes no choice for her.
-  claim access.story_of(db, tx.user_id)?.decisions
-    == (access.story_of(old db, tx.user_id)?.decisions else [])
+  claim if succeeds {
+    access.story_of(db, tx.user_id, book_number)?.decisions
+      == (access.story_of(old db, tx.user_id, book_number)?.decisions else [])
+  }
 
-  // It leaves the scenes alone, and gives her the earliest that she can get.
+  // It leaves the scenes and every other book alone, and gives her the earliest that she can get.
   claim identical(db.scenes, old db.scenes)
-  claim access.story_of(db, tx.user_id) is some(now)
-    and got_earliest(db, access.story_of(old db, tx.user_id)?.pages else [], now)
+  claim db.stories.differs_only_at(old db.stories, (tx.user_id, book_number))
+  claim if succeeds {
+    access.story_of(db, tx.user_id, book_number) is some(now)
+      and got_earliest(db, access.story_of(old db, tx.user_id, book_number)?.pages else [], now)
+  }
 
-  var own = access.story_to_change(db, tx) else Story { began_at: tx.now }
+  saved = access.story_to_change(db, tx, book_number)
+  if saved is none { check_is_first(book_number) }
+  var own = saved else Story { began_at: tx.now }
   own.turn_page(db.all_scenes(), tx.now)
-  db.stories.put(tx.user_id, Private(tx.user_id, own))
+  db.stories.put((tx.user_id, book_number), Private(tx.user_id, own))
 }
 
-// The page's number keeps a choice from a screen that's behind from landing on a later page.
-export mutation choose(_: User, edit db: State, edit tx: Tx, page_number: Size, picked: Size) {
+// The two numbers keep a choice from a screen that's behind from landing on another book or page.
+export mutation choose(
+  _: User,
+  edit db: State,
+  edit tx: Tx,
+  book_number: Int,
+  page_number: Size,
+  picked: Size,
+) {
   // A choice is accepted just if the page that she names is waiting for one, and offers this one.
   claim succeeds
-    == (access.story_of(old db, tx.user_id) is some(was)
+    == (access.story_of(old db, tx.user_id, book_number) is some(was)
       and offers(old db, was, page_number, picked))
 
   // What's saved is the choice that she picked, on the page that she named, and no other.
   claim if succeeds {
-    access.story_of(old db, tx.user_id) is some(was)
-      and access.story_of(db, tx.user_id) is some(now)
+    access.story_of(old db, tx.user_id, book_number) is some(was)
+      and access.story_of(db, tx.user_id, book_number) is some(now)
       and now.decisions.size == page_number
       and now.decisions == was.decisions + [Decision { choice: picked, made_at: tx.now }]
   }
 
+  // Every other book stays as it was.
+  claim db.stories.differs_only_at(old db.stories, (tx.user_id, book_number))
+
   // Any page that she gets next fits her story as that choice has left it.
   claim if succeeds {
-    access.story_of(old db, tx.user_id) is some(was)
-      and access.story_of(db, tx.user_id) is some(now)
+    access.story_of(old db, tx.user_id, book_number) is some(was)
+      and access.story_of(db, tx.user_id, book_number) is some(now)
       and got_one_that_fits(db, was.pages, now)
   }
 
-  var own = access.story_to_change(db, tx) else fail not_reached()
+  var own = access.story_to_change(db, tx, book_number) else fail not_reached()
   if chosen_on(db, own, page_number) is some(chosen) {
     fail calls.invalid("You've already chosen “{chosen.label}” on that page, and that stands.")
   }
@@ -147,13 +196,18 @@ export mutation choose(_: User, edit db: State, edit tx: Tx, page_number: Size, 
 
   own.choose(choices, picked, tx.now)
   own.turn_page(db.all_scenes(), tx.now)
-  db.stories.put(tx.user_id, Private(tx.user_id, own))
+  db.stories.put((tx.user_id, book_number), Private(tx.user_id, own))
 }
 
 fn not_reached() -> calls.CallError { calls.invalid("You haven't reached that page.") }
 
 // ## What the claims above mean
 // These read the rows themselves, so that a slip in one of the code's helpers can't be in them too.
+
+// Everyone has a first book, even before she has begun it.
+spec fn is_hers(db: State, reader_id: Str, book_number: Int) -> Bool {
+  book_number == 1 or access.story_of(db, reader_id, book_number) is not none
+}
 
 // It has the words of the version that her page points to, whatever has become of the scene since.
 spec fn shows_page(db: State, own: Story, at: Int, shown: ShownPage) -> Bool {

@@ -12,12 +12,12 @@ import ./alerts
 // Someone who has joined and begun to read.
 pub fn reader(name: Str) -> TestClient {
   newcomer = joined(name)
-  newcomer.send(Server.reading.turn_page())
+  newcomer.send(Server.reading.turn_page(1))
   newcomer
 }
 
 pub fn titles(someone: TestClient) -> List<Text> {
-  someone.send(Server.reading.book()).map(page => page.title)
+  someone.send(Server.reading.book()).pages.map(page => page.title)
 }
 
 pub fn stage(someone: TestClient) -> Stage { someone.send(Server.reading.bookmark()).stage }
@@ -25,7 +25,7 @@ pub fn stage(someone: TestClient) -> Stage { someone.send(Server.reading.bookmar
 // Makes these choices, one to a page.
 pub fn read_on(someone: TestClient, picks: [Size]) {
   for picked in picks {
-    someone.send(Server.reading.choose(titles(someone).size, picked))
+    someone.send(Server.reading.choose(1, titles(someone).size, picked))
   }
 }
 
@@ -76,12 +76,12 @@ test "she keeps her place until a scene that fits is published" with scenarios {
     grave = ann.send(Server.scenes.add(written("Grave", needs: [world.dead])))
     kill()
     start([])
-    rae.send(Server.reading.turn_page())
+    rae.send(Server.reading.turn_page(1))
     expect stage(rae) is :waiting and titles(rae) == ["Ferry", "Wake"]
 
     ann.send(Server.publishing.publish(seen(ann, grave)))
     expect stage(rae) is :ready
-    rae.send(Server.reading.turn_page())
+    rae.send(Server.reading.turn_page(1))
     expect stage(rae) is :choosing and titles(rae) == ["Ferry", "Wake", "Grave"]
   })
 }
@@ -91,10 +91,10 @@ test "an edit changes neither a page that she has read nor the one she's on" wit
     ann = author("ann")
     (world, rae, sam) = (small_world(ann), reader("rae"), reader("sam"))
     read_on(rae, [0])
-    books = [rae.send(Server.reading.book()), sam.send(Server.reading.book())]
+    books = [rae.send(Server.reading.book()).pages, sam.send(Server.reading.book()).pages]
     rewrite(ann, world.ferry, written("Bridge", choices: [choice("Cross")]))
     ann.send(Server.publishing.withdraw(seen(ann, world.wake)))
-    expect [rae.send(Server.reading.book()), sam.send(Server.reading.book())] == books
+    expect [rae.send(Server.reading.book()).pages, sam.send(Server.reading.book()).pages] == books
 
     // Sam's choice still does what it did when his page was opened, so he doesn't get the supper.
     read_on(sam, [0])
@@ -107,19 +107,32 @@ test "a choice that has been made stands, and one that isn't offered is refused"
   play(() => {
     _ = small_world(author("ann"))
     (rae, not_reached) = (reader("rae"), "You haven't reached that page.")
-    expect joined("sam").send(Server.reading.choose(1, 0)) fails e and e.message == not_reached
-    expect rae.send(Server.reading.choose(1, 2)) fails e and e.message.contains("isn't one of")
+    expect joined("sam").send(Server.reading.choose(1, 1, 0)) fails e and e.message == not_reached
+    expect rae.send(Server.reading.choose(1, 1, 2)) fails e and e.message.contains("isn't one of")
     read_on(rae, [0])
     for picked in 0..2 {
-      expect rae.send(Server.reading.choose(1, picked)) fails e
+      expect rae.send(Server.reading.choose(1, 1, picked)) fails e
         and e.message == "You've already chosen “Let go” on that page, and that stands."
     }
 
     for number in [0, 3] {
-      expect rae.send(Server.reading.choose(number, 0)) fails e and e.message == not_reached
+      expect rae.send(Server.reading.choose(1, number, 0)) fails e and e.message == not_reached
     }
 
     expect titles(rae) == ["Ferry", "Wake"] and stage(rae) is :choosing
+  })
+}
+
+test "a book that she hasn't begun can't be read, turned or chosen in" with scenarios {
+  play(() => {
+    _ = small_world(author("ann"))
+    rae = reader("rae")
+    for number in [-1, 0, 2, Int.max_value()] {
+      expect rae.send(Server.reading.book(number)) fails e and e.kind is :not_found
+      expect rae.send(Server.reading.bookmark(number)) fails e and e.kind is :not_found
+      expect rae.send(Server.reading.turn_page(number)) fails e and e.kind is :not_found
+      expect rae.send(Server.reading.choose(number, 1, 0)) fails e and e.kind is :invalid
+    }
   })
 }
 
@@ -128,7 +141,7 @@ test "of two choices that are sent at once, exactly one is made" with scenarios 
     _ = small_world(author("ann"))
     rae = reader("rae")
     simulate(only: [], () => {
-      replies = tasks.map_index(2, picked => rae.post_call(Server.reading.choose(1, picked)))
+      replies = tasks.map_index(2, picked => rae.post_call(Server.reading.choose(1, 1, picked)))
       expect replies.count(reply => reply.status() == 200) == 1
       expect titles(rae) == ["Ferry", if replies[0].status() == 200 { "Wake" } else { "Supper" }]
     })
@@ -144,7 +157,7 @@ test "a reader who arrives as a scene is edited gets it whole, or not at all" wi
       Server.scenes.update(world.wake, Edit.of(was, written("Feast", rules_out: [world.dead])))
     simulate(only: [], () => {
       replies = tasks.map_index(2, i => {
-        if i == 0 { ann.post_call(editing) } else { rae.post_call(Server.reading.choose(1, 0)) }
+        if i == 0 { ann.post_call(editing) } else { rae.post_call(Server.reading.choose(1, 1, 0)) }
       })
 
       expect replies.all(reply => reply.status() == 200)
@@ -159,8 +172,8 @@ test "a choice is made once, even if the server crashes or its disk fails" with 
     _ = small_world(author("ann"))
     rae = reader("rae")
     same_call = rae.with_header("idempotency-key", "first-choice")
-    _ = simulate(() => same_call.post_call(Server.reading.choose(1, 0)))
-    same_call.send(Server.reading.choose(1, 0))
+    _ = simulate(() => same_call.post_call(Server.reading.choose(1, 1, 0)))
+    same_call.send(Server.reading.choose(1, 1, 0))
     expect titles(rae) == ["Ferry", "Wake"] and stage(rae) is :choosing
   })
 }
@@ -284,7 +297,7 @@ test "an ending closes her book, and no page or email follows it" with scenarios
 
     choose_by_form(tab, "Swim")
     _ = published(ann, written("Anywhere"))
-    rae.send(Server.reading.turn_page())
+    rae.send(Server.reading.turn_page(1))
     wait(1m)
     expect tab.texts(css(".recap :is(p, h2)")) == ["You chose: Swim", "After: Swim", "The End"]
     expect tab.texts(css(".so-far li")) == ["You drowned"] and tab.count(css(".pause")) == 0

@@ -143,7 +143,7 @@ fn take_step(cast: Cast, edit model: Model, step: Step, title: Str) {
       model.scenes[at].is_in_print = false
     }
     :turn(who) => {
-      cast.readers[Int(who)].send(Server.reading.turn_page())
+      cast.readers[Int(who)].send(Server.reading.turn_page(1))
       model.turn(who)
     }
     :choose(who, is_second) => choose(cast, edit model, who, is_second)
@@ -152,7 +152,7 @@ fn take_step(cast: Cast, edit model: Model, step: Step, title: Str) {
     }
     :choose_again(who) => {
       made = model.stories[Int(who)].pages.count(page => page.picked is not none)
-      expect cast.readers[Int(who)].send(Server.reading.choose(made, 0)) fails e
+      expect cast.readers[Int(who)].send(Server.reading.choose(1, made, 0)) fails e
         and e.kind is :invalid
     }
     :restart => {
@@ -164,7 +164,7 @@ fn take_step(cast: Cast, edit model: Model, step: Step, title: Str) {
 
 fn choose(cast: Cast, edit model: Model, who: Who, is_second: Bool) {
   (story, picked) = (copy model.stories[Int(who)], Size(Int(is_second)))
-  reply = cast.readers[Int(who)].post_call(Server.reading.choose(story.pages.size, picked))
+  reply = cast.readers[Int(who)].post_call(Server.reading.choose(1, story.pages.size, picked))
   expect (reply.status() == 200) == story.is_choosing()
   if story.is_choosing() { model.choose(who, picked) }
 }
@@ -175,7 +175,7 @@ fn ModelPage.label(self) -> Text? { @picked.map(way => "{@scene.title}, way {way
 
 fn expect_same_books(cast: Cast, model: Model) {
   for i, story in model.stories {
-    book = cast.readers[i].send(Server.reading.book())
+    book = cast.readers[i].send(Server.reading.book()).pages
     expect book.map(page => (page.title, page.chosen?.label))
       == story.pages.map(page => (page.scene.title, page.label()))
 

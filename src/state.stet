@@ -48,13 +48,16 @@ pub type State {
   pub scenes: store.Table<SceneId, Scene> = store.Table(),
   pub versions: store.Table<(SceneId, Int), Version> = store.Table(),  // by scene and number
   pub last_place: Int = 0,  // in the order of publication
-  pub stories: store.Table<Text, Private<Story>> = store.Table(),  // by reader
+  pub stories: store.Table<(Text, Int), Private<Story>> = store.Table(),  // by reader and book
   pub alerts: store.Table<Text, Alert> = store.Table(),  // by reader
   pub title: serial.Title = first_title,
   pub introduction: serial.Introduction = first_introduction,
 }
 
-pub State is store.Tables
+pub State is store.Tables { stories as store.key_version(2, by: first_book_of) }
+
+// A reader used to have one story, which was saved under her id.
+fn first_book_of(reader_id: Text) -> (Text, Int)? { (reader_id, 1) }
 
 pub fn State.version(self, id: SceneId, number: Int) -> Version {
   @versions.get((id, number)) else panic("a version that's pointed to is never removed")
@@ -158,6 +161,10 @@ pub State is saved_state.Stored {
     own_stories = story_rules.stories_are_own(before, after, tx)
     kept_own_stories = tx.keeps_rule("only its reader adds to a story", own_stories)
     proved require kept_own_stories
+
+    in_order = story_rules.books_are_numbered_in_order(before, after)
+    kept_in_order = tx.keeps_rule("her books are numbered from 1, with no gaps", in_order)
+    proved require kept_in_order
 
     pages_stay = story_rules.pages_stay(before, after)
     kept_pages_stay = tx.keeps_rule("a page stays in her book as it is", pages_stay)

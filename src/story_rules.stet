@@ -1,4 +1,4 @@
-// The rules that every change to a reader's story has to follow. `State.rules` applies them. They
+// The rules that every change to a book's story has to follow. `State.rules` applies them. They
 // don't call the code in story.stet, so that a slip there can't be in them too.
 import server/private_rows
 import server/saved_state { Tx }
@@ -7,12 +7,21 @@ import ./state { State }
 import ./story { Story }
 
 pub fn stories_are_own(before: State, after: State, tx: Tx) -> Bool {
-  after.stories.all_changes(before.stories, (id, _, row) => id == tx.user_id and row?.owner == id)
+  after.stories.all_changes(
+    before.stories,
+    ((id, _), _, row) => id == tx.user_id and row?.owner == id,
+  )
+}
+
+pub fn books_are_numbered_in_order(before: State, after: State) -> Bool {
+  after.stories.all_changes(before.stories, ((id, number), old_row, _) => {
+    old_row is not none or number == 1 or (number > 1 and before.stories.has((id, number - 1)))
+  })
 }
 
 // Tests each story that has changed, as it was and as it is. A new one was empty.
 fn each_change(before: State, after: State, rule: fn(Story, Story) -> Bool) -> Bool {
-  after.stories.all_changes(before.stories, (id, old_row, new_row) => {
+  after.stories.all_changes(before.stories, ((id, _), old_row, new_row) => {
     reader = private_rows.read_as(id)
     stored = new_row else return false
     now = stored.read(reader) else return false

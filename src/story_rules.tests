@@ -29,14 +29,19 @@ fn sample_state() -> State {
   add_scene(edit sample, "wake", 5, Conditions { needs: ["dead"] })
   add_scene(edit sample, "dawn", 6)
   add_scene(edit sample, "sketch", none)
-  sample.stories.put("rae", Private("rae", story(["quay", "ferry"], [1], ["dry", "lamp"])))
+  sample.stories.put(("rae", 1), Private("rae", story(["quay", "ferry"], [1], ["dry", "lamp"])))
   sample
 }
 
-fn save(edit db: State, new: Story) { db.stories.put("rae", Private("rae", new)) }
+fn save(edit db: State, new: Story) { db.stories.put(("rae", 1), Private("rae", new)) }
 
 fn broken_by_saving(new: Story, user_id: Str = "rae", owner: Str = "rae") -> Text? {
-  broken_between(sample_state(), user_id, :editor, db => db.stories.put("rae", Private(owner, new)))
+  broken_between(
+    sample_state(),
+    user_id,
+    :editor,
+    db => db.stories.put(("rae", 1), Private(owner, new)),
+  )
 }
 
 fn drowned_then(id: Str) -> Story { story(["quay", "ferry", Text(id)], [1, 0], ["lamp", "dead"]) }
@@ -51,7 +56,17 @@ test "only its reader adds to a story" {
   rule = "only its reader adds to a story"
   expect broken_by_saving(drowned_then("wake"), user_id: "ed") == rule
   expect broken_by_saving(drowned_then("wake"), owner: "ed") == rule
-  expect broken_between(sample_state(), "rae", :reader, db => db.stories.remove("rae")) == rule
+  expect broken_between(sample_state(), "rae", :reader, db => db.stories.remove(("rae", 1))) == rule
+}
+
+test "her books are numbered from 1, with no gaps" {
+  (number, begun) = (each(-1, 0, 2, 3), Private("rae", story(["quay"], [], [])))
+  expect broken_between(
+    sample_state(),
+    "rae",
+    :reader,
+    db => db.stories.put(("rae", number), begun),
+  ) == if number == 2 { none } else { some("her books are numbered from 1, with no gaps") }
 }
 
 test "a page stays in her book as it is" {
@@ -92,7 +107,7 @@ test "a new page has a choice to make" {
   var dead_end = sample_state()
   expect dead_end.versions.update(("wake", 1), it => it.script.choices = [])
   saving = Private("rae", drowned_then("wake"))
-  expect broken_between(dead_end, "rae", :reader, db => db.stories.put("rae", saving))
+  expect broken_between(dead_end, "rae", :reader, db => db.stories.put(("rae", 1), saving))
     == "a new page has a choice to make"
 }
 

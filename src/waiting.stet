@@ -53,7 +53,7 @@ const page_size = 10
 
 // If there's no such page, it gives the nearest.
 export query board(staff: Staff, db: State, page: Int) -> Board {
-  claim succeeds and result.readers == db.stories.entries().size
+  claim succeeds and result.readers == db.stories.entries().count(entry => entry.0.1 == 1)
   claim succeeds
     and result.to_read == books_that(db, story => story.has_page_to_read(db.scenes.entries()))
   claim succeeds and result.waiting == books_that(db, story => waits(db, story))
@@ -87,7 +87,7 @@ export query board(staff: Staff, db: State, page: Int) -> Board {
   on_page = crowds[(shown - 1) * page_size..min(shown * page_size, crowds.size)]
   (drafts, in_play) = (closest_drafts_first(db), prefill.facts_in_play(db, stories))
   Board {
-    readers: stories.size,
+    readers: access.reader_count(db, staff),
     to_read: stories.size - waiting.size - finished,
     waiting: waiting.size,
     finished,
@@ -277,7 +277,7 @@ export query reach(staff: Staff, db: State, id: SceneId?, conditions: Conditions
 pub fn every_page(staff: Staff, db: State) -> List<Situation> {
   // Each waiting book is in exactly one situation, on one page: the one that has just its facts.
   claim succeeds and every entry in db.stories.entries() {
-    if access.story_of(db, entry.0) is some(story) and waits(db, story) {
+    if access.story_of(db, entry.0.0, entry.0.1) is some(story) and waits(db, story) {
       result.count(it => has_just(story, it.facts)) == 1
     }
   }
@@ -357,7 +357,8 @@ spec fn books_freed(before: State, after: State) -> Int {
 }
 
 spec fn books_that(db: State, test: fn(Story) -> Bool) -> Int {
-  db.stories.entries().count(entry => access.story_of(db, entry.0) is some(story) and test(story))
+  db.stories.entries()
+    .count(entry => access.story_of(db, entry.0.0, entry.0.1) is some(story) and test(story))
 }
 
 spec fn waits(db: State, story: Story) -> Bool { story.is_stuck(db.scenes.entries()) }

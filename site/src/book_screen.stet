@@ -12,7 +12,8 @@ import ./shell { Shell }
 view BookScreen() at "/book" in Shell {
   live title_page = await Server.serial.title_page()
   live me = await Server.account.me()
-  live pages = await Server.reading.book()
+  live book = await Server.reading.book()
+  live pages = @book.pages
 
   fn download() {
     Files.download(File([as_text(@title_page.title, @me.name, @pages)], "my-book.txt"))

@@ -20,7 +20,9 @@ view ReadingScreen() at "/" in Shell {
     if @bookmark.stage is :not_begun {
       <Cover title={@title_page.title}>
         <Prose text={@title_page.introduction}/>
-        <button class="primary" on.click={await turn_page()}>"Begin reading"</button>
+        <button class="primary" on.click={await turn_page(@bookmark.book_number)}>
+          "Begin reading"
+        </button>
         <small>"Each choice is made once, and your story remembers it."</small>
       </Cover>
     } else {
@@ -35,8 +37,8 @@ fn go_to_top() {
   Window.scroll_to("story")
 }
 
-fn turn_page() {
-  await Server.reading.turn_page()
+fn turn_page(book_number: Int) {
+  await Server.reading.turn_page(book_number)
   go_to_top()
 }
 
@@ -48,28 +50,28 @@ view Pages(bookmark: Bookmark) {
     </Paper>
   }
   if bookmark.stage is :choosing and bookmark.page is some(page) {
-    <Paper class="current" key={page.number}>
+    <Paper class="current" key={(bookmark.book_number, page.number)}>
       <SceneText
         caption="Page {page.number}"
         title={page.title}
         byline={page.byline}
         body={page.body}
       />
-      <ChoiceForm page={page}/>
+      <ChoiceForm book_number={bookmark.book_number} page={page}/>
     </Paper>
   } else if bookmark.stage is not :finished {
-    <Pause is_ready={bookmark.stage is :ready} last_page={bookmark.page}/>
+    <Pause bookmark={bookmark}/>
   }
 }
 
 // A choice can't be taken back, so it takes two presses: one to pick it, and one to make it.
-view ChoiceForm(page: ShownPage) {
+view ChoiceForm(book_number: Int, page: ShownPage) {
   var picked: Size? = if page.labels.size == 1 { 0 } else { none }
 
   <form
-    key={page.number}
+    key={(book_number, page.number)}
     on.submit={
-      await Server.reading.choose(page.number, @picked else return)
+      await Server.reading.choose(book_number, page.number, @picked else return)
       go_to_top()
     }
   >
@@ -89,18 +91,20 @@ view ChoiceForm(page: ShownPage) {
   </form>
 }
 
-view Pause(is_ready: Bool, last_page: ShownPage?) {
+view Pause(bookmark: Bookmark) {
   <Paper class="pause" aria-live="polite">
-    if is_ready {
+    if bookmark.stage is :ready {
       <Icon name={icons.book_open}/>
       <h2>"Your story goes on"</h2>
       <p>"A scene that fits it has been published."</p>
-      <button class="primary" on.click={await turn_page()}>"Turn the page"</button>
+      <button class="primary" on.click={await turn_page(bookmark.book_number)}>
+        "Turn the page"
+      </button>
     } else {
       <Icon name={icons.bookmark}/>
       <h2>"Your next scene hasn't been written yet"</h2>
       <p>
-        if last_page is some(page) {
+        if bookmark.page is some(page) {
           "Your place is kept after page {page.number}, “{page.title}”. "
         } else {
           "Your place is kept at the very beginning. "

@@ -11,7 +11,14 @@ pub view ReachPanel(id: Text?, conditions: Conditions) {
       none => <p class="muted">"Counting…"</p>
       some(counted) if counted.waiting == 0 => <p>"No book is waiting just now."</p>
       some(counted) => {
-        <p>"It would reach " <b>"{counted.reached} of {counted.waiting}"</b> if counted.waiting == 1 { " book." } else { " books." }</p>
+        <p>
+          "It would reach "
+          <b>"{counted.reached} of {counted.waiting}"</b> if counted.waiting == 1 {
+            " book."
+          } else {
+            " books."
+          }
+        </p>
         <progress
           aria-label="Waiting books reached"
           value={counted.reached}

@@ -83,7 +83,9 @@ view Audience(details: Details, known: [ListedFact]) {
     if not details.never_made_true.is_empty() {
       <div class="alert warning">
         <div class="stack">
-          <p>"New readers can't reach it yet. No other published scene makes this true without ending the story:"</p>
+          <p>
+            "New readers can't reach it yet. No other published scene makes this true without ending the story:"
+          </p>
           <FactBadges holding={details.never_made_true} known={known}/>
         </div>
       </div>

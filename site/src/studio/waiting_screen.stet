@@ -71,7 +71,9 @@ view SituationCard(situation: Situation, known: [ListedFact]) {
     <ul class="notes">
       for i, arrival in situation.arrivals key i {
         <li>
-          "{arrival.books.with_noun("book", "books")} stopped after " <em>"“{arrival.choice}”"</em> " in "
+          "{arrival.books.with_noun("book", "books")} stopped after "
+          <em>"“{arrival.choice}”"</em>
+          " in "
           <a href="/studio/scenes/{arrival.scene_id}">{arrival.title}</a>
         </li>
       }

@@ -1,0 +1,34 @@
+// What the scripts in test/ share: starting the built server, and calling it as the page would.
+import assert from "node:assert/strict"
+import { spawn } from "node:child_process"
+import { setTimeout as sleep } from "node:timers/promises"
+
+const { PROGRAM, URL } = process.env
+const password = "a-password"
+
+export async function start() {
+  const env = { ...process.env, ADMIN_EMAIL: "editor@example.com", ADMIN_PASSWORD: password }
+  const server = spawn(PROGRAM, { env, stdio: "ignore", timeout: 120_000 })
+  for (let tries = 0; tries < 300; tries++) {
+    if (await fetch(`${URL}/healthz`).then(reply => reply.ok, () => false)) return server
+    await sleep(100)
+  }
+  server.kill()
+  assert.fail("the server didn't start")
+}
+
+// Returns a function that calls an export as that person.
+export async function signIn(person) {
+  let cookie = ""
+  async function call(name, args = {}) {
+    const headers = { "content-type": "application/json", cookie }
+    const body = JSON.stringify(args)
+    const reply = await fetch(`${URL}/_calls/${name}`, { method: "POST", headers, body })
+    if (!reply.ok) throw new Error(`${name} got ${reply.status}: ${await reply.text()}`)
+    cookie ||= reply.headers.getSetCookie().map(line => line.split(";")[0]).join("; ")
+    return reply.json()
+  }
+
+  await call("account/sign_in", { email: `${person}@example.com`, password })
+  return call
+}

@@ -36,7 +36,7 @@ pub fn scene_to_change(db: State, user_id: Str, rank: Int, id: SceneId) -> Scene
 }
 
 // ## Stories
-// Stories are private, and main.stet claims that only these four functions and the rules open one.
+// Stories are private, and main.stet claims that only these six functions and the rules open one.
 
 // How a claim names the story in one of someone's books. No code can call it.
 pub spec fn story_of(db: State, reader_id: Str, number: Int) -> Story? {
@@ -55,6 +55,24 @@ pub fn story_to_change(db: State, tx: Tx, number: Int) -> Story? {
   claim if result is not none { db.stories.row((tx.user_id, number))?.owner == tx.user_id }
 
   open_story(db, tx.user_id, number)
+}
+
+// They're all of her books, in order. The rules leave no gap in their numbers.
+pub spec fn are_books_of(db: State, reader_id: Str, stories: [Story]) -> Bool {
+  (every i, story in stories { identical(story_of(db, reader_id, i + 1), some(story)) })
+    and db.stories.row((reader_id, stories.size + 1)) is none
+}
+
+pub fn own_stories(db: State, user: User) -> List<Story> {
+  claim are_books_of(db, user.id, result)
+
+  open_stories(db, user.id)
+}
+
+pub fn stories_before_change(db: State, tx: Tx) -> List<Story> {
+  claim are_books_of(db, tx.user_id, result)
+
+  open_stories(db, tx.user_id)
 }
 
 // Every book's story, with no name on it. It takes a `Staff` so that only an author's call can get
@@ -93,6 +111,14 @@ pub fn is_wait_over(
 fn open_story(db: State, reader_id: Str, number: Int) -> Story? {
   stored = try db.stories.get((reader_id, number))
   stored.read(private_rows.read_as(reader_id)) else panic("a story is saved under its reader's id")
+}
+
+fn open_stories(db: State, reader_id: Str) -> List<Story> {
+  claim are_books_of(db, reader_id, result)
+
+  var stories = List<Story>()
+  while open_story(db, reader_id, stories.size + 1) is some(story) { stories.push(story) }
+  stories
 }
 
 // Every fact of her story that isn't secret, in the order in which they came to hold.

@@ -7,10 +7,11 @@ import ./facts { add_fact }
 import ./main { play }
 import ./people { invited }
 import ./publishing { Standing, published, seen }
-import ./reading { read_on, reader, small_world }
+import ./reading { read_on, reader, small_world, stage }
 import ./scenes { author, choice, rewrite, written }
 import ./sample
 import ./catalog
+import ./shelf
 
 // This fails if a user can see or change what's another's, or use what's only for authors. It finds
 // each export by itself, so list here only what the app is meant to share.
@@ -40,6 +41,7 @@ test "only editors can tell what a member's email address is" with scenarios {
     bo.send(Server.reading.turn_page(1))
     read_on(bo, [0])
     bo.send(Server.publishing.withdraw(seen(bo, id)))
+    begin_another(bo)
   })
 }
 
@@ -56,7 +58,14 @@ test "one reader can't tell what another has chosen" with scenarios {
     )
 
     read_on(sam, [0])
+    begin_another(sam)
   })
+}
+
+// The tests can't find a moment when that's allowed, so this reads on until there is one.
+fn begin_another(outsider: TestClient) {
+  while stage(outsider) is :choosing { read_on(outsider, [0]) }
+  _ = outsider.send(Server.shelf.begin_book())
 }
 
 // In both worlds one reader lets go and the other holds on. The secret is who did which.
@@ -122,6 +131,7 @@ test "a reader can't tell what another choice would have done" with scenarios {
     _ = rae.send(Server.reading.bookmark())
     read_on(rae, [0])
     try_to_withdraw(rae, seen(ann, id))
+    begin_another(rae)
   })
 }
 
@@ -141,6 +151,7 @@ test "a reader can't tell what a secret fact of her own story says" with scenari
     )
 
     try_to_withdraw(rae, seen(ann, ferry))
+    begin_another(rae)
   })
 }
 
@@ -176,6 +187,7 @@ test "a reader can't tell whether a secret fact holds for her" with scenarios {
     read_on(rae, [0, 0])
     expect rae.send(Server.reading.bookmark()).so_far == ["Has the key", "Has the lamp", "Is wet"]
     try_to_withdraw(rae, seen(ann, id))
+    begin_another(rae)
   })
 }
 
@@ -195,7 +207,10 @@ test "a reader can't tell that there's a draft" with scenarios {
     rae.send(Server.reading.turn_page(1))
     expect sam.send(Server.reading.choose(1, 2, 0)) fails e and e.kind is :invalid
     read_on(sam, [0])
-    for outsider in [rae, sam] { try_to_withdraw(outsider, seen(ann, id)) }
+    for outsider in [rae, sam] {
+      try_to_withdraw(outsider, seen(ann, id))
+      begin_another(outsider)
+    }
   })
 }
 
@@ -217,6 +232,7 @@ test "a reader can't tell that a scene which she hasn't reached is published" wi
     rae.send(Server.reading.turn_page(1))
     read_on(sam, [0])
     for outsider in [rae, sam] { try_to_withdraw(outsider, standing) }
+    begin_another(rae)
   })
 }
 
@@ -238,14 +254,19 @@ test "a reader can't tell that a scene was rewritten, behind her or off her path
     )
 
     read_on(rae, [0])
+    _ = (rae.send(Server.reading.book()), rae.send(Server.reading.bookmark()))
     try_to_withdraw(rae, standing)
+
+    // A new book would rightly open with the ferry as it now stands.
+    if is_behind_her { ann.send(Server.publishing.withdraw(seen(ann, id))) }
+    begin_another(rae)
   })
 }
 
 // This lists what a reader may use after `except`, so that a route that's added later is refused.
 const only_for_authors = """
   /_calls/* except /_calls/account/* /_calls/reset/* /_calls/session /_calls/sign_out
-  /_calls/alerts/* /_calls/reading/* /_calls/serial/title_page
+  /_calls/alerts/* /_calls/reading/* /_calls/shelf/* /_calls/serial/title_page
   """
 
 const only_for_editors =
@@ -268,7 +289,8 @@ fn set_up_users(name: Str) -> Customer {
   }
 }
 
-// Gives the user pages with her name on them, and withdraws those before the other user begins.
+// Gives the user two books with her name on their pages, and withdraws those before the other user
+// begins.
 fn read_own_scenes(writer: TestClient, user: TestClient, name: Str) {
   choices = [choice("Left"), choice("Right")]
   ids = ["Quay", "Ferry"].map(
@@ -276,6 +298,7 @@ fn read_own_scenes(writer: TestClient, user: TestClient, name: Str) {
   )
   rewrite(writer, ids[1], written("Raft of {name}", choices: choices))
   user.send(Server.reading.turn_page(1))
+  begin_another(user)
   read_on(user, [0])
   for id in ids { writer.send(Server.publishing.withdraw(seen(writer, id))) }
 }

@@ -22,6 +22,8 @@ import ./state { database }
 claim never uses private_rows.read_as except [
   access.own_story,
   access.story_to_change,
+  access.own_stories,
+  access.stories_before_change,
   access.unnamed_stories,
   access.is_wait_over,
   state.State.rules,

@@ -21,6 +21,12 @@ spec fn look_alike(one: State, other: State, reader_id: Str, number: Int) -> Boo
     and here.could_go_on(one.scenes.entries()) == there.could_go_on(other.scenes.entries())
 }
 
+// The same book is meant in both worlds, and it looks alike.
+spec fn asks_for_alike(one: State, other: State, reader_id: Str, number: Int?) -> Bool {
+  meant = reading.book_meant(one, reader_id, number)
+  meant == reading.book_meant(other, reader_id, number) and look_alike(one, other, reader_id, meant)
+}
+
 // A page has the same words and labels. The choice that she made there has the same passage, and is
 // an ending in both worlds or in neither.
 spec fn read_alike(one: State, here: Story, other: State, there: Story, at: Int) -> Bool {
@@ -54,7 +60,7 @@ pub fn bookmark_tells_no_more(user: User, one: State, other: State, number: Int?
     outcome(() => reading.bookmark(user, one, number)),
     outcome(() => reading.bookmark(user, other, number)),
   )
-  proof_only(not look_alike(one, other, user.id, number else 1) or identical(here, there))
+  proof_only(not asks_for_alike(one, other, user.id, number) or identical(here, there))
 }
 
 pub fn book_tells_no_more(user: User, one: State, other: State, number: Int?) -> ProofOnly<Bool>
@@ -65,7 +71,7 @@ pub fn book_tells_no_more(user: User, one: State, other: State, number: Int?) ->
     outcome(() => reading.book(user, one, number)),
     outcome(() => reading.book(user, other, number)),
   )
-  proof_only(not look_alike(one, other, user.id, number else 1) or identical(here, there))
+  proof_only(not asks_for_alike(one, other, user.id, number) or identical(here, there))
 }
 
 // A choice is accepted in both worlds, or refused in the same words.

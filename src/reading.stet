@@ -33,8 +33,9 @@ pub data Bookmark {
   so_far: List<Text> = [],
 }
 
+// With no `number`, this and `book` give the one that she last began or chose in.
 export query bookmark(user: User, db: State, number: Int? = none) -> Bookmark {
-  spec wanted = number else 1
+  spec wanted = book_meant(db, user.id, number)
   claim succeeds == is_hers(db, user.id, wanted)
   claim if succeeds {
     result.book_number == wanted
@@ -48,7 +49,7 @@ export query bookmark(user: User, db: State, number: Int? = none) -> Bookmark {
       }
   }
 
-  book_number = number else 1
+  book_number = number else current_book(db, user)
   own = access.own_story(db, user, book_number) else {
     check_is_first(book_number)
     return Bookmark { book_number, stage: :not_begun }
@@ -62,6 +63,8 @@ export query bookmark(user: User, db: State, number: Int? = none) -> Bookmark {
     so_far: access.facts_for_reader(db, own),
   }
 }
+
+fn current_book(db: State, user: User) -> Int { db.current_books.get(user.id) else 1 }
 
 // Her first book is there to be opened before she has begun it, and no other is.
 fn check_is_first(book_number: Int) {
@@ -78,7 +81,7 @@ pub data Book { number: Int, pages: List<ShownPage> }
 
 export query book(user: User, db: State, number: Int? = none) -> Book {
   // It has each of that book's pages, in order, and nothing else.
-  spec wanted = number else 1
+  spec wanted = book_meant(db, user.id, number)
   claim succeeds == is_hers(db, user.id, wanted)
   claim if succeeds {
     result.number == wanted
@@ -90,7 +93,7 @@ export query book(user: User, db: State, number: Int? = none) -> Book {
       }
   }
 
-  book_number = number else 1
+  book_number = number else current_book(db, user)
   own = access.own_story(db, user, book_number) else {
     check_is_first(book_number)
     return Book { number: book_number, pages: [] }
@@ -173,7 +176,8 @@ export mutation choose(
       and now.decisions == was.decisions + [Decision { choice: picked, made_at: tx.now }]
   }
 
-  // Every other book stays as it was.
+  // It's now the book that "Read" opens, and every other stays as it was.
+  claim if succeeds { db.current_books.row(tx.user_id) == book_number }
   claim db.stories.differs_only_at(old db.stories, (tx.user_id, book_number))
 
   // Any page that she gets next fits her story as that choice has left it.
@@ -197,12 +201,17 @@ export mutation choose(
   own.choose(choices, picked, tx.now)
   own.turn_page(db.all_scenes(), tx.now)
   db.stories.put((tx.user_id, book_number), Private(tx.user_id, own))
+  db.current_books.put(tx.user_id, book_number)
 }
 
 fn not_reached() -> calls.CallError { calls.invalid("You haven't reached that page.") }
 
 // ## What the claims above mean
 // These read the rows themselves, so that a slip in one of the code's helpers can't be in them too.
+
+pub spec fn book_meant(db: State, reader_id: Str, number: Int?) -> Int {
+  number else (db.current_books.row(reader_id) else 1)
+}
 
 // Everyone has a first book, even before she has begun it.
 spec fn is_hers(db: State, reader_id: Str, book_number: Int) -> Bool {

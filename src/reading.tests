@@ -22,10 +22,11 @@ pub fn titles(someone: TestClient) -> List<Text> {
 
 pub fn stage(someone: TestClient) -> Stage { someone.send(Server.reading.bookmark()).stage }
 
-// Makes these choices, one to a page.
+// Makes these choices, one to a page, in the book that "Read" opens.
 pub fn read_on(someone: TestClient, picks: [Size]) {
   for picked in picks {
-    someone.send(Server.reading.choose(1, titles(someone).size, picked))
+    open = someone.send(Server.reading.book())
+    someone.send(Server.reading.choose(open.number, open.pages.size, picked))
   }
 }
 

@@ -15,6 +15,7 @@ import ./reset
 import ./sample
 import ./scenes
 import ./serial
+import ./shelf
 import ./state { database }
 import ./waiting
 
@@ -40,6 +41,7 @@ pub fn add(edit router: backend.Router) {
   sample.add_routes(edit router)
   scenes.add_routes(edit router)
   serial.add_routes(edit router)
+  shelf.add_routes(edit router)
   waiting.add_routes(edit router)
   backend.add_sign_out(edit router, database)
   router.background(() => account_mail.send_codes(database))

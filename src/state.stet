@@ -49,6 +49,8 @@ pub type State {
   pub versions: store.Table<(SceneId, Int), Version> = store.Table(),  // by scene and number
   pub last_place: Int = 0,  // in the order of publication
   pub stories: store.Table<(Text, Int), Private<Story>> = store.Table(),  // by reader and book
+  // By reader, the book that she last began or chose in. With no row, it's her first.
+  pub current_books: store.Table<Text, Int> = store.Table(),
   pub alerts: store.Table<Text, Alert> = store.Table(),  // by reader
   pub title: serial.Title = first_title,
   pub introduction: serial.Introduction = first_introduction,
@@ -109,6 +111,7 @@ pub State is saved_state.Stored {
       versions: _,
       last_place: _,
       stories: _,
+      current_books: _,
       alerts: _,
       title: _,
       introduction: _,
@@ -165,6 +168,10 @@ pub State is saved_state.Stored {
     in_order = story_rules.books_are_numbered_in_order(before, after)
     kept_in_order = tx.keeps_rule("her books are numbered from 1, with no gaps", in_order)
     proved require kept_in_order
+
+    own_current = story_rules.current_books_are_own(before, after, tx)
+    kept_own_current = tx.keeps_rule("only she changes which of her books is open", own_current)
+    proved require kept_own_current
 
     pages_stay = story_rules.pages_stay(before, after)
     kept_pages_stay = tx.keeps_rule("a page stays in her book as it is", pages_stay)

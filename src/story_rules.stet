@@ -19,6 +19,12 @@ pub fn books_are_numbered_in_order(before: State, after: State) -> Bool {
   })
 }
 
+pub fn current_books_are_own(before: State, after: State, tx: Tx) -> Bool {
+  after.current_books.all_changes(before.current_books, (id, _, current) => {
+    id == tx.user_id and current is some(number) and after.stories.has((id, number))
+  })
+}
+
 // Tests each story that has changed, as it was and as it is. A new one was empty.
 fn each_change(before: State, after: State, rule: fn(Story, Story) -> Bool) -> Bool {
   after.stories.all_changes(before.stories, ((id, _), old_row, new_row) => {

@@ -69,6 +69,14 @@ test "her books are numbered from 1, with no gaps" {
   ) == if number == 2 { none } else { some("her books are numbered from 1, with no gaps") }
 }
 
+test "only she changes which of her books is open" {
+  rule = "only she changes which of her books is open"
+  before = sample_state()
+  expect broken_between(before, "rae", :reader, db => db.current_books.put("rae", 1)) is none
+  expect broken_between(before, "ed", :editor, db => db.current_books.put("rae", 1)) == rule
+  expect broken_between(before, "rae", :reader, db => db.current_books.put("rae", 2)) == rule
+}
+
 test "a page stays in her book as it is" {
   rule = "a page stays in her book as it is"
   var revised = drowned_then("wake")

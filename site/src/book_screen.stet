@@ -3,39 +3,54 @@ import browser
 import icons { Icon }
 import locale
 import /src/account
-import /src/reading { ShownPage }
+import /src/reading { Book, ShownPage }
 import /src/serial
+import /src/shelf { Shelf }
 import ./cover { Cover }
 import ./page_parts { MadeChoice, Paper, SceneText, TheEnd }
+import ./shelf_parts { AnotherBook }
 import ./shell { Shell }
 
 view BookScreen() at "/book" in Shell {
   live title_page = await Server.serial.title_page()
   live me = await Server.account.me()
   live book = await Server.reading.book()
-  live pages = @book.pages
+  live shelf = await Server.shelf.look()
 
-  fn download() {
-    Files.download(File([as_text(@title_page.title, @me.name, @pages)], "my-book.txt"))
-  }
+  <BoundBook title={@title_page.title} reader={@me.name} book={@book} shelf={@shelf}/>
+}
+
+view NumberedBookScreen(number: Int) at "/book/{number}" in Shell {
+  live title_page = await Server.serial.title_page()
+  live me = await Server.account.me()
+  live book = await Server.reading.book(number)
+  live shelf = await Server.shelf.look()
+
+  <BoundBook title={@title_page.title} reader={@me.name} book={@book} shelf={@shelf}/>
+}
+
+view BoundBook(title: Str, reader: Str, book: Book, shelf: Shelf) {
+  fn download() { Files.download(File([as_text(title, reader, book.pages)], "my-book.txt")) }
 
   <title>"Your book"</title>
   <main class="desk">
     <div class="pages">
-      <Cover title={@title_page.title}>
-        <p class="dedication">"as it happened to {@me.name}"</p>
-        <small>{extent(@pages)}</small>
+      <Cover title={title}>
+        <p class="dedication">"as it happened to {reader}"</p>
+        <small>{extent(book.pages)}</small>
       </Cover>
-      for page in @pages { <BookPage page={page}/> }
-      if not is_finished(@pages) {
-        <a class="button primary onward" href="/">
-          if @pages.is_empty() { "Go to the first page" } else { "Go on with your story" }
+      for page in book.pages { <BookPage page={page}/> }
+      if is_finished(book.pages) {
+        <AnotherBook shelf={shelf}/>
+      } else {
+        <a class="button primary onward" href="/read/{book.number}">
+          if book.pages.is_empty() { "Go to the first page" } else { "Go on with your story" }
         </a>
       }
     </div>
-    if not @pages.is_empty() {
+    if not book.pages.is_empty() {
       <aside>
-        <Contents pages={@pages}/>
+        <Contents pages={book.pages}/>
         <div class="row">
           <button class="small" on.click={Window.print()}>
             <Icon name={icons.printer}/>"Print"

@@ -1,33 +1,56 @@
 // The page that a reader has reached.
 import icons { Icon }
 import /src/reading { Bookmark, ShownPage }
-import /src/serial
+import /src/serial { TitlePage }
+import /src/shelf { Shelf }
 import ./alert_switch { AlertSwitch }
 import ./cover { Cover }
 import ./page_parts { MadeChoice, Paper, SceneText, SoFar, TheEnd }
 import ./prose { Prose }
+import ./shelf_parts { AnotherBook }
 import ./shell { Shell }
 
 view ReadingScreen() at "/" in Shell {
   live title_page = await Server.serial.title_page()
   live bookmark = await Server.reading.bookmark()
+  live shelf = await Server.shelf.look()
 
+  <Reading title_page={@title_page} bookmark={@bookmark} shelf={@shelf}/>
+}
+
+view NumberedReadingScreen(number: Int) at "/read/{number}" in Shell {
+  live title_page = await Server.serial.title_page()
+  live bookmark = await Server.reading.bookmark(number)
+  live shelf = await Server.shelf.look()
+
+  <Reading title_page={@title_page} bookmark={@bookmark} shelf={@shelf}/>
+}
+
+view Reading(title_page: TitlePage, bookmark: Bookmark, shelf: Shelf) {
   // This brings news of a scene to a reader who is waiting, and keeps her devices in step.
   task live { await Server.follow_changes() }
 
-  <title>{@title_page.title}</title>
+  <title>{title_page.title}</title>
   <main id="story" tabindex="-1" class="desk">
-    if @bookmark.stage is :not_begun {
-      <Cover title={@title_page.title}>
-        <Prose text={@title_page.introduction}/>
-        <button class="primary" on.click={await turn_page(@bookmark.book_number)}>
+    if bookmark.stage is :not_begun {
+      <Cover title={title_page.title}>
+        <Prose text={title_page.introduction}/>
+        <button class="primary" on.click={await turn_page(bookmark.book_number)}>
           "Begin reading"
         </button>
         <small>"Each choice is made once, and your story remembers it."</small>
       </Cover>
     } else {
-      <div class="pages"><Pages bookmark={@bookmark}/></div>
-      <aside><SoFar heading="So far in your story" facts={@bookmark.so_far}/></aside>
+      // While there's a page to read here, the offer of another book keeps to the margin.
+      is_at_rest = bookmark.stage is :waiting | :finished
+      <div class="pages">
+        <Pages bookmark={bookmark}/>
+        if is_at_rest { <AnotherBook shelf={shelf}/> }
+      </div>
+      <aside>
+        <SoFar heading="So far in your story" facts={bookmark.so_far}/>
+        if not is_at_rest { <AnotherBook shelf={shelf}/> }
+      </aside>
     }
   </main>
 }

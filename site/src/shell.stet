@@ -14,7 +14,7 @@ pub view Shell(children: view()) in Layout {
     <header>
       <a class="brand" href="/"><Icon name={icons.feather}/>"Looseleaf"</a>
       <nav aria-label="Main">
-        <a href="/" aria-current={if @section == "" { "page" }}>
+        <a href="/" aria-current={if @section is "" | "read" { "page" }}>
           <Icon name={icons.bookmark}/>"Read"
         </a>
         <a href="/book" aria-current={if @section == "book" { "page" }}>

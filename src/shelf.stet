@@ -1,0 +1,91 @@
+// All of a reader's books, and beginning another.
+import calls
+import server/backend { Tx, User }
+import server/private_rows { Private }
+import ./access
+import ./scene { Scene, SceneId }
+import ./state { State }
+import ./story { Story }
+
+const max_unfinished = 3
+
+// What can keep her from beginning another book.
+pub table Obstacle | reason: Str {
+  page_to_read     | "You have a page to read. Each of your books has to be finished or waiting first."
+  three_unfinished | "Three of your books are unfinished. One has to reach its end first."
+  no_opening       | "No scene can open a new book yet."
+}
+
+pub data Shelf { obstacles: List<Obstacle> }
+
+export query look(user: User, db: State) -> Shelf {
+  claim succeeds and says_why_not(db, access.own_stories(db, user), result.obstacles)
+
+  Shelf { obstacles: obstacles(access.own_stories(db, user), db.all_scenes()) }
+}
+
+fn obstacles(stories: [Story], scenes: [(SceneId, Scene)]) -> List<Obstacle> {
+  unfinished = stories.filter(story => not story.is_finished)
+  var found = List<Obstacle>()
+  if not unfinished.all(story => story.is_waiting(scenes)) { found.push(:page_to_read) }
+  if unfinished.size >= max_unfinished { found.push(:three_unfinished) }
+  if Story { began_at: Moment.epoch() }.is_waiting(scenes) { found.push(:no_opening) }
+  found
+}
+
+// Returns the new book's number.
+export mutation begin_book(_: User, edit db: State, edit tx: Tx) -> Int {
+  spec had = access.stories_before_change(old db, old tx)
+  claim succeeds
+    == (are_all_at_rest(old db, had) and unfinished_count(had) < 3 and has_opening(old db))
+
+  // It's her next book, with no facts and just a first page, and it's the one that "Read" opens.
+  claim if succeeds {
+    result == had.size + 1
+      and access.story_of(db, tx.user_id, result) is some(new)
+      and new.facts.is_empty()
+      and new.pages.size == 1
+      and new.decisions.is_empty()
+      and db.current_books.row(tx.user_id) == result
+  }
+
+  // It replaces no book, and changes no other.
+  claim if succeeds {
+    (old db).stories.row((tx.user_id, result)) is none
+      and db.stories.differs_only_at(old db.stories, (tx.user_id, result))
+  }
+
+  (stories, scenes) = (access.stories_before_change(db, tx), db.all_scenes())
+  in_the_way = obstacles(stories, scenes)
+  if not in_the_way.is_empty() {
+    fail calls.invalid(in_the_way.map(it => Text(it.reason)).join(" "))
+  }
+
+  var begun = Story { began_at: tx.now }
+  begun.turn_page(scenes, tx.now)
+  number = stories.size + 1
+  db.stories.insert((tx.user_id, number), Private(tx.user_id, begun))
+  db.current_books.put(tx.user_id, number)
+  number
+}
+
+// ## What the claims above mean
+
+spec fn are_all_at_rest(db: State, stories: [Story]) -> Bool {
+  every story in stories { story.is_finished or story.is_stuck(db.scenes.entries()) }
+}
+
+spec fn unfinished_count(stories: [Story]) -> Int { stories.count(story => not story.is_finished) }
+
+// Some published scene fits a story with no facts.
+pub spec fn has_opening(db: State) -> Bool {
+  any entry in db.scenes.entries() {
+    entry.1.place is not none and not entry.1.is_withdrawn and entry.1.conditions.needs.is_empty()
+  }
+}
+
+spec fn says_why_not(db: State, stories: [Story], told: [Obstacle]) -> Bool {
+  told.has(:page_to_read) == (not are_all_at_rest(db, stories))
+    and told.has(:three_unfinished) == (unfinished_count(stories) >= 3)
+    and told.has(:no_opening) == (not has_opening(db))
+}

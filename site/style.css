@@ -9,6 +9,7 @@
   --radius: 6px;
   --desk: light-dark(#f7f2e9, #171413);
   --paper: light-dark(#fffdf8, #221e1c);
+  --wood: light-dark(#b08d62, #5c4530);
   --card: var(--paper);
   --border: light-dark(#e0d6c6, #3a3431);
   --secondary: light-dark(#efe7d9, #2e2826);

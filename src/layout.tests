@@ -6,16 +6,17 @@ import ./account { signed_in }
 import ./facts { add_fact }
 import ./main { play }
 import ./publishing { published }
-import ./reading { read_on, reader }
-import ./scenes { choice, written }
+import ./reading { crossing, read_on, reader, row, swim }
+import ./scenes { author, choice, written }
 import ./serial { TitlePage }
+import ./shelf { reader_of_books }
 
 // The page can't be scrolled sideways, and nothing spills out of a box that holds people's words.
 // A table's icon buttons are meant to hang over the edge of their cells.
 fn is_all_inside(tab: BrowserTab) -> Bool {
   cells = ":has(> table), td:not(:has(button.icon))"
   not tab.overflows_horizontally(
-    css("html, .panel, .paper, .badge, .chip, .option, dialog, {cells}")
+    css("html, .panel, .paper, .badge, .chip, .option, .volume, dialog, {cells}")
   )
 }
 
@@ -37,12 +38,26 @@ test "the longest title, choice, name and fact wrap on every screen" with scenar
     draft = editor.send(Server.scenes.add(written("D".repeat(120), choices: ways)))
     read_on(reader("rae"), [0, 0])
     editor.send(Server.reading.turn_page(1))
+    read_on(editor, [0, 0])
+    _ = editor.send(Server.shelf.begin_book())
     read_on(editor, [0])
 
     addresses: List<Text> = [
-      "/", "/book", "/account", "/people", "/studio", "/studio/facts", "/studio/serial",
-      "/studio/rehearsal?picks=0", "/studio/scenes", "/studio/scenes/new?needs={held}",
-      "/studio/scenes/{id}", "/studio/scenes/{id}/edit", "/studio/scenes/{id}/history",
+      "/",
+      "/book",
+      "/shelf",
+      "/read/1",
+      "/account",
+      "/people",
+      "/studio",
+      "/studio/facts",
+      "/studio/serial",
+      "/studio/rehearsal?picks=0",
+      "/studio/scenes",
+      "/studio/scenes/new?needs={held}",
+      "/studio/scenes/{id}",
+      "/studio/scenes/{id}/edit",
+      "/studio/scenes/{id}/history",
       "/studio/scenes/{draft}",
     ]
 
@@ -57,5 +72,16 @@ test "the longest title, choice, name and fact wrap on every screen" with scenar
     tab.click("Publish")
     if not is_all_inside(tab) { spilling.push("a dialog") }
     expect spilling == []
+  })
+}
+
+test "a finished book is printed by itself, and closes with its end" with scenarios, test_tabs {
+  set_time_limit(2m)
+  play(() => {
+    _ = crossing(author("ann"))
+    tab = reader_of_books("rae", [swim, row]).open_tab("/book/1")
+    tab.set_printing(true)
+    expect tab.is_visible("The End") and tab.texts(css(".cover p"))[0] == "Book 1"
+    expect not tab.is_visible("Your shelf") and not tab.is_visible("Begin another book")
   })
 }

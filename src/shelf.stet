@@ -16,12 +16,44 @@ pub table Obstacle | reason: Str {
   no_opening       | "No scene can open a new book yet."
 }
 
-pub data Shelf { obstacles: List<Obstacle> }
+// A book has a page `to_read` as soon as a scene fits, even before she has turned to it.
+pub type Standing = to_read | waiting | finished(at: Moment)
+
+// A first book has no last page until some scene has fitted it.
+pub data ShelvedBook { key number: Int, page_count: Int, last_title: Text?, standing: Standing }
+
+// The newest book comes first.
+pub data Shelf { books: List<ShelvedBook>, obstacles: List<Obstacle> }
 
 export query look(user: User, db: State) -> Shelf {
-  claim succeeds and says_why_not(db, access.own_stories(db, user), result.obstacles)
+  spec hers = access.own_stories(db, user)
+  claim succeeds and result.books.size == hers.size
+  claim succeeds and every i, book in result.books {
+    book.number == hers.size - i and describes(db, hers[book.number - 1], book)
+  }
 
-  Shelf { obstacles: obstacles(access.own_stories(db, user), db.all_scenes()) }
+  claim succeeds and says_why_not(db, hers, result.obstacles)
+
+  (stories, scenes) = (access.own_stories(db, user), db.all_scenes())
+  numbers = List.filled_by(stories.size, i => stories.size - i)
+  Shelf {
+    books: numbers.map(number => shelved(db, scenes, number, stories[number - 1])),
+    obstacles: obstacles(stories, scenes),
+  }
+}
+
+fn shelved(db: State, scenes: [(SceneId, Scene)], number: Int, story: Story) -> ShelvedBook {
+  standing: Standing = if story.is_finished {
+    :finished(story.last_chose_at())
+  } else if story.is_waiting(scenes) {
+    :waiting
+  } else {
+    :to_read
+  }
+
+  last_title =
+    story.pages.last().map(page => Text(db.version(page.scene_id, page.version).script.title))
+  ShelvedBook { number, page_count: story.pages.size, last_title, standing }
 }
 
 fn obstacles(stories: [Story], scenes: [(SceneId, Scene)]) -> List<Obstacle> {
@@ -70,6 +102,21 @@ export mutation begin_book(_: User, edit db: State, edit tx: Tx) -> Int {
 }
 
 // ## What the claims above mean
+
+spec fn describes(db: State, story: Story, book: ShelvedBook) -> Bool {
+  book.page_count == story.pages.size
+    and (if story.pages.last() is some(page) {
+      db.versions.row((page.scene_id, page.version)) is some(version)
+        and book.last_title == Text(version.script.title)
+    } else {
+      book.last_title is none
+    })
+    and match book.standing {
+      :to_read => story.has_page_to_read(db.scenes.entries())
+      :waiting => story.is_stuck(db.scenes.entries())
+      :finished(at) => story.is_finished and story.decisions.last()?.made_at == at
+    }
+}
 
 spec fn are_all_at_rest(db: State, stories: [Story]) -> Bool {
   every story in stories { story.is_finished or story.is_stuck(db.scenes.entries()) }

@@ -164,3 +164,94 @@ test "each book has its own addresses, which show nobody else's" with scenarios,
     expect not editor.received_text().contains("Ferry")
   })
 }
+
+fn shelf_lines(tab: BrowserTab) -> List<Text> {
+  tab.texts(css(".about > *")).chunks(3).map(line => line.join(" | "))
+}
+
+test "her shelf has each book as it stands, and she's told of pages in the others"
+    with scenarios, test_tabs {
+  play(() => {
+    ann = author("ann")
+    (world, rae) = (crossing(ann), reader_of_books("rae", [row, row, stay]))
+    shore = published(ann, written("Shore", needs: [world.across], choices: [ending("Rest")]))
+    tab = rae.open_tab("/book")
+    expect tab.texts(css(".others")) == ["Other books have a page to read: Book 1 and Book 2"]
+    tab.click("Read")
+    expect tab.texts(css(".shelf-bar .caption")) == ["Book 3"]
+    expect tab.is_visible("Your next scene hasn't been written yet")
+    expect tab.texts(css(".others")) == ["Other books have a page to read: Book 1 and Book 2"]
+
+    tab.click("Book 1")
+    tab.click("Turn the page")
+    tab.click("Make this choice")
+    tab.click("Read")
+    expect tab.texts(css(".shelf-bar .caption")) == ["Book 1"] and tab.is_visible("The End")
+    expect tab.texts(css(".others")) == ["Another book has a page to read: Book 2"]
+    tab.click("Your shelf")
+    expect shelf_lines(tab) == [
+      "Book 3 | 1 page, Ferry | Waiting for its next scene",
+      "Book 2 | 1 page, Ferry | Has a page to read",
+      "Book 1 | 2 pages, ending with Shore | Finished on Mar 1, 2027",
+    ]
+
+    expect tab.is_disabled("Begin another book") and is_refused(rae, [:page_to_read])
+    tab.click("Read on in Book 2")
+    tab.click("Turn the page")
+    wait(24h)
+    tab.click("Make this choice")
+    wait(1s)
+    tab.click("Begin another book")
+    expect tab.count(css(".others")) == 0
+
+    rewrite(ann, shore, written("Strand", needs: [world.across]))
+    tab.click("Your book")
+    tab.click("Your shelf")
+    expect shelf_lines(tab) == [
+      "Book 4 | 1 page, Ferry | Has a page to read",
+      "Book 3 | 1 page, Ferry | Waiting for its next scene",
+      "Book 2 | 2 pages, ending with Shore | Finished on Mar 2, 2027",
+      "Book 1 | 2 pages, ending with Shore | Finished on Mar 1, 2027",
+    ]
+  })
+}
+
+test "a book is downloaded by itself, with its number once she has two" with scenarios, test_tabs {
+  play(() => {
+    _ = crossing(author("ann"))
+    rae = reader_of_books("rae", [swim])
+    tab = rae.open_tab("/")
+    expect not tab.is_visible("Your shelf")
+    tab.click("Your book")
+    expect not tab.is_visible("Your shelf") and not tab.is_visible("Book 1")
+    tab.click("Download")
+    tab.click("Begin another book")
+    choose_by_form(tab, "Row")
+    for number in [1, 2] {
+      tab.click("Your shelf")
+      tab.click("Book {number}")
+      expect tab.texts(css(".cover p")) == ["Book {number}", "as it happened to rae"]
+      tab.click("Download")
+    }
+
+    ferry = "as it happened to rae\n\n\n1. Ferry\nby ann\n\nThe text of Ferry.\n"
+    expect tab.downloads().map(file => (file.name, file.text())) == [
+      ("my-book.txt", "An Untitled Serial\n{ferry}\n> Swim\n\nAfter: Swim\n\n\nThe End\n"),
+      (
+        "my-book-1.txt",
+        "An Untitled Serial\nBook 1\n{ferry}\n> Swim\n\nAfter: Swim\n\n\nThe End\n",
+      ),
+      ("my-book-2.txt", "An Untitled Serial\nBook 2\n{ferry}\n> Row\n\nAfter: Row\n"),
+    ]
+  })
+}
+
+test "the shelf's address works before she has a book, or a page" with scenarios, test_tabs {
+  play(() => {
+    tab = joined("rae").open_tab("/shelf")
+    tab.click("Begin your first book")
+    tab.click("Begin reading")
+    tab.visit("/shelf")
+    expect shelf_lines(tab) == ["Book 1 | 0 pages | Waiting for its next scene"]
+  })
+}

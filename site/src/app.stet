@@ -7,6 +7,7 @@ import ./book_screen
 import ./people_screen
 import ./reading_screen
 import ./reset_screens
+import ./shelf_screen
 import ./studio/editor_screens
 import ./studio/facts_screen
 import ./studio/history_screen

@@ -8,7 +8,7 @@ import /src/serial
 import /src/shelf { Shelf }
 import ./cover { Cover }
 import ./page_parts { MadeChoice, Paper, SceneText, TheEnd }
-import ./shelf_parts { AnotherBook }
+import ./shelf_parts { AnotherBook, ShelfBar }
 import ./shell { Shell }
 
 view BookScreen() at "/book" in Shell {
@@ -30,12 +30,21 @@ view NumberedBookScreen(number: Int) at "/book/{number}" in Shell {
 }
 
 view BoundBook(title: Str, reader: Str, book: Book, shelf: Shelf) {
-  fn download() { Files.download(File([as_text(title, reader, book.pages)], "my-book.txt")) }
+  // Her only book needs no number.
+  live is_numbered = shelf.books.size > 1
+
+  fn download() {
+    heading: Text = if @is_numbered { "{title}\nBook {book.number}" } else { Text(title) }
+    name: Text = if @is_numbered { "my-book-{book.number}.txt" } else { "my-book.txt" }
+    Files.download(File([as_text(heading, reader, book.pages)], name))
+  }
 
   <title>"Your book"</title>
   <main class="desk">
     <div class="pages">
+      <ShelfBar shelf={shelf} number={book.number}/>
       <Cover title={title}>
+        if @is_numbered { <p class="number-of-book">"Book {book.number}"</p> }
         <p class="dedication">"as it happened to {reader}"</p>
         <small>{extent(book.pages)}</small>
       </Cover>
@@ -101,8 +110,8 @@ view BookPage(page: ShownPage) {
   </Paper>
 }
 
-fn as_text(title: Str, reader: Str, pages: [ShownPage]) -> Text {
-  var text = "{title}\nas it happened to {reader}\n"
+fn as_text(heading: Str, reader: Str, pages: [ShownPage]) -> Text {
+  var text = "{heading}\nas it happened to {reader}\n"
   for page in pages {
     text.add("\n\n{page.number}. {page.title}\nby {page.byline}\n\n{page.body.trim()}\n")
     chosen = page.chosen else continue

@@ -7,7 +7,7 @@ import ./alert_switch { AlertSwitch }
 import ./cover { Cover }
 import ./page_parts { MadeChoice, Paper, SceneText, SoFar, TheEnd }
 import ./prose { Prose }
-import ./shelf_parts { AnotherBook }
+import ./shelf_parts { AnotherBook, ShelfBar }
 import ./shell { Shell }
 
 view ReadingScreen() at "/" in Shell {
@@ -44,6 +44,7 @@ view Reading(title_page: TitlePage, bookmark: Bookmark, shelf: Shelf) {
       // While there's a page to read here, the offer of another book keeps to the margin.
       is_at_rest = bookmark.stage is :waiting | :finished
       <div class="pages">
+        <ShelfBar shelf={shelf} number={bookmark.book_number}/>
         <Pages bookmark={bookmark}/>
         if is_at_rest { <AnotherBook shelf={shelf}/> }
       </div>

@@ -24,7 +24,7 @@ pub const ending_mark = "This ends the story"
 pub view ChoiceEffects(choice: Choice, known: [ListedFact]) {
   <FactBadges holding={choice.makes_true} failing={choice.makes_false} known={known}/>
   if choice.is_ending {
-    <p class="badge primary ending"><Icon name={icons.flag}/>{ending_mark}</p>
+    <p class="badge ending"><Icon name={icons.flag}/>{ending_mark}</p>
   }
 }
 

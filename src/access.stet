@@ -91,21 +91,25 @@ pub fn reader_count(db: State, _: Staff) -> Int {
   db.stories.all().keys().count(((_, number)) => number == 1)
 }
 
-// For her email alert: whether she'd be waiting with the scenes as they `were`, and can go on with
-// them as they `are`.
-pub fn is_wait_over(
+// For her email alert: the numbers of her books that would be waiting with the scenes as they
+// `were`, and can go on with them as they `are`.
+pub fn waits_ended(
   db: State,
   reader_id: Str,
   were: [(SceneId, Scene)],
   are: [(SceneId, Scene)],
-) -> Bool {
-  claim result
-    == (story_of(db, reader_id, 1) is some(story)
-      and story.is_stuck(were)
-      and story.could_go_on(are))
+) -> List<Int> {
+  claim every number: Int {
+    result.has(number)
+      == (story_of(db, reader_id, number) is some(story)
+        and story.is_stuck(were)
+        and story.could_go_on(are))
+  }
 
-  story = open_story(db, reader_id, 1) else return false
-  story.is_waiting(were) and not story.is_waiting(are)
+  numbers = db.stories.all().under(reader_id).keys().map(((_, number)) => number)
+  numbers.filter(number => {
+    open_story(db, reader_id, number) is some(story) and story.is_waiting(were) and not story.is_waiting(are)
+  })
 }
 
 fn open_story(db: State, reader_id: Str, number: Int) -> Story? {

@@ -1,12 +1,15 @@
 import test_tabs
+import server/rules as server_rules
+import server/saved_state
 import server/scenarios { Checkpoint, checkpoint, last_as_reply, wait }
 import ./account { signed_in }
 import ./facts { add_fact }
-import ./main { play }
+import ./main { play, play_beside }
 import ./people { invited }
 import ./publishing { published, seen }
-import ./reading { read_on, reader, small_world, stage }
+import ./reading { crossing, read_on, reader, row, small_world, stage, stay, swim }
 import ./scenes { author, rewrite, written }
+import ./shelf { reader_of_books }
 
 fn mails_to(name: Str, since: Checkpoint) -> Int {
   wait(1m)
@@ -37,6 +40,60 @@ test "a reader who asks gets one email when her wait is over" with scenarios, te
     read_on(rae, [0, 0])
     _ = published(ann, written("Spring"))
     expect mails_to("rae", since) == 2
+  })
+}
+
+// The lines of her latest email that name a book.
+fn books_named(name: Str, since: Checkpoint) -> List<Text> {
+  body = last_as_reply(since.outgoing_calls("MAIL {name}@example.com")).body
+  body.lines().filter(line => line.starts_with("Book ")).map(line => Text(line.trim()))
+}
+
+test "one email names each book whose wait a change has ended" with scenarios {
+  play(() => {
+    ann = author("ann")
+    world = crossing(ann)
+    (rae, sam) = (reader_of_books("rae", [row, row, stay]), reader_of_books("sam", [swim, row]))
+    for someone in [rae, sam] { someone.send(Server.alerts.set_on(true)) }
+    since = checkpoint()
+    _ = published(ann, written("Shore", needs: [world.across]))
+    expect mails_to("rae", since) == 1 and mails_to("sam", since) == 1
+    expect books_named("rae", since)
+      == ["Book 1: https://app.example/read/1", "Book 2: https://app.example/read/2"]
+    expect books_named("sam", since) == ["Book 2: https://app.example/read/2"]
+
+    // Her first two books have a page to read already, and his first is finished.
+    _ = published(ann, written("Anywhere"))
+    expect mails_to("rae", since) == 2 and mails_to("sam", since) == 1
+    expect books_named("rae", since) == ["Book 3: https://app.example/read/3"]
+  })
+}
+
+// Queues a mail as the release before books did.
+fn earlier_release(reader_id: Str) -> u8 {
+  {
+    with saved_state.Store = database.open(state.store_options) {
+      database.change(server_rules.no_caller(), (_, tx) => {
+        AlertMails {}.add(edit tx, "readers", Text(reader_id))
+      })
+    }
+  } catch e {
+    panic("the earlier release couldn't save: {e}")
+  }
+
+  0
+}
+
+test "an email that was queued before there were books is sent, for Book 1" with scenarios {
+  play_beside(earlier_release, () => {
+    (rae, id) = invited("rae")
+    rae.send(Server.alerts.set_on(true))
+    since = checkpoint()
+    scenarios.kill()
+    expect scenarios.run_command("", program: id).exit_code == 0
+    scenarios.start([])
+    expect mails_to("rae", since) == 1
+    expect books_named("rae", since) == ["Book 1: https://app.example/read/1"]
   })
 }
 

@@ -25,7 +25,7 @@ claim never uses private_rows.read_as except [
   access.own_stories,
   access.stories_before_change,
   access.unnamed_stories,
-  access.is_wait_over,
+  access.waits_ended,
   state.State.rules,
 ]
 

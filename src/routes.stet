@@ -47,6 +47,7 @@ pub fn add(edit router: backend.Router) {
   router.background(() => account_mail.send_codes(database))
   router.background(() => account_mail.send_links(database))
   router.background(() => alerts.send_mails())
+  router.background(() => alerts.send_earlier_mails())
 }
 
 // Says who sent each request.

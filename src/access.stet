@@ -108,7 +108,9 @@ pub fn waits_ended(
 
   numbers = db.stories.all().under(reader_id).keys().map(((_, number)) => number)
   numbers.filter(number => {
-    open_story(db, reader_id, number) is some(story) and story.is_waiting(were) and not story.is_waiting(are)
+    open_story(db, reader_id, number) is some(story)
+      and story.is_waiting(were)
+      and not story.is_waiting(are)
   })
 }
 

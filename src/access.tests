@@ -7,7 +7,7 @@ import ./facts { add_fact }
 import ./main { play }
 import ./people { invited }
 import ./publishing { Standing, published, seen }
-import ./reading { read_on, reader, small_world, stage }
+import ./reading { crossing, read_on, reader, row, small_world, stage, stay, swim }
 import ./scenes { author, choice, rewrite, written }
 import ./sample
 import ./catalog
@@ -102,6 +102,40 @@ test "not even an editor can tell which reader is in which situation" with scena
 fn choose_apart(first: TestClient, second: TestClient) -> Reply {
   first.send(Server.reading.choose(1, 1, 0))
   second.post_call(Server.reading.choose(1, 1, 1))
+}
+
+// The same four books are begun in both worlds, at the same moments. The secret is who has which.
+test "not even an editor can tell which books share a reader" with scenarios {
+  set_time_limit(5m)
+  two_worlds.run(play, worlds => {
+    (ann, admin) = (author("ann"), signed_in("admin"))
+    admin.send(Server.sample.load())
+    for listed in admin.send(Server.catalog.list()) {
+      admin.send(Server.publishing.withdraw(seen(admin, listed.id)))
+    }
+
+    id = crossing(ann).ferry
+    (rae, sam) = (reader("rae"), reader("sam"))
+    read_on(rae, [row])
+    read_on(sam, [swim])
+    _ = worlds.secretly_either(
+      owner: rae,
+      outsiders: [ann, admin],
+      () => begin_two(rae, sam),
+      () => begin_two(sam, sam),
+    )
+
+    for writer in [copy ann, copy admin] {
+      writer.send(Server.publishing.withdraw(seen(writer, id)))
+      writer.send(Server.publishing.publish(seen(writer, id)))
+      begin_another(writer)
+    }
+  })
+}
+
+fn begin_two(first: TestClient, second: TestClient) -> Reply {
+  first.send(Server.reading.choose(first.send(Server.shelf.begin_book()), 1, stay))
+  second.post_call(Server.reading.choose(second.send(Server.shelf.begin_book()), 1, row))
 }
 
 // The test can't make up a scene's standing, so this hands the outsider a real one.

@@ -7,26 +7,29 @@ import ./facts { add_fact }
 import ./main { play }
 import ./manuscript { Manuscript }
 import ./publishing { published, seen }
+import ./scene { Choice }
 import ./scenes { author, choice, rewrite, written }
+import ./shelf { Obstacle }
 
 // There are two facts, and the second is secret. A scene tests them, and a choice sets them.
 type Sign = left_alone | yes | no
 type Signs = [Sign; 2]
-data Plot { tests: Signs, choices: [Signs; 2] }
+data Plot { tests: Signs, choices: [Signs; 2], ends: [Bool; 2] = [false, false] }
 
 type Who = rae | sam | tam
 
-// A step's number picks one of the scenes that there are.
+// A step's number picks one of the scenes that there are, or one of that reader's books.
 type Step =
   | draft(Plot)
   | publish_new(Plot)
   | revise(u8, Plot)
   | publish(u8)
   | withdraw(u8)
-  | turn(Who)
-  | choose(Who, Bool)
-  | read_to_end(Who, Bool)
-  | choose_again(Who)
+  | turn(Who, u8)
+  | choose(Who, u8, Bool)
+  | read_to_end(Who, u8, Bool)
+  | choose_again(Who, u8)
+  | begin(Who)
   | restart
 
 type Steps = List<Step> where it.size <= 12
@@ -37,16 +40,24 @@ data ModelScene { id: Text, title: Text, plot: Plot, is_in_print: Bool = false }
 data ModelPage { scene: ModelScene, picked: Size? = none }
 
 data ModelStory {
-  has_begun: Bool = false,
-  last_chose_at: Moment = Moment.epoch(),  // or when she began
+  last_chose_at: Moment,  // or when she began
   holds: [Bool; 2] = [false, false],
   pages: List<ModelPage> = [],
 }
 
+// `open` is the number of the book that she last began or chose in.
+data ModelReader { books: List<ModelStory> = [], open: Int = 1 }
+
 data Model {
   scenes: List<ModelScene> = [],
   order: List<Size> = [],  // positions in `scenes`
-  stories: List<ModelStory> = List.filled(3, ModelStory {}),
+  readers: List<ModelReader> = List.filled(3, ModelReader {}),
+}
+
+fn Model.stories(self) -> List<ModelStory> { @readers.flat_map(reader => copy reader.books) }
+
+fn ModelStory.is_finished(self) -> Bool {
+  @pages.any(page => page.picked is some(way) and page.scene.plot.ends[way])
 }
 
 fn ModelStory.is_choosing(self) -> Bool { @pages.any(page => page.picked is none) }
@@ -67,27 +78,51 @@ fn Model.next_for(self, story: ModelStory) -> ModelScene? {
 }
 
 fn Model.stage(self, story: ModelStory) -> reading.Stage {
-  if not story.has_begun { return :not_begun }
+  if story.is_finished() { return :finished }
   if story.is_choosing() { return :choosing }
   if @next_for(story) is none { :waiting } else { :ready }
 }
 
-fn Model.turn(edit self, who: Who) {
-  next = @next_for(@stories[Int(who)])
-  edit story = @stories[Int(who)]
-  if not story.has_begun { (story.has_begun, story.last_chose_at) = (true, Clock.now()) }
-  if not story.is_choosing() and next is some(scene) { story.pages.push(ModelPage { scene }) }
+fn Model.obstacles(self, who: Who) -> List<Obstacle> {
+  stages = @readers[Int(who)].books.map(story => @stage(story))
+  Obstacle.all.filter(obstacle => match obstacle {
+    :page_to_read => stages.has(:choosing) or stages.has(:ready)
+    :three_unfinished => stages.size - stages.count(it => it is :finished) >= 3
+    :no_opening => not @scenes.any(it => it.is_in_print and not it.plot.tests.has(:yes))
+  })
 }
 
-fn Model.choose(edit self, who: Who, picked: Size) {
-  edit story = @stories[Int(who)]
+// Returns a position among her books. It's that of her first, if she has yet to begin it.
+fn Model.book_at(self, who: Who, number: u8) -> Int {
+  Int(number) % max(1, @readers[Int(who)].books.size)
+}
+
+fn Model.book(self, who: Who, at: Int) -> ModelStory? { @readers[Int(who)].books.get(at) }
+
+fn Model.begin(edit self, who: Who) {
+  edit reader = @readers[Int(who)]
+  reader.books.push(ModelStory { last_chose_at: Clock.now() })
+  reader.open = reader.books.size
+  @turn(who, @readers[Int(who)].open - 1)
+}
+
+fn Model.turn(edit self, who: Who, at: Int) {
+  story = @readers[Int(who)].books[at]
+  if @stage(story) is :ready and @next_for(story) is some(scene) {
+    @readers[Int(who)].books[at].pages.push(ModelPage { scene })
+  }
+}
+
+fn Model.choose(edit self, who: Who, at: Int, picked: Size) {
+  @readers[Int(who)].open = at + 1
+  edit story = @readers[Int(who)].books[at]
   last = story.pages.size - 1
   (story.pages[last].picked, story.last_chose_at) = (picked, Clock.now())
   for i, sign in copy story.pages[last].scene.plot.choices[picked] {
     if sign is not :left_alone { story.holds[i] = sign is :yes }
   }
 
-  @turn(who)
+  @turn(who, at)
 }
 
 fn Model.publish(edit self, at: Size) {
@@ -104,13 +139,12 @@ fn Cast.facts_with(self, signs: Signs, sign: Sign) -> List<Text> {
 }
 
 fn Cast.manuscript(self, title: Str, plot: Plot) -> Manuscript {
-  choices = [0, 1].map(
-    i => choice(
-      "{title}, way {i}",
-      @facts_with(plot.choices[i], :yes),
-      @facts_with(plot.choices[i], :no),
-    )
-  )
+  choices = [0, 1].map(i => {
+    signs = plot.choices[i]
+    way = choice("{title}, way {i}", @facts_with(signs, :yes), @facts_with(signs, :no))
+    Choice { ..way, is_ending: plot.ends[i] }
+  })
+
   written(title, @facts_with(plot.tests, :yes), @facts_with(plot.tests, :no), choices)
 }
 
@@ -142,18 +176,30 @@ fn take_step(cast: Cast, edit model: Model, step: Step, title: Str) {
       expect (reply.status() == 200) == model.order.has(at)
       model.scenes[at].is_in_print = false
     }
-    :turn(who) => {
-      cast.readers[Int(who)].send(Server.reading.turn_page(1))
-      model.turn(who)
+    :turn(who, number) => {
+      at = model.book_at(who, number)
+      cast.readers[Int(who)].send(Server.reading.turn_page(at + 1))
+      if model.book(who, at) is none { model.begin(who) } else { model.turn(who, at) }
     }
-    :choose(who, is_second) => choose(cast, edit model, who, is_second)
-    :read_to_end(who, is_second) => while model.stories[Int(who)].is_choosing() {
-      choose(cast, edit model, who, is_second)
+    :choose(who, number, is_second) =>
+      choose(cast, edit model, who, model.book_at(who, number), is_second)
+    :read_to_end(who, number, is_second) => {
+      at = model.book_at(who, number)
+      while model.book(who, at)?.is_choosing() == true {
+        choose(cast, edit model, who, at, is_second)
+      }
     }
-    :choose_again(who) => {
-      made = model.stories[Int(who)].pages.count(page => page.picked is not none)
-      expect cast.readers[Int(who)].send(Server.reading.choose(1, made, 0)) fails e
+    :choose_again(who, number) => {
+      at = model.book_at(who, number)
+      made = model.book(who, at)?.pages.count(page => page.picked is not none) else 0
+      expect cast.readers[Int(who)].send(Server.reading.choose(at + 1, made, 0)) fails e
         and e.kind is :invalid
+    }
+    :begin(who) => {
+      is_allowed = model.obstacles(who).is_empty()
+      reply = cast.readers[Int(who)].post_call(Server.shelf.begin_book())
+      expect reply.status() == if is_allowed { 200 } else { 400 }
+      if is_allowed { model.begin(who) }
     }
     :restart => {
       kill()
@@ -162,30 +208,47 @@ fn take_step(cast: Cast, edit model: Model, step: Step, title: Str) {
   }
 }
 
-fn choose(cast: Cast, edit model: Model, who: Who, is_second: Bool) {
-  (story, picked) = (copy model.stories[Int(who)], Size(Int(is_second)))
-  reply = cast.readers[Int(who)].post_call(Server.reading.choose(1, story.pages.size, picked))
-  expect (reply.status() == 200) == story.is_choosing()
-  if story.is_choosing() { model.choose(who, picked) }
+fn choose(cast: Cast, edit model: Model, who: Who, at: Int, is_second: Bool) {
+  (story, picked) = (model.book(who, at), Size(Int(is_second)))
+  (page_number, is_choosing) = (story?.pages.size else 0, story?.is_choosing() == true)
+  reply = cast.readers[Int(who)].post_call(Server.reading.choose(at + 1, page_number, picked))
+  expect (reply.status() == 200) == is_choosing
+  if is_choosing { model.choose(who, at, picked) }
 }
 
 // ## Comparing them
 
 fn ModelPage.label(self) -> Text? { @picked.map(way => "{@scene.title}, way {way}") }
 
-fn expect_same_books(cast: Cast, model: Model) {
-  for i, story in model.stories {
-    book = cast.readers[i].send(Server.reading.book()).pages
+fn expect_same_books(someone: TestClient, model: Model, who: Who) {
+  (reader, open) = (model.readers[Int(who)], someone.send(Server.reading.bookmark()))
+  expect open.book_number == reader.open and (open.stage is :not_begun) == reader.books.is_empty()
+  expect someone.send(Server.reading.book()).number == reader.open
+
+  seen_shelf = someone.send(Server.shelf.look())
+  expect seen_shelf.obstacles == model.obstacles(who) and seen_shelf.books.size == reader.books.size
+  for at, story in reader.books {
+    book = someone.send(Server.reading.book(at + 1)).pages
     expect book.map(page => (page.title, page.chosen?.label))
       == story.pages.map(page => (page.scene.title, page.label()))
+    expect (book.last()?.chosen?.is_ending == true) == story.is_finished()
 
-    mark = cast.readers[i].send(Server.reading.bookmark())
+    mark = someone.send(Server.reading.bookmark(at + 1))
     expect mark.stage == model.stage(story) and mark.page == book.last()
     expect mark.so_far.join("") == if story.holds[0] { "Mara is dead" } else { "" }
+
+    shelved = seen_shelf.books.reversed()[at]
+    expect shelved.number == at + 1 and shelved.page_count == book.size
+    expect shelved.last_title == book.last()?.title
+    expect match shelved.standing {
+      :to_read => mark.stage is :choosing | :ready
+      :waiting => mark.stage is :waiting
+      :finished(on) => story.is_finished() and story.last_chose_at - 1m < on <= story.last_chose_at
+    }
   }
 }
 
-fn Model.waiting(self) -> List<ModelStory> { @stories.filter(story => @stage(story) is :waiting) }
+fn Model.waiting(self) -> List<ModelStory> { @stories().filter(story => @stage(story) is :waiting) }
 
 // Those that test the most facts come first, and among equals the most recently added.
 fn Model.drafts_for(self, story: ModelStory) -> List<Text> {
@@ -200,14 +263,19 @@ fn Model.drafts_for(self, story: ModelStory) -> List<Text> {
 // What "Write their scene" asks of a fact.
 fn Model.filled_in(self, theirs: ModelStory, fact: Int) -> Sign {
   if theirs.holds[fact] { return :yes }
-  is_in_play = @stories.any(story => story.holds[fact])
-    or @scenes.any(it => it.is_in_print and it.plot.choices.any(signs => signs[fact] is :yes))
+  is_in_play = @stories().any(story => story.holds[fact] and not story.is_finished())
+    or @scenes.any(
+      it => it.is_in_print
+        and [0, 1].any(i => it.plot.choices[i][fact] is :yes and not it.plot.ends[i])
+    )
   if is_in_play { :no } else { :left_alone }
 }
 
 fn expect_same_board(cast: Cast, model: Model) {
   board = cast.ann.send(Server.waiting.board(1))
-  expect board.readers == model.stories.count(story => story.has_begun)
+  expect board.readers == model.readers.count(reader => not reader.books.is_empty())
+  expect board.to_read == model.stories().count(story => model.stage(story) is :choosing | :ready)
+  expect board.finished == model.stories().count(story => story.is_finished())
   crowds = board.situations.map(it => it.books)
   expect crowds.sum() == model.waiting().size and crowds == crowds.sorted().reversed()
   expect Set.of(board.situations.map(it => it.facts.sorted())).size == crowds.size
@@ -223,8 +291,7 @@ fn expect_same_board(cast: Cast, model: Model) {
     expect situation.books == group.size
 
     // The steps are two minutes apart.
-    first_came =
-      group.map(story => story.last_chose_at).min() else panic("a situation has a reader")
+    first_came = group.map(story => story.last_chose_at).min() else panic("a situation has a book")
     expect first_came - 1m < situation.since <= first_came
 
     last_pages = group.filter_map(story => story.pages.last())
@@ -266,7 +333,7 @@ fn expect_same_counts(cast: Cast, model: Model) {
   listed = cast.ann.send(Server.catalog.list())
   expect listed.map(it => it.id) == model.scenes.map(it => it.id)
   for at, scene in model.scenes {
-    pages = model.stories.filter_map(story => story.page_of(scene.id))
+    pages = model.stories().filter_map(story => story.page_of(scene.id))
     expect listed[at].books == pages.size
       and listed[at].place == model.order.find(at).map(i => i + 1)
 
@@ -281,7 +348,7 @@ fn expect_same_counts(cast: Cast, model: Model) {
 
   for usage in cast.ann.send(Server.facts.usages()) {
     i = cast.facts.find(usage.id) else never
-    expect usage.books == model.stories.count(story => story.holds[i])
+    expect usage.books == model.stories().count(story => story.holds[i])
   }
 }
 
@@ -291,11 +358,19 @@ const opening: List<Step> = [
     tests: [:left_alone, :left_alone],
     choices: [[:yes, :left_alone], [:left_alone, :yes]],
   }),
-  :publish_new(Plot { tests: [:yes, :left_alone], choices: [[:left_alone, :yes], [:no, :yes]] }),
-  :turn(:rae),
-  :turn(:sam),
-  :choose(:rae, false),
-  :choose(:sam, true),
+  :publish_new(Plot {
+    tests: [:yes, :left_alone],
+    choices: [[:left_alone, :yes], [:no, :yes]],
+    ends: [true, false],
+  }),
+  :turn(:rae, 0),
+  :turn(:sam, 0),
+  :choose(:rae, 0, false),
+  :choose(:sam, 0, true),
+  :begin(:sam),
+  :read_to_end(:sam, 1, false),
+  :begin(:sam),
+  :choose(:sam, 2, true),
 ]
 
 test "the server agrees with a plain model, for readers and in the studio" (steps: Steps)
@@ -310,7 +385,7 @@ test "the server agrees with a plain model, for readers and in the studio" (step
       take_step(cast, edit model, step, "Scene {i}")
       wait(2m)
       if i < opening.size - 1 { continue }
-      expect_same_books(cast, model)
+      for who in Who.all { expect_same_books(cast.readers[Int(who)], model, who) }
       expect_same_board(cast, model)
       for at in 0..model.scenes.size { expect_same_reach(cast, model, at) }
     }

@@ -3,6 +3,7 @@
 import server/backend { Tx, User }
 import ./access { told_facts }
 import ./reading
+import ./shelf
 import ./state { State }
 import ./story { Story }
 
@@ -13,6 +14,10 @@ spec fn look_alike(one: State, other: State, reader_id: Str, number: Int) -> Boo
   here = access.story_of(one, reader_id, number)
     else return access.story_of(other, reader_id, number) is none
   there = access.story_of(other, reader_id, number) else return false
+  stories_alike(one, here, other, there)
+}
+
+spec fn stories_alike(one: State, here: Story, other: State, there: Story) -> Bool {
   here.pages.size == there.pages.size
     and here.decisions == there.decisions
     and here.is_finished == there.is_finished
@@ -25,6 +30,12 @@ spec fn look_alike(one: State, other: State, reader_id: Str, number: Int) -> Boo
 spec fn asks_for_alike(one: State, other: State, reader_id: Str, number: Int?) -> Bool {
   meant = reading.book_meant(one, reader_id, number)
   meant == reading.book_meant(other, reader_id, number) and look_alike(one, other, reader_id, meant)
+}
+
+// Beyond her books, she may know only whether some scene could open a new one.
+spec fn shelves_look_alike(one: State, other: State, reader_id: Str) -> Bool {
+  (every number: Int { look_alike(one, other, reader_id, number) })
+    and shelf.has_opening(one.scenes.entries()) == shelf.has_opening(other.scenes.entries())
 }
 
 // A page has the same words and labels. The choice that she made there has the same passage, and is
@@ -72,6 +83,36 @@ pub fn book_tells_no_more(user: User, one: State, other: State, number: Int?) ->
     outcome(() => reading.book(user, other, number)),
   )
   proof_only(not asks_for_alike(one, other, user.id, number) or identical(here, there))
+}
+
+pub fn shelf_tells_no_more(user: User, one: State, other: State) -> ProofOnly<Bool> fails nothing {
+  claim result
+
+  spec are_alike = shelves_look_alike(one, other, user.id)
+  spec these = access.own_stories(one, user)
+  spec those = access.own_stories(other, user)
+  proof if are_alike { shelves_match(one, other, user.id, these, those) }
+  (here, there) = (outcome(() => shelf.look(user, one)), outcome(() => shelf.look(user, other)))
+  proof_only(not are_alike or identical(here, there))
+}
+
+proof fn shelves_match(one: State, other: State, reader_id: Str, these: [Story], those: [Story]) {
+  require shelves_look_alike(one, other, reader_id)
+  require access.are_books_of(one, reader_id, these)
+    and access.are_books_of(other, reader_id, those)
+  claim these.size == those.size
+  claim shelf.reasons_why_not(these, one.scenes.entries())
+    == shelf.reasons_why_not(those, other.scenes.entries())
+  claim every i in 0..these.size { stories_alike(one, these[i], other, those[i]) }
+
+  prove look_alike(one, other, reader_id, min(these.size, those.size) + 1)
+  prove these.size == those.size
+  prove every i in 0..these.size {
+    look_alike(one, other, reader_id, i + 1) and stories_alike(one, these[i], other, those[i])
+  }
+
+  prove identical(these.map(it => it.is_finished), those.map(it => it.is_finished))
+  prove these.count(it => not it.is_finished) == those.count(it => not it.is_finished)
 }
 
 // A choice is accepted in both worlds, or refused in the same words.

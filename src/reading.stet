@@ -150,7 +150,7 @@ export mutation turn_page(_: User, edit db: State, edit tx: Tx, book_number: Int
   saved = access.story_to_change(db, tx, book_number)
   if saved is none { check_is_first(book_number) }
   var own = saved else Story { began_at: tx.now }
-  own.turn_page(db.all_scenes(), tx.now)
+  give_next_page(db, edit own, tx.now)
   db.stories.put((tx.user_id, book_number), Private(tx.user_id, own))
 }
 
@@ -180,11 +180,14 @@ export mutation choose(
   claim if succeeds { db.current_books.row(tx.user_id) == book_number }
   claim db.stories.differs_only_at(old db.stories, (tx.user_id, book_number))
 
-  // Any page that she gets next fits her story as that choice has left it.
+  // Any page that she gets next fits her story as that choice has left it, and is the earliest that
+  // does. She's only left without one at the end, or if there's none.
   claim if succeeds {
     access.story_of(old db, tx.user_id, book_number) is some(was)
       and access.story_of(db, tx.user_id, book_number) is some(now)
       and got_one_that_fits(db, was.pages, now)
+      and got_earliest(db, was.pages, now)
+      and not now.could_go_on(db.scenes.entries())
   }
 
   var own = access.story_to_change(db, tx, book_number) else fail not_reached()
@@ -199,9 +202,16 @@ export mutation choose(
   if picked >= choices.size { fail calls.invalid("That isn't one of this page's choices.") }
 
   own.choose(choices, picked, tx.now)
-  own.turn_page(db.all_scenes(), tx.now)
+  give_next_page(db, edit own, tx.now)
   db.stories.put((tx.user_id, book_number), Private(tx.user_id, own))
   db.current_books.put(tx.user_id, book_number)
+}
+
+fn give_next_page(db: State, edit own: Story, now: Moment) {
+  claim got_one_that_fits(db, old own.pages, own) and got_earliest(db, old own.pages, own)
+  claim not own.could_go_on(db.scenes.entries())
+
+  own.turn_page(db.all_scenes(), now)
 }
 
 fn not_reached() -> calls.CallError { calls.invalid("You haven't reached that page.") }
@@ -264,7 +274,7 @@ spec fn marks_her_place(db: State, own: Story, mark: Bookmark) -> Bool {
 }
 
 // If she has a new page, it's the latest version of a scene that's open to her.
-spec fn got_one_that_fits(db: State, had_read: [Page], now: Story) -> Bool {
+pub spec fn got_one_that_fits(db: State, had_read: [Page], now: Story) -> Bool {
   given = now.pages.get(had_read.size) else return true
   db.scenes.row(given.scene_id) is some(scene)
     and given.version == scene.version
@@ -276,7 +286,7 @@ spec fn got_one_that_fits(db: State, had_read: [Page], now: Story) -> Bool {
 }
 
 // If she has a new page, every scene that was published before it is closed to her.
-spec fn got_earliest(db: State, had_read: [Page], now: Story) -> Bool {
+pub spec fn got_earliest(db: State, had_read: [Page], now: Story) -> Bool {
   given = now.pages.get(had_read.size) else return true
   db.scenes.row(given.scene_id)?.place is some(place)
     and (every entry in db.scenes.entries() {

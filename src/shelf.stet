@@ -3,6 +3,7 @@ import calls
 import server/backend { Tx, User }
 import server/private_rows { Private }
 import ./access
+import ./reading
 import ./scene { Scene, SceneId }
 import ./state { State }
 import ./story { Story }
@@ -32,7 +33,7 @@ export query look(user: User, db: State) -> Shelf {
     book.number == hers.size - i and describes(db, hers[book.number - 1], book)
   }
 
-  claim succeeds and says_why_not(db, hers, result.obstacles)
+  claim succeeds and result.obstacles == reasons_why_not(hers, db.scenes.entries())
 
   (stories, scenes) = (access.own_stories(db, user), db.all_scenes())
   numbers = List.filled_by(stories.size, i => stories.size - i)
@@ -57,19 +58,21 @@ fn shelved(db: State, scenes: [(SceneId, Scene)], number: Int, story: Story) -> 
 }
 
 fn obstacles(stories: [Story], scenes: [(SceneId, Scene)]) -> List<Obstacle> {
+  claim result == reasons_why_not(stories, scenes)
+
   unfinished = stories.filter(story => not story.is_finished)
   var found = List<Obstacle>()
   if not unfinished.all(story => story.is_waiting(scenes)) { found.push(:page_to_read) }
   if unfinished.size >= max_unfinished { found.push(:three_unfinished) }
-  if Story { began_at: Moment.epoch() }.is_waiting(scenes) { found.push(:no_opening) }
+  can_open = scenes.any(((_, it)) => it.status() is :published and it.conditions.needs.is_empty())
+  if not can_open { found.push(:no_opening) }
   found
 }
 
 // Returns the new book's number.
 export mutation begin_book(_: User, edit db: State, edit tx: Tx) -> Int {
   spec had = access.stories_before_change(old db, old tx)
-  claim succeeds
-    == (are_all_at_rest(old db, had) and unfinished_count(had) < 3 and has_opening(old db))
+  claim succeeds == reasons_why_not(had, (old db).scenes.entries()).is_empty()
 
   // It's her next book, with no facts and just a first page, and it's the one that "Read" opens.
   claim if succeeds {
@@ -79,6 +82,13 @@ export mutation begin_book(_: User, edit db: State, edit tx: Tx) -> Int {
       and new.pages.size == 1
       and new.decisions.is_empty()
       and db.current_books.row(tx.user_id) == result
+  }
+
+  // That page is the earliest scene that fits.
+  claim if succeeds {
+    access.story_of(db, tx.user_id, result) is some(new)
+      and reading.got_one_that_fits(db, [], new)
+      and reading.got_earliest(db, [], new)
   }
 
   // It replaces no book, and changes no other.
@@ -103,7 +113,7 @@ export mutation begin_book(_: User, edit db: State, edit tx: Tx) -> Int {
 
 // ## What the claims above mean
 
-spec fn describes(db: State, story: Story, book: ShelvedBook) -> Bool {
+pub spec fn describes(db: State, story: Story, book: ShelvedBook) -> Bool {
   book.page_count == story.pages.size
     and (if story.pages.last() is some(page) {
       db.versions.row((page.scene_id, page.version)) is some(version)
@@ -118,21 +128,17 @@ spec fn describes(db: State, story: Story, book: ShelvedBook) -> Bool {
     }
 }
 
-spec fn are_all_at_rest(db: State, stories: [Story]) -> Bool {
-  every story in stories { story.is_finished or story.is_stuck(db.scenes.entries()) }
-}
-
-spec fn unfinished_count(stories: [Story]) -> Int { stories.count(story => not story.is_finished) }
-
 // Some published scene fits a story with no facts.
-pub spec fn has_opening(db: State) -> Bool {
-  any entry in db.scenes.entries() {
+pub spec fn has_opening(scenes: [(SceneId, Scene)]) -> Bool {
+  any entry in scenes {
     entry.1.place is not none and not entry.1.is_withdrawn and entry.1.conditions.needs.is_empty()
   }
 }
 
-spec fn says_why_not(db: State, stories: [Story], told: [Obstacle]) -> Bool {
-  told.has(:page_to_read) == (not are_all_at_rest(db, stories))
-    and told.has(:three_unfinished) == (unfinished_count(stories) >= 3)
-    and told.has(:no_opening) == (not has_opening(db))
+pub spec fn reasons_why_not(stories: [Story], scenes: [(SceneId, Scene)]) -> [Obstacle] {
+  are_at_rest = every story in stories { story.is_finished or story.is_stuck(scenes) }
+  has_room = stories.count(story => not story.is_finished) < 3
+  (if are_at_rest { [] } else { [Obstacle.page_to_read] })
+    + (if has_room { [] } else { [Obstacle.three_unfinished] })
+    + (if has_opening(scenes) { [] } else { [Obstacle.no_opening] })
 }

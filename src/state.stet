@@ -197,6 +197,10 @@ pub State is saved_state.Stored {
     kept_earliest = tx.keeps_rule("she gets the earliest scene that she can", earliest)
     proved require kept_earliest
 
+    must_wait = story_rules.no_wait_is_needless(before, after)
+    kept_must_wait = tx.keeps_rule("she only waits if no scene is available", must_wait)
+    proved require kept_must_wait
+
     can_go_on = story_rules.new_pages_offer_choices(before, after)
     tx.guard_rule("a new page has a choice to make", can_go_on)
 

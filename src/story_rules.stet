@@ -102,16 +102,20 @@ pub fn new_pages_offer_choices(before: State, after: State) -> Bool {
   })
 }
 
-// Until the end, she's left without a page only if no scene is available, and none is passed over
-// for a later one.
 pub fn no_scene_is_passed_over(before: State, after: State) -> Bool {
   each_change(before, after, (was, now) => {
-    if now.is_finished { return true }
-    page = now.pages.get(was.pages.size)
-      else return now.decisions.size < now.pages.size or not has_available(after, was, now, none)
-
+    page = now.pages.get(was.pages.size) else return true
     place = after.scenes.get(page.scene_id)?.place else return false
     not has_available(after, was, now, place)
+  })
+}
+
+// Until the end, she's left without a page only if no scene is available.
+pub fn no_wait_is_needless(before: State, after: State) -> Bool {
+  each_change(before, after, (_, now) => {
+    now.is_finished
+      or now.decisions.size < now.pages.size
+      or not has_available(after, now, now, none)
   })
 }
 

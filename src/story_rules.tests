@@ -122,6 +122,10 @@ test "a new page has a choice to make" {
 test "she gets the earliest scene that she can" {
   rule = "she gets the earliest scene that she can"
   expect broken_by_saving(drowned_then("dawn")) == rule
+}
+
+test "she only waits if no scene is available" {
+  rule = "she only waits if no scene is available"
   expect broken_by_saving(story(["quay", "ferry"], [1, 0], ["lamp", "dead"])) == rule
 }
 

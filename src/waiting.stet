@@ -86,6 +86,12 @@ export query board(staff: Staff, db: State, page: Int) -> Board {
   shown = page.clamp(1, page_count)
   on_page = crowds[(shown - 1) * page_size..min(shown * page_size, crowds.size)]
   (drafts, in_play) = (closest_drafts_first(db), prefill.facts_in_play(db, stories))
+  prove every entry in db.stories.entries() {
+    if access.story_of(db, entry.0.0, entry.0.1) is some(story) and not story.is_finished {
+      story.facts.all(id => in_play.has(id))
+    }
+  }
+
   Board {
     readers: access.reader_count(db, staff),
     to_read: stories.size - waiting.size - finished,

@@ -6,6 +6,7 @@ import /src/shelf { Shelf }
 // Goes above the book that has this number, once she has more than one.
 pub view ShelfBar(shelf: Shelf, number: Int) {
   if shelf.books.size < 2 { return }
+
   others = shelf.books.filter(book => book.number != number and book.standing is :to_read)
 
   <nav class="shelf-bar" aria-label="Your books">

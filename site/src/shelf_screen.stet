@@ -43,7 +43,13 @@ view Volume(book: ShelvedBook) {
       <p class="extent">
         {book.page_count.with_noun("page", "pages")}
         if book.last_title is some(title) {
-          if book.page_count == 1 { ", " } else if book.standing is :finished(_) { ", ending with " } else { ", as far as " }
+          if book.page_count == 1 {
+            ", "
+          } else if book.standing is :finished(_) {
+            ", ending with "
+          } else {
+            ", as far as "
+          }
           <cite>{title}</cite>
         }
       </p>
@@ -56,7 +62,11 @@ view Volume(book: ShelvedBook) {
       </p>
     </div>
     if book.standing is :to_read {
-      <a class="button primary" href="/read/{book.number}" aria-label="Read on in Book {book.number}">
+      <a
+        class="button primary"
+        href="/read/{book.number}"
+        aria-label="Read on in Book {book.number}"
+      >
         "Read on"
       </a>
     }

@@ -2,11 +2,11 @@
 
 A serial that a fiction collective writes as loose scenes, and that each reader gets in an order of her own. A scene says which facts must or must not hold, and its choices change those facts. After each choice, a reader gets the earliest published scene that fits her story and that she hasn't read.
 
-- **Readers** choose their way through, and their pages build into a book that they can print or download. When no scene fits, they keep their place, and can ask for an email when one does.
-- **Authors** have a studio. It shows the situations where readers are waiting, and how many of them a scene would reach as it's being written. They can also see where each fact is used, compare a scene's versions, and rehearse the world with or without its drafts.
+- **Readers** choose their way through, and their pages build into a book that they can print or download. When no scene fits, they keep their place, and can ask for an email when one does. A choice that's an ending finishes the book. Once each of a reader's books is finished or waiting she can begin another, with up to three unfinished, and they go on her shelf.
+- **Authors** have a studio. It shows the situations where books are waiting, and how many of them a scene would reach as it's being written. They can also see where each fact is used, compare a scene's versions, and rehearse the world with or without its drafts.
 - **Editors** also name the serial, and give out roles. Any editor can demote or disable another.
 
-"Write their scene" starts a scene for one situation. It needs the facts that hold there, and rules out the others that any story has or any published scene can make true, up to 50 of each. It goes by the world as it is when it's pressed, so **a fact that comes into the world later isn't ruled out**, and the scene can reach readers for whom that holds. The same goes for a fact that only a draft can make true so far, or only a page that a reader still has open from before an edit or a withdrawal.
+"Write their scene" starts a scene for one situation. It needs the facts that hold there, and rules out the others that any unfinished book has or any published scene can make true without ending the story, up to 50 of each. It goes by the world as it is when it's pressed, so **a fact that comes into the world later isn't ruled out**, and the scene can reach books in which that holds. The same goes for a fact that only a draft can make true so far, or only a page that a reader still has open from before an edit or a withdrawal.
 
 [NOTES.md](NOTES.md) has the rules, and any open question.
 
@@ -25,13 +25,15 @@ The proofs trust Stet's store, and that signing in finds the right user. They're
 
 ### Every change that the server can save
 
-These cover any mutation that's added later, and are also checked each time that a change is saved.
+These cover any mutation that's added later, and are also checked each time that a change is saved. A story is what has happened in one book, and each keeps these by itself.
 
-- A reader is only given a published scene that she hasn't read and whose conditions her story meets. No such scene is passed over for one that was published later.
+- A reader is only given a published scene that she hasn't read in that book and whose conditions her story meets. No such scene is passed over for one that was published later.
 - A choice never leaves her waiting while there's such a scene.
+- A book is finished by making an ending in it, and in no other way. It then stays finished, and gets no more pages.
+- Her books are numbered from 1 with no gaps, and none is ever deleted.
 - A page is never removed from her story or pointed at other words, and the version that it points to never changes.
 - A choice that has been made is never changed or made again, and her facts change only as her choices say.
-- Nobody but its reader changes a story.
+- Nobody but its reader changes a story, or which of her books "Read" opens.
 - A published scene has a choice, and keeps its place in the order for good. A new place comes after all the others, and no two scenes share one, even if they're published together.
 - Every page that she's given has a choice to make.
 - Only authors and editors write facts and scenes. Only its author or an editor changes a scene or its versions, and only an editor the title page.
@@ -42,19 +44,22 @@ Two of those, that no place is shared and that every page has a choice, rest on 
 
 ### Reading
 
-- A choice is accepted just when the page that she names is the one awaiting her choice, and offers it. What's saved is the choice that she picked, on that page.
-- Turning the page is never refused, makes no choice for her, and gives her a page whenever a scene is available.
-- Her book has each of her pages, in order, with the words of the version that it points to and the choice that she made there. Her bookmark has the latest of those, says rightly whether she's choosing, waiting or able to go on, and lists just the facts of her story that aren't secret.
-- Her book, her bookmark and any refusal of a choice depend only on her pages' words, labels and dates, the choices that she made and their passages, the facts that she's shown, and whether she can go on. So they say nothing else about drafts, unreached scenes, other choices, secret facts or other readers. She may still guess a secret from which scene she gets, or from having to wait. The other calls that a reader can make are only tested, and nothing checks how long a reply takes.
+- A choice is accepted just when the page that she names is the one awaiting her choice in the book that she names, and offers it. What's saved is the choice that she picked, on that page.
+- Turning the page in a book of hers is never refused, and makes no choice for her. It gives her a page whenever a scene is available and the book isn't finished.
+- She can begin another book just when each of hers is finished or waiting, fewer than three are unfinished, and some published scene needs no facts. It has the next number, no facts, and one page, which is the earliest scene that fits.
+- Choosing, turning and beginning each change one book and no other. Choosing or beginning makes it the one that "Read" and "Your book" open.
+- Her shelf has each of her books, newest first, with its count of pages, its last page's title, and whether it has a page to read, is waiting or was finished and when. It lists just the reasons why she can't begin another. Their wording, and that a refusal repeats them, are only tested.
+- Her book has each of her pages, in order, with the words of the version that it points to and the choice that she made there. Her bookmark has the latest of those, says rightly whether she's choosing, waiting, able to go on or finished, and lists just the facts of her story that aren't secret.
+- Her book, her bookmark and any refusal of a choice depend only on her pages' words, labels and dates, the choices that she made, their passages and whether they were endings, the facts that she's shown, and whether she can go on. Her shelf depends only on that for each of her books, and on whether some scene could open a new one. So they say nothing else about drafts, unreached scenes, other choices and which are endings, secret facts or other readers. She may still guess a secret from which scene she gets, or from having to wait. The other calls that a reader can make are only tested, and nothing checks how long a reply takes.
 
-The compiler also checks that only four functions in src/access.stet, and the rules, can open a story. It doesn't check who calls them. One gives any author's export all of the stories, in the order of their readers' ids, so that no name is sent with one is only tested.
+The compiler also checks that only six functions in src/access.stet, and the rules, can open a story. It doesn't check who calls them. One gives any author's export all of the stories, with each reader's side by side. So it's only tested that nothing sent says whose a book is, or which books share a reader.
 
 ### The studio
 
-- Each waiting reader is counted in exactly one situation, the one that has just her facts, on exactly one page of the board. Nobody else is counted in any, and none is empty. That's of the pages at one moment, since a situation can move while an author turns them.
-- A look at the board has ten situations at most, and each names at most three drafts before "and N more". Its numbers of readers, waiting readers and situations cover every page. Asking for a page past the end gives the last.
-- The conditions that the server gives for "Write their scene" fit those readers. If it says that nothing was left out, they fit no reader whose facts then differ. The same is true of a rehearsal's "Write her scene". Which facts it picks, and how many it says were left out, are only tested.
-- "It would reach N of M" has the number who are waiting, and the number of those who meet the conditions and haven't read the scene. If that saved scene is then published, or that edit to a published one is saved, with nothing else changed meanwhile, exactly N of them can go on. For a scene that hasn't been saved yet, that last step is only tested.
+- Each waiting book is counted in exactly one situation, the one that has just its facts, on exactly one page of the board. No other book is counted in any, and none is empty. That's of the pages at one moment, since a situation can move while an author turns them.
+- A look at the board has ten situations at most, and each names at most three drafts before "and N more". Its numbers of readers, books with a page to read, waiting books, finished books and situations cover every page. Asking for a page past the end gives the last.
+- The conditions that the server gives for "Write their scene" fit those books. If it says that nothing was left out, they fit no unfinished book whose facts then differ. The same is true of a rehearsal's "Write her scene". Which facts it picks, and how many it says were left out, are only tested.
+- "It would reach N of M" has the number of waiting books, and the number of those that meet the conditions and don't have the scene. If that saved scene is then published, or that edit to a published one is saved, with nothing else changed meanwhile, exactly N of them can go on. For a scene that hasn't been saved yet, that last step is only tested.
 - Publish, Withdraw and Delete only work if the scene's version, conditions and status are as the caller saw them. A new scene is saved whole, as a draft, and an edit never publishes or withdraws one. None of these affects another scene.
 - A new fact is saved as it was given, secret or not, and a fact is only deleted if it's as the caller saw it. Adding, editing or deleting one leaves the others alone.
 - The sample never replaces a title or an introduction that an editor has changed, and only loads if there are no scenes and no facts.
@@ -67,24 +72,28 @@ Each save is refused if it would make two facts read alike. That's tested too, b
 ## What's only tested
 
 - That an author's or an editor's fair call succeeds.
-- The rest of a situation: its place in the list, its time, how its readers arrived, which drafts would fit and in what order, and which facts "Write their scene" rules out. Also the counts under "Common ground", and how many readers each scene, version, choice and fact has. src/routes.tests compares these, and the readers' books, with a plain model over generated steps.
-- Privacy, across every route. src/access.tests plays a scene in two worlds that differ in one secret, and compares what outsiders are sent. The secrets are an email address, a reader's choice, which reader is where, a draft, a scene that she hasn't reached, a later edit, what another choice would do, and a secret fact's wording or whether it holds for her. It also tests which roles may call what.
-- All that the screens show and send, including italics, and that a filled-in form is the same after a reload. That includes that a scene is sent with just the facts that its author picked, which src/scenes.tests tries on a slow network. src/layout.tests tries the longest words in Chromium, at a phone's width and a laptop's.
-- That a reader is emailed once each time that her wait ends. The function that decides whether it has ended is proved, but not the queueing or the sending.
+- The rest of a situation: its place in the list, its time, how its books arrived, which drafts would fit and in what order, and which facts "Write their scene" rules out. Also the counts under "Common ground", and how many books each scene, version, choice and fact has. src/routes.tests compares these, and the readers' books and shelves, with a plain model over generated steps.
+- Privacy, across every route. src/access.tests plays a scene in two worlds that differ in one secret, and compares what outsiders are sent. The secrets are an email address, a reader's choice, which reader is where, which books share a reader, a draft, a scene that she hasn't reached, a later edit, what another choice would do or whether it's an ending, and a secret fact's wording or whether it holds for her. It also tests which roles may call what.
+- All that the screens show and send, including italics, "The End", the mark on an ending, the warning that new readers can't reach a scene, that a choice is sent with the book and page that were shown, and that a filled-in form is the same after a reload. That includes that a scene is sent with just the facts that its author picked, which src/scenes.tests tries on a slow network. src/layout.tests tries the longest words in Chromium, at a phone's width and a laptop's.
+- That a reader gets one email for each change that ends a wait, naming those books. The function that finds them is proved, but not the queueing or the sending.
+- That a story saved before there were books becomes Book 1. test/before_books.mjs starts the server on data that the last such release wrote.
 - Rehearsals, accounts and roles, calls that race, lost replies, crashes, restarts, and that the server won't start on unsound scenes.
 
 Everything is held in memory, and the studio goes through every story to make its counts. With 600 scenes and 200 readers of nearly 600 pages each, measured once by hand, the server used about 100 MB and its slowest query took about 80 ms. The waiting board is run again after each save while an author has it open. It sends one page, with every draft that fits those ten situations, but still groups every story. With 2,000 readers in different situations of 100 facts each, and 100 drafts that fit them all, a page was 155 KB and took about 0.25 s. With 500 facts each, the grouping went over a request's 256 MB of memory, and the board was refused. A book is sent whole, and 3,000 pages of the longest kind took 0.3 s in English.
 
+There's no limit on finished books. The studio goes through those too, and a reader's whole shelf is fetched with each of her screens. For one reader with 5,000 finished books of one page each, and the longest title, the shelf was 1.7 MB and took about 60 ms, and no studio query took over 40 ms.
+
 ## Finding your way
 
 - src/story.stet picks the next scene and applies a choice. src/scene.stet says what a scene is.
+- src/reading.stet is one of a reader's books, and src/shelf.stet is all of them.
 - src/waiting.stet makes the board, and src/prefill.stet picks what "Write their scene" fills in.
 - src/state.stet is what's saved, and src/rules.stet and src/story_rules.stet are what every change has to obey. src/pool_rules.stet is what has to be true of all the scenes at once. src/access.stet says who may see and do what.
 - The other claims are at the top of the functions that they're about, apart from the proof of privacy, which is src/privacy.stet. proofs/found/ holds the proofs that took a long search, and is kept by `stet prove`.
 - The other files in src/ export what the screens call. The .tests file beside each tries it, mostly through the page.
 - share/ is what both the server and the page use. site/src/ has the readers' screens, and site/src/studio/ the authors'.
 
-The page uses Stet's look, tables, diff view, dialogs, menus, toasts and combobox. Three parts that might have fitted were left out. The studio's sections are links and not `tabs`, since each has an address. Choices have no `shortcuts`, since a stray key shouldn't make one that can't be undone. And there are no `tooltips`, so that hints can be read on a phone.
+The page uses Stet's look, tables, diff view, dialogs, menus, toasts and combobox. Four parts that might have fitted were left out. The studio's sections are links and not `tabs`, since each has an address. Choices have no `shortcuts`, since a stray key shouldn't make one that can't be undone. There are no `tooltips`, so that hints can be read on a phone. And the shelf isn't a `data_table`, since it's drawn as books and has one fixed order.
 
 ## Putting it online
 Stet's pages are experimental.
@@ -92,6 +101,6 @@ Stet's pages are experimental.
 For a hosting service, run `stet release --verify --target x86_64-linux-gnu` and then `stet deploy docker`, which adds a Dockerfile and out/backup. Ship everything in out/, and give it these settings. `stet doc DEPLOY BACKUPS` has the rest.
 - HOST=0.0.0.0 serves other machines, and PORT is 8080 by default. HOSTS lists the names that people call it by, separated by commas, such as notes.example.com or a router's nas.lan or nas.fritz.box. The server refuses any other, apart from an address or a local name such as localhost.
 - STET_BEHIND_PROXY=https says that a proxy in front of it handles TLS. With no proxy, as on a local network, set it to `none`. Passwords and cookies then travel unencrypted.
-- DATA is the folder that it saves in, which has to be on a disk that lasts. After the first start, set DATA_THERE=1, so that it won't start empty if that disk is missing. Back it up with `out/backup --from FOLDER --to NEW_FOLDER`, and never with cp.
+- DATA is the folder that it saves in, which has to be on a disk that lasts. After the first start, set DATA_THERE=1, so that it won't start empty if that disk is missing. Back it up with `out/backup --from FOLDER --to NEW_FOLDER`, and never with cp. A release from before there were books won't start on data that this one has opened, so take a backup before you upgrade.
 - ADMIN_EMAIL and ADMIN_PASSWORD add an editor. Use an address that's yours, since its mail can reset the password. If no editor can sign in, a new address adds another.
 - SMTP is the mail relay's HOST:PORT, and SMTP_LOGIN is user:password@HOST if it needs a login. MAIL_FROM is the sender's address, and SITE_URL is where a mail's links lead. Without mail the server starts, but nobody can join or be invited.

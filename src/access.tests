@@ -165,7 +165,10 @@ test "a reader can't tell what another choice would have done" with scenarios {
     _ = rae.send(Server.reading.bookmark())
     read_on(rae, [0])
     try_to_withdraw(rae, seen(ann, id))
+
+    // She rows again, or the test would go on to swim for her.
     begin_another(rae)
+    read_on(rae, [0])
   })
 }
 
@@ -291,9 +294,10 @@ test "a reader can't tell that a scene was rewritten, behind her or off her path
     _ = (rae.send(Server.reading.book()), rae.send(Server.reading.bookmark()))
     try_to_withdraw(rae, standing)
 
-    // A new book would rightly open with the ferry as it now stands.
+    // A new book would rightly open with the ferry as it now stands, or could take the other path.
     if is_behind_her { ann.send(Server.publishing.withdraw(seen(ann, id))) }
     begin_another(rae)
+    if not is_behind_her { read_on(rae, [1]) }
   })
 }
 

@@ -166,9 +166,11 @@ test "a reader can't tell what another choice would have done" with scenarios {
     read_on(rae, [0])
     try_to_withdraw(rae, seen(ann, id))
 
-    // She rows again, or the test would go on to swim for her.
-    begin_another(rae)
-    read_on(rae, [0])
+    // She rows in all the books that she may have, or the test would begin one and swim in it.
+    for _ in 0..2 {
+      begin_another(rae)
+      read_on(rae, [0])
+    }
   })
 }
 

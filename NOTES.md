@@ -1,7 +1,7 @@
 # Notes
 
 ## Open questions about the spec
-- **May authors guess from the board's totals that books share a reader?** Nothing that they're sent ties a book to a reader or to another book. But "1 reader" beside "3 waiting books" can only mean one thing. We took it that this is accepted, since both totals were asked for. The alternative is to hide "Readers" while there are very few.
+- **What should a reminder show once an author has changed that choice's passage, or whether it's an ending?** The ticket says "the choice's passage". But rule 17 keeps from her what a choice would do before she makes it, so we show what happened when she made it. After such an edit, the reminder can differ from what she then gets, even in whether the book ends. The alternative is to show the choice as it is on this page, and to make that an exception to rule 17.
 
 ## Rules that must always hold
 
@@ -39,11 +39,20 @@ A story is what has happened in one book. Each book keeps rules 1 to 8 by itself
 21. Every waiting book is counted in exactly one situation, on exactly one page.
 22. When "Write their scene" leaves nothing out, the conditions that it fills in fit those books, and no unfinished book whose facts then differ from theirs.
 
+### Marks
+23. On the page that awaits her choice, a choice is marked just when she has made it in another of her books, finished or not, and the mark counts just those books. It's the same choice if it's in the same scene and has exactly the same words.
+24. Nobody else's choices have any effect on her marks.
+
 ## Other rules that a user would notice
 - Every fact is false when a story begins.
 - An ending changes facts as any choice does. "The End" follows its passage, and closes the book on screen, in print and in the download. A rehearsal stops there too.
 - Her first book begins even if no scene fits it. If she can't begin another, she's told every reason why.
 - A book "has a page to read" if she has a choice to make in it, or if a scene fits and she has yet to turn to it.
+- "Begin another book" and its reasons are left off the reading screen while the book that it shows has a page to read.
+- A mark names its books, lowest number first. Of more than three, it names the three highest and counts the rest. If two choices on a page have the same words, both get the mark.
+- A marked choice has a reminder, "What happens", which is closed at first. It has the passage that she got, and then "The End" if the choice ended her book. With neither, there's no reminder. Opening one doesn't pick the choice.
+- If she has made a choice in several books, its reminder comes from the one in which she was given that scene last, or among equals the highest numbered. That has the newest wording in which she has made it.
+- Marks and reminders aren't in "Your book", in print, in the download or in a rehearsal.
 - "Read" and "Your book" open the book that she last began or chose in, and name any others that have a page to read. Opening a book, or turning its page after a wait, doesn't change which that is.
 - Book 2 is read at /read/2, and bound at /book/2. Those addresses always mean the signed-in reader's own book.
 - Her shelf lists her books, newest first. It's linked to once she has two, and from then on a book's cover and its download have its number. The day that a book was finished is in her own time zone.
@@ -69,7 +78,7 @@ A story is what has happened in one book. Each book keeps rules 1 to 8 by itself
 - It rules out each other fact, secret or not, that holds in some unfinished book or is made true by a choice of a published scene, as that scene now stands. An ending doesn't count as such a choice, here or for the warning that new readers can't reach a scene. Of more than 50, it takes those that hold in the most unfinished books, and among equals the most recently added.
 - If either list was cut, the form says how many facts were left out of the two together. It's the same form after a reload, even if those books have moved on.
 - "Write her scene", in a rehearsal, does the same, but of more than 50 facts that hold it needs those that came to hold last. A link under "Common ground" needs its one fact, and rules out none.
-- The studio counts books, including those of authors and disabled accounts. Only the board's "Readers" counts people. The counts for scenes, versions, choices and facts include finished books. A rehearsal isn't counted.
+- The studio counts books, including those of authors and disabled accounts. Only the board's "Readers" counts people, and it's shown however few there are. The counts for scenes, versions, choices and facts include finished books. A rehearsal isn't counted.
 - The list of facts says "by an ending" of a scene where only endings make that change.
 - A reader who has asked for emails gets one for each change that ends the wait of any of her books, with no daily limit. It names each of those books by number, with a link. If the scene is withdrawn before she comes back, the book is waiting again, and she gets another when that ends.
 - A long word in a title, a choice, a name or a fact wraps. Only one's own name in the top bar is cut short instead.

@@ -37,8 +37,7 @@ test "she begins up to three unfinished books, and the studio counts each"
     tab.click("Begin another book")
     expect tab.texts(css(".current header > *")) == ["Page 1", "Ferry", "by ann"]
     expect tab.count(css(".so-far li")) == 0 and tab.count(css(".recap")) == 0
-    expect tab.is_disabled("Begin another book") and is_refused(rae, [:page_to_read])
-    expect tab.texts(css(".another-book small")) == [Obstacle.page_to_read.reason]
+    expect is_refused(rae, [:page_to_read])
 
     choose_by_form(tab, "Row")
     wait(1s)
@@ -57,6 +56,28 @@ test "she begins up to three unfinished books, and the studio counts each"
     shore = written("Shore", needs: [world.across], choices: [ending("Rest")])
     studio.visit("/studio/scenes/{ann.send(Server.scenes.add(shore))}")
     expect studio.has_text(css(".reach"), "It would reach 2 of 3 books.")
+  })
+}
+
+test "another book isn't offered beside one that has a page to read" with scenarios, test_tabs {
+  play(() => {
+    ann = author("ann")
+    (world, tab) = (crossing(ann), reader("rae").open_tab("/"))
+    expect tab.is_visible("Ferry") and tab.count(css(".another-book")) == 0
+    choose_by_form(tab, "Row")
+    wait(1s)
+    tab.click("Begin another book")
+    expect tab.address() == "/read/2" and tab.count(css(".another-book")) == 0
+    for address in ["/shelf", "/read/1"] {
+      tab.visit(address)
+      expect tab.is_disabled("Begin another book")
+      expect tab.texts(css(".another-book small")) == [Obstacle.page_to_read.reason]
+    }
+
+    // Book 1 has a page to read as soon as a scene fits, before she has turned to it.
+    _ = published(ann, written("Shore", needs: [world.across]))
+    expect becomes_true(15s, () => tab.is_visible("Turn the page"))
+    expect tab.count(css(".another-book")) == 0
   })
 }
 

@@ -41,16 +41,13 @@ view Reading(title_page: TitlePage, bookmark: Bookmark, shelf: Shelf) {
         <small>"Each choice is made once, and your story remembers it."</small>
       </Cover>
     } else {
-      // While there's a page to read here, the offer of another book keeps to the margin.
-      is_at_rest = bookmark.stage is :waiting | :finished
       <div class="pages">
         <ShelfBar shelf={shelf} number={bookmark.book_number}/>
         <Pages bookmark={bookmark}/>
-        if is_at_rest { <AnotherBook shelf={shelf}/> }
+        if bookmark.stage is :waiting | :finished { <AnotherBook shelf={shelf}/> }
       </div>
       <aside>
         <SoFar heading="So far in your story" facts={bookmark.so_far}/>
-        if not is_at_rest { <AnotherBook shelf={shelf}/> }
       </aside>
     }
   </main>

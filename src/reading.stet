@@ -3,6 +3,7 @@ import calls
 import server/backend { Tx, User }
 import server/private_rows { Private }
 import ./access
+import ./marks { Mark }
 import ./state { State }
 import ./story { Decision, Page, Story }
 
@@ -24,13 +25,15 @@ pub data ShownPage {
 pub type Stage = not_begun | choosing | waiting | ready | finished
 
 // `page` is her latest page, and `last_chosen` her latest choice, which is on the page before that
-// while she's choosing. `so_far` has the facts of her story that aren't secret.
+// while she's choosing. `so_far` has the facts of her story that aren't secret. While she's
+// choosing, `marks` has an item for each of the page's labels.
 pub data Bookmark {
   book_number: Int,
   stage: Stage,
   page: ShownPage? = none,
   last_chosen: Chosen? = none,
   so_far: List<Text> = [],
+  marks: List<Mark?> = [],
 }
 
 // With no `number`, this and `book` give the one that she last began or chose in.
@@ -61,6 +64,7 @@ export query bookmark(user: User, db: State, number: Int? = none) -> Bookmark {
     page: shown_page(db, own, own.pages.size),
     last_chosen: chosen_on(db, own, own.decisions.size),
     so_far: access.facts_for_reader(db, own),
+    marks: marks.on_open_page(db, access.own_stories(db, user), book_number),
   }
 }
 

@@ -1,9 +1,11 @@
 // The page that a reader has reached.
 import icons { Icon }
+import /src/marks { Mark }
 import /src/reading { Bookmark, ShownPage }
 import /src/serial { TitlePage }
 import /src/shelf { Shelf }
 import ./alert_switch { AlertSwitch }
+import ./choice_mark { ChoiceMark }
 import ./cover { Cover }
 import ./page_parts { MadeChoice, Paper, SceneText, SoFar, TheEnd }
 import ./prose { Prose }
@@ -78,7 +80,7 @@ view Pages(bookmark: Bookmark) {
         byline={page.byline}
         body={page.body}
       />
-      <ChoiceForm book_number={bookmark.book_number} page={page}/>
+      <ChoiceForm book_number={bookmark.book_number} page={page} marks={bookmark.marks}/>
     </Paper>
   } else if bookmark.stage is not :finished {
     <Pause bookmark={bookmark}/>
@@ -86,7 +88,7 @@ view Pages(bookmark: Bookmark) {
 }
 
 // A choice can't be taken back, so it takes two presses: one to pick it, and one to make it.
-view ChoiceForm(book_number: Int, page: ShownPage) {
+view ChoiceForm(book_number: Int, page: ShownPage, marks: [Mark?]) {
   var picked: Size? = if page.labels.size == 1 { 0 } else { none }
 
   <form
@@ -99,10 +101,19 @@ view ChoiceForm(book_number: Int, page: ShownPage) {
     <fieldset>
       <legend class="caption">"What do you do?"</legend>
       for i, label in page.labels key i {
-        <label class="option">
-          <input type="radio" name="choice" checked={@picked == i} on.change={@picked = i}/>
-          <span>{label}</span>
-        </label>
+        <div>
+          <label class="option">
+            <input
+              type="radio"
+              name="choice"
+              aria-describedby={if marks[i] is not none { "mark-{i}" }}
+              checked={@picked == i}
+              on.change={@picked = i}
+            />
+            <span>{label}</span>
+          </label>
+          if marks[i] is some(mark) { <ChoiceMark id="mark-{i}" mark={mark}/> }
+        </div>
       }
     </fieldset>
     <footer>

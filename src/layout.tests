@@ -64,6 +64,8 @@ test "the longest title, choice, name and fact wrap on every screen" with scenar
     tab = editor.open_tab("/")
     tab.resize(width, 800)
     var spilling = List<Text>()
+    tab.click("What happens")
+    if not is_all_inside(tab) { spilling.push("a reminder") }
     for address in addresses {
       tab.visit(address)
       if not is_all_inside(tab) { spilling.push(address) }
@@ -83,5 +85,19 @@ test "a finished book is printed by itself, and closes with its end" with scenar
     tab.set_printing(true)
     expect tab.is_visible("The End") and tab.texts(css(".cover p"))[0] == "Book 1"
     expect not tab.is_visible("Your shelf") and not tab.is_visible("Begin another book")
+  })
+}
+
+test "a page that awaits her choice is printed without its marks" with scenarios, test_tabs {
+  set_time_limit(2m)
+  play(() => {
+    _ = crossing(author("ann"))
+    rae = reader_of_books("rae", [swim])
+    tab = rae.open_tab("/read/{rae.send(Server.shelf.begin_book())}")
+    tab.click("What happens")
+    parts = ["You chose this in Book 1", "What happens", "After: Swim", "The End"]
+    expect parts.all(part => tab.is_visible(part))
+    tab.set_printing(true)
+    expect tab.is_visible("The text of Ferry.") and not parts.any(part => tab.is_visible(part))
   })
 }

@@ -64,7 +64,11 @@ export query bookmark(user: User, db: State, number: Int? = none) -> Bookmark {
     page: shown_page(db, own, own.pages.size),
     last_chosen: chosen_on(db, own, own.decisions.size),
     so_far: access.facts_for_reader(db, own),
-    marks: marks.on_open_page(db, access.own_stories(db, user), book_number),
+    marks: if own.open_page() is some(page) {
+      marks.on_page(db, access.own_stories(db, user), book_number, page)
+    } else {
+      []
+    },
   }
 }
 

@@ -1,5 +1,6 @@
 // What goes under a choice that she has made in another of her books.
 import /src/marks { Mark }
+import ./prose { Prose }
 
 const max_named = 3
 
@@ -20,7 +21,18 @@ test naming {
 
 // `id` goes on the mark's words, so that they can describe the choice.
 pub view ChoiceMark(id: HtmlName, mark: Mark) {
+  has_passage = not prose.blocks(mark.outcome).is_empty()
+
   <div class="choice-mark">
     <p id={id} class="mark">"You chose this in {naming(mark.books)}"</p>
+    if has_passage or mark.is_ending {
+      <details>
+        <summary>"What happens"</summary>
+        <div class="reminder">
+          if has_passage { <Prose text={mark.outcome}/> }
+          if mark.is_ending { <p class="ends">"The End"</p> }
+        </div>
+      </details>
+    }
   </div>
 }

@@ -174,6 +174,36 @@ test "a reader can't tell what another choice would have done" with scenarios {
   })
 }
 
+// She has rowed in Book 1, so "Row" is marked in Book 2. The secret is what it would do there.
+test "a reminder doesn't tell her what a choice has been changed to do" with scenarios {
+  set_time_limit(5m)
+  two_worlds.run(play, worlds => {
+    ann = author("ann")
+    was = written("Ferry", choices: [choice("Row"), choice("Stay")])
+    var harmless = copy was, deadly = copy was
+    harmless.script.choices[0].outcome = "She lands."
+    deadly.script.choices[0].outcome = "She drowns."
+    deadly.script.choices[0].is_ending = true
+    (id, rae) = (published(ann, was), reader("rae"))
+    read_on(rae, [0])
+    _ = worlds.secretly_either(
+      owner: ann,
+      outsiders: [rae],
+      () => ann.post_call(Server.scenes.update(id, Edit.of(was, harmless))),
+      () => ann.post_call(Server.scenes.update(id, Edit.of(was, deadly))),
+    )
+
+    try_to_withdraw(rae, seen(ann, id))
+
+    // She stays in all the books that she may have, or the test would row in one.
+    for _ in 0..2 {
+      begin_another(rae)
+      expect rae.send(Server.reading.bookmark()).marks[0]?.books == [1]
+      read_on(rae, [1])
+    }
+  })
+}
+
 test "a reader can't tell what a secret fact of her own story says" with scenarios {
   set_time_limit(5m)
   two_worlds.run(play, worlds => {

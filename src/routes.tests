@@ -6,6 +6,7 @@ import ./account { joined }
 import ./facts { add_fact }
 import ./main { play }
 import ./manuscript { Manuscript }
+import ./marks { Mark }
 import ./publishing { published, seen }
 import ./scene { Choice }
 import ./scenes { author, choice, rewrite, written }
@@ -14,7 +15,20 @@ import ./shelf { Obstacle }
 // There are two facts, and the second is secret. A scene tests them, and a choice sets them.
 type Sign = left_alone | yes | no
 type Signs = [Sign; 2]
-data Plot { tests: Signs, choices: [Signs; 2], ends: [Bool; 2] = [false, false] }
+
+// A choice has words of its own, or ones that other choices, versions and scenes may have too.
+type Words = left | right | own
+
+data Plot {
+  tests: Signs,
+  choices: [Signs; 2],
+  ends: [Bool; 2] = [false, false],
+  words: [Words; 2] = [:left, :right],
+}
+
+fn Plot.label(self, title: Str, way: Int) -> Text {
+  if @words[way] is :own { "{title}, way {way}" } else { Text(@words[way].name) }
+}
 
 type Who = rae | sam | tam
 
@@ -37,7 +51,7 @@ type Steps = List<Step> where it.size <= 12
 // ## The model
 
 data ModelScene { id: Text, title: Text, plot: Plot, is_in_print: Bool = false }
-data ModelPage { scene: ModelScene, picked: Size? = none }
+data ModelPage { scene: ModelScene, given_at: Moment, picked: Size? = none }
 
 data ModelStory {
   last_chose_at: Moment,  // or when she began
@@ -109,7 +123,7 @@ fn Model.begin(edit self, who: Who) {
 fn Model.turn(edit self, who: Who, at: Int) {
   story = @readers[Int(who)].books[at]
   if @stage(story) is :ready and @next_for(story) is some(scene) {
-    @readers[Int(who)].books[at].pages.push(ModelPage { scene })
+    @readers[Int(who)].books[at].pages.push(ModelPage { scene, given_at: Clock.now() })
   }
 }
 
@@ -141,8 +155,8 @@ fn Cast.facts_with(self, signs: Signs, sign: Sign) -> List<Text> {
 fn Cast.manuscript(self, title: Str, plot: Plot) -> Manuscript {
   choices = [0, 1].map(i => {
     signs = plot.choices[i]
-    way = choice("{title}, way {i}", @facts_with(signs, :yes), @facts_with(signs, :no))
-    Choice { ..way, is_ending: plot.ends[i] }
+    way = choice(plot.label(title, i), @facts_with(signs, :yes), @facts_with(signs, :no))
+    Choice { ..way, outcome: "After {title}, way {i}", is_ending: plot.ends[i] }
   })
 
   written(title, @facts_with(plot.tests, :yes), @facts_with(plot.tests, :no), choices)
@@ -218,7 +232,23 @@ fn choose(cast: Cast, edit model: Model, who: Who, at: Int, is_second: Bool) {
 
 // ## Comparing them
 
-fn ModelPage.label(self) -> Text? { @picked.map(way => "{@scene.title}, way {way}") }
+fn ModelPage.label(self) -> Text? { @picked.map(way => @scene.plot.label(@scene.title, way)) }
+
+fn ModelReader.marks(self, at: Int) -> List<Mark?> {
+  open = @books[at].pages.first_where(page => page.picked is none) else return []
+  [0, 1].map(way => {
+    var books = List<Int>(), newest: ModelPage? = none
+    for i, story in @books {
+      page = story.page_of(open.scene.id) else continue
+      if i == at or page.label() != open.scene.plot.label(open.scene.title, way) { continue }
+      books.push(i + 1)
+      if page.given_at >= (newest?.given_at else page.given_at) { newest = page }
+    }
+
+    (scene, picked) = (try newest?.scene, try newest?.picked)
+    Mark { books, outcome: "After {scene.title}, way {picked}", is_ending: scene.plot.ends[picked] }
+  })
+}
 
 fn expect_same_books(someone: TestClient, model: Model, who: Who) {
   (reader, open) = (model.readers[Int(who)], someone.send(Server.reading.bookmark()))
@@ -235,6 +265,7 @@ fn expect_same_books(someone: TestClient, model: Model, who: Who) {
 
     mark = someone.send(Server.reading.bookmark(at + 1))
     expect mark.stage == model.stage(story) and mark.page == book.last()
+    expect mark.marks == reader.marks(at)
     expect mark.so_far.join("") == if story.holds[0] { "Mara is dead" } else { "" }
 
     shelved = seen_shelf.books.reversed()[at]
@@ -384,8 +415,8 @@ test "the server agrees with a plain model, for readers and in the studio" (step
     for i, step in opening + steps {
       take_step(cast, edit model, step, "Scene {i}")
       wait(2m)
-      if i < opening.size - 1 { continue }
       for who in Who.all { expect_same_books(cast.readers[Int(who)], model, who) }
+      if i < opening.size - 1 { continue }
       expect_same_board(cast, model)
       for at in 0..model.scenes.size { expect_same_reach(cast, model, at) }
     }

@@ -1,6 +1,7 @@
 #!/usr/bin/env node
 // Sends the largest scene that the form allows through the built server: it's saved, published,
-// read, edited, and still as it was in the reader's book after the server has been killed.
+// read, edited, and still as it was in the reader's book after the server has been killed. Her
+// next book has the reminder of it.
 import assert from "node:assert/strict"
 import { once } from "node:events"
 import { signIn, start } from "./support/server.mjs"
@@ -44,6 +45,13 @@ try {
   assert.equal(page.body, was.script.body)
   assert.equal(page.chosen.outcome, was.script.choices[5].outcome)
   assert.equal((await call("reading/bookmark")).so_far.length, 50)
+
+  const reworded = structuredClone(now)
+  reworded.script.choices.forEach(choice => choice.label = was.script.choices[5].label)
+  await call("scenes/update", { id, change: { was: now, now: reworded } })
+  await call("shelf/begin_book")
+  const mark = { books: [1], outcome: was.script.choices[5].outcome, is_ending: false }
+  assert.deepEqual((await call("reading/bookmark")).marks, Array(6).fill(mark))
 } finally {
   server.kill()
 }

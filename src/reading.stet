@@ -52,6 +52,16 @@ export query bookmark(user: User, db: State, number: Int? = none) -> Bookmark {
       }
   }
 
+  // Only a page that awaits her choice has marks, and they go by her own books.
+  claim if succeeds {
+    if access.story_of(db, user.id, wanted) is some(own)
+        and own.pages.get(own.decisions.size) is some(page) {
+      marks.are_right(db, access.own_stories(db, user), wanted, page, result.marks)
+    } else {
+      result.marks.is_empty()
+    }
+  }
+
   book_number = number else current_book(db, user)
   own = access.own_story(db, user, book_number) else {
     check_is_first(book_number)

@@ -2,7 +2,7 @@
 
 A serial that a fiction collective writes as loose scenes, and that each reader gets in an order of her own. A scene says which facts must or must not hold, and its choices change those facts. After each choice, a reader gets the earliest published scene that fits her story and that she hasn't read.
 
-- **Readers** choose their way through, and their pages build into a book that they can print or download. When no scene fits, they keep their place, and can ask for an email when one does. A choice that's an ending finishes the book. Once each of a reader's books is finished or waiting she can begin another, with up to three unfinished, and they go on her shelf.
+- **Readers** choose their way through, and their pages build into a book that they can print or download. When no scene fits, they keep their place, and can ask for an email when one does. A choice that's an ending finishes the book. Once each of a reader's books is finished or waiting she can begin another, with up to three unfinished, and they go on her shelf. A choice that she has made in another book is marked, with a reminder of what happened there.
 - **Authors** have a studio. It shows the situations where books are waiting, and how many of them a scene would reach as it's being written. They can also see where each fact is used, compare a scene's versions, and rehearse the world with or without its drafts.
 - **Editors** also name the serial, and give out roles. Any editor can demote or disable another.
 
@@ -50,7 +50,9 @@ Two of those, that no place is shared and that every page has a choice, rest on 
 - Choosing, turning and beginning each change one book and no other. Choosing or beginning makes it the one that "Read" and "Your book" open.
 - Her shelf has each of her books, newest first, with its count of pages, its last page's title, and whether it has a page to read, is waiting or was finished and when. It lists just the reasons why she can't begin another. Their wording, and that a refusal repeats them, are only tested.
 - Her book has each of her pages, in order, with the words of the version that it points to and the choice that she made there. Her bookmark has the latest of those, says rightly whether she's choosing, waiting, able to go on or finished, and lists just the facts of her story that aren't secret.
-- Her book, her bookmark and any refusal of a choice depend only on her pages' words, labels and dates, the choices that she made, their passages and whether they were endings, the facts that she's shown, and whether she can go on. Her shelf depends only on that for each of her books, and on whether some scene could open a new one. So they say nothing else about drafts, unreached scenes, other choices and which are endings, secret facts or other readers. She may still guess a secret from which scene she gets, or from having to wait. The other calls that a reader can make are only tested, and nothing checks how long a reply takes.
+- On the page that awaits her choice, a choice is marked just when she has made one with exactly those words, in that scene, in another of her books. The mark has just those books, lowest first. No other page has marks.
+- A mark's reminder has the passage that she got, and whether it was an ending, from the one of those books in which she was given that scene last. So after an edit it says what happened then, which **may not be what would happen now**.
+- Her book, her bookmark apart from its marks, and any refusal of a choice depend only on her pages' words, labels and dates, the choices that she made, their passages and whether they were endings, the facts that she's shown, and whether she can go on. Her shelf depends only on that for each of her books, and on whether some scene could open a new one. Her marks depend only on that for each of her books, and on which of their pages are the scene that she's on. So they all say nothing else about drafts, unreached scenes, other choices and which are endings, secret facts or other readers, and nobody else's choices affect her marks. She may still guess a secret from which scene she gets, or from having to wait. The other calls that a reader can make are only tested, and nothing checks how long a reply takes.
 
 The compiler also checks that only six functions in src/access.stet, and the rules, can open a story. It doesn't check who calls them. One gives any author's export all of the stories, with each reader's side by side. So it's only tested that nothing sent says whose a book is, or which books share a reader.
 
@@ -72,28 +74,28 @@ Each save is refused if it would make two facts read alike. That's tested too, b
 ## What's only tested
 
 - That an author's or an editor's fair call succeeds.
-- The rest of a situation: its place in the list, its time, how its books arrived, which drafts would fit and in what order, and which facts "Write their scene" rules out. Also the counts under "Common ground", and how many books each scene, version, choice and fact has. src/routes.tests compares these, and the readers' books and shelves, with a plain model over generated steps.
-- Privacy, across every route. src/access.tests plays a scene in two worlds that differ in one secret, and compares what outsiders are sent. The secrets are an email address, a reader's choice, which reader is where, which books share a reader, a draft, a scene that she hasn't reached, a later edit, what another choice would do or whether it's an ending, and a secret fact's wording or whether it holds for her. It also tests which roles may call what.
-- All that the screens show and send, including italics, "The End", the mark on an ending, the warning that new readers can't reach a scene, that a choice is sent with the book and page that were shown, and that a filled-in form is the same after a reload. That includes that a scene is sent with just the facts that its author picked, which src/scenes.tests tries on a slow network. src/layout.tests tries the longest words in Chromium, at a phone's width and a laptop's.
+- The rest of a situation: its place in the list, its time, how its books arrived, which drafts would fit and in what order, and which facts "Write their scene" rules out. Also the counts under "Common ground", and how many books each scene, version, choice and fact has. src/routes.tests compares these, and the readers' books, marks and shelves, with a plain model over generated steps.
+- Privacy, across every route. src/access.tests plays a scene in two worlds that differ in one secret, and compares what outsiders are sent. The secrets are an email address, a reader's choice, which reader is where, which books share a reader, a draft, a scene that she hasn't reached, a later edit, what another choice would do or whether it's an ending, what a marked choice has been changed to do, and a secret fact's wording or whether it holds for her. It also tests which roles may call what.
+- All that the screens show and send, including italics, "The End", the mark on an ending, how a choice's mark names and counts its books, when it has a reminder, that neither is printed, downloaded or rehearsed, where "Begin another book" is offered, the warning that new readers can't reach a scene, that a choice is sent with the book and page that were shown, and that a filled-in form is the same after a reload. That includes that a scene is sent with just the facts that its author picked, which src/scenes.tests tries on a slow network. src/layout.tests tries the longest words in Chromium, at a phone's width and a laptop's.
 - That a reader gets one email for each change that ends a wait, naming those books. The function that finds them is proved, but not the queueing or the sending.
 - That a story saved before there were books becomes Book 1. test/before_books.mjs starts the server on data that the last such release wrote.
 - Rehearsals, accounts and roles, calls that race, lost replies, crashes, restarts, and that the server won't start on unsound scenes.
 
 Everything is held in memory, and the studio goes through every story to make its counts. With 600 scenes and 200 readers of nearly 600 pages each, measured once by hand, the server used about 100 MB and its slowest query took about 80 ms. The waiting board is run again after each save while an author has it open. It sends one page, with every draft that fits those ten situations, but still groups every story. With 2,000 readers in different situations of 100 facts each, and 100 drafts that fit them all, a page was 155 KB and took about 0.25 s. With 500 facts each, the grouping went over a request's 256 MB of memory, and the board was refused. A book is sent whole, and 3,000 pages of the longest kind took 0.3 s in English.
 
-There's no limit on finished books. The studio goes through those too, and a reader's whole shelf is fetched with each of her screens. For one reader with 5,000 finished books of one page each, and the longest title, the shelf was 1.7 MB and took about 60 ms, and no studio query took over 40 ms.
+There's no limit on finished books. The studio goes through those too, and a reader's whole shelf is fetched with each of her screens. For one reader with 5,000 finished books of one page each, and the longest title, the shelf was 1.7 MB and took about 60 ms, and no studio query took over 40 ms. Marks are found by going through all of her books each time. With 5,000 books that marked all six choices of the largest scene, her bookmark was 280 KB and took about 15 ms.
 
 ## Finding your way
 
 - src/story.stet picks the next scene and applies a choice. src/scene.stet says what a scene is.
-- src/reading.stet is one of a reader's books, and src/shelf.stet is all of them.
+- src/reading.stet is one of a reader's books, and src/shelf.stet is all of them. src/marks.stet finds the choices that she has made in the others.
 - src/waiting.stet makes the board, and src/prefill.stet picks what "Write their scene" fills in.
 - src/state.stet is what's saved, and src/rules.stet and src/story_rules.stet are what every change has to obey. src/pool_rules.stet is what has to be true of all the scenes at once. src/access.stet says who may see and do what.
 - The other claims are at the top of the functions that they're about, apart from the proof of privacy, which is src/privacy.stet. proofs/found/ holds the proofs that took a long search, and is kept by `stet prove`.
 - The other files in src/ export what the screens call. The .tests file beside each tries it, mostly through the page.
 - share/ is what both the server and the page use. site/src/ has the readers' screens, and site/src/studio/ the authors'.
 
-The page uses Stet's look, tables, diff view, dialogs, menus, toasts and combobox. Four parts that might have fitted were left out. The studio's sections are links and not `tabs`, since each has an address. Choices have no `shortcuts`, since a stray key shouldn't make one that can't be undone. There are no `tooltips`, so that hints can be read on a phone. And the shelf isn't a `data_table`, since it's drawn as books and has one fixed order.
+The page uses Stet's look, tables, diff view, dialogs, menus, toasts and combobox. Four parts that might have fitted were left out. The studio's sections are links and not `tabs`, since each has an address. Choices have no `shortcuts`, since a stray key shouldn't make one that can't be undone. There are no `tooltips`, so that hints and reminders can be read on a phone. And the shelf isn't a `data_table`, since it's drawn as books and has one fixed order.
 
 ## Putting it online
 Stet's pages are experimental.

@@ -21,38 +21,52 @@ Open http://127.0.0.1:8081 and sign in with those, which makes you the first edi
 
 ## What's proved
 
-The proofs trust Stet's store, and that signing in finds the right user. They're about calls that return, so they don't rule out a panic, and they stop at the server's reply.
+The proofs trust Stet's store, and that signing in finds the right user. All of them have two limits, and [REVIEWS.md](REVIEWS.md) has a bug for each.
+
+- They're about the server, from the call that it's sent to its reply. So a scene's conditions are the ones that were saved, and it isn't proved that those are what its author typed.
+- They're about calls that finish. They don't rule out a panic, or a call that's refused for needing too much memory, as the studio's are once there are enough books.
 
 ### Every change that the server can save
 
-These cover any mutation that's added later, and are also checked each time that a change is saved. A story is what has happened in one book, and each keeps these by itself.
+These also cover any kind of change that's added later, and are checked again at each save. A story is what has happened in one book, and the rules hold for each book by itself.
 
 - A reader is only given a published scene that she hasn't read in that book and whose conditions her story meets. No such scene is passed over for one that was published later.
 - A choice never leaves her waiting while there's such a scene.
 - A book is finished by making an ending in it, and in no other way. It then stays finished, and gets no more pages.
 - Her books are numbered from 1 with no gaps, and none is ever deleted.
-- A page is never removed from her story or pointed at other words, and the version that it points to never changes.
+- A page is never removed from her book. It keeps the version of its scene that she was given, and that version never changes.
 - A choice that has been made is never changed or made again, and her facts change only as her choices say.
 - Nobody but its reader changes a story, or which of her books "Read" opens.
-- A published scene has a choice, and keeps its place in the order for good. A new place comes after all the others, and no two scenes share one, even if they're published together.
+- A published scene has a choice, and keeps its place in the order of publication for good. A new place comes after all the others, and no two scenes share one, even if they're published together.
 - Every page that she's given has a choice to make.
 - Only authors and editors write facts and scenes. Only its author or an editor changes a scene or its versions, and only an editor the title page.
-- A scene is only made to name facts that exist, and a fact that's in use is never deleted. A scene has its versions until it's deleted.
+- A scene can only be saved with facts that exist, and a fact that's in use is never deleted. A scene keeps all of its versions until it's deleted.
 - Only an editor sets someone else's name, and only a reader turns her own emails on or off.
 
 Two of those, that no place is shared and that every page has a choice, rest on the scenes having been that way before the change. That's proved of a new world, and of each change to it. Scenes that another release saved are checked before the server starts.
 
 ### Reading
 
-- A choice is accepted just when the page that she names is the one awaiting her choice in the book that she names, and offers it. What's saved is the choice that she picked, on that page.
+- A choice is sent with its book and page. It's accepted just when that page awaits her choice and offers this one. What's saved is the choice that she picked, on that page.
 - Turning the page in a book of hers is never refused, and makes no choice for her. It gives her a page whenever a scene is available and the book isn't finished.
 - She can begin another book just when each of hers is finished or waiting, fewer than three are unfinished, and some published scene needs no facts. It has the next number, no facts, and one page, which is the earliest scene that fits.
 - Choosing, turning and beginning each change one book and no other. Choosing or beginning makes it the one that "Read" and "Your book" open.
 - Her shelf has each of her books, newest first, with its count of pages, its last page's title, and whether it has a page to read, is waiting or was finished and when. It lists just the reasons why she can't begin another. Their wording, and that a refusal repeats them, are only tested.
-- Her book has each of her pages, in order, with the words of the version that it points to and the choice that she made there. Her bookmark has the latest of those, says rightly whether she's choosing, waiting, able to go on or finished, and lists just the facts of her story that aren't secret.
+- Her book has each of her pages, in order, with the words that she was given and the choice that she made there. Her bookmark, from which the reading screen is drawn, has her latest page and choice, says rightly whether she's choosing, waiting, able to go on or finished, and lists just the facts of her story that aren't secret.
 - On the page that awaits her choice, a choice is marked just when she has made one with exactly those words, in that scene, in another of her books. The mark has just those books, lowest first. No other page has marks.
 - A mark's reminder has the passage that she got, and whether it was an ending, from the one of those books in which she was given that scene last. So after an edit it says what happened then, which **may not be what would happen now**.
-- Her book, her bookmark apart from its marks, and any refusal of a choice depend only on her pages' words, labels and dates, the choices that she made, their passages and whether they were endings, the facts that she's shown, and whether she can go on. Her shelf depends only on that for each of her books, and on whether some scene could open a new one. Her marks depend only on that for each of her books, and on which of their pages are the scene that she's on. So they all say nothing else about drafts, unreached scenes, other choices and which are endings, secret facts or other readers, and nobody else's choices affect her marks. She may still guess a secret from which scene she gets, or from having to wait. The other calls that a reader can make are only tested, and nothing checks how long a reply takes.
+
+### What a reader can find out
+
+It's proved that her book, her bookmark, her shelf and any refusal of a choice tell her nothing but these, and which of her books "Read" opens:
+
+- Her own pages' words, authors and dates, and the wording of their choices.
+- The choices that she made, with their passages and whether they were endings.
+- The facts of her story that aren't secret.
+- Whether each of her books can go on, and whether some scene could open a new one.
+- Through marks, which pages of her other books are the scene that she's on.
+
+So they say nothing more about drafts, scenes that she hasn't reached, what other choices would do, secret facts or other readers. Nobody else's choices affect her marks. She may still guess a secret from which scene she gets, or from having to wait. The other calls that a reader can make are only tested, and nothing checks how long a reply takes.
 
 The compiler also checks that only six functions in src/access.stet, and the rules, can open a story. It doesn't check who calls them. One gives any author's export all of the stories, with each reader's side by side. So it's only tested that nothing sent says whose a book is, or which books share a reader.
 
@@ -65,7 +79,7 @@ The compiler also checks that only six functions in src/access.stet, and the rul
 - Publish, Withdraw and Delete only work if the scene's version, conditions and status are as the caller saw them. A new scene is saved whole, as a draft, and an edit never publishes or withdraws one. None of these affects another scene.
 - A new fact is saved as it was given, secret or not, and a fact is only deleted if it's as the caller saw it. Adding, editing or deleting one leaves the others alone.
 - The sample never replaces a title or an introduction that an editor has changed, and only loads if there are no scenes and no facts.
-- An edit to a scene, a fact or the title page is saved whole, and only if Stet's test for a clash with someone else's edit lets it through.
+- An edit to a scene, a fact or the title page is saved whole, as it was sent, and only if Stet finds no clash with someone else's edit.
 
 ## What's only checked as it runs
 
@@ -76,7 +90,7 @@ Each save is refused if it would make two facts read alike. That's tested too, b
 - That an author's or an editor's fair call succeeds.
 - The rest of a situation: its place in the list, its time, how its books arrived, which drafts would fit and in what order, and which facts "Write their scene" rules out. Also the counts under "Common ground", and how many books each scene, version, choice and fact has. src/routes.tests compares these, and the readers' books, marks and shelves, with a plain model over generated steps.
 - Privacy, across every route. src/access.tests plays a scene in two worlds that differ in one secret, and compares what outsiders are sent. The secrets are an email address, a reader's choice, which reader is where, which books share a reader, a draft, a scene that she hasn't reached, a later edit, what another choice would do or whether it's an ending, what a marked choice has been changed to do, and a secret fact's wording or whether it holds for her. It also tests which roles may call what.
-- All that the screens show and send, including italics, "The End", the mark on an ending, how a choice's mark names and counts its books, when it has a reminder, that neither is printed, downloaded or rehearsed, where "Begin another book" is offered, the warning that new readers can't reach a scene, that a choice is sent with the book and page that were shown, and that a filled-in form is the same after a reload. That includes that a scene is sent with just the facts that its author picked, which src/scenes.tests tries on a slow network. src/layout.tests tries the longest words in Chromium, at a phone's width and a laptop's.
+- All that the screens show and send, including italics, "The End", the mark on an ending, how a choice's mark names and counts its books, when it has a reminder, that neither is printed, downloaded or rehearsed, where "Begin another book" is offered, the warning that new readers can't reach a scene, that a choice is sent with the book and page that were shown, and that a filled-in form is the same after a reload. That includes that a scene is sent with just the facts that its author picked from the list, which src/scenes.tests tries on a slow network. One that's only typed is left out. src/layout.tests tries the longest words in Chromium, at a phone's width and a laptop's.
 - That a reader gets one email for each change that ends a wait, naming those books. The function that finds them is proved, but not the queueing or the sending.
 - That a story saved before there were books becomes Book 1. test/before_books.mjs starts the server on data that the last such release wrote.
 - Rehearsals, accounts and roles, calls that race, lost replies, crashes, restarts, and that the server won't start on unsound scenes.

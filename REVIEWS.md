@@ -35,3 +35,35 @@ I saw each of these. The first three are gaps that README.md or NOTES.md names.
 - **Single asterisks inside words make italics.** `F*ck the tide, sh*t.` was shown as "Fck the tide, sht.", partly in italics, and `5 * 3 * 2` as "5 3 2".
 - **"Your book" doesn't follow changes,** as the reading screen does. After a choice was made elsewhere, an open one still said "You have yet to choose."
 - **The notice "Fact added" covers Save and Cancel** while it shows, in a window of 1280 by 800.
+
+## 2027-01-09, of commit a4025e9
+
+The code is as it was for the review above, so I tried what that doesn't mention, on the built server and in Chromium.
+
+- Accounts: invitations that were repeated or already used, joining with an address that's invited or taken, and an author demoted while writing.
+- Mail, through a relay of my own: refused and full mailboxes among good ones, addresses and a title that aren't ASCII, and an outage followed by a kill.
+- Writing: unsaved scenes for two situations and in two tabs, also over plain HTTP on a local network; two people adding and removing choices; a choice removed while its new fact was on its way; a scene edited while "Publish?" or "Delete?" was open; double clicks and held keys; a 51st fact; and too long a text.
+- Reading: Back and reload after choosing elsewhere, odd prose, printing in dark mode, and books of up to 1,000 long pages.
+- The server: extreme numbers, odd addresses, calls from another site, two servers on one folder, and a log that was cut short. It started on that log with a warning, and without the choices that were cut off.
+
+I couldn't try README.md's Docker and backup steps, since the tool that `stet deploy` needs wasn't installed.
+
+I found one bug, which is of speed. I too found no way to get a scene whose saved conditions fail, to change a page or a choice, or to see another reader's book.
+
+### Bugs
+
+**1. Typing a scene's text gets slower with every fact in the world, until the form can't keep up.**
+- Input: add 3,000 facts, "Villager 0 has heard the bell" to "Villager 2999 has heard the bell". Open "New scene", add six choices, and type 500 characters in "Text", each as soon as the page has taken the last. No fact is picked or searched for.
+- Right answer: it takes about 5 seconds, as it does with seven facts. The text has nothing to do with the facts, and there's no limit on them.
+- What it did: it took 83 seconds, and 44 with 1,000 facts. No key was lost. The edit form is slow too: in a world of 600 scenes and 3,000 facts of about 55 characters, with curly quotes, each key took half a second.
+- It takes a large world, or a slow device. With 300 facts a key took 35 ms, and 150 ms with Chromium's processor slowed four times. Fewer choices make it faster.
+
+### For the owner to decide
+
+I saw each of these. The first follows from a rule in NOTES.md.
+- **A former author's new name can be published without her knowing.** Ann was made a reader. Her account then said of her name only "It goes on the cover of your book", and she changed it to her real one. An editor added a full stop to her scene, and the next reader got it with that name as its byline.
+- **"Keep mine" drops a condition that its author was never shown.** Ann added "Mara is dead" to a scene's "Must not be true", while an editor added "Ivo is dead" and saved. Her form said only "Conditions rules out: This changed while you were editing", with "Keep mine" and "Use theirs". She kept hers, and a reader for whom Ivo is dead got the scene. Conditions aren't among a scene's versions, so the studio had no trace of the editor's.
+- **Enter in a choice's wording saves a published scene at once.** An author added the choice "Let Mara drown", and pressed Enter before she had given it its fact. The next reader was offered it, with no passage and no effect, and her page is fixed. Publishing asks first, but this doesn't.
+- **The cover counts bylines, and calls them authors.** The first editor published six scenes as "The Editor", changed her name, and published a seventh. The cover said "7 pages so far, by 2 authors".
+- **One unfinished draft stops a rehearsal with drafts.** A draft that has only a title fits every story, and has no choice to make. The rehearsal stopped there, and couldn't reach a finished draft that was added after it.
+- **Verse and right-to-left text are drawn badly.** Indents and the blank lines between stanzas are dropped, and a line separator (U+2028) shows as a box. A scene in Hebrew has its large first letter at the left, apart from the rest of its word.

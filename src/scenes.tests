@@ -6,7 +6,9 @@ import ./facts { add_fact }
 import ./main { play }
 import ./people { invited }
 import ./publishing { published }
+import ./reading { read_on, reader, stage }
 import ./scene { Choice }
+import ./catalog
 
 pub fn author(name: Str) -> TestClient { invited(name, :author).0 }
 
@@ -152,6 +154,66 @@ test "picking a fact doesn't lose one that's still being coined" with scenarios,
     pick(tab, "Must not be true", "ivo", "Ivo has left")
     wait(10s)
     expect tab.texts(css(".chip")).sorted() == ["Ivo has left ×", "Mara is dead ×"]
+  })
+}
+
+const pick_or_clear = "Pick a fact, or clear this field."
+
+// What the form says at one of its fact fields.
+fn messages_at(tab: BrowserTab, field: Str) -> List<Text> {
+  tab.texts(css(".picker:has([aria-label='{field}']) .field-error"))
+}
+
+test "an edit isn't saved while a fact is typed but not picked" with scenarios, test_tabs {
+  play(() => {
+    ann = author("ann")
+    dead = add_fact(ann, "Mara is dead")
+    _ = published(ann, written("Ferry", choices: [choice("Let go", [dead])]))
+    id = published(ann, written("Supper"))
+    tab = ann.open_tab("/studio/scenes/{id}/edit")
+    tab.type("Text", "Mara pours the wine.")
+    tab.type("Must not be true", "Mara is dead")
+    tab.press("tab")
+    tab.click("Save")
+    expect ann.send(Server.scenes.to_edit(id)) == written("Supper")
+    expect messages_at(tab, "Must not be true") == [pick_or_clear]
+    expect tab.value("Text") == "Mara pours the wine."
+    expect tab.value("Must not be true") == "Mara is dead"
+
+    tab.click("Must not be true")
+    tab.click(css("[role=option]", text: "Mara is dead"))
+    tab.click("Save")
+    saved = ann.send(Server.scenes.to_edit(id))
+    expect saved.script.body == "Mara pours the wine." and saved.conditions.rules_out == [dead]
+    rae = reader("rae")
+    read_on(rae, [0])
+    expect stage(rae) is :waiting
+  })
+}
+
+test "a new scene isn't saved while a choice has a fact that wasn't added"
+    with scenarios, test_tabs {
+  play(() => {
+    ann = author("ann")
+    tab = ann.open_tab("/studio/scenes/new")
+    tab.type("Title", "Supper")
+    for number, label in ["Fast", "Eat"] {
+      tab.click("Add a choice")
+      tab.type("Choice {number + 1}: What the reader does", label)
+    }
+
+    tab.type("Choice 2: Makes true", "You have eaten")
+    tab.click("Save draft")
+    try_to_save(tab)
+    expect ann.send(Server.catalog.list()).is_empty() and ann.send(Server.facts.list()).is_empty()
+    expect messages_at(tab, "Choice 2: Makes true") == [pick_or_clear]
+
+    tab.click("Remove Choice 2")
+    tab.type("Must be true", "  ")
+    tab.click("Save draft")
+    saved = ann.send(Server.scenes.to_edit(ann.send(Server.catalog.list())[0].id))
+    expect saved.script.choices.map(it => it.label) == ["Fast"]
+    expect saved.mentioned_facts().is_empty()
   })
 }
 

@@ -1,5 +1,5 @@
 import test_tabs { BrowserTab, css }
-import server/scenarios { TestClient, becomes_true, wait }
+import server/scenarios { TestClient, wait }
 import ./conditions { Conditions, FactId }
 import ./account { joined, signed_in }
 import ./facts { add_fact }
@@ -224,64 +224,126 @@ table Picker  | label: Str {
   makes_false | "Choice 1: Makes false"
 }
 
-type Delay = none_at_all | request | reply
-type Picking = known(Picker) | coined(Picker, Delay) | take_out_a_known_one | pause
+type Delay = none_at_all | request | reply | new_list
+
+// What's left in a field with nothing picked, and the key that she then presses.
+type Typed = known_fact | part_of_one | new_fact | spaces | nothing
+type LastKey = tab | escape | end
+
+type Picking =
+  | known(Picker)
+  | coined(Picker, Delay)
+  | only_typed(Picker, Typed, LastKey)
+  | take_out_a_known_one
+  | pause
+
 type Pickings = List<Picking> where it.size <= 5
 
-// Each step has a fact of its own. Returns the wordings that the author has left in each picker.
-fn pick_facts(tab: BrowserTab, steps: [Picking]) -> List<List<Text>> {
-  var wanted = List.filled(4, List<Text>()), removable = List<(Picker, Text)>()
+table Typed.text(self) -> Str {
+  :known_fact  => "Mara is dead"
+  :part_of_one => "mara"
+  :new_fact    => "Ivo has left"
+  :spaces      => " \u{a0} "
+  :nothing     => ""
+}
+
+// What the author has left in a picker: the wordings that she picked, and any words besides.
+data Filled { picked: List<Text> = [], words: Text? = none }
+
+// Each step that picks has a fact of its own.
+fn pick_facts(tab: BrowserTab, steps: [Picking]) -> List<Filled> {
+  var fields = List.filled(4, Filled {}), removable = List<(Picker, Text)>()
   for i, step in steps {
     wording: Text = "Fact {i}"
     match step {
       :known(picker) => {
         pick(tab, picker.label, wording, wording)
-        wanted[Int(picker)].push(wording)
+        fields[Int(picker)] = Filled { picked: fields[Int(picker)].picked + [wording] }
         removable.push((picker, wording))
       }
       :coined(picker, delay) => {
         if delay is :request { tab.set_network(:late_request(5s), only: "facts/add") }
         if delay is :reply { tab.set_network(:late_reply(5s), only: "facts/add") }
+        if delay is :new_list { tab.set_network(:late_reply(5s), only: "facts/list") }
         pick(tab, picker.label, wording, "Add the fact “{wording}”")
-        wanted[Int(picker)].push(wording)
+        fields[Int(picker)] = Filled { picked: fields[Int(picker)].picked + [wording] }
+      }
+      :only_typed(picker, typed, key) => {
+        tab.type(picker.label, typed.text())
+        tab.press(key.name)
+        fields[Int(picker)].words = if typed is :spaces | :nothing {
+          none
+        } else {
+          Text(typed.text())
+        }
       }
       :take_out_a_known_one => {
         (picker, unwanted) = removable.pop() else continue
         tab.click("Remove: {unwanted}")
-        wanted[Int(picker)].retain(other => other != unwanted)
+        fields[Int(picker)].picked.retain(other => other != unwanted)
       }
       :pause => wait(3s)
     }
   }
 
-  wanted
+  fields
 }
 
-test "a scene is saved with just the facts that were picked, however slow the network" (
+// Tries until it's saved, or for as long as any slow call could hold that up.
+fn is_saved_in_the_end(tab: BrowserTab, form_address: Str) -> Bool {
+  for _ in 0..8 {
+    try_to_save(tab)
+    wait(4s)
+    if tab.address() != form_address { return true }
+  }
+
+  false
+}
+
+test "a scene is saved with all the facts that its form shows, or not at all" (
   steps: Pickings,
+  is_new: Bool,
 ) with scenarios, test_tabs {
   set_time_limit(5m)
   play(() => {
     ann = author("ann")
+    _ = add_fact(ann, "Mara is dead")
     for i, step in steps {
       if step is :known(_) { _ = add_fact(ann, "Fact {i}") }
     }
 
-    id = published(ann, written("Ferry"))
-    tab = ann.open_tab("/studio/scenes/{id}/edit")
-    wanted = pick_facts(tab, steps)
-    expect becomes_true(1m, () => {
-      if tab.address().ends_with("/edit") { try_to_save(tab) }
-      not tab.address().ends_with("/edit")
-    })
+    address: Text = if is_new {
+      "/studio/scenes/new"
+    } else {
+      "/studio/scenes/{published(ann, written("Ferry"))}/edit"
+    }
 
+    tab = ann.open_tab(address)
+    if is_new { tab.click("Add a choice") }
+    tab.type("Title", "Supper")
+    tab.type("Choice 1: What the reader does", "Eat")
+    fields = pick_facts(tab, steps)
+
+    // Each field that has words stops the save, says so, and keeps them until she clears it.
+    for picker in Picker.all {
+      words = fields[Int(picker)].words else continue
+      expect not is_saved_in_the_end(tab, address)
+      expect ann.send(Server.catalog.list()).all(it => it.title != "Supper")
+      expect messages_at(tab, picker.label) == [pick_or_clear] and tab.value(picker.label) == words
+      tab.type(picker.label, "")
+    }
+
+    expect is_saved_in_the_end(tab, address)
     wait(10s)  // A late request may have been overtaken by the page's next try.
-    (saved, known) = (ann.send(Server.scenes.to_edit(id)), ann.send(Server.facts.list()))
+    (listed, known) = (ann.send(Server.catalog.list()), ann.send(Server.facts.list()))
+    expect listed.map(it => it.title) == ["Supper"]
+    expect known.size == 1 + steps.count(step => step is :known(_) | :coined(_, _))
+    saved = ann.send(Server.scenes.to_edit(listed[0].id))
     (tested, only) = (saved.conditions, saved.script.choices[0])
     wordings = [tested.needs, tested.rules_out, only.makes_true, only.makes_false].map(
       ids => known.filter(it => ids.has(it.id)).map(it => Text(it.details.wording))
     )
-    expect wordings == wanted
+    expect wordings == fields.map(it => it.picked)
   })
 }
 

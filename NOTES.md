@@ -1,7 +1,7 @@
 # Notes
 
 ## Open questions about the spec
-- **What should a reminder show once an author has changed that choice's passage, or whether it's an ending?** The ticket says "the choice's passage". But rule 17 keeps from her what a choice would do before she makes it, so we show what happened when she made it. After such an edit, the reminder can differ from what she then gets, even in whether the book ends. The alternative is to show the choice as it is on this page, and to make that an exception to rule 17.
+None.
 
 ## Rules that must always hold
 
@@ -50,7 +50,7 @@ A story is what has happened in one book. Each book keeps rules 1 to 8 by itself
 - A book "has a page to read" if she has a choice to make in it, or if a scene fits and she has yet to turn to it.
 - "Begin another book" and its reasons are left off the reading screen while the book that it shows has a page to read.
 - A mark names its books, lowest number first. Of more than three, it names the three highest and counts the rest. If two choices on a page have the same words, both get the mark.
-- A marked choice has a reminder, "What happens", which is closed at first. It has the passage that she got, and then "The End" if the choice ended her book. With neither, there's no reminder. Opening one doesn't pick the choice.
+- A marked choice has a reminder, "What happens", which is closed at first. It has the passage that she got, and then "The End" if the choice ended her book. That's so even if an author has since changed the choice, since she never learns what it would do now. With neither, there's no reminder. Opening one doesn't pick the choice.
 - If she has made a choice in several books, its reminder comes from the one in which she was given that scene last, or among equals the highest numbered. That has the newest wording in which she has made it.
 - Marks and reminders aren't in "Your book", in print, in the download or in a rehearsal.
 - "Read" and "Your book" open the book that she last began or chose in, and name any others that have a page to read. Opening a book, or turning its page after a wait, doesn't change which that is.

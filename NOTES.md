@@ -43,6 +43,9 @@ A story is what has happened in one book. Each book keeps rules 1 to 8 by itself
 23. On the page that awaits her choice, a choice is marked just when she has made it in another of her books, finished or not, and the mark counts just those books. It's the same choice if it's in the same scene and has exactly the same words.
 24. Nobody else's choices have any effect on her marks.
 
+### A scene's form
+25. A scene is never saved without a fact that its form appears to have.
+
 ## Other rules that a user would notice
 - Every fact is false when a story begins.
 - An ending changes facts as any choice does. "The End" follows its passage, and closes the book on screen, in print and in the download. A rehearsal stops there too.
@@ -66,6 +69,7 @@ A story is what has happened in one book. Each book keeps rules 1 to 8 by itself
 - Any author may reword a fact, or change whether it's secret, and there's no history of that. It changes the list beside a reader's page at once. That list isn't part of her book.
 - No two facts may differ only in capitals, or in the kind or number of spaces between their words. If an earlier release saved such a pair, neither can be edited without rewording it. A fact can be deleted only if no scene tests it and no version of a scene changes it.
 - A scene can't be saved while a fact that was added from its form is still on its way to the server.
+- Nor can it while any of its fact fields holds words that haven't been picked. That field says to pick a fact or clear it, and keeps the words. Spaces alone don't count.
 - One press empties a scene's "Must not be true", whether the scene is new or being edited.
 - A draft needs only a title. A published scene needs text and from one to six choices, and an edit to it takes effect as soon as it's saved.
 - A pair of single asterisks around some words makes italics. Any others are shown as they were typed, apart from a line of just three, which is a break.

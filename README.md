@@ -90,7 +90,7 @@ Each save is refused if it would make two facts read alike. That's tested too, b
 - That an author's or an editor's fair call succeeds.
 - The rest of a situation: its place in the list, its time, how its books arrived, which drafts would fit and in what order, and which facts "Write their scene" rules out. Also the counts under "Common ground", and how many books each scene, version, choice and fact has. src/routes.tests compares these, and the readers' books, marks and shelves, with a plain model over generated steps.
 - Privacy, across every route. src/access.tests plays a scene in two worlds that differ in one secret, and compares what outsiders are sent. The secrets are an email address, a reader's choice, which reader is where, which books share a reader, a draft, a scene that she hasn't reached, a later edit, what another choice would do or whether it's an ending, what a marked choice has been changed to do, and a secret fact's wording or whether it holds for her. It also tests which roles may call what.
-- All that the screens show and send, including italics, "The End", the mark on an ending, how a choice's mark names and counts its books, when it has a reminder, that neither is printed, downloaded or rehearsed, where "Begin another book" is offered, the warning that new readers can't reach a scene, that a choice is sent with the book and page that were shown, and that a filled-in form is the same after a reload. That includes that a scene is sent with just the facts that its author picked from the list, which src/scenes.tests tries on a slow network. One that's only typed is left out. src/layout.tests tries the longest words in Chromium, at a phone's width and a laptop's.
+- All that the screens show and send, including italics, "The End", the mark on an ending, how a choice's mark names and counts its books, when it has a reminder, that neither is printed, downloaded or rehearsed, where "Begin another book" is offered, the warning that new readers can't reach a scene, that a choice is sent with the book and page that were shown, and that a filled-in form is the same after a reload. That includes that a scene is sent with just the facts that its author picked from the list, and isn't sent while one is only typed, which src/scenes.tests tries on a slow network. src/layout.tests tries the longest words in Chromium, at a phone's width and a laptop's.
 - That a reader gets one email for each change that ends a wait, naming those books. The function that finds them is proved, but not the queueing or the sending.
 - That a story saved before there were books becomes Book 1. test/before_books.mjs starts the server on data that the last such release wrote.
 - Rehearsals, accounts and roles, calls that race, lost replies, crashes, restarts, and that the server won't start on unsound scenes.

@@ -19,6 +19,9 @@ pub view FactPicker(label: Str, context: Str = "", edit ids: Draft<FactIds>, kno
   var search = ""
   live chosen = (@ids.value() else []).map(id => Option { value: id, label: wording_of(id, known) })
 
+  // Words in the field look like a fact that the scene has, so they stop the form.
+  live has_words = not unicode.trim(@search).is_empty()
+
   fn set_ids(take wanted: List<Text>) {
     @ids.set(FactIds.of(wanted) else fail calls.invalid("Choose up to 50 facts."))
   }
@@ -38,6 +41,8 @@ pub view FactPicker(label: Str, context: Str = "", edit ids: Draft<FactIds>, kno
     <span aria-hidden="true">{label}</span>
     <MultiSelect
       aria-label="{context}{label}"
+      form-part={edit @ids}
+      form-problem={if @has_words { "Pick a fact, or clear this field." }}
       placeholder="Find or add a fact"
       no_options="Type a fact to add it."
       chosen={@chosen}

@@ -119,6 +119,30 @@ test "an author writes a scene, picking one fact and coining another" with scena
   })
 }
 
+fn offered(tab: BrowserTab) -> List<Text> { tab.texts(css("[role=option]")) }
+
+test "a fact that's typed in full is offered first, and Enter picks it" with scenarios, test_tabs {
+  play(() => {
+    ann = author("ann")
+    for wording in ["Ivo thinks Mara is dead", "Mara is dead", "War"] { _ = add_fact(ann, wording) }
+    for i in 0..100 { _ = add_fact(ann, "Edward has met villager {i}") }
+    tab = ann.open_tab("/studio/scenes/new")
+    tab.type("Must not be true", "mara  IS dead")
+    tab.press("enter")
+    expect tab.texts(css(".chip")) == ["Mara is dead ×"]
+
+    tab.type("Must be true", "War")
+    expect offered(tab)[..2] == ["War", "Edward has met villager 0"]
+    expect not offered(tab).any(option => option.starts_with("Add the fact"))
+    tab.press("enter")
+    expect tab.texts(css(".chip")) == ["War ×", "Mara is dead ×"]
+
+    tab.click("Add a choice")
+    tab.type("Choice 1: Makes true", "Mara")
+    expect offered(tab) == ["Ivo thinks Mara is dead", "Mara is dead", "Add the fact “Mara”"]
+  })
+}
+
 fn coin_slowly(tab: BrowserTab, field: Str, wording: Str) {
   tab.set_network(:late_request(5s), only: "facts/add")
   pick(tab, field, wording, "Add the fact “{wording}”")

@@ -8,6 +8,7 @@ import ./people { invited }
 import ./publishing { published }
 import ./reading { read_on, reader, stage }
 import ./scene { Choice }
+import ./state { Wording }
 import ./catalog
 
 pub fn author(name: Str) -> TestClient { invited(name, :author).0 }
@@ -140,6 +141,45 @@ test "a fact that's typed in full is offered first, and Enter picks it" with sce
     tab.click("Add a choice")
     tab.type("Choice 1: Makes true", "Mara")
     expect offered(tab) == ["Ivo thinks Mara is dead", "Mara is dead", "Add the fact “Mara”"]
+  })
+}
+
+// These have no word but "war" and "dwarf", so many of them contain one another.
+type Words = List<Bool> where 1 <= it.size <= 3
+type Wordings = List<Words> where 1 <= it.size <= 5
+
+fn spell(words: Words, gap: Str = " ") -> Text {
+  words.map(is_long => if is_long { "dwarf" } else { "war" }).join(gap)
+}
+
+// Each of `typings` picks one of the facts, which may be in the list already.
+test "typing any fact in full, and then Enter, adds that fact and no other" (
+  wordings: Wordings,
+  typings: [u8; 3],
+  is_shouted: Bool,
+) with scenarios, test_tabs {
+  set_time_limit(5m)
+  play(() => {
+    ann = author("ann")
+    all = Set.of(wordings.map(words => spell(words))).keys().sorted()
+    for wording in all { _ = add_fact(ann, Wording.of(wording) else never) }
+    tab = ann.open_tab("/studio/scenes/new")
+    var picked = List<Text>()
+    for number in typings {
+      words = wordings[Int(number) % wordings.size]
+      wanted = spell(words)
+      tab.type(
+        "Must be true",
+        if is_shouted { " {spell(words, "  ").upper_ascii()} " } else { wanted },
+      )
+      others = all.filter(it => it != wanted and it.contains(wanted) and not picked.has(it))
+      expect offered(tab) == [wanted] + others
+
+      tab.press("enter")
+      if not picked.has(wanted) { picked.push(wanted) }
+      expect tab.texts(css(".chip")) == picked.map(it => "{it} ×")
+        and tab.value("Must be true") == ""
+    }
   })
 }
 

@@ -14,6 +14,10 @@ import ./badges { wording_of }
 // The value of the option that adds what was typed as a fact. Its label is that wording.
 const new_fact = "new"
 
+// The value of the option for a fact that's typed in full when the field has it already. The list
+// would leave it out under its own id, and Enter would then pick another.
+const already_chosen = "chosen"
+
 // `context` tells a screen reader which choice the field belongs to, if any.
 pub view FactPicker(label: Str, context: Str = "", edit ids: Draft<FactIds>, known: [ListedFact]) {
   var search = ""
@@ -31,7 +35,7 @@ pub view FactPicker(label: Str, context: Str = "", edit ids: Draft<FactIds>, kno
   action choose(picked: List<Option>) {
     overlap if running
 
-    set_ids(picked.map(option => option.value).filter(id => id != new_fact))
+    set_ids(picked.map(it => it.value).filter(id => id != new_fact and id != already_chosen))
     typed = picked.first_where(option => option.value == new_fact)?.label else return
     id = await coin(typed)
     set_ids((@ids.value() else []) + [id])
@@ -46,7 +50,7 @@ pub view FactPicker(label: Str, context: Str = "", edit ids: Draft<FactIds>, kno
       placeholder="Find or add a fact"
       no_options="Type a fact to add it."
       chosen={@chosen}
-      options={options_for(@search, known)}
+      options={options_for(@search, known, @chosen)}
       on.search={@search = value}
       on.change={choose(value)}
     >
@@ -71,17 +75,24 @@ fn coin(typed: Text) -> Text {
   id
 }
 
-fn options_for(search: Str, known: [ListedFact]) -> List<Option> {
+// The fact that's just what was typed comes first, since Enter picks the first.
+fn options_for(search: Str, known: [ListedFact], chosen: [Option]) -> List<Option> {
   (typed, key) = (unicode.trim(search), wording_key(search))
-  var options = known
-    .filter(listed => text_search.contains(wording_key(listed.details.wording), key))
-    .map(listed => Option { value: listed.id, label: listed.details.wording })
-
-  is_known = options.any(option => wording_key(option.label) == key)
-  options.truncate(100)
-  if not typed.is_empty() and not is_known {
-    options.push(Option { value: new_fact, label: typed })
+  var exact = List<Option>(), others = List<Option>()
+  for listed in known {
+    option = Option { value: listed.id, label: listed.details.wording }
+    its_key = wording_key(option.label)
+    if its_key == key {
+      value = if chosen.has(option) { Text(already_chosen) } else { option.value }
+      exact.push(Option { value, label: option.label })
+    } else if others.size < 100 and text_search.contains(its_key, key) {
+      others.push(option)
+    }
   }
 
-  options
+  if exact.is_empty() and not typed.is_empty() {
+    others.push(Option { value: new_fact, label: typed })
+  }
+
+  exact + others
 }

@@ -86,7 +86,7 @@ test "a scene that makes no sense is refused, whether it's new or edited" with s
 
 // ## Through the page
 
-fn pick(tab: BrowserTab, field: Str, typed: Str, option: Str) {
+pub fn pick(tab: BrowserTab, field: Str, typed: Str, option: Str) {
   tab.type(field, typed)
   tab.click(css("[role=option]", text: option))
 }
@@ -279,7 +279,7 @@ test "a new scene isn't saved while a choice has a fact that wasn't added"
   })
 }
 
-table Picker  | label: Str {
+pub table Picker | label: Str {
   needs       | "Must be true"
   rules_out   | "Must not be true"
   makes_true  | "Choice 1: Makes true"

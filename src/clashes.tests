@@ -2,14 +2,18 @@
 import test_tabs { BrowserTab, css }
 import server/scenarios { wait }
 import ./account { signed_in }
+import ./conditions { FactId }
 import ./facts { add_fact }
 import ./main { play }
+import ./manuscript { Manuscript }
 import ./publishing { published }
-import ./scenes { author, choice, pick, rewrite, written }
+import ./scenes { Picker, author, choice, pick, rewrite, written }
+
+fn picker_with(field: Str) -> Text { ".picker:has([aria-label='{field}'])" }
 
 // What the form says is saved, beside one of its fact fields.
 fn shown_at(tab: BrowserTab, field: Str) -> List<Text> {
-  tab.texts(css(".picker:has([aria-label='{field}']) .theirs :is(p, li)"))
+  tab.texts(css("{picker_with(field)} .theirs :is(p, li)"))
 }
 
 test "she's shown the condition that an editor saved before she keeps hers"
@@ -48,5 +52,90 @@ test "she's shown that an editor has emptied a choice's list" with scenarios, te
     tab.click("Save")
     expect tab.is_visible("Keep mine")
     expect shown_at(tab, "Choice 1: Makes true") == ["The saved list is empty."]
+  })
+}
+
+// Each list begins with one fact of its own, and each of them may add another.
+type Change = left_alone | emptied | added_to | replaced
+type Changes = [Change; 4]
+
+// How the form comes to know of the editor's save.
+type News = followed | by_refusal | by_reload
+
+fn Change.applied_to<T: Copy>(self, was: T, new: T) -> List<T> {
+  match self {
+    :left_alone => [was]
+    :emptied => []
+    :added_to => [was, new]
+    :replaced => [new]
+  }
+}
+
+fn with_lists(lists: [List<FactId>]) -> Manuscript {
+  written("Ferry", lists[0], lists[1], [choice("Row", lists[2], lists[3]), choice("Swim")])
+}
+
+fn lists_of(saved: Manuscript) -> List<List<FactId>?> {
+  row = saved.script.choices.first_where(it => it.label == "Row")
+  [saved.conditions.needs, saved.conditions.rules_out, row?.makes_true, row?.makes_false]
+}
+
+test "no list that another person has changed is overwritten without being shown" (
+  hers: Changes,
+  theirs: Changes,
+  removes_the_choice: Bool,
+  news: News,
+) with scenarios, test_tabs {
+  set_time_limit(5m)
+  play(() => {
+    (ann, editor) = (author("ann"), signed_in("admin"))
+    first = [0, 1, 2, 3].map(i => add_fact(ann, "First {i}"))
+    for i in 0..4 { _ = add_fact(ann, "Hers {i}") }
+    id = published(ann, with_lists(first.map(it => [it])))
+    address: Text = "/studio/scenes/{id}/edit"
+    tab = ann.open_tab(address)
+    for i, picker in Picker.all {
+      if hers[i] is :emptied | :replaced { tab.click("Remove: First {i}") }
+      if hers[i] is :added_to | :replaced { pick(tab, picker.label, "Hers {i}", "Hers {i}") }
+    }
+
+    if removes_the_choice { tab.click("Remove Choice 1") }
+    wait(2s)
+    if news is not :followed { tab.set_network(:hold_streams) }
+    saved = [0, 1, 2, 3].map(i => theirs[i].applied_to(first[i], add_fact(editor, "Theirs {i}")))
+    rewrite(editor, id, with_lists(saved))
+    if news is :by_reload { tab.reload() }
+    wait(2s)
+
+    // She keeps hers each time that she's asked.
+    var shown = List.filled(4, List<Text>())
+    for _ in 0..3 {
+      if tab.address() == address { tab.press_in("Title", "enter") }
+      for i, picker in Picker.all {
+        shown[i].append(
+          if removes_the_choice and i >= 2 {
+            tab.texts(css(".removed .theirs:nth-child({i - 1}) :is(p, li)"))
+          } else {
+            shown_at(tab, picker.label)
+          }
+        )
+      }
+
+      for place in Picker.all.map(it => picker_with(it.label)) + [".form-error"] {
+        keep_mine = css("{place} button", text: "Keep mine")
+        if tab.count(keep_mine) > 0 { tab.click(keep_mine) }
+      }
+
+      wait(2s)
+    }
+
+    expect tab.address() != address
+    for i, now in lists_of(ann.send(Server.scenes.to_edit(id))) {
+      if theirs[i] is :left_alone or now == saved[i] { continue }
+      wordings = theirs[i].applied_to(Text("First {i}"), Text("Theirs {i}"))
+      heading = shown[i].first() else ""
+      expect heading.ends_with(if wordings.is_empty() { "is empty." } else { "has:" })
+      expect shown[i][1..] == wordings
+    }
   })
 }

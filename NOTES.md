@@ -45,6 +45,7 @@ A story is what has happened in one book. Each book keeps rules 1 to 8 by itself
 
 ### A scene's form
 25. A scene is never saved without a fact that its form appears to have.
+26. Nobody is asked to overwrite another person's facts without being shown them.
 
 ## Other rules that a user would notice
 - Every fact is false when a story begins.
@@ -71,6 +72,7 @@ A story is what has happened in one book. Each book keeps rules 1 to 8 by itself
 - A scene can't be saved while a fact that was added from its form is still on its way to the server.
 - Nor can it while any of its fact fields holds words that haven't been picked. That field says to pick a fact or clear it, and keeps the words. Spaces alone don't count.
 - A fact whose wording is just what was typed in a fact field, apart from capitals and spacing, is offered first, and Enter picks it. If that list has it already, picking it only clears the words. Up to 100 others that contain the words follow, in alphabetical order.
+- While the form asks "Keep mine" or "Use theirs" about a list of facts, it shows each fact that's saved in that list, or that it's empty. If it's asking about a choice that she has removed, it shows both of that choice's saved lists.
 - One press empties a scene's "Must not be true", whether the scene is new or being edited.
 - A draft needs only a title. A published scene needs text and from one to six choices, and an edit to it takes effect as soon as it's saved.
 - A pair of single asterisks around some words makes italics. Any others are shown as they were typed, apart from a line of just three, which is a break.

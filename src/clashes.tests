@@ -101,7 +101,11 @@ test "no list that another person has changed is overwritten without being shown
 
     if removes_the_choice { tab.click("Remove Choice 1") }
     wait(2s)
-    if news is not :followed { tab.set_network(:hold_streams) }
+    if news is :by_refusal {
+      tab.set_network(:late_request(1s), only: "scenes/update")
+      tab.press_in("Title", "enter")
+    }
+
     saved = [0, 1, 2, 3].map(i => theirs[i].applied_to(first[i], add_fact(editor, "Theirs {i}")))
     rewrite(editor, id, with_lists(saved))
     if news is :by_reload { tab.reload() }
@@ -110,7 +114,10 @@ test "no list that another person has changed is overwritten without being shown
     // She keeps hers each time that she's asked.
     var shown = List.filled(4, List<Text>())
     for _ in 0..3 {
-      if tab.address() == address { tab.press_in("Title", "enter") }
+      if tab.address() == address and not tab.is_visible("Keep mine") {
+        tab.press_in("Title", "enter")
+      }
+
       for i, picker in Picker.all {
         shown[i].append(
           if removes_the_choice and i >= 2 {

@@ -280,10 +280,10 @@ test "a new scene isn't saved while a choice has a fact that wasn't added"
 }
 
 pub table Picker | label: Str {
-  needs       | "Must be true"
-  rules_out   | "Must not be true"
-  makes_true  | "Choice 1: Makes true"
-  makes_false | "Choice 1: Makes false"
+  needs          | "Must be true"
+  rules_out      | "Must not be true"
+  makes_true     | "Choice 1: Makes true"
+  makes_false    | "Choice 1: Makes false"
 }
 
 type Delay = none_at_all | request | reply | new_list

@@ -9,6 +9,7 @@ import /src/conditions { Conditions, FactIds }
 import /src/facts
 import /src/manuscript { Manuscript }
 import /src/scenes
+import ./clashes { RemovedChoices }
 import ./fact_picker { SaveButton }
 import ./frame { Studio }
 import ./manuscript_fields { ManuscriptFields }
@@ -47,7 +48,7 @@ view NewScene(
         "{left_out.with_noun("fact was", "facts were")} left out, since each list under “Who gets it” can have only 50. So this scene may reach other books too."
       </p>
     }
-    <ManuscriptFields draft={edit @draft} known={@known}>
+    <ManuscriptFields draft={edit @draft} saved={none} known={@known}>
       if @draft.conditions.value() is some(conditions) {
         <ReachPanel id={none} conditions={conditions}/>
       }
@@ -102,7 +103,7 @@ view EditScene(id: Text) at "/studio/scenes/{id}/edit" in Studio {
       </p>
     </hgroup>
     <drafts.Autosave name="scene {id}"/>
-    <ManuscriptFields draft={edit @draft} known={@known}>
+    <ManuscriptFields draft={edit @draft} saved={@saved} known={@known}>
       if @draft.conditions.value() is some(conditions) {
         <ReachPanel id={id} conditions={conditions}/>
       }
@@ -121,6 +122,11 @@ view EditScene(id: Text) at "/studio/scenes/{id}/edit" in Studio {
       </button>
       <SaveButton label="Save"/>
     </footer>
+    <RemovedChoices
+      saved={@saved.script.choices}
+      kept={@draft.script.choices.filter_map(choice => choice.id.value())}
+      known={@known}
+    />
   </form>
 }
 

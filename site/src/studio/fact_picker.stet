@@ -10,6 +10,7 @@ import /src/conditions { FactIds }
 import /src/facts { Details, ListedFact }
 import /src/state { Wording }
 import ./badges { wording_of }
+import ./clashes { SavedList }
 
 // The value of the option that adds what was typed as a fact. Its label is that wording.
 const new_fact = "new"
@@ -18,8 +19,15 @@ const new_fact = "new"
 // would leave it out under its own id, and Enter would then pick another.
 const already_chosen = "chosen"
 
-// `context` tells a screen reader which choice the field belongs to, if any.
-pub view FactPicker(label: Str, context: Str = "", edit ids: Draft<FactIds>, known: [ListedFact]) {
+// `context` tells a screen reader which choice the field belongs to, if any. `saved` is the list
+// as the server has it, if it does.
+pub view FactPicker(
+  label: Str,
+  context: Str = "",
+  edit ids: Draft<FactIds>,
+  saved: read FactIds?,
+  known: [ListedFact],
+) {
   var search = ""
   live chosen = (@ids.value() else []).map(id => Option { value: id, label: wording_of(id, known) })
 
@@ -43,6 +51,9 @@ pub view FactPicker(label: Str, context: Str = "", edit ids: Draft<FactIds>, kno
 
   <div class="picker">
     <span aria-hidden="true">{label}</span>
+    if saved is some(theirs) and @ids.value() != theirs {
+      <SavedList name="The saved list" ids={theirs} known={known}/>
+    }
     <MultiSelect
       aria-label="{context}{label}"
       form-part={edit @ids}

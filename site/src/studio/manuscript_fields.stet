@@ -10,8 +10,13 @@ import ./fact_picker { FactPicker }
 
 const max_choices = 6
 
-// `children` go below the conditions.
-pub view ManuscriptFields(edit draft: Draft<Manuscript>, known: [ListedFact], children: view()) {
+// `saved` is none for a new scene. `children` go below the conditions.
+pub view ManuscriptFields(
+  edit draft: Draft<Manuscript>,
+  saved: read Manuscript?,
+  known: [ListedFact],
+  children: view(),
+) {
   <div class="workbench">
     <div class="stack">
       <section class="panel">
@@ -27,6 +32,7 @@ pub view ManuscriptFields(edit draft: Draft<Manuscript>, known: [ListedFact], ch
         <ChoiceFields
           name="Choice {i + 1}"
           choice={edit @draft.script.choices[i]}
+          saved={saved?.script.choices.first_where(it => it.id == choice.id.value())}
           known={known}
           on.remove={@draft.script.choices.retain(other => other.id.value() != choice.id.value())}
         />
@@ -45,8 +51,18 @@ pub view ManuscriptFields(edit draft: Draft<Manuscript>, known: [ListedFact], ch
     <aside>
       <section class="panel">
         <h2>"Who gets it"</h2>
-        <FactPicker label="Must be true" ids={edit @draft.conditions.needs} known={known}/>
-        <FactPicker label="Must not be true" ids={edit @draft.conditions.rules_out} known={known}/>
+        <FactPicker
+          label="Must be true"
+          ids={edit @draft.conditions.needs}
+          saved={saved?.conditions.needs}
+          known={known}
+        />
+        <FactPicker
+          label="Must not be true"
+          ids={edit @draft.conditions.rules_out}
+          saved={saved?.conditions.rules_out}
+          known={known}
+        />
         <button
           type="button"
           class="small clear"
@@ -64,7 +80,13 @@ pub view ManuscriptFields(edit draft: Draft<Manuscript>, known: [ListedFact], ch
   </div>
 }
 
-view ChoiceFields(name: Str, edit choice: Draft<Choice>, known: [ListedFact], on.remove) {
+view ChoiceFields(
+  name: Str,
+  edit choice: Draft<Choice>,
+  saved: read Choice?,
+  known: [ListedFact],
+  on.remove,
+) {
   <section class="panel">
     <div class="row">
       <h2>{name}</h2>
@@ -94,12 +116,14 @@ view ChoiceFields(name: Str, edit choice: Draft<Choice>, known: [ListedFact], on
         label="Makes true"
         context="{name}: "
         ids={edit @choice.makes_true}
+        saved={saved?.makes_true}
         known={known}
       />
       <FactPicker
         label="Makes false"
         context="{name}: "
         ids={edit @choice.makes_false}
+        saved={saved?.makes_false}
         known={known}
       />
     </div>

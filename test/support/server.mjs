@@ -4,7 +4,7 @@ import { spawn } from "node:child_process"
 import { setTimeout as sleep } from "node:timers/promises"
 
 const { PROGRAM, URL } = process.env
-const password = "a-password"
+export const password = "a-password"
 
 export async function start() {
   const env = { ...process.env, ADMIN_EMAIL: "editor@example.com", ADMIN_PASSWORD: password }

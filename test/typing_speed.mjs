@@ -1,0 +1,83 @@
+#!/usr/bin/env node
+// Typing in a scene's form takes about as long with 3,000 facts in the world as with seven. This
+// goes by the page's own processor time in Chromium, so that a busy machine doesn't decide it.
+import assert from "node:assert/strict"
+import { writeFileSync } from "node:fs"
+import { openTab } from "./support/chromium.mjs"
+import { password, signIn, start } from "./support/server.mjs"
+
+const { SKIP_FILE, URL } = process.env
+const tab = await openTab()
+if (!tab) {
+  writeFileSync(SKIP_FILE, "Chromium isn't installed")
+  process.exit(0)
+}
+
+const find = selector => `document.querySelector(${JSON.stringify(selector)})`
+
+async function processorSeconds() {
+  const { metrics } = await tab.send("Performance.getMetrics")
+  return metrics.find(it => it.name == "TaskDuration").value
+}
+
+async function secondsToType(selector, text) {
+  await tab.evaluate(`${find(selector)}.focus(); ${find(selector)}.select()`)
+  const before = await processorSeconds()
+  for (const key of text) await tab.send("Input.dispatchKeyEvent", { type: "keyDown", key, text: key })
+  await tab.waitFor(`${find(selector)}.value == ${JSON.stringify(text)}`)
+  return await processorSeconds() - before
+}
+
+// Opens a form that has nothing left in it from before, and gives it six choices.
+async function openForm(address) {
+  await tab.send("Page.navigate", { url: `${URL}/healthz` })
+  await tab.waitFor(`location.pathname == "/healthz"`)
+  await tab.send("Storage.clearDataForOrigin", { origin: URL, storageTypes: "local_storage,indexeddb" })
+  await tab.send("Page.navigate", { url: `${URL}${address}` })
+  await tab.waitFor(find("#scene-form"))
+  for (let number = 1; number <= 6; number++) {
+    const choice = find(`[aria-label="Remove Choice ${number}"]`)
+    await tab.evaluate(`${choice} ?? ${find(".add-choice")}.click()`)
+    await tab.waitFor(choice)
+  }
+}
+
+async function timings() {
+  await openForm("/studio/scenes/new")
+  return { "a new scene's text": await secondsToType(".body", "bell ".repeat(100)) }
+}
+
+const server = await start()
+try {
+  const call = await signIn("editor")
+  const facts = []
+  async function growTo(count) {
+    while (facts.length < count) {
+      const wording = `Villager ${facts.length} has heard the bell`
+      facts.push(await call("facts/add", { details: { wording } }))
+    }
+  }
+
+  await tab.send("Performance.enable", { timeDomain: "threadTicks" })
+  await tab.send("Page.navigate", { url: URL })
+  await tab.waitFor(find("form"))
+  await tab.evaluate(`fetch("/_calls/account/sign_in", {
+    method: "POST",
+    headers: { "content-type": "application/json" },
+    body: JSON.stringify({ email: "editor@example.com", password: "${password}" }),
+  })`)
+
+  await growTo(7)
+  const few = await timings()
+  await growTo(3_000)
+  const many = await timings()
+  const report = Object.keys(few).map(name => `${name}: ${few[name].toFixed(2)} s, then ${many[name].toFixed(2)} s`)
+  console.log(report.join("\n"))
+  assert.deepEqual(Object.keys(few).filter(name => many[name] > 2 * few[name]), [])
+
+  await secondsToType(`[aria-label="Must be true"]`, "Villager 2999")
+  await tab.waitFor(`${find("[role=option]")}?.textContent == "Villager 2999 has heard the bell"`)
+} finally {
+  tab.close()
+  server.kill()
+}

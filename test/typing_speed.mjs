@@ -42,9 +42,31 @@ async function openForm(address) {
   }
 }
 
-async function timings() {
-  await openForm("/studio/scenes/new")
-  return { "a new scene's text": await secondsToType(".body", "bell ".repeat(100)) }
+const fields = {
+  title: [".title", 100],
+  text: [".body", 500],
+  choice: [`[aria-label="Choice 6: What the reader does"]`, 100],
+  passage: [`[aria-label="Choice 6: What she reads next"]`, 100],
+}
+
+// One fact field is left with words in it, as it may be while she writes.
+async function timings(id) {
+  const seconds = {}
+  for (const [form, address] of [["new", "/studio/scenes/new"], ["edit", `/studio/scenes/${id}/edit`]]) {
+    await openForm(address)
+    await secondsToType(`[aria-label="Must not be true"]`, "bell")
+    for (const [name, [selector, length]] of Object.entries(fields)) {
+      seconds[`${form} ${name}`] = await secondsToType(selector, "bell ".repeat(length / 5))
+    }
+  }
+  return seconds
+}
+
+// Each of its lists has some of these facts.
+function sceneWith(facts) {
+  const [some, others] = [facts.slice(0, 3), facts.slice(3)]
+  const choices = [0, 1, 2, 3, 4, 5].map(id => ({ id, label: "Row", makes_true: some, makes_false: others }))
+  return { script: { title: "Ferry", choices }, conditions: { needs: some, rules_out: others } }
 }
 
 const server = await start()
@@ -68,9 +90,10 @@ try {
   })`)
 
   await growTo(7)
-  const few = await timings()
+  const id = await call("scenes/add", { written: sceneWith(facts) })
+  const few = await timings(id)
   await growTo(3_000)
-  const many = await timings()
+  const many = await timings(id)
   const report = Object.keys(few).map(name => `${name}: ${few[name].toFixed(2)} s, then ${many[name].toFixed(2)} s`)
   console.log(report.join("\n"))
   assert.deepEqual(Object.keys(few).filter(name => many[name] > 2 * few[name]), [])

@@ -73,6 +73,7 @@ A story is what has happened in one book. Each book keeps rules 1 to 8 by itself
 - Nor can it while any of its fact fields holds words that haven't been picked. That field says to pick a fact or clear it, and keeps the words. Spaces alone don't count.
 - A fact whose wording is just what was typed in a fact field, apart from capitals and spacing, is offered first, and Enter picks it. If that list has it already, picking it only clears the words. Up to 100 others that contain the words follow, in alphabetical order.
 - While the form asks "Keep mine" or "Use theirs" about a list of facts, it shows each fact that's saved in that list, or that it's empty. If it's asking about a choice that she has removed, it shows both of that choice's saved lists.
+- Typing a scene's title, text, choices or passages is about as quick however many facts there are.
 - One press empties a scene's "Must not be true", whether the scene is new or being edited.
 - A draft needs only a title. A published scene needs text and from one to six choices, and an edit to it takes effect as soon as it's saved.
 - A pair of single asterisks around some words makes italics. Any others are shown as they were typed, apart from a line of just three, which is a break.

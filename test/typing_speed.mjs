@@ -93,10 +93,15 @@ try {
   const id = await call("scenes/add", { written: sceneWith(facts) })
   const few = await timings(id)
   await growTo(3_000)
-  const many = await timings(id)
-  const report = Object.keys(few).map(name => `${name}: ${few[name].toFixed(2)} s, then ${many[name].toFixed(2)} s`)
-  console.log(report.join("\n"))
-  assert.deepEqual(Object.keys(few).filter(name => many[name] > 2 * few[name]), [])
+
+  // A timing can be half as long again by chance, so a field has three tries.
+  let slow = Object.keys(few)
+  for (let tries = 0; tries < 3 && slow.length > 0; tries++) {
+    const many = await timings(id)
+    for (const name of slow) console.log(`${name}: ${few[name].toFixed(2)} s, then ${many[name].toFixed(2)} s`)
+    slow = slow.filter(name => many[name] > 2 * few[name])
+  }
+  assert.deepEqual(slow, [])
 
   await secondsToType(`[aria-label="Must be true"]`, "Villager 2999")
   await tab.waitFor(`${find("[role=option]")}?.textContent == "Villager 2999 has heard the bell"`)

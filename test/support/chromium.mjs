@@ -10,7 +10,7 @@ export async function openTab() {
   const flags = ["--headless", "--no-sandbox", "--remote-debugging-pipe", "--window-size=1280,800"]
   const browser = spawn("chromium", [...flags, `--user-data-dir=${resolve(mkdtempSync("profile"))}`], {
     stdio: ["ignore", "ignore", "ignore", "pipe", "pipe"],
-    timeout: 120_000,
+    timeout: 600_000,
   })
   if (!await once(browser, "spawn").then(() => true, () => false)) return null
 

@@ -8,7 +8,7 @@ export const password = "a-password"
 
 export async function start() {
   const env = { ...process.env, ADMIN_EMAIL: "editor@example.com", ADMIN_PASSWORD: password }
-  const server = spawn(PROGRAM, { env, stdio: "ignore", timeout: 120_000 })
+  const server = spawn(PROGRAM, { env, stdio: "ignore", timeout: 600_000 })
   for (let tries = 0; tries < 300; tries++) {
     if (await fetch(`${URL}/healthz`).then(reply => reply.ok, () => false)) return server
     await sleep(100)

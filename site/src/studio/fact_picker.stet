@@ -29,7 +29,12 @@ pub view FactPicker(
   known: [ListedFact],
 ) {
   var search = ""
-  live chosen = (@ids.value() else []).map(id => Option { value: id, label: wording_of(id, known) })
+
+  // This view is drawn again at each key in the form. So whatever goes through `known` has to be a
+  // live value, and to read `chosen_ids` in place of the draft.
+  live chosen_ids = @ids.value() else []
+  live chosen = @chosen_ids.map(id => Option { value: id, label: wording_of(id, known) })
+  live options = options_for(@search, known, @chosen)
 
   // Words in the field look like a fact that the scene has, so they stop the form.
   live has_words = not unicode.trim(@search).is_empty()
@@ -51,7 +56,7 @@ pub view FactPicker(
 
   <div class="picker">
     <span aria-hidden="true">{label}</span>
-    if saved is some(theirs) and @ids.value() != theirs {
+    if saved is some(theirs) and @chosen_ids != theirs {
       <SavedList name="The saved list" ids={theirs} known={known}/>
     }
     <MultiSelect
@@ -61,7 +66,7 @@ pub view FactPicker(
       placeholder="Find or add a fact"
       no_options="Type a fact to add it."
       chosen={@chosen}
-      options={options_for(@search, known, @chosen)}
+      options={@options}
       on.search={@search = value}
       on.change={choose(value)}
     >

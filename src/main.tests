@@ -12,7 +12,7 @@ pub fn play(scene: fn()) { play_beside(no_other_program, scene) }
 fn no_other_program(_name: Str) -> u8 { panic("this scene has no other program") }
 
 // The same, for a scene that also runs another program on the server's disk.
-pub fn play_beside(other_program: concurrent fn(Str) -> u8, scene: fn()) {
+pub fn play_beside(other_program: concurrent fn(Str) -> u8, autostart: Bool = true, scene: fn()) {
   settings: [Str] = [
     "ADMIN_EMAIL=admin@example.com",
     "ADMIN_PASSWORD=a-password",
@@ -21,7 +21,13 @@ pub fn play_beside(other_program: concurrent fn(Str) -> u8, scene: fn()) {
     "SITE_URL=https://app.example",
   ]
 
-  scenarios.run(main, settings: settings, other_programs: other_program, scene)
+  scenarios.run(
+    main,
+    autostart: autostart,
+    settings: settings,
+    other_programs: other_program,
+    scene,
+  )
 }
 
 // Another release, which has the same tables and none of the rules.

@@ -1,6 +1,7 @@
 // The studio in worlds with thousands of books. Reading them all would take a scene too long, so
 // another release saves them as they would stand.
 import random
+import test_server
 import test_tabs { BrowserTab, css }
 import server/private_rows { Private }
 import server/rules as server_rules
@@ -10,7 +11,9 @@ import server/store
 import ./account { signed_in }
 import ./catalog
 import ./conditions { Conditions, FactId, FactIds }
-import ./main { play_beside }
+import ./main { play, play_beside }
+import ./reading { small_world }
+import ./scenes { author }
 import ./scene { Choice, Scene, SceneId, Script, Version }
 import ./state { Fact }
 import ./story { Story }
@@ -123,16 +126,21 @@ test "the studio opens with 8,000 finished books of 500 facts" with scenarios, t
     expect column(tab, 6).keys() == ["8,000"]
     tab.click("Scene 3")
     expect tab.is_visible("It's in 8,000 books.") and tab.texts(css(".picks")) == ["8,000 books"]
-
-    tab.click("Edit")
-    tab.type("Text", "New.")
-    tab.click("Save")
-    tab.click("Withdraw")
-    tab.click("Withdraw it")
-    tab.click("2 versions")
+    edit_and_withdraw(tab)
     expect tab.texts(css(".books")) == ["0 books", "8,000 books"]
     publish_a_new_scene(tab)
   })
+}
+
+// It begins on the scene's screen, and ends on its versions.
+fn edit_and_withdraw(tab: BrowserTab) {
+  tab.click("Edit")
+  tab.type("Text", "New.")
+  tab.click("Save")
+  tab.click("Withdraw")
+  tab.click("Withdraw it")
+  expect tab.texts(css("hgroup .status")) == ["Withdrawn"]
+  tab.click("2 versions")
 }
 
 fn publish_a_new_scene(tab: BrowserTab) {
@@ -146,6 +154,31 @@ fn publish_a_new_scene(tab: BrowserTab) {
   tab.click("Publish")
   tab.click("Publish it")
   expect tab.texts(css("hgroup .status")) == ["Published"]
+}
+
+// This stands for a world of any size, in which a count takes too long or is refused.
+test "an author can do all her work while a count never comes" with scenarios, test_tabs {
+  unanswered = each("waiting/board", "waiting/reach")
+  play(() => {
+    ann = author("ann")
+    _ = small_world(ann)
+    tab = ann.open_tab("/account")
+    tab.set_network(:lost_request(test_server.every_time), only: unanswered)
+    tab.click("Studio")
+    tab.click("Rehearsal")
+    for label in ["Let go", "Go on"] { tab.click(label) }
+    expect tab.is_visible("A reader would wait here")
+    tab.click("Facts")
+    tab.type("New fact", "The lamp is lit")
+    tab.click("Add")
+    expect tab.count(css("tbody tr")) == 2
+
+    tab.click("Scenes")
+    tab.click("Wake")
+    edit_and_withdraw(tab)
+    expect tab.count(css("aside li")) == 2
+    publish_a_new_scene(tab)
+  })
 }
 
 test "the board opens with 2,400 waiting books of 500 facts" with scenarios, test_tabs {

@@ -17,6 +17,7 @@ import ./people
 import ./privacy  // Only its proofs are needed.
 import ./routes
 import ./state { database }
+import ./waiting
 
 // Only these can look inside a reader's story.
 claim never uses private_rows.read_as except [
@@ -28,6 +29,10 @@ claim never uses private_rows.read_as except [
   access.waits_ended,
   state.State.rules,
 ]
+
+// Going through every book can take more than a request is allowed. So only these queries do, and
+// no screen waits for one of them. Any other works however many books there are.
+claim never uses access.unnamed_stories except [waiting.board, waiting.reach]
 
 fn main() {
   system.private_file_modes()  // so that this machine's other users can't read what it saves

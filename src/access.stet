@@ -86,6 +86,16 @@ pub fn unnamed_stories(db: State, _: Staff) -> List<Story> {
   db.stories.all().keys().filter_map(((reader_id, number)) => open_story(db, reader_id, number))
 }
 
+// The same, one at a time and without a copy, so it takes no more memory for more books.
+pub fn each_unnamed_story(db: State, _: Staff, visit: fn(Story)) {
+  for row in db.stories.all() {
+    reader = private_rows.read_as(row.key().0)
+    row.read(
+      stored => visit(stored.read(reader) else panic("a story is saved under its reader's id"))
+    )
+  }
+}
+
 // Everyone who has begun to read has a Book 1.
 pub fn reader_count(db: State, _: Staff) -> Int {
   db.stories.all().keys().count(((_, number)) => number == 1)

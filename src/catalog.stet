@@ -6,9 +6,7 @@ import ./conditions { Conditions, FactId }
 import ./publishing { Standing }
 import ./scene { SceneId, Script, Status }
 import ./state { State }
-import ./story { Story }
 
-// `books` counts the books that the scene is in.
 pub data ListedScene {
   id: SceneId,
   place: Int?,
@@ -16,17 +14,11 @@ pub data ListedScene {
   byline: Text,
   status: Status,
   conditions: Conditions,
-  books: Int,
 }
 
 pub ListedScene is fields.Fields
 
-export query list(staff: Staff, db: State) -> List<ListedScene> {
-  var books = Map<SceneId, Int>()
-  for story in access.unnamed_stories(db, staff) {
-    for page in story.pages { books.get_or_insert(page.scene_id, 0) += 1 }
-  }
-
+export query list(_: Staff, db: State) -> List<ListedScene> {
   db.all_scenes().map(((id, saved)) => {
     latest = db.version(id, saved.version)
     ListedScene {
@@ -36,14 +28,12 @@ export query list(staff: Staff, db: State) -> List<ListedScene> {
       byline: latest.byline,
       status: saved.status(),
       conditions: saved.conditions,
-      books: books.get(id) else 0,
     }
   })
 }
 
 // `never_made_true` has the facts that it needs and that no other published scene can make true
 // without ending the story.
-// `picks` has the number of books in which each choice was made, in any version.
 pub data Details {
   standing: Standing,
   script: Script,
@@ -51,14 +41,11 @@ pub data Details {
   place: Int?,
   may_change: Bool,
   never_made_true: List<FactId>,
-  books: Int,
-  picks: List<Int>,
 }
 
 export query details(staff: Staff, db: State, id: SceneId) -> Details {
   saved = access.scene(db, id)
   latest = db.version(id, saved.version)
-  readings = readings_of(db, access.unnamed_stories(db, staff), id)
   attainable = made_true_in_print(db, apart_from: id)
   Details {
     standing: Standing(id, saved),
@@ -67,20 +54,7 @@ export query details(staff: Staff, db: State, id: SceneId) -> Details {
     place: saved.place,
     may_change: access.may_change(staff.id, staff.role, saved),
     never_made_true: saved.conditions.needs.filter(fact => not attainable.has(fact)),
-    books: readings.size,
-    picks: latest.script.choices.map(choice => readings.count(picked => picked == choice.id)),
   }
-}
-
-// For each book that has the scene, the id of the choice that was made there, if one has been.
-fn readings_of(db: State, stories: [Story], id: SceneId) -> List<Int?> {
-  var readings = List<Int?>()
-  for story in stories {
-    at = story.pages.find_where(page => page.scene_id == id) else continue
-    readings.push(db.choice_made(story, at)?.id)
-  }
-
-  readings
 }
 
 // The facts that a choice of a published scene makes true, as that scene now stands. An ending

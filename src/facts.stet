@@ -4,7 +4,6 @@ import fields
 import unicode
 import server/backend { Staff, Tx }
 import ../share/wording { wording_key }
-import ./access
 import ./conditions { FactId }
 import ./rules
 import ./scene { SceneId, Status }
@@ -29,12 +28,10 @@ export query list(_: Staff, db: State) -> List<ListedFact> {
 // A scene that changes or tests a fact. With `is_by_ending`, only its endings make that change.
 pub data Mention { key id: SceneId, title: Text, status: Status, is_by_ending: Bool = false }
 
-// `books` counts those in which the fact holds, finished or not.
 pub data Usage {
   id: FactId,
   details: Details,
   may_delete: Bool,
-  books: Int,
   made_true_by: List<Mention> = [],
   made_false_by: List<Mention> = [],
   needed_by: List<Mention> = [],
@@ -44,11 +41,10 @@ pub data Usage {
 pub Usage is fields.Fields
 
 export query usages(staff: Staff, db: State) -> List<Usage> {
-  (stories, in_use) = (access.unnamed_stories(db, staff), facts_in_use(db))
+  in_use = facts_in_use(db)
   var by_id = Map<FactId, Usage>()
   for ListedFact { id, details } in list(staff, db) {
-    books = stories.count(story => story.facts.has(id))
-    by_id[id] = Usage { id, details, may_delete: not in_use.has(id), books }
+    by_id[id] = Usage { id, details, may_delete: not in_use.has(id) }
   }
 
   for (id, saved) in db.all_scenes() {

@@ -5,28 +5,20 @@ import ./access
 import ./scene { SceneId, Script }
 import ./state { State }
 
-pub data ListedVersion { key number: Int, saved_by: Text, saved_at: Moment, books: Int }
+pub data ListedVersion { key number: Int, saved_by: Text, saved_at: Moment }
 
 // `versions` has the newest first. `previous` is the script before the one that's shown.
 pub data History { versions: List<ListedVersion>, number: Int, shown: Script, previous: Script? }
 
 // With no `number`, it shows the latest.
-export query of_scene(staff: Staff, db: State, id: SceneId, number: Int?) -> History {
+export query of_scene(_: Staff, db: State, id: SceneId, number: Int?) -> History {
   latest = access.scene(db, id).version
   wanted = number else latest
   if not (1 <= wanted <= latest) { fail calls.not_found("This scene has no such version.") }
 
-  pages = access.unnamed_stories(db, staff)
-    .flat_map(story => story.pages.filter(page => page.scene_id == id))
   versions = db.versions.all().under(id).reversed().map(row => {
     ((_, each_number), version) = (row.key(), row.value())
-    books = pages.count(page => page.version == each_number)
-    ListedVersion {
-      number: each_number,
-      saved_by: version.saved_by,
-      saved_at: version.saved_at,
-      books,
-    }
+    ListedVersion { number: each_number, saved_by: version.saved_by, saved_at: version.saved_at }
   })
 
   History {

@@ -9,7 +9,6 @@ import server/saved_state
 import server/scenarios { TestClient, wait }
 import server/store
 import ./account { signed_in }
-import ./catalog
 import ./conditions { Conditions, FactId, FactIds }
 import ./main { play, play_beside }
 import ./reading { small_world }
@@ -158,7 +157,7 @@ fn publish_a_new_scene(tab: BrowserTab) {
 
 // This stands for a world of any size, in which a count takes too long or is refused.
 test "an author can do all her work while a count never comes" with scenarios, test_tabs {
-  unanswered = each("waiting/board", "waiting/reach")
+  unanswered = each("counts/", "rehearsal/prefill_after", "waiting/board", "waiting/reach")
   play(() => {
     ann = author("ann")
     _ = small_world(ann)

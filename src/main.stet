@@ -13,8 +13,10 @@ import server/http
 import server/private_rows
 import server/saved_state
 import ./access
+import ./counts
 import ./people
 import ./privacy  // Only its proofs are needed.
+import ./rehearsal
 import ./routes
 import ./state { database }
 import ./waiting
@@ -26,13 +28,24 @@ claim never uses private_rows.read_as except [
   access.own_stories,
   access.stories_before_change,
   access.unnamed_stories,
+  access.each_unnamed_story,
   access.waits_ended,
   state.State.rules,
 ]
 
 // Going through every book can take more than a request is allowed. So only these queries do, and
 // no screen waits for one of them. Any other works however many books there are.
-claim never uses access.unnamed_stories except [waiting.board, waiting.reach]
+claim never uses access.unnamed_stories except [
+  waiting.board,
+  waiting.reach,
+  rehearsal.prefill_after,
+]
+
+claim never uses access.each_unnamed_story except [
+  counts.of_scenes,
+  counts.of_scene,
+  counts.of_facts,
+]
 
 fn main() {
   system.private_file_modes()  // so that this machine's other users can't read what it saves

@@ -10,26 +10,18 @@ import ./story { Story }
 pub data Step { title: Text, label: Text, outcome: Text }
 pub data OpenScene { id: SceneId, script: Script, byline: Text, status: Status }
 
-// If a reader would be waiting here, it has a `prefill` for her scene in place of an `open` one.
-// After an ending it has neither.
-pub data Rehearsal {
-  steps: List<Step>,
-  open: OpenScene?,
-  prefill: Prefill?,
-  facts: List<FactId>,
-  is_finished: Bool,
-}
+// If a reader would be waiting here, it has no `open` scene and isn't finished.
+pub data Rehearsal { steps: List<Step>, open: OpenScene?, facts: List<FactId>, is_finished: Bool }
 
 // Makes each of `picks` in turn. It stops early at one that's no longer offered.
 export query play_through(
-  staff: Staff,
+  _: Staff,
   db: State,
   now: Now,
   picks: List<Size>,
   with_drafts: Bool,
 ) -> Rehearsal {
-  claim if succeeds and result.prefill is some(it) { it.is_just_for(result.facts, db) }
-  claim if succeeds and result.is_finished { result.open is none and result.prefill is none }
+  claim if succeeds and result.is_finished { result.open is none }
 
   scenes = if with_drafts { as_if_published(db) } else { db.all_scenes() }
   var story = Story { began_at: now }, steps = List<Step>()
@@ -43,13 +35,33 @@ export query play_through(
     story.turn_page(scenes, now)
   }
 
-  (open, facts, is_finished) = (open_scene(db, story), story.facts.keys(), story.is_finished)
-  if open is not none or is_finished {
-    return Rehearsal { steps, open, prefill: none, facts, is_finished }
+  Rehearsal {
+    steps,
+    open: open_scene(db, story),
+    facts: story.facts.keys(),
+    is_finished: story.is_finished,
+  }
+}
+
+// What "Write her scene" fills in, if a reader would be waiting after those picks. It goes through
+// every book, so it's a query of its own.
+export query prefill_after(
+  staff: Staff,
+  db: State,
+  now: Now,
+  picks: List<Size>,
+  with_drafts: Bool,
+) -> Prefill? {
+  spec end = play_through(staff, db, now, picks, with_drafts)
+  claim if succeeds {
+    (result is none) == (end.open is not none or end.is_finished)
   }
 
-  in_play = prefill.facts_in_play(db, access.unnamed_stories(db, staff))
-  Rehearsal { steps, open, prefill: prefill.for_story(facts, in_play), facts, is_finished }
+  claim if succeeds and result is some(it) { it.is_just_for(end.facts, db) }
+
+  played = play_through(staff, db, now, picks, with_drafts)
+  if played.open is not none or played.is_finished { return none }
+  prefill.for_story(played.facts, prefill.facts_in_play(db, access.unnamed_stories(db, staff)))
 }
 
 // The drafts come after all that's been published, with the oldest first.

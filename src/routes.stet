@@ -5,6 +5,7 @@ import ./account
 import ./account_mail
 import ./alerts
 import ./catalog
+import ./counts
 import ./facts
 import ./history
 import ./people
@@ -31,6 +32,7 @@ pub fn add(edit router: backend.Router) {
   account.add_routes(edit router)
   alerts.add_routes(edit router)
   catalog.add_routes(edit router)
+  counts.add_routes(edit router)
   facts.add_routes(edit router)
   history.add_routes(edit router)
   people.add_routes(edit router)

@@ -365,21 +365,23 @@ fn expect_same_counts(cast: Cast, model: Model) {
   expect listed.map(it => it.id) == model.scenes.map(it => it.id)
   for at, scene in model.scenes {
     pages = model.stories().filter_map(story => story.page_of(scene.id))
-    expect listed[at].books == pages.size
+    expect cast.ann.send(Server.counts.of_scenes())[scene.id] == pages.size
       and listed[at].place == model.order.find(at).map(i => i + 1)
 
-    details = cast.ann.send(Server.catalog.details(scene.id))
-    expect details.books == pages.size
-    expect details.picks == [0, 1].map(way => Int(pages.count(page => page.picked == way)))
+    counted = cast.ann.send(Server.counts.of_scene(scene.id))
+    expect counted.books == pages.size
+    for way in 0..2 {
+      expect counted.by_choice[way] == pages.count(page => page.picked == way)
+    }
 
-    versions = cast.ann.send(Server.history.of_scene(scene.id, none)).versions
-    expect versions[0].books == pages.count(page => page.scene.title == scene.title)
-    expect versions.sum(it => it.books) == pages.size
+    latest = cast.ann.send(Server.history.of_scene(scene.id, none)).number
+    expect counted.by_version[latest] == pages.count(page => page.scene.title == scene.title)
+    expect counted.by_version.values().sum() == pages.size
   }
 
-  for usage in cast.ann.send(Server.facts.usages()) {
-    i = cast.facts.find(usage.id) else never
-    expect usage.books == model.stories().count(story => story.holds[i])
+  for i, id in cast.facts {
+    expect cast.ann.send(Server.counts.of_facts())[id]
+      == model.stories().count(story => story.holds[i])
   }
 }
 

@@ -1,22 +1,30 @@
 // The collective's facts, and the scenes that change and test each.
+import fields
 import icons { Icon }
 import extra/data_table { DataTable }
+import /src/counts
 import /src/facts { Mention, Usage }
+import ./counting { CountFailure, books_or_dash }
 import ./fact_forms { FactEditor, NewFactForm }
 import ./frame { Studio }
 
+data FactRow { usage: Usage, books: Int? }
+FactRow is fields.Fields
+
 view FactsScreen() at "/studio/facts" in Studio {
   live usages = await Server.facts.usages()
+  live counted = Server.counts.of_facts()
+  live rows = @usages.map(usage => FactRow { usage, books: @counted?.get(usage.id) })
   var editing_id: Text? = none
   live columns = [
-    data_table.column("details.wording", "Fact", cell_class: "wrap"),
+    data_table.column("usage.details.wording", "Fact", cell_class: "wrap"),
     data_table.column("changed", "Changed by", cell_class: "wrap", has_data: false),
     data_table.column("tested", "Tested by", cell_class: "wrap", has_data: false),
     data_table.column("books", "True for", cell_class: "wide-only"),
     data_table.actions_column("Edit"),
   ]
 
-  live table = data_table.table(@usages, usage => usage.id, @columns)
+  live table = data_table.table(@rows, row => row.usage.id, @columns)
 
   <title>"Facts"</title>
   <header>
@@ -28,12 +36,14 @@ view FactsScreen() at "/studio/facts" in Studio {
     </hgroup>
   </header>
   <NewFactForm/>
+  <CountFailure failure={@counted.failure}/>
   <DataTable
     table={@table}
     label="Facts"
     empty="There are no facts yet. Add one here, or as you write a scene."
   >
-    view cell(usage, field) {
+    view cell(row, field) {
+      usage = row.usage
       match field {
         "changed" => <Mentions
           ups={usage.made_true_by}
@@ -47,7 +57,7 @@ view FactsScreen() at "/studio/facts" in Studio {
           up="needed by"
           down="ruled out by"
         />
-        "books" => "{usage.books.with_noun("book", "books")}"
+        "books" => "{books_or_dash(row.books)}"
         "actions" => <button
           class="ghost icon"
           aria-label="Edit {usage.details.wording}"

@@ -2,15 +2,18 @@
 import extra/diff_view
 import extra/prose_diff { Paragraph, Span }
 import widgets/relative_time { RelativeTime }
+import /src/counts
 import /src/facts { ListedFact }
 import /src/history { ListedVersion }
 import /src/scene { Script }
 import ./badges { ending_mark, wording_of }
+import ./counting { CountFailure, books_or_dash }
 import ./frame { Studio }
 
 view HistoryScreen(id: Text, version: Int? = none) at "/studio/scenes/{id}/history" in Studio {
   live history = await Server.history.of_scene(id, version)
   live known = await Server.facts.list()
+  live counted = Server.counts.of_scene(id)
 
   <title>"Versions of “{@history.shown.title}”"</title>
   <header>
@@ -31,9 +34,15 @@ view HistoryScreen(id: Text, version: Int? = none) at "/studio/scenes/{id}/histo
     <aside>
       <section class="panel">
         <h2>"Versions"</h2>
+        <CountFailure failure={@counted.failure}/>
         <ul class="list">
           for listed in @history.versions {
-            <VersionRow id={id} listed={listed} is_shown={listed.number == @history.number}/>
+            <VersionRow
+              id={id}
+              listed={listed}
+              books={@counted?.by_version.get(listed.number)}
+              is_shown={listed.number == @history.number}
+            />
           }
         </ul>
       </section>
@@ -41,7 +50,7 @@ view HistoryScreen(id: Text, version: Int? = none) at "/studio/scenes/{id}/histo
   </div>
 }
 
-view VersionRow(id: Text, listed: ListedVersion, is_shown: Bool) {
+view VersionRow(id: Text, listed: ListedVersion, books: Int?, is_shown: Bool) {
   <li>
     <div>
       <a
@@ -52,7 +61,7 @@ view VersionRow(id: Text, listed: ListedVersion, is_shown: Bool) {
       </a>
       <small>"{listed.saved_by}, " <RelativeTime at={listed.saved_at} is_past={true}/></small>
     </div>
-    <span class="books muted">{listed.books.with_noun("book", "books")}</span>
+    <span class="books muted">{books_or_dash(books)}</span>
   </li>
 }
 

@@ -4,6 +4,7 @@ import /src/facts { ListedFact }
 import /src/rehearsal { OpenScene, Step }
 import ../page_parts { MadeChoice, Paper, SceneText, TheEnd }
 import ./badges { ChoiceEffects, FactBadges, StatusBadge }
+import ./counting { CountFailure }
 import ./frame { Studio }
 import ./write_link { WriteLink }
 
@@ -45,12 +46,8 @@ view RehearsalScreen(
           on.pick={go_to("{made}{value}")}
         />
       }
-      if @played.prefill is some(prefill) {
-        <div class="empty">
-          <Icon name={icons.bookmark}/>
-          <h2>"A reader would wait here"</h2>
-          <WriteLink class="button primary" prefill={prefill}>"Write her scene"</WriteLink>
-        </div>
+      if @played.open is none and not @played.is_finished {
+        <WouldWait picks={digits_of(@picks)} with_drafts={@drafts}/>
       }
     </div>
     <aside>
@@ -68,6 +65,19 @@ view RehearsalScreen(
 
 fn digits_of(picks: Str) -> List<Size> {
   picks.bytes.filter_map(digit => Size.of(try digit.to_digit(10)))
+}
+
+view WouldWait(picks: List<Size>, with_drafts: Bool) {
+  live filled_in = Server.rehearsal.prefill_after(picks, with_drafts)
+
+  <div class="empty">
+    <Icon name={icons.bookmark}/>
+    <h2>"A reader would wait here"</h2>
+    if @filled_in is some(some(prefill)) {
+      <WriteLink class="button primary" prefill={prefill}>"Write her scene"</WriteLink>
+    }
+    <CountFailure failure={@filled_in.failure}/>
+  </div>
 }
 
 view OpenPage(open: OpenScene, number: Int, known: [ListedFact], on.pick: Int) {

@@ -5,18 +5,21 @@ import router
 import widgets/dialog
 import widgets/toasts
 import /src/catalog { Details }
+import /src/counts
 import /src/facts { ListedFact }
 import /src/publishing { Standing }
 import /src/scene { Choice }
 import ../page_parts { Paper, SceneText }
 import ../prose { Prose }
 import ./badges { ChoiceEffects, FactBadges, StatusBadge }
+import ./counting { CountFailure }
 import ./frame { Studio }
 import ./reach { ReachPanel }
 
 view SceneScreen(id: Text) at "/studio/scenes/{id}" in Studio {
   live details = await Server.catalog.details(id)
   live known = await Server.facts.list()
+  live counted = Server.counts.of_scene(id)
   live script = @details.script
 
   <title>{@script.title}</title>
@@ -43,8 +46,8 @@ view SceneScreen(id: Text) at "/studio/scenes/{id}" in Studio {
         byline={@details.byline}
         body={@script.body}
       />
-      for i, choice in @script.choices {
-        picks = if @details.place is not none { @details.picks.get(i) } else { none }
+      for choice in @script.choices {
+        picks = if @details.place is not none { @counted?.by_choice.get(choice.id) } else { none }
         <ChoiceDetails choice={choice} picks={picks} known={@known}/>
       }
       if @script.choices.is_empty() {
@@ -52,7 +55,8 @@ view SceneScreen(id: Text) at "/studio/scenes/{id}" in Studio {
       }
     </Paper>
     <aside>
-      <Audience details={@details} known={@known}/>
+      <Audience details={@details} books={@counted?.books} known={@known}/>
+      if @details.place is not none { <CountFailure failure={@counted.failure}/> }
       if @details.standing.status is not :published {
         <ReachPanel id={id} conditions={@details.standing.conditions}/>
       }
@@ -71,7 +75,7 @@ view ChoiceDetails(choice: Choice, picks: Int?, known: [ListedFact]) {
   </section>
 }
 
-view Audience(details: Details, known: [ListedFact]) {
+view Audience(details: Details, books: Int?, known: [ListedFact]) {
   (needs, rules_out) = (details.standing.conditions.needs, details.standing.conditions.rules_out)
 
   <section class="panel">
@@ -90,8 +94,8 @@ view Audience(details: Details, known: [ListedFact]) {
         </div>
       </div>
     }
-    if details.place is not none {
-      <p>"It's in {details.books.with_noun("book", "books")}."</p>
+    if details.place is not none and books is some(count) {
+      <p>"It's in {count.with_noun("book", "books")}."</p>
     }
   </section>
 }

@@ -1,10 +1,13 @@
 // All of the collective's scenes, in the order in which readers are offered them.
+import fields
 import icons { Icon }
 import extra/data_table { DataTable }
 import /src/catalog { ListedScene }
+import /src/counts
 import /src/facts { ListedFact }
 import /src/sample
 import ./badges { FactBadges, StatusBadge }
+import ./counting { CountFailure }
 import ./frame { Studio }
 
 view ScenesScreen() at "/studio/scenes" in Studio {
@@ -40,29 +43,36 @@ view EmptyWorld() {
   </div>
 }
 
+data SceneRow { scene: ListedScene, books: Int? }
+SceneRow is fields.Fields
+
 view SceneTable(scenes: List<ListedScene>, known: [ListedFact]) {
+  live counted = Server.counts.of_scenes()
+  live rows = scenes.map(scene => SceneRow { scene, books: @counted?.get(scene.id) })
   live columns = [
-    data_table.column("title", "Title", cell_class: "wrap"),
-    data_table.column("place", "Order"),
-    data_table.column("status", "Status", filter: true, cell_class: "card-top"),
-    data_table.column("byline", "Author", filter: true, cell_class: "wrap"),
+    data_table.column("scene.title", "Title", cell_class: "wrap"),
+    data_table.column("scene.place", "Order"),
+    data_table.column("scene.status", "Status", filter: true, cell_class: "card-top"),
+    data_table.column("scene.byline", "Author", filter: true, cell_class: "wrap"),
     data_table.column("when", "Conditions", cell_class: "wrap", has_data: false),
     data_table.column("books", "Books"),
   ]
 
-  live table = data_table.table(scenes, scene => scene.id, @columns, default_sort: "place")
+  live table = data_table.table(@rows, row => row.scene.id, @columns, default_sort: "scene.place")
 
+  <CountFailure failure={@counted.failure}/>
   <DataTable table={@table} label="Scenes">
-    view cell(scene, field) {
+    view cell(row, field) {
+      scene = row.scene
       (needs, rules_out) = (scene.conditions.needs, scene.conditions.rules_out)
       match field {
-        "title" => <a class="row-link" href="/studio/scenes/{scene.id}">{scene.title}</a>
-        "status" => <StatusBadge status={scene.status}/>
+        "scene.title" => <a class="row-link" href="/studio/scenes/{scene.id}">{scene.title}</a>
+        "scene.status" => <StatusBadge status={scene.status}/>
         "when" if needs.is_empty() and rules_out.is_empty() => <span class="muted">
           "Any story"
         </span>
         "when" => <FactBadges holding={needs} failing={rules_out} known={known}/>
-        else => "{@table.cell_text(scene, field)}"
+        else => "{@table.cell_text(row, field)}"
       }
     }
   </DataTable>

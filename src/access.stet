@@ -75,24 +75,20 @@ pub fn stories_before_change(db: State, tx: Tx) -> List<Story> {
   open_stories(db, tx.user_id)
 }
 
-// Every book's story, with no name on it. It takes a `Staff` so that only an author's call can get
-// here. One reader's books are side by side, so that call should send totals, and never this order.
-pub fn unnamed_stories(db: State, _: Staff) -> List<Story> {
-  claim result.size == db.stories.entries().size
-  claim every i, entry in db.stories.entries() {
-    identical(story_of(db, entry.0.0, entry.0.1), some(result[i]))
-  }
-
-  db.stories.all().keys().filter_map(((reader_id, number)) => open_story(db, reader_id, number))
+// How a claim names every book's story, in the order that `each_unnamed_story` visits them.
+pub spec fn all_stories(db: State) -> [Story] {
+  db.stories.entries().filter_map(entry => story_of(db, entry.0.0, entry.0.1))
 }
 
-// The same, one at a time and without a copy, so it takes no more memory for more books.
+// Visits every book's story, with no name on it. It makes no copies, since a few thousand long ones
+// would fill a request's memory. It takes a `Staff` so that only an author's call can get here.
+// One reader's books are side by side, so that call should send totals, and never this order.
 pub fn each_unnamed_story(db: State, _: Staff, visit: fn(Story)) {
   for row in db.stories.all() {
     reader = private_rows.read_as(row.key().0)
-    row.read(
-      stored => visit(stored.read(reader) else panic("a story is saved under its reader's id"))
-    )
+    row.read(stored => {
+      visit(stored.read(reader) else panic("a story is saved under its reader's id"))
+    })
   }
 }
 

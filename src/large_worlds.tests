@@ -6,7 +6,7 @@ import test_tabs { BrowserTab, css }
 import server/private_rows { Private }
 import server/rules as server_rules
 import server/saved_state
-import server/scenarios { TestClient, wait }
+import server/scenarios { becomes_true }
 import server/store
 import ./account { signed_in }
 import ./conditions { Conditions, FactId, FactIds }
@@ -122,7 +122,7 @@ test "the studio opens with 8,000 finished books of 500 facts" with scenarios, t
     tab.click("Facts")
     expect column(tab, 4).keys() == ["8,000 books"]
     tab.click("Scenes")
-    expect column(tab, 6).keys() == ["8,000"]
+    expect column(tab, 6).keys() == ["8000"]
     tab.click("Scene 3")
     expect tab.is_visible("It's in 8,000 books.") and tab.texts(css(".picks")) == ["8,000 books"]
     edit_and_withdraw(tab)
@@ -177,6 +177,33 @@ test "an author can do all her work while a count never comes" with scenarios, t
     edit_and_withdraw(tab)
     expect tab.count(css("aside li")) == 2
     publish_a_new_scene(tab)
+  })
+}
+
+test "if a count never comes, only that part of its screen says so" with scenarios, test_tabs {
+  play(() => {
+    ann = author("ann")
+    world = small_world(ann)
+    screens: List<(Text, Text, Text)> = [
+      ("waiting/board", "/studio", "Waiting books"),
+      ("waiting/reach", "/studio/scenes/new", "New scene"),
+      ("rehearsal/prefill_after", "/studio/rehearsal?picks=00", "Rehearsal"),
+      ("counts/", "/studio/facts", "Facts"),
+      ("counts/", "/studio/scenes", "Scenes"),
+      ("counts/", "/studio/scenes/{world.ferry}", "Ferry"),
+      ("counts/", "/studio/scenes/{world.ferry}/history", "Version 1"),
+    ]
+
+    tab = ann.open_tab("/account")
+    for (unanswered, address, heading) in screens {
+      tab.set_network(:lost_request(test_server.every_time), only: unanswered)
+      tab.visit(address)
+      expect becomes_true(1m, () => tab.has_text(css(".alert"), "couldn't be"))
+      expect tab.texts(css("h1")) == [heading] and not tab.screen().contains("0 books")
+
+      tab.set_network(:ok)
+      expect becomes_true(1m, () => tab.count(css(".alert")) == 0)
+    }
   })
 }
 

@@ -27,7 +27,6 @@ claim never uses private_rows.read_as except [
   access.story_to_change,
   access.own_stories,
   access.stories_before_change,
-  access.unnamed_stories,
   access.each_unnamed_story,
   access.waits_ended,
   state.State.rules,
@@ -35,16 +34,13 @@ claim never uses private_rows.read_as except [
 
 // Going through every book can take more than a request is allowed. So only these queries do, and
 // no screen waits for one of them. Any other works however many books there are.
-claim never uses access.unnamed_stories except [
-  waiting.board,
-  waiting.reach,
-  rehearsal.prefill_after,
-]
-
 claim never uses access.each_unnamed_story except [
   counts.of_scenes,
   counts.of_scene,
   counts.of_facts,
+  rehearsal.prefill_after,
+  waiting.board,
+  waiting.reach,
 ]
 
 fn main() {

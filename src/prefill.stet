@@ -1,9 +1,9 @@
 // The conditions that a new scene's form starts with, when it's written for a story.
+import server/backend { Staff }
 import ./access
 import ./catalog
 import ./conditions { Conditions, FactId, FactIds }
 import ./state { State }
-import ./story { Story }
 
 // `left_out` counts the facts that its lists had no room for.
 pub data Prefill { conditions: Conditions, left_out: Int }
@@ -22,28 +22,28 @@ pub spec fn Prefill.is_just_for(self, holding: [FactId], db: State) -> Bool {
 
 // The facts that hold in some unfinished story, or that a published scene can make true. Those that
 // hold in the most of those stories come last, and among equals the most recently added.
-pub fn facts_in_play(db: State, stories: [Story]) -> List<FactId> {
+pub fn facts_in_play(db: State, staff: Staff) -> List<FactId> {
+  spec stories = access.all_stories(db)
   claim every story in stories { story.is_finished or story.facts.all(id => result.has(id)) }
 
   var holders = Map.of(catalog.made_true_in_print(db).keys(), id => (copy id, 0))
-  for at, story in stories {
+  spec var at = 0
+  access.each_unnamed_story(db, staff, story => {
     invariant every earlier in stories[..at] {
       earlier.is_finished or earlier.facts.all(id => holders.has(id))
     }
 
-    if story.is_finished { continue }
-    for id in story.facts {
-      invariant every earlier in stories[..at] {
-        earlier.is_finished or earlier.facts.all(other => holders.has(other))
-      }
-
-      invariant story.facts.all(other => _rest.has(other) or holders.has(other))
-
-      holders.get_or_insert(id, 0) += 1
-    }
-  }
+    spec at += 1
+    if not story.is_finished { count_holder(edit holders, story.facts) }
+  })
 
   holders.keys().sorted_by(id => (holders[id], id[..]))
+}
+
+fn count_holder(edit holders: Map<FactId, Int>, facts: Set<FactId>) {
+  claim every id: FactId { holders.has(id) == ((old holders).has(id) or facts.has(id)) }
+
+  for id in facts { holders.get_or_insert(id, 0) += 1 }
 }
 
 // It needs the facts that hold, and rules out the others that are in play. Where there are more

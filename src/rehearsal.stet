@@ -61,7 +61,7 @@ export query prefill_after(
 
   played = play_through(staff, db, now, picks, with_drafts)
   if played.open is not none or played.is_finished { return none }
-  prefill.for_story(played.facts, prefill.facts_in_play(db, access.unnamed_stories(db, staff)))
+  prefill.for_story(played.facts, prefill.facts_in_play(db, staff))
 }
 
 // The drafts come after all that's been published, with the oldest first.

@@ -46,8 +46,15 @@ pub data Board {
   situations: List<Situation>,
 }
 
-// As much of a situation as it takes to find its page.
-data Crowd { facts: List<FactId>, books: Int, since: Moment }
+// A position among the choices of one version of a scene.
+data LastChoice { scene_id: SceneId, version: Int, choice: Size }
+
+// What's kept of the waiting books that have the same facts.
+data Tally { books: Int = 0, since: Moment, last_choices: Map<LastChoice, Int> = Map() }
+
+// As much of a situation as it takes to find its page. Each may have thousands of facts, so the
+// board holds only one copy of them.
+data Crowd { facts: List<FactId>, tally: Tally }
 
 const page_size = 10
 
@@ -60,14 +67,14 @@ export query board(staff: Staff, db: State, page: Int) -> Board {
   claim succeeds and result.finished == books_that(db, story => story.is_finished)
 
   // It's one page of all the situations. `every_page`, below, says what the pages add up to.
-  spec all = all_crowds(staff, db)
+  spec all = all_crowds(db, staff)
   claim succeeds and result.situation_count == all.size
   claim succeeds and result.page_count == max(1, (all.size + 9) / 10)
   claim succeeds and result.page == max(1, min(page, result.page_count))
   claim succeeds and result.situations.size == min(10, all.size - (result.page - 1) * 10)
   claim succeeds and every i, it in result.situations {
     it.facts == all[(result.page - 1) * 10 + i].facts
-      and it.books == all[(result.page - 1) * 10 + i].books
+      and it.books == all[(result.page - 1) * 10 + i].tally.books
   }
 
   // However many books and drafts there are, it has ten situations that name three drafts each.
@@ -78,63 +85,48 @@ export query board(staff: Staff, db: State, page: Int) -> Board {
   // unfinished.
   claim succeeds and every it in result.situations { it.prefill.is_just_for(it.facts, db) }
 
-  stories = access.unnamed_stories(db, staff)
-  waiting = only_waiting(db, stories)
-  finished = stories.count(story => story.is_finished)
-  crowds = crowds_of(waiting)
+  crowds = all_crowds(db, staff)
+  waiting = crowds.sum(it => it.tally.books)
+  var finished = 0
+  access.each_unnamed_story(db, staff, story => if story.is_finished { finished += 1 })
   page_count = max(1, crowds.size.ceil_div(page_size))
   shown = page.clamp(1, page_count)
   on_page = crowds[(shown - 1) * page_size..min(shown * page_size, crowds.size)]
-  (drafts, in_play) = (closest_drafts_first(db), prefill.facts_in_play(db, stories))
-  prove every entry in db.stories.entries() {
-    if access.story_of(db, entry.0.0, entry.0.1) is some(story) and not story.is_finished {
-      story.facts.all(id => in_play.has(id))
-    }
-  }
-
+  (drafts, in_play) = (closest_drafts_first(db), prefill.facts_in_play(db, staff))
   Board {
     readers: access.reader_count(db, staff),
-    to_read: stories.size - waiting.size - finished,
-    waiting: waiting.size,
+    to_read: db.stories.size() - waiting - finished,
+    waiting,
     finished,
     situation_count: crowds.size,
     common_ground: common_ground(crowds),
     page: shown,
     page_count,
-    situations: on_page.map(crowd => situation(db, crowd, waiting, drafts, in_play)),
+    situations: on_page.map(crowd => situation(db, crowd, drafts, in_play)),
   }
 }
 
 // The most crowded comes first.
-fn crowds_of(stories: [Story]) -> List<Crowd> {
+fn all_crowds(db: State, staff: Staff) -> List<Crowd> {
+  spec stories = waiting_stories(db)
   claim every story in stories { result.count(it => has_just(story, it.facts)) == 1 }
   claim every it in result {
-    0 < it.books == stories.count(story => has_just(story, it.facts))
+    0 < it.tally.books == stories.count(story => has_just(story, it.facts))
   }
 
-  claim result.sum(it => it.books) == stories.size
+  claim result.sum(it => it.tally.books) == stories.size
 
-  groups = group_by_facts(stories)
-  crowds = groups.map((facts, group) => crowd_of(facts, group))
-  prove every i, it in groups.entry_list() {
-    crowds[i].facts == it.key and crowds[i].books == it.value.size
-  }
-
-  crowds.sorted_by(it => (-it.books, it.since, it.facts.join(" ")))
-}
-
-fn crowd_of(facts: [FactId], group: [Story]) -> Crowd {
-  claim result.facts == facts and result.books == group.size
-
-  since = group.map(story => story.last_chose_at()).min() else panic("a group has a story")
-  Crowd { facts, books: group.size, since }
+  var crowds = List<Crowd>()
+  for facts, tally in take group_by_facts(db, staff) { crowds.push(Crowd { facts, tally }) }
+  crowds.sort_by(it => (-it.tally.books, it.tally.since, it.facts[..]))
+  crowds
 }
 
 // When there are many small situations, these are the single facts that would reach the most.
 fn common_ground(crowds: [Crowd]) -> List<CommonFact> {
   var counts = Map<FactId, Int>()
   for crowd in crowds {
-    for id in crowd.facts { counts.get_or_insert(id, 0) += crowd.books }
+    for id in crowd.facts { counts.get_or_insert(id, 0) += crowd.tally.books }
   }
 
   var ranked = counts.map((id, books) => CommonFact { id, books }).sorted_by(it => -it.books)
@@ -142,68 +134,49 @@ fn common_ground(crowds: [Crowd]) -> List<CommonFact> {
   ranked
 }
 
-fn situation(
-  db: State,
-  crowd: Crowd,
-  waiting: [Story],
-  drafts: [(SceneId, Scene)],
-  in_play: [FactId],
-) -> Situation {
-  claim result.facts == crowd.facts and result.books == crowd.books and result.drafts.size <= 3
+fn situation(db: State, crowd: Crowd, drafts: [(SceneId, Scene)], in_play: [FactId]) -> Situation {
+  claim result.facts == crowd.facts and result.books == crowd.tally.books
+  claim result.drafts.size <= 3
   claim identical(result.prefill, prefill.for_story(crowd.facts, in_play))
 
-  facts = Set.of(crowd.facts)
-  fitting = drafts_for(db, drafts, facts)
+  fitting = drafts_for(db, drafts, Set.of(crowd.facts))
   named = min(3, fitting.size)
   Situation {
     facts: crowd.facts,
-    books: crowd.books,
-    since: crowd.since,
-    arrivals: arrivals_of(db, waiting.filter(story => story.facts.same_as(facts))),
+    books: crowd.tally.books,
+    since: crowd.tally.since,
+    arrivals: arrivals_of(db, crowd.tally.last_choices),
     drafts: fitting[..named],
     more_drafts: fitting[named..],
     prefill: prefill.for_story(crowd.facts, in_play),
   }
 }
 
-fn group_by_facts(stories: [Story]) -> Map<List<FactId>, List<Story>> {
-  claim every story in stories {
-    result.entry_list().count(it => has_just(story, it.key)) == 1
-  }
-
-  claim every facts, group in result {
-    0 < group.size == stories.count(story => has_just(story, facts))
-  }
-
-  claim result.values().sum(group => group.size) == stories.size
+fn group_by_facts(db: State, staff: Staff) -> Map<List<FactId>, Tally> {
+  scenes = db.all_scenes()
 
   // A set of facts has only one sorted list, so stories share a key just if they share their facts.
-  var groups = Map<List<FactId>, List<Story>>()
-  for at, story in stories {
-    invariant every facts, _ in groups { facts.strictly_sorted((a, b) => a < b) }
-    invariant every earlier in stories[..at] {
-      groups.entry_list().count(it => has_just(earlier, it.key)) == 1
+  var groups = Map<List<FactId>, Tally>()
+  access.each_unnamed_story(db, staff, story => {
+    if story.is_waiting(scenes) {
+      groups.get_or_insert(sorted_facts(story), Tally { since: story.last_chose_at() }).add(story)
     }
-
-    invariant every facts, group in groups {
-      0 < group.size == stories[..at].count(earlier => has_just(earlier, facts))
-    }
-
-    invariant groups.values().sum(group => group.size) == at
-
-    facts = sorted_facts(story)
-    prove every other, _ in groups { has_just(story, other) == (other == facts) } by {
-      sorts_one_way(story, facts, other)
-    }
-
-    prove every earlier in stories[..at] {
-      if has_just(earlier, facts) { groups.has(facts) }
-    }
-
-    groups.get_or_insert(facts, []).push(story)
-  }
+  })
 
   groups
+}
+
+fn Tally.add(edit self, story: Story) {
+  claim @books == old @books + 1
+
+  @books += 1
+  @since = min(@since, story.last_chose_at())
+
+  // A book that's waiting for its first page has made no choice.
+  if story.pages.last() is some(page) and story.decisions.last() is some(made) {
+    last = LastChoice { scene_id: page.scene_id, version: page.version, choice: made.choice }
+    @last_choices.get_or_insert(last, 0) += 1
+  }
 }
 
 fn sorted_facts(story: Story) -> List<FactId> {
@@ -221,20 +194,12 @@ proof fn sorts_one_way(story: Story, these: [FactId], those: [FactId]) {
   }
 }
 
-fn only_waiting(db: State, stories: [Story]) -> List<Story> {
-  claim identical(result, stories.filter(story => waits(db, story)))
-
-  scenes = db.all_scenes()
-  stories.filter(story => story.is_waiting(scenes))
-}
-
-// A book that's waiting for its first page has no arrival.
-fn arrivals_of(db: State, group: [Story]) -> List<Arrival> {
+// Choices that have the same words in one scene are one arrival.
+fn arrivals_of(db: State, last_choices: Map<LastChoice, Int>) -> List<Arrival> {
   var counts = Map<(SceneId, Text), Int>()
-  for story in group {
-    page = story.pages.last() else continue
-    choice = db.choice_made(story, story.pages.size - 1) else panic("she has chosen")
-    counts.get_or_insert((page.scene_id, Text(choice.label)), 0) += 1
+  for last, books in last_choices {
+    label = db.version(last.scene_id, last.version).script.choices[last.choice].label
+    counts.get_or_insert((last.scene_id, Text(label)), 0) += books
   }
 
   arrivals = counts.map(((scene_id, choice), books) => {
@@ -269,12 +234,17 @@ export query reach(staff: Staff, db: State, id: SceneId?, conditions: Conditions
     and result.reached
       == books_that(db, story => waits(db, story) and would_get(story, id, conditions))
 
-  waiting = only_waiting(db, access.unnamed_stories(db, staff))
-  reached = waiting.count(story => {
-    conditions.are_met_by(story.facts) and not story.pages.any(page => page.scene_id == id)
+  scenes = db.all_scenes()
+  var reached = 0, waiting = 0
+  access.each_unnamed_story(db, staff, story => {
+    if not story.is_waiting(scenes) { return }
+    waiting += 1
+    if conditions.are_met_by(story.facts) and not story.pages.any(page => page.scene_id == id) {
+      reached += 1
+    }
   })
 
-  Reach { reached, waiting: waiting.size }
+  Reach { reached, waiting }
 }
 
 // ## The pages add up to the whole board
@@ -295,19 +265,21 @@ pub fn every_page(staff: Staff, db: State) -> List<Situation> {
 
   claim succeeds and result.sum(it => it.books) == books_that(db, story => waits(db, story))
 
-  spec crowds = all_crowds(staff, db)
+  spec crowds = all_crowds(db, staff)
   var seen = List<Situation>()
   for at in 0..board(staff, db, 1).page_count {
     invariant seen.size == min(at * 10, crowds.size)
-    invariant every i, it in seen { it.facts == crowds[i].facts and it.books == crowds[i].books }
+    invariant every i, it in seen {
+      it.facts == crowds[i].facts and it.books == crowds[i].tally.books
+    }
 
     seen.append(board(staff, db, at + 1).situations)
   }
 
   // They match item for item, so they have the same sums and counts.
   prove identical(seen.map(it => it.facts), crowds.map(it => it.facts))
-  prove identical(seen.map(it => it.books), crowds.map(it => it.books))
-  prove seen.map(it => it.books).sum() == crowds.sum(it => it.books)
+  prove identical(seen.map(it => it.books), crowds.map(it => it.tally.books))
+  prove seen.map(it => it.books).sum() == crowds.sum(it => it.tally.books)
   prove every story: Story {
     seen.count(it => has_just(story, it.facts)) == crowds.count(it => has_just(story, it.facts))
   }
@@ -354,8 +326,8 @@ pub fn editing_reaches_that_many(
 
 // ## What the claims above mean
 
-spec fn all_crowds(staff: Staff, db: State) -> [Crowd] {
-  crowds_of(only_waiting(db, access.unnamed_stories(db, staff)))
+spec fn waiting_stories(db: State) -> [Story] {
+  access.all_stories(db).filter(story => waits(db, story))
 }
 
 spec fn books_freed(before: State, after: State) -> Int {

@@ -6,6 +6,6 @@ pub fn books_or_dash(count: Int?) -> Text { count?.with_noun("book", "books") el
 
 pub view CountFailure(failure: CallError?) {
   if failure is not none {
-    <p class="alert warning">"The books couldn't be counted. Everything else still works."</p>
+    <p class="alert warning">"The books couldn't be counted just now."</p>
   }
 }

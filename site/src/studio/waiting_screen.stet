@@ -1,15 +1,18 @@
 // Where books are waiting, so that authors know what to write next.
+import calls
 import icons { Icon }
 import extra/data_table/pagination { Pagination }
 import widgets/relative_time { RelativeTime }
 import /src/facts { ListedFact }
-import /src/waiting { CommonFact, FittingDraft, Situation }
+import /src/waiting { Board, CommonFact, FittingDraft, Situation }
 import ./badges { FactBadges, wording_of }
 import ./frame { Studio }
 import ./write_link { WriteLink }
 
 view WaitingScreen(edit page: Int = 1) at "/studio" in Studio {
-  live board = await Server.waiting.board(@page)
+  // It isn't awaited, since this screen is the way into the studio.
+  live latest = Server.waiting.board(@page)
+  live shown = calls.keep_previous(@latest)
   live known = await Server.facts.list()
 
   <title>"Waiting books"</title>
@@ -19,27 +22,41 @@ view WaitingScreen(edit page: Int = 1) at "/studio" in Studio {
       <p>"No published scene fits these stories. Write one, and they can go on."</p>
     </hgroup>
   </header>
+  if @latest.failure is not none {
+    <p class="alert warning">
+      "The board couldn't be made just now. You can still "
+      <a href="/studio/scenes">"write and publish scenes"</a>
+      "."
+    </p>
+  } else if @shown.value is some(board) {
+    <Situations board={board} known={@known} on.turn={@page = value}/>
+  } else {
+    <p class="muted">"Counting…"</p>
+  }
+}
+
+view Situations(board: Board, known: [ListedFact], on.turn: Int) {
   <dl class="stats">
-    <div><dt>"Readers"</dt><dd>{@board.readers.with_commas()}</dd></div>
+    <div><dt>"Readers"</dt><dd>{board.readers.with_commas()}</dd></div>
     <div>
-      <dt>"Books with a page to read"</dt><dd>{@board.to_read.with_commas()}</dd>
+      <dt>"Books with a page to read"</dt><dd>{board.to_read.with_commas()}</dd>
     </div>
-    <div><dt>"Waiting books"</dt><dd>{@board.waiting.with_commas()}</dd></div>
-    <div><dt>"Finished books"</dt><dd>{@board.finished.with_commas()}</dd></div>
-    <div><dt>"Situations"</dt><dd>{@board.situation_count.with_commas()}</dd></div>
+    <div><dt>"Waiting books"</dt><dd>{board.waiting.with_commas()}</dd></div>
+    <div><dt>"Finished books"</dt><dd>{board.finished.with_commas()}</dd></div>
+    <div><dt>"Situations"</dt><dd>{board.situation_count.with_commas()}</dd></div>
   </dl>
-  if @board.waiting > 0 {
+  if board.waiting > 0 {
     <div class="workbench">
       <div class="stack">
-        for situation in @board.situations {
-          <SituationCard situation={situation} known={@known}/>
+        for situation in board.situations {
+          <SituationCard situation={situation} known={known}/>
         }
-        if @board.page_count > 1 {
-          <Pagination page={@board.page} page_count={@board.page_count} on.change={@page = value}/>
+        if board.page_count > 1 {
+          <Pagination page={board.page} page_count={board.page_count} on.change={on.turn(value)}/>
         }
       </div>
       <aside>
-        <CommonGround facts={@board.common_ground} waiting={@board.waiting} known={@known}/>
+        <CommonGround facts={board.common_ground} waiting={board.waiting} known={known}/>
       </aside>
     </div>
   } else {

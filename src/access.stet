@@ -75,19 +75,24 @@ pub fn stories_before_change(db: State, tx: Tx) -> List<Story> {
   open_stories(db, tx.user_id)
 }
 
-// How a claim names every book's story, in the order that `each_unnamed_story` visits them.
-pub spec fn all_stories(db: State) -> [Story] {
-  db.stories.entries().filter_map(entry => story_of(db, entry.0.0, entry.0.1))
+// How a claim names the story that `each_unnamed_story` visits after this many others.
+pub spec fn story_at(db: State, position: Int) -> Story? {
+  entry = try db.stories.entries().get(position)
+  story_of(db, entry.0.0, entry.0.1)
 }
 
 // Visits every book's story, with no name on it. It makes no copies, since a few thousand long ones
 // would fill a request's memory. It takes a `Staff` so that only an author's call can get here.
 // One reader's books are side by side, so that call should send totals, and never this order.
-pub fn each_unnamed_story(db: State, _: Staff, visit: fn(Story)) {
-  for row in db.stories.all() {
-    reader = private_rows.read_as(row.key().0)
-    row.read(stored => {
-      visit(stored.read(reader) else panic("a story is saved under its reader's id"))
+pub fn each_unnamed_story(db: State, _: Staff, visit: fn(Int, Story)) {
+  for at, key in db.stories.all().keys() {
+    prove key == db.stories.entries()[at].0
+
+    reader = private_rows.read_as(key.0)
+    _ = db.stories.read(key, stored => {
+      story = stored.read(reader) else panic("a story is saved under its reader's id")
+      prove identical(story_at(db, at), some(story))
+      visit(at, story)
     })
   }
 }

@@ -10,7 +10,7 @@ import ./state { State }
 
 export query of_scenes(staff: Staff, db: State) -> Map<SceneId, Int> {
   var books = Map.of(db.scenes.all().keys(), id => (copy id, 0))
-  access.each_unnamed_story(db, staff, story => {
+  access.each_unnamed_story(db, staff, (_, story) => {
     for page in story.pages { books[page.scene_id] += 1 }
   })
 
@@ -20,7 +20,7 @@ export query of_scenes(staff: Staff, db: State) -> Map<SceneId, Int> {
 // It counts the books in which each fact holds, finished or not.
 export query of_facts(staff: Staff, db: State) -> Map<FactId, Int> {
   var books = Map.of(db.facts.all().keys(), id => (copy id, 0))
-  access.each_unnamed_story(db, staff, story => {
+  access.each_unnamed_story(db, staff, (_, story) => {
     for id in story.facts { books[id] += 1 }
   })
 
@@ -35,7 +35,7 @@ export query of_scene(staff: Staff, db: State, id: SceneId) -> SceneCounts {
   saved = access.scene(db, id)
   var by_version = Map.of(db.versions.all().under(id).keys(), ((_, number)) => (number, 0))
   var by_choice = Map.of(db.latest_script(id, saved).choices, choice => (choice.id, 0))
-  access.each_unnamed_story(db, staff, story => {
+  access.each_unnamed_story(db, staff, (_, story) => {
     at = story.pages.find_where(page => page.scene_id == id) else return
     version = story.pages[at].version
     by_version[version] += 1

@@ -23,19 +23,26 @@ pub spec fn Prefill.is_just_for(self, holding: [FactId], db: State) -> Bool {
 // The facts that hold in some unfinished story, or that a published scene can make true. Those that
 // hold in the most of those stories come last, and among equals the most recently added.
 pub fn facts_in_play(db: State, staff: Staff) -> List<FactId> {
-  spec stories = access.all_stories(db)
-  claim every story in stories { story.is_finished or story.facts.all(id => result.has(id)) }
+  claim every entry in db.stories.entries() {
+    if access.story_of(db, entry.0.0, entry.0.1) is some(story) and not story.is_finished {
+      story.facts.all(id => result.has(id))
+    }
+  }
 
   var holders = Map.of(catalog.made_true_in_print(db).keys(), id => (copy id, 0))
-  spec var at = 0
-  access.each_unnamed_story(db, staff, story => {
-    invariant every earlier in stories[..at] {
-      earlier.is_finished or earlier.facts.all(id => holders.has(id))
+  access.each_unnamed_story(db, staff, (done, story) => {
+    invariant every at in 0..done {
+      if access.story_at(db, at) is some(earlier) and not earlier.is_finished {
+        earlier.facts.all(id => holders.has(id))
+      }
     }
 
-    spec at += 1
     if not story.is_finished { count_holder(edit holders, story.facts) }
   })
+
+  prove every at, entry in db.stories.entries() {
+    identical(access.story_at(db, at), access.story_of(db, entry.0.0, entry.0.1))
+  }
 
   holders.keys().sorted_by(id => (holders[id], id[..]))
 }

@@ -87,8 +87,9 @@ export query board(staff: Staff, db: State, page: Int) -> Board {
 
   crowds = all_crowds(db, staff)
   waiting = crowds.sum(it => it.tally.books)
-  var finished = 0
-  access.each_unnamed_story(db, staff, story => if story.is_finished { finished += 1 })
+  finished = finished_books(db, staff)
+  prove db.stories.entries().size
+    == waiting + finished + books_that(db, story => story.has_page_to_read(db.scenes.entries()))
   page_count = max(1, crowds.size.ceil_div(page_size))
   shown = page.clamp(1, page_count)
   on_page = crowds[(shown - 1) * page_size..min(shown * page_size, crowds.size)]
@@ -106,18 +107,45 @@ export query board(staff: Staff, db: State, page: Int) -> Board {
   }
 }
 
-// The most crowded comes first.
-fn all_crowds(db: State, staff: Staff) -> List<Crowd> {
-  spec stories = waiting_stories(db)
-  claim every story in stories { result.count(it => has_just(story, it.facts)) == 1 }
-  claim every it in result {
-    0 < it.tally.books == stories.count(story => has_just(story, it.facts))
+fn finished_books(db: State, staff: Staff) -> Int {
+  claim result == books_that(db, story => story.is_finished)
+  claim every entry in db.stories.entries() {
+    access.story_of(db, entry.0.0, entry.0.1) is not none
   }
 
-  claim result.sum(it => it.tally.books) == stories.size
+  var finished = 0
+  access.each_unnamed_story(db, staff, (done, story) => {
+    invariant finished == first_books_that(db, done, it => it.is_finished)
+    invariant every entry in db.stories.entries()[..done] {
+      access.story_of(db, entry.0.0, entry.0.1) is not none
+    }
 
+    if story.is_finished { finished += 1 }
+  })
+
+  finished
+}
+
+// The most crowded comes first.
+fn all_crowds(db: State, staff: Staff) -> List<Crowd> {
+  claim every entry in db.stories.entries() {
+    if access.story_of(db, entry.0.0, entry.0.1) is some(story) and waits(db, story) {
+      result.count(it => has_just(story, it.facts)) == 1
+    }
+  }
+
+  claim every it in result {
+    0 < it.tally.books == books_that(db, story => waits(db, story) and has_just(story, it.facts))
+  }
+
+  claim result.sum(it => it.tally.books) == books_that(db, story => waits(db, story))
+
+  groups = group_by_facts(db, staff)
+  spec listed = groups.entry_list()
   var crowds = List<Crowd>()
-  for facts, tally in take group_by_facts(db, staff) { crowds.push(Crowd { facts, tally }) }
+  for facts, tally in take groups { crowds.push(Crowd { facts, tally }) }
+  prove identical(crowds, listed.map(it => Crowd { facts: it.key, tally: it.value }))
+
   crowds.sort_by(it => (-it.tally.books, it.tally.since, it.facts[..]))
   crowds
 }
@@ -153,15 +181,75 @@ fn situation(db: State, crowd: Crowd, drafts: [(SceneId, Scene)], in_play: [Fact
 }
 
 fn group_by_facts(db: State, staff: Staff) -> Map<List<FactId>, Tally> {
+  claim every entry in db.stories.entries() {
+    if access.story_of(db, entry.0.0, entry.0.1) is some(story) and waits(db, story) {
+      result.entry_list().count(it => has_just(story, it.key)) == 1
+    }
+  }
+
+  claim every facts, tally in result {
+    0 < tally.books == books_that(db, story => waits(db, story) and has_just(story, facts))
+  }
+
+  claim result.values().sum(tally => tally.books) == books_that(db, story => waits(db, story))
+
   scenes = db.all_scenes()
 
   // A set of facts has only one sorted list, so stories share a key just if they share their facts.
   var groups = Map<List<FactId>, Tally>()
-  access.each_unnamed_story(db, staff, story => {
-    if story.is_waiting(scenes) {
-      groups.get_or_insert(sorted_facts(story), Tally { since: story.last_chose_at() }).add(story)
+  access.each_unnamed_story(db, staff, (done, story) => {
+    invariant every facts, _ in groups { facts.strictly_sorted((a, b) => a < b) }
+    invariant every at in 0..done {
+      if access.story_at(db, at) is some(earlier) and waits(db, earlier) {
+        groups.entry_list().count(it => has_just(earlier, it.key)) == 1
+      }
     }
+
+    invariant every facts, tally in groups {
+      0 < tally.books == first_books_that(db, done, it => waits(db, it) and has_just(it, facts))
+    }
+
+    invariant groups.values().sum(tally => tally.books)
+      == first_books_that(db, done, it => waits(db, it))
+
+    prove every other, _ in groups {
+      first_books_that(db, done + 1, it => waits(db, it) and has_just(it, other))
+        == first_books_that(db, done, it => waits(db, it) and has_just(it, other))
+          + if waits(db, story) and has_just(story, other) { 1 } else { 0 }
+    }
+
+    if not story.is_waiting(scenes) { return }
+    facts = sorted_facts(story)
+    prove every other, _ in groups { has_just(story, other) == (other == facts) } by {
+      sorts_one_way(story, facts, other)
+    }
+
+    prove every at in 0..done {
+      if access.story_at(db, at) is some(earlier)
+          and waits(db, earlier)
+          and has_just(earlier, facts) {
+        groups.has(facts)
+      }
+    }
+
+    prove groups.has(facts)
+      or first_books_that(db, done, it => waits(db, it) and has_just(it, facts)) == 0
+    prove groups.has(facts)
+      or first_books_that(db, done + 1, it => waits(db, it) and has_just(it, facts)) == 1
+    spec before = copy groups
+    groups.get_or_insert(facts, Tally { since: story.last_chose_at() }).add(story)
+    prove every any_story: Story {
+      groups.entry_list().count(it => has_just(any_story, it.key))
+        == before.entry_list().count(it => has_just(any_story, it.key))
+          + if not before.has(facts) and has_just(any_story, facts) { 1 } else { 0 }
+    }
+
+    prove groups.entry_list().count(it => has_just(story, it.key)) == 1
   })
+
+  prove every at, entry in db.stories.entries() {
+    identical(access.story_at(db, at), access.story_of(db, entry.0.0, entry.0.1))
+  }
 
   groups
 }
@@ -236,7 +324,11 @@ export query reach(staff: Staff, db: State, id: SceneId?, conditions: Conditions
 
   scenes = db.all_scenes()
   var reached = 0, waiting = 0
-  access.each_unnamed_story(db, staff, story => {
+  access.each_unnamed_story(db, staff, (done, story) => {
+    invariant waiting == first_books_that(db, done, it => waits(db, it))
+    invariant reached
+      == first_books_that(db, done, it => waits(db, it) and would_get(it, id, conditions))
+
     if not story.is_waiting(scenes) { return }
     waiting += 1
     if conditions.are_met_by(story.facts) and not story.pages.any(page => page.scene_id == id) {
@@ -326,16 +418,17 @@ pub fn editing_reaches_that_many(
 
 // ## What the claims above mean
 
-spec fn waiting_stories(db: State) -> [Story] {
-  access.all_stories(db).filter(story => waits(db, story))
-}
-
 spec fn books_freed(before: State, after: State) -> Int {
   books_that(after, story => waits(before, story) and story.could_go_on(after.scenes.entries()))
 }
 
 spec fn books_that(db: State, test: fn(Story) -> Bool) -> Int {
   db.stories.entries()
+    .count(entry => access.story_of(db, entry.0.0, entry.0.1) is some(story) and test(story))
+}
+
+spec fn first_books_that(db: State, count: Int, test: fn(Story) -> Bool) -> Int {
+  db.stories.entries()[..count]
     .count(entry => access.story_of(db, entry.0.0, entry.0.1) is some(story) and test(story))
 }
 

@@ -11,7 +11,7 @@ import ./reading { crossing, read_on, reader, row, small_world, stage, stay, swi
 import ./scenes { author, rewrite, written }
 import ./shelf { reader_of_books }
 
-fn mails_to(name: Str, since: Checkpoint) -> Int {
+pub fn mails_to(name: Str, since: Checkpoint) -> Int {
   wait(1m)
   since.outgoing_calls("MAIL {name}@example.com").size
 }

@@ -8,13 +8,15 @@ import server/rules as server_rules
 import server/saved_state
 import server/scenarios { becomes_true }
 import server/store
+import ./alerts { mails_to }
 import ./account { signed_in }
 import ./conditions { Conditions, FactId, FactIds }
 import ./main { play, play_beside }
-import ./reading { small_world }
-import ./scenes { author }
+import ./publishing { published }
+import ./reading { read_on, reader, small_world }
+import ./scenes { author, written }
 import ./scene { Choice, Scene, SceneId, Script, Version }
-import ./state { Fact }
+import ./state { Alert, Fact }
 import ./story { Story }
 
 // It has the same tables, and none of the rules.
@@ -23,6 +25,7 @@ type Unruled {
   scenes: store.Table<SceneId, Scene> = store.Table(),
   versions: store.Table<(SceneId, Int), Version> = store.Table(),
   last_place: Int = 0,
+  alerts: store.Table<Text, Alert> = store.Table(),
   stories: store.Table<(Text, Int), Private<Story>> = store.Table(),
 }
 
@@ -35,9 +38,11 @@ Unruled is saved_state.Stored {
 }
 
 // Each has ten scenes with no conditions, and each choice makes 50 of its scene's own facts true.
-table World | readers: Int | books_each: Int | choices: Int {
-  finished  | 50           | 160             | 1
-  waiting   | 800          | 3               | 6
+// Its `near_misses` are further scenes, each of which a book fails by just its last condition.
+table World   | readers: Int | books_each: Int | choices: Int | near_misses: Int {
+  finished    | 50           | 160             | 1            | 0
+  waiting     | 800          | 3               | 6            | 0
+  many_scenes | 1_500        | 3               | 1            | 3_000
 }
 
 // It's as long as the server's own ids.
@@ -69,11 +74,20 @@ fn World.write_scenes(self, edit db: Unruled) {
 
     db.last_place = scene
   }
+
+  conditions = Conditions { needs: @choices_in(1)[0].makes_true, rules_out: [id_of(200)] }
+  for scene in 11..11 + @near_misses {
+    db.versions.insert((id_of(scene), 1), db.versions.get((id_of(1), 1)) else never)
+    db.scenes.insert(id_of(scene), Scene { author_id: "ann", conditions, place: scene })
+    db.last_place = scene
+  }
 }
 
-fn World.read_books(self, edit db: Unruled, reader: Int) {
-  (scenes, choices) = (db.scenes.all().to_list(), List.filled_by(10, i => @choices_in(i + 1)))
-  var chance = random.new(reader)
+fn World.read_books(self, edit db: Unruled, reader_number: Int) {
+  (scenes, choices) =
+    (db.scenes.all().limit(10).to_list(), List.filled_by(10, i => @choices_in(i + 1)))
+  db.alerts.put(id_of(reader_number), Alert {})
+  var chance = random.new(reader_number)
   for number in 1..=@books_each {
     var story = Story { began_at: Moment.epoch() }
     for offered in choices {
@@ -81,7 +95,7 @@ fn World.read_books(self, edit db: Unruled, reader: Int) {
       story.choose(offered, chance.below(@choices), Moment.epoch())
     }
 
-    db.stories.insert((id_of(reader), number), Private(id_of(reader), story))
+    db.stories.insert((id_of(reader_number), number), Private(id_of(reader_number), story))
   }
 }
 
@@ -90,8 +104,8 @@ fn other_release(name: Str) -> u8 {
   {
     with saved_state.Store = unruled.open() {
       unruled.change(server_rules.no_caller(), (db, _) => world.write_scenes(edit db))
-      for reader in 0..world.readers {
-        unruled.change(server_rules.no_caller(), (db, _) => world.read_books(edit db, reader))
+      for number in 0..world.readers {
+        unruled.change(server_rules.no_caller(), (db, _) => world.read_books(edit db, number))
       }
     }
   } catch e {
@@ -216,5 +230,18 @@ test "the board opens with 2,400 waiting books of 500 facts" with scenarios, tes
     expect tab.texts(css(".situation h2")) == List.filled(10, Text("1 book"))
     tab.visit("/studio/rehearsal?picks=0000000000")
     expect tab.is_visible("Write her scene")
+  })
+}
+
+// Finding whose waits have ended takes longer here than one change may.
+test "a scene is published, and its emails sent, with 4,500 books to look through" with scenarios {
+  set_time_limit(10m)
+  play_in(:many_scenes, () => {
+    rae = reader("rae")
+    read_on(rae, List.filled(10, Size(0)))
+    rae.send(Server.alerts.set_on(true))
+    since = scenarios.checkpoint()
+    _ = published(signed_in("admin"), written("Spring"))
+    expect mails_to("rae", since) == 1
   })
 }

@@ -95,6 +95,9 @@ pub State is saved_state.Stored {
 
   // Publishing, editing and restoring a scene can each end someone's wait.
   fn add_to_change(before: State, edit after: State, edit tx: saved_state.Tx) {
+    // It opens no book, or enough of them would stop authors from saving.
+    claim never uses private_rows.read_as
+
     is_same_pool =
       after.scenes.all_changes(before.scenes, (_, _, scene) => scene?.status() != :published)
     if not is_same_pool { alerts.queue_mails(before, after, edit tx) }

@@ -47,6 +47,9 @@ A story is what has happened in one book. Each book keeps rules 1 to 8 by itself
 25. A scene is never saved without a fact that its form appears to have.
 26. Nobody is asked to overwrite another person's facts without being shown them.
 
+### A large audience
+27. However many books there are, authors can still find, write, edit, publish and withdraw scenes.
+
 ## Other rules that a user would notice
 - Every fact is false when a story begins.
 - An ending changes facts as any choice does. "The End" follows its passage, and closes the book on screen, in print and in the download. A rehearsal stops there too.
@@ -87,7 +90,9 @@ A story is what has happened in one book. Each book keeps rules 1 to 8 by itself
 - If either list was cut, the form says how many facts were left out of the two together. It's the same form after a reload, even if those books have moved on.
 - "Write her scene", in a rehearsal, does the same, but of more than 50 facts that hold it needs those that came to hold last. A link under "Common ground" needs its one fact, and rules out none.
 - The studio counts books, including those of authors and disabled accounts. Only the board's "Readers" counts people, and it's shown however few there are. The counts for scenes, versions, choices and facts include finished books. A rehearsal isn't counted.
+- The board, each count of books and "Write her scene" come just after the rest of their screen. If one can't be made, only that part says so.
+- "It would reach N of M" is brought up to date every few seconds, and the rest of the studio as soon as anything is saved.
 - The list of facts says "by an ending" of a scene where only endings make that change.
-- A reader who has asked for emails gets one for each change that ends the wait of any of her books, with no daily limit. It names each of those books by number, with a link. If the scene is withdrawn before she comes back, the book is waiting again, and she gets another when that ends.
+- A reader who has asked for emails gets one for each change that ends the wait of any of her books, with no daily limit. It names each of those books by number, with a link. If the scene is withdrawn before she comes back, the book is waiting again, and she gets another when that ends. Her books are looked at just after the change, so one whose page she has turned by then isn't named.
 - A long word in a title, a choice, a name or a fact wraps. Only one's own name in the top bar is cut short instead.
 - The sample can only be loaded while there are no scenes and no facts. If the serial has no title yet, it gets the sample's, and the sample's introduction too unless an editor has written one.

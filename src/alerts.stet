@@ -2,11 +2,14 @@
 import error
 import json { Json }
 import smtp
+import tasks
 import server/backend { Tx, User }
 import server/jobs
 import server/mail
 import ./access
+import ./conditions { Conditions }
 import ./mail_settings { Mailer }
+import ./scene { Scene, SceneId }
 import ./state { Alert, database, State }
 
 export query is_on(user: User, db: State) -> Bool { db.alerts.has(user.id) }
@@ -31,15 +34,61 @@ data AlertMails {}
 
 AlertMails is jobs.Queue { name = "alerts" }
 
-// Queues one mail to each of them for whom this change has ended any wait.
-pub fn queue_mails(before: State, after: State, edit tx: Tx) {
-  (were, are) = (before.all_scenes(), after.all_scenes())
-  for reader_id in after.alerts.all().keys() {
-    books = access.waits_ended(after, reader_id, were, are)
-    if not books.is_empty() {
-      BookMails {}.add(edit tx, "readers", News { reader_id, books })
-    }
+// As much of a published scene as decides which books can get it.
+data Offer { id: SceneId, place: Int, conditions: Conditions }
+
+fn offers_in(db: State) -> List<Offer> {
+  db.all_scenes().filter_map(((id, saved)) => {
+    if saved.is_withdrawn { return none }
+    Offer { id, place: try saved.place, conditions: saved.conditions }
+  })
+}
+
+fn as_scenes(offers: [Offer]) -> List<(SceneId, Scene)> {
+  offers.map(
+    it => (copy it.id, Scene { author_id: "", conditions: it.conditions, place: it.place })
+  )
+}
+
+// The offers that there `were` before a change, and those that it `added`.
+data Opening { were: List<Offer>, added: List<Offer> }
+Opening is Json { is_saved = true }
+
+data Openings {}
+
+Openings is jobs.Queue {
+  name = "openings"
+  Value = Opening
+}
+
+// Looking through the books may take longer than a change is allowed, so this leaves it to a job.
+pub fn note_change(before: State, after: State, edit tx: Tx) {
+  if after.alerts.size() == 0 { return }
+  were = Set.of(offers_in(before))
+  added = offers_in(after).filter(offer => not were.has(offer))
+  if not added.is_empty() {
+    Openings {}.add(edit tx, "authors", Opening { were: were.keys(), added })
   }
+}
+
+// Until the server stops, this queues a mail to each reader for whom a change has ended any wait.
+pub fn queue_mails() {
+  Openings {}.run(
+    database,
+    :one_peer,
+    job => news_of(job.value),
+    (_, tx, _, all_news) => for news in all_news { BookMails {}.add(edit tx, "readers", news) },
+    jobs.Options { try_timeout: forever, limits: tasks.Limits { cpu: :total(forever) } },
+  )
+}
+
+fn news_of(opening: Opening) -> List<News> {
+  (db, were, added) = (database.state(), as_scenes(opening.were), as_scenes(opening.added))
+  db.alerts.all().keys().filter_map(reader_id => {
+    if not tasks.yield_now() { fail error.other("the server is stopping") }
+    books = access.waits_ended(db, reader_id, were, added)
+    if books.is_empty() { none } else { News { reader_id, books } }
+  })
 }
 
 // Sends the mails until the server stops. account_mail.stet logs what's wrong with the settings.

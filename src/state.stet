@@ -100,7 +100,7 @@ pub State is saved_state.Stored {
 
     is_same_pool =
       after.scenes.all_changes(before.scenes, (_, _, scene) => scene?.status() != :published)
-    if not is_same_pool { alerts.queue_mails(before, after, edit tx) }
+    if not is_same_pool { alerts.note_change(before, after, edit tx) }
   }
 
   // This runs after every change, whichever mutation, job or sign-up made it. If a rule is broken,

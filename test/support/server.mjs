@@ -6,9 +6,11 @@ import { setTimeout as sleep } from "node:timers/promises"
 const { PROGRAM, URL } = process.env
 export const password = "a-password"
 
-export async function start() {
+// `onLog` is given what the server logs, a piece at a time.
+export async function start(onLog = () => {}) {
   const env = { ...process.env, ADMIN_EMAIL: "editor@example.com", ADMIN_PASSWORD: password }
-  const server = spawn(PROGRAM, { env, stdio: "ignore", timeout: 600_000 })
+  const server = spawn(PROGRAM, { env, stdio: ["ignore", "ignore", "pipe"], timeout: 600_000 })
+  server.stderr.setEncoding("utf8").on("data", onLog)
   for (let tries = 0; tries < 300; tries++) {
     if (await fetch(`${URL}/healthz`).then(reply => reply.ok, () => false)) return server
     await sleep(100)

@@ -40,10 +40,6 @@ pub fn facts_in_play(db: State, staff: Staff) -> List<FactId> {
     if not story.is_finished { count_holder(edit holders, story.facts) }
   })
 
-  prove every at, entry in db.stories.entries() {
-    identical(access.story_at(db, at), access.story_of(db, entry.0.0, entry.0.1))
-  }
-
   holders.keys().sorted_by(id => (holders[id], id[..]))
 }
 

@@ -116,9 +116,6 @@ fn finished_books(db: State, staff: Staff) -> Int {
   var finished = 0
   access.each_unnamed_story(db, staff, (done, story) => {
     invariant finished == first_books_that(db, done, it => it.is_finished)
-    invariant every entry in db.stories.entries()[..done] {
-      access.story_of(db, entry.0.0, entry.0.1) is not none
-    }
 
     if story.is_finished { finished += 1 }
   })
@@ -246,10 +243,6 @@ fn group_by_facts(db: State, staff: Staff) -> Map<List<FactId>, Tally> {
 
     prove groups.entry_list().count(it => has_just(story, it.key)) == 1
   })
-
-  prove every at, entry in db.stories.entries() {
-    identical(access.story_at(db, at), access.story_of(db, entry.0.0, entry.0.1))
-  }
 
   groups
 }

@@ -24,9 +24,7 @@ view WaitingScreen(edit page: Int = 1) at "/studio" in Studio {
   </header>
   if @latest.failure is not none {
     <p class="alert warning">
-      "The board couldn't be made just now. You can still "
-      <a href="/studio/scenes">"write and publish scenes"</a>
-      "."
+      "The board couldn't be made just now. You can still write and publish under Scenes."
     </p>
   } else if @shown.value is some(board) {
     <Situations board={board} known={@known} on.turn={@page = value}/>

@@ -21,10 +21,10 @@ Open http://127.0.0.1:8081 and sign in with those, which makes you the first edi
 
 ## What's proved
 
-The proofs trust Stet's store, and that signing in finds the right user. All of them have two limits, and [REVIEWS.md](REVIEWS.md) has a bug for each.
+The proofs trust Stet's store, and that signing in finds the right user. All of them have two limits.
 
 - They're about the server, from the call that it's sent to its reply. So a scene's conditions are the ones that were saved, and it isn't proved that those are what its author typed.
-- They're about calls that finish. They don't rule out a panic, or a call that's refused for needing too much memory, as the studio's are once there are enough books.
+- They're about calls that finish. They don't rule out a panic, or a call that's refused for needing too much memory or time. "How large it can get", below, says when that happens.
 
 ### Every change that the server can save
 
@@ -68,18 +68,20 @@ It's proved that her book, her bookmark, her shelf and any refusal of a choice t
 
 So they say nothing more about drafts, scenes that she hasn't reached, what other choices would do, secret facts or other readers. Nobody else's choices affect her marks. She may still guess a secret from which scene she gets, or from having to wait. The other calls that a reader can make are only tested, and nothing checks how long a reply takes.
 
-The compiler also checks that only six functions in src/access.stet, and the rules, can open a story. It doesn't check who calls them. One gives any author's export all of the stories, with each reader's side by side. So it's only tested that nothing sent says whose a book is, or which books share a reader.
+The compiler also checks that only six functions in src/access.stet, and the rules, can open a story. For five of them it doesn't check who calls them. The sixth shows six of the authors' queries all of the stories, with each reader's side by side. So it's only tested that nothing sent says whose a book is, or which books share a reader.
 
 ### The studio
 
 - Each waiting book is counted in exactly one situation, the one that has just its facts, on exactly one page of the board. No other book is counted in any, and none is empty. That's of the pages at one moment, since a situation can move while an author turns them.
 - A look at the board has ten situations at most, and each names at most three drafts before "and N more". Its numbers of readers, books with a page to read, waiting books, finished books and situations cover every page. Asking for a page past the end gives the last.
-- The conditions that the server gives for "Write their scene" fit those books. If it says that nothing was left out, they fit no unfinished book whose facts then differ. The same is true of a rehearsal's "Write her scene". Which facts it picks, and how many it says were left out, are only tested.
+- The conditions that the server gives for "Write their scene" fit those books. If it says that nothing was left out, they fit no unfinished book whose facts then differ. The same is true of a rehearsal's "Write her scene", which is given just when a reader would wait there. Which facts it picks, and how many it says were left out, are only tested.
 - "It would reach N of M" has the number of waiting books, and the number of those that meet the conditions and don't have the scene. If that saved scene is then published, or that edit to a published one is saved, with nothing else changed meanwhile, exactly N of them can go on. For a scene that hasn't been saved yet, that last step is only tested.
 - Publish, Withdraw and Delete only work if the scene's version, conditions and status are as the caller saw them. A new scene is saved whole, as a draft, and an edit never publishes or withdraws one. None of these affects another scene.
 - A new fact is saved as it was given, secret or not, and a fact is only deleted if it's as the caller saw it. Adding, editing or deleting one leaves the others alone.
 - The sample never replaces a title or an introduction that an editor has changed, and only loads if there are no scenes and no facts.
 - An edit to a scene, a fact or the title page is saved whole, as it was sent, and only if Stet finds no clash with someone else's edit.
+
+The compiler also checks that only the board, "It would reach", "Write her scene" and the three queries in src/counts.stet go through everyone's books, and that what's added to each save opens none. That no screen or form needs one of those six is only tested.
 
 ## What's only checked as it runs
 
@@ -91,19 +93,29 @@ Each save is refused if it would make two facts read alike. That's tested too, b
 - The rest of a situation: its place in the list, its time, how its books arrived, which drafts would fit and in what order, and which facts "Write their scene" rules out. Also the counts under "Common ground", and how many books each scene, version, choice and fact has. src/routes.tests compares these, and the readers' books, marks and shelves, with a plain model over generated steps.
 - Privacy, across every route. src/access.tests plays a scene in two worlds that differ in one secret, and compares what outsiders are sent. The secrets are an email address, a reader's choice, which reader is where, which books share a reader, a draft, a scene that she hasn't reached, a later edit, what another choice would do or whether it's an ending, what a marked choice has been changed to do, and a secret fact's wording or whether it holds for her. It also tests which roles may call what.
 - All that the screens show and send, including italics, "The End", the mark on an ending, how a choice's mark names and counts its books, when it has a reminder, that neither is printed, downloaded or rehearsed, where "Begin another book" is offered, the warning that new readers can't reach a scene, that a choice is sent with the book and page that were shown, and that a filled-in form is the same after a reload. That includes that a scene is sent with just the facts that its author picked from the list, and isn't sent while one is only typed, which src/scenes.tests tries on a slow network. src/layout.tests tries the longest words in Chromium, at a phone's width and a laptop's.
-- That a reader gets one email for each change that ends a wait, naming those books. The function that finds them is proved, but not the queueing or the sending.
+- That a fact which is typed in full is offered first, and that the form shows the saved facts whenever it asks whose to keep. src/clashes.tests tries that with changes to every list. test/typing_speed.mjs times typing in Chromium, with seven facts and with 3,000.
+- That the studio opens in large worlds, and that an author can do all her work while a count never comes. src/large_worlds.tests has those, and slow/large_worlds.mjs, which is run by hand, makes two of them on the built server.
+- That a reader gets one email for each change that ends a wait, naming those books. The function that finds them is proved, but not which scenes it's given, the queueing or the sending.
 - That a story saved before there were books becomes Book 1. test/before_books.mjs starts the server on data that the last such release wrote.
 - Rehearsals, accounts and roles, calls that race, lost replies, crashes, restarts, and that the server won't start on unsound scenes.
 
-Everything is held in memory, and the studio goes through every story to make its counts. With 600 scenes and 200 readers of nearly 600 pages each, measured once by hand, the server used about 100 MB and its slowest query took about 80 ms. The waiting board is run again after each save while an author has it open. It sends one page, with every draft that fits those ten situations, but still groups every story. With 2,000 readers in different situations of 100 facts each, and 100 drafts that fit them all, a page was 155 KB and took about 0.25 s. With 500 facts each, the grouping went over a request's 256 MB of memory, and the board was refused. A book is sent whole, and 3,000 pages of the longest kind took 0.3 s in English.
+## How large it can get
 
-There's no limit on finished books. The studio goes through those too, and a reader's whole shelf is fetched with each of her screens. For one reader with 5,000 finished books of one page each, and the longest title, the shelf was 1.7 MB and took about 60 ms, and no studio query took over 40 ms. Marks are found by going through all of her books each time. With 5,000 books that marked all six choices of the largest scene, her bookmark was 280 KB and took about 15 ms.
+Everything is held in memory, and once three quarters of the server's is in use it takes no more pages or choices, and authors have only a small reserve. A request may use 256 MB and 10 s of processor time. Finding, writing, editing, publishing and withdrawing a scene open no book, so short of that, the number of books makes no difference to them.
+
+The board and the counts go through every book, and are run again after each save while an author has them open. Measured once by hand, the slowest took about 0.1 s with 8,000 finished books of 500 facts, and so it did with 2,400 waiting ones. Past these limits the part says that it couldn't be made, and the rest of its screen works:
+
+- **The board holds each situation's facts,** about 4.5 million in all. It was made with 9,000 situations of 500 facts, and not with 10,200. Finished books don't count toward that.
+- **The board and "It would reach" test each waiting book against the published scenes,** and have 10 s for that. With 3,000 scenes that each take 51 conditions to rule out, the board was made with 2,100 waiting books. Expect it to stop at a few thousand in such a world.
+- **Each of them, and "Write her scene", holds a list of the books,** which has room for about 4 million. The board was made with that many empty ones.
+
+There's no limit on finished books, and a reader's own are all read for each of her screens. For one reader with 5,000 finished books of one page each, and the longest title, the shelf was 1.7 MB and took about 60 ms. With 5,000 books that marked all six choices of the largest scene, her bookmark was 280 KB and took about 15 ms. **One reader's own screens are refused at about 6,000 books of 500 facts,** though she can still reach the studio if she's an author. A book is sent whole, and 3,000 pages of the longest kind took 0.3 s in English.
 
 ## Finding your way
 
 - src/story.stet picks the next scene and applies a choice. src/scene.stet says what a scene is.
 - src/reading.stet is one of a reader's books, and src/shelf.stet is all of them. src/marks.stet finds the choices that she has made in the others.
-- src/waiting.stet makes the board, and src/prefill.stet picks what "Write their scene" fills in.
+- src/waiting.stet makes the board, and src/prefill.stet picks what "Write their scene" fills in. src/counts.stet has the studio's other counts of books.
 - src/state.stet is what's saved, and src/rules.stet and src/story_rules.stet are what every change has to obey. src/pool_rules.stet is what has to be true of all the scenes at once. src/access.stet says who may see and do what.
 - The other claims are at the top of the functions that they're about, apart from the proof of privacy, which is src/privacy.stet. proofs/found/ holds the proofs that took a long search, and is kept by `stet prove`.
 - The other files in src/ export what the screens call. The .tests file beside each tries it, mostly through the page.

@@ -81,9 +81,10 @@ pub spec fn story_at(db: State, position: Int) -> Story? {
   story_of(db, entry.0.0, entry.0.1)
 }
 
-// Visits every book's story, with no name on it. It makes no copies, since a few thousand long ones
-// would fill a request's memory. It takes a `Staff` so that only an author's call can get here.
-// One reader's books are side by side, so that call should send totals, and never this order.
+// Visits every book's story, with its position for invariants to count by, and no name on it. It
+// makes no copies, since a few thousand long ones would fill a request's memory. It takes a `Staff`
+// so that only an author's call can get here. One reader's books are side by side, so that call
+// should send totals, and never this order.
 pub fn each_unnamed_story(db: State, _: Staff, visit: fn(Int, Story)) {
   for at, key in db.stories.all().keys() {
     prove key == db.stories.entries()[at].0

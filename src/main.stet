@@ -33,7 +33,7 @@ claim never uses private_rows.read_as except [
 ]
 
 // Going through every book can take more than a request is allowed. So only these queries do, and
-// no screen waits for one of them. Any other works however many books there are.
+// no screen waits for one of them. The rest of the studio works with any number of books.
 claim never uses access.each_unnamed_story except [
   counts.of_scenes,
   counts.of_scene,

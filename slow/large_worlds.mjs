@@ -75,7 +75,7 @@ async function checkStudio(editor) {
 }
 
 process.env.SMTP = "log"
-let log = "", server = await start(text => log += text)
+let log = "", server = await start({ onLog: text => log += text })
 try {
   const editor = await signIn("editor"), readers = []
   await publishScenes(editor)

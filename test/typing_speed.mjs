@@ -6,7 +6,7 @@ import { writeFileSync } from "node:fs"
 import { openTab } from "./support/chromium.mjs"
 import { password, signIn, start } from "./support/server.mjs"
 
-const { SKIP_FILE, URL } = process.env
+const { PORT, SKIP_FILE, URL } = process.env
 const tab = await openTab()
 if (!tab) {
   writeFileSync(SKIP_FILE, "Chromium isn't installed")
@@ -28,18 +28,51 @@ async function secondsToType(selector, text) {
   return await processorSeconds() - before
 }
 
-// Opens a form that has nothing left in it from before, and gives it six choices.
-async function openForm(address) {
-  await tab.send("Page.navigate", { url: `${URL}/healthz` })
-  await tab.waitFor(`location.pathname == "/healthz"`)
-  await tab.send("Storage.clearDataForOrigin", { origin: URL, storageTypes: "local_storage,indexeddb" })
-  await tab.send("Page.navigate", { url: `${URL}${address}` })
+// Each of its lists has some of these facts.
+function sceneWith(facts) {
+  const [some, others] = [facts.slice(0, 3), facts.slice(3, 7)]
+  const choices = [0, 1, 2, 3, 4, 5].map(id => ({ id, label: "Row", makes_true: some, makes_false: others }))
+  return { script: { title: "Ferry", choices }, conditions: { needs: some, rules_out: others } }
+}
+
+const servers = []
+
+// Returns the addresses of its two forms.
+async function worldWith(factCount, url) {
+  servers.push(await start({ url }))
+  const call = await signIn("editor", url), facts = []
+  while (facts.length < factCount) {
+    const wording = `Villager ${facts.length} has heard the bell`
+    facts.push(await call("facts/add", { details: { wording } }))
+  }
+
+  const id = await call("scenes/add", { written: sceneWith(facts) })
+  return { url, new: `${url}/studio/scenes/new`, edit: `${url}/studio/scenes/${id}/edit` }
+}
+
+// The form has six choices, and nothing left in it from before. One fact field has words in it, as
+// it may while she writes.
+async function openForm(world, form) {
+  await tab.send("Page.navigate", { url: `${world.url}/healthz` })
+  await tab.waitFor(`location.href == "${world.url}/healthz"`)
+  await tab.send("Storage.clearDataForOrigin", { origin: world.url, storageTypes: "local_storage,indexeddb" })
+  await tab.send("Page.navigate", { url: world.url })
+  await tab.waitFor(find("h1, form"))
+  await tab.evaluate(`fetch("/_calls/account/sign_in", {
+    method: "POST",
+    headers: { "content-type": "application/json" },
+    body: JSON.stringify({ email: "editor@example.com", password: "${password}" }),
+  })`)
+
+  await tab.send("Page.navigate", { url: world[form] })
   await tab.waitFor(find("#scene-form"))
   for (let number = 1; number <= 6; number++) {
     const choice = find(`[aria-label="Remove Choice ${number}"]`)
     await tab.evaluate(`${choice} ?? ${find(".add-choice")}.click()`)
     await tab.waitFor(choice)
   }
+
+  await secondsToType(`[aria-label="Must not be true"]`, "bell")
 }
 
 const fields = {
@@ -49,63 +82,33 @@ const fields = {
   passage: [`[aria-label="Choice 6: What she reads next"]`, 100],
 }
 
-// One fact field is left with words in it, as it may be while she writes.
-async function timings(id) {
-  const seconds = {}
-  for (const [form, address] of [["new", "/studio/scenes/new"], ["edit", `/studio/scenes/${id}/edit`]]) {
-    await openForm(address)
-    await secondsToType(`[aria-label="Must not be true"]`, "bell")
-    for (const [name, [selector, length]] of Object.entries(fields)) {
-      seconds[`${form} ${name}`] = await secondsToType(selector, "bell ".repeat(length / 5))
-    }
+// The machine's speed drifts, so the two worlds are timed one straight after the other.
+async function isAboutAsQuick(worlds, form, field) {
+  const [selector, length] = fields[field], seconds = []
+  for (const world of worlds) {
+    await openForm(world, form)
+    seconds.push(await secondsToType(selector, "bell ".repeat(length / 5)))
   }
-  return seconds
+
+  console.log(`${form} ${field}: ${seconds.map(it => it.toFixed(2)).join(" s, then ")} s`)
+  return seconds[1] <= 2 * seconds[0]
 }
 
-// Each of its lists has some of these facts.
-function sceneWith(facts) {
-  const [some, others] = [facts.slice(0, 3), facts.slice(3)]
-  const choices = [0, 1, 2, 3, 4, 5].map(id => ({ id, label: "Row", makes_true: some, makes_false: others }))
-  return { script: { title: "Ferry", choices }, conditions: { needs: some, rules_out: others } }
-}
-
-const server = await start()
 try {
-  const call = await signIn("editor")
-  const facts = []
-  async function growTo(count) {
-    while (facts.length < count) {
-      const wording = `Villager ${facts.length} has heard the bell`
-      facts.push(await call("facts/add", { details: { wording } }))
+  await tab.send("Performance.enable", { timeDomain: "threadTicks" })
+  const worlds = [await worldWith(7, URL), await worldWith(3_000, URL.replace(PORT, Number(PORT) + 1))]
+  for (const form of ["new", "edit"]) {
+    for (const field of Object.keys(fields)) {
+      // One timing can still be half as long again by chance, so a field has three tries.
+      for (let tries = 1; !await isAboutAsQuick(worlds, form, field); tries++) {
+        assert(tries < 3, `typing the ${field} in the ${form} form is over twice as slow`)
+      }
     }
   }
-
-  await tab.send("Performance.enable", { timeDomain: "threadTicks" })
-  await tab.send("Page.navigate", { url: URL })
-  await tab.waitFor(find("form"))
-  await tab.evaluate(`fetch("/_calls/account/sign_in", {
-    method: "POST",
-    headers: { "content-type": "application/json" },
-    body: JSON.stringify({ email: "editor@example.com", password: "${password}" }),
-  })`)
-
-  await growTo(7)
-  const id = await call("scenes/add", { written: sceneWith(facts) })
-  const few = await timings(id)
-  await growTo(3_000)
-
-  // A timing can be half as long again by chance, so a field has three tries.
-  let slow = Object.keys(few)
-  for (let tries = 0; tries < 3 && slow.length > 0; tries++) {
-    const many = await timings(id)
-    for (const name of slow) console.log(`${name}: ${few[name].toFixed(2)} s, then ${many[name].toFixed(2)} s`)
-    slow = slow.filter(name => many[name] > 2 * few[name])
-  }
-  assert.deepEqual(slow, [])
 
   await secondsToType(`[aria-label="Must be true"]`, "Villager 2999")
   await tab.waitFor(`${find("[role=option]")}?.textContent == "Villager 2999 has heard the bell"`)
 } finally {
   tab.close()
-  server.kill()
+  for (const server of servers) server.kill()
 }

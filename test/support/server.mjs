@@ -6,13 +6,14 @@ import { setTimeout as sleep } from "node:timers/promises"
 const { PROGRAM, URL } = process.env
 export const password = "a-password"
 
-// `onLog` is given what the server logs, a piece at a time.
-export async function start(onLog = () => {}) {
-  const env = { ...process.env, ADMIN_EMAIL: "editor@example.com", ADMIN_PASSWORD: password }
+// `onLog` is given what the server logs, a piece at a time. A second server needs its own `url`.
+export async function start({ onLog = () => {}, url = URL } = {}) {
+  const own = url == URL ? {} : { PORT: url.split(":").pop(), DATA: "other_data" }
+  const env = { ...process.env, ...own, ADMIN_EMAIL: "editor@example.com", ADMIN_PASSWORD: password }
   const server = spawn(PROGRAM, { env, stdio: ["ignore", "ignore", "pipe"], timeout: 600_000 })
   server.stderr.setEncoding("utf8").on("data", onLog)
   for (let tries = 0; tries < 300; tries++) {
-    if (await fetch(`${URL}/healthz`).then(reply => reply.ok, () => false)) return server
+    if (await fetch(`${url}/healthz`).then(reply => reply.ok, () => false)) return server
     await sleep(100)
   }
   server.kill()
@@ -20,12 +21,12 @@ export async function start(onLog = () => {}) {
 }
 
 // Returns a function that calls an export as that person.
-export async function signIn(person) {
+export async function signIn(person, url = URL) {
   let cookie = ""
   async function call(name, args = {}) {
     const headers = { "content-type": "application/json", cookie }
     const body = JSON.stringify(args)
-    const reply = await fetch(`${URL}/_calls/${name}`, { method: "POST", headers, body })
+    const reply = await fetch(`${url}/_calls/${name}`, { method: "POST", headers, body })
     if (!reply.ok) throw new Error(`${name} got ${reply.status}: ${await reply.text()}`)
     cookie ||= reply.headers.getSetCookie().map(line => line.split(";")[0]).join("; ")
     return reply.json()

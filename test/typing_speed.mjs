@@ -42,8 +42,9 @@ async function worldWith(factCount, url) {
   servers.push(await start({ url }))
   const call = await signIn("editor", url), facts = []
   while (facts.length < factCount) {
-    const wording = `Villager ${facts.length} has heard the bell`
-    facts.push(await call("facts/add", { details: { wording } }))
+    const numbers = Array.from({ length: Math.min(50, factCount - facts.length) }, (_, i) => facts.length + i)
+    const add = number => call("facts/add", { details: { wording: `Villager ${number} has heard the bell` } })
+    facts.push(...await Promise.all(numbers.map(add)))
   }
 
   const id = await call("scenes/add", { written: sceneWith(facts) })
@@ -75,35 +76,38 @@ async function openForm(world, form) {
   await secondsToType(`[aria-label="Must not be true"]`, "bell")
 }
 
+// For a longer text, which takes this script over a minute, pass its length.
 const fields = {
   title: [".title", 100],
-  text: [".body", 500],
+  text: [".body", Number(process.argv[2] ?? 100)],
   choice: [`[aria-label="Choice 6: What the reader does"]`, 100],
   passage: [`[aria-label="Choice 6: What she reads next"]`, 100],
 }
 
-// The machine's speed drifts, so the two worlds are timed one straight after the other.
-async function isAboutAsQuick(worlds, form, field) {
-  const [selector, length] = fields[field], seconds = []
-  for (const world of worlds) {
-    await openForm(world, form)
+async function timings(world, form, names) {
+  await openForm(world, form)
+  const seconds = []
+  for (const [selector, length] of names.map(name => fields[name])) {
     seconds.push(await secondsToType(selector, "bell ".repeat(length / 5)))
   }
+  return seconds
+}
 
-  console.log(`${form} ${field}: ${seconds.map(it => it.toFixed(2)).join(" s, then ")} s`)
-  return seconds[1] <= 2 * seconds[0]
+// The machine's speed drifts, so the two worlds are timed one straight after the other.
+async function overTwiceAsSlow(worlds, form, names) {
+  const [few, many] = [await timings(worlds[0], form, names), await timings(worlds[1], form, names)]
+  names.forEach((name, i) => console.log(`${form} ${name}: ${few[i].toFixed(2)} s, then ${many[i].toFixed(2)} s`))
+  return names.filter((_, i) => many[i] > 2 * few[i])
 }
 
 try {
   await tab.send("Performance.enable", { timeDomain: "threadTicks" })
   const worlds = [await worldWith(7, URL), await worldWith(3_000, URL.replace(PORT, Number(PORT) + 1))]
   for (const form of ["new", "edit"]) {
-    for (const field of Object.keys(fields)) {
-      // One timing can still be half as long again by chance, so a field has three tries.
-      for (let tries = 1; !await isAboutAsQuick(worlds, form, field); tries++) {
-        assert(tries < 3, `typing the ${field} in the ${form} form is over twice as slow`)
-      }
-    }
+    // One timing can still be half as long again by chance, so a field has three tries.
+    let slow = Object.keys(fields)
+    for (let tries = 0; tries < 3 && slow.length > 0; tries++) slow = await overTwiceAsSlow(worlds, form, slow)
+    assert.deepEqual(slow, [])
   }
 
   await secondsToType(`[aria-label="Must be true"]`, "Villager 2999")

@@ -3,10 +3,15 @@
 // goes by the page's own processor time in Chromium, so that a busy machine doesn't decide it.
 import assert from "node:assert/strict"
 import { writeFileSync } from "node:fs"
+import { setTimeout as sleep } from "node:timers/promises"
 import { openTab } from "./support/chromium.mjs"
 import { password, signIn, start } from "./support/server.mjs"
 
 const { PORT, SKIP_FILE, URL } = process.env
+
+// The other scripts start with this one and are soon over. Waiting keeps their load out of the
+// timings, and this one's out of play.sh, whose own Chromium can be slow to close.
+await sleep(10_000)
 const tab = await openTab()
 if (!tab) {
   writeFileSync(SKIP_FILE, "Chromium isn't installed")
